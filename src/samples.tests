@@ -1,0 +1,18 @@
+// Short ways for tests to write their inputs.
+import time { Date }
+import ./account { Invoice, InvoiceId, Payment, PaymentId }
+import ./money { Positive }
+
+// Day 1 is 2025-01-01.
+pub fn day(number: Int) -> Date {
+  Date { year: 2025, month: 1, day: 1 }.plus_days(number - 1) else panic("tests use nearby days")
+}
+
+// An invoice that's due 30 days after it's issued.
+pub fn invoice(id: InvoiceId, issued: Int, amount: Positive) -> Invoice {
+  Invoice { id, issued: day(issued), due: day(issued + 30), amount }
+}
+
+pub fn payment(id: PaymentId, received: Int, amount: Positive) -> Payment {
+  Payment { id, received: day(received), amount }
+}
