@@ -2,6 +2,7 @@
 import json { Json }
 import time { Date }
 import ./money { Positive }
+import ./terms { Terms }
 
 pub type InvoiceId = distinct Text
 pub type PaymentId = distinct Text
@@ -15,11 +16,12 @@ pub type Problem = invoice_differs(InvoiceId) | payment_differs(PaymentId)
 
 // Invoices and payments are kept in the order in which they were added, which breaks ties.
 pub type Account {
+  pub readonly terms: Terms,
   pub readonly invoices: Map<InvoiceId, Invoice> = Map(),
   pub readonly payments: Map<PaymentId, Payment> = Map(),
 }
 
-pub fn Account.new() -> Account { Account {} }
+pub fn Account.new(terms: Terms) -> Account { Account { terms } }
 
 // Adding the same invoice again does nothing. Another with the same id is refused.
 pub fn Account.add_invoice(edit self, invoice: Invoice) {

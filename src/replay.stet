@@ -1,0 +1,104 @@
+// Works out the books from an account's whole history, one day at a time.
+import time { Date }
+import ./account { Account, PaymentId }
+import ./books { Books, Debt, DebtId }
+import ./terms { Priority }
+
+type Happening = payment_arrives(PaymentId) | debt_arises(DebtId)
+
+// `position` is where the clerk listed the invoice or payment that this is about.
+type Event { date: Date, position: Int, happening: Happening }
+
+// The debt with the lowest rank is paid first.
+type OpenDebt { id: DebtId, rank: List<Int> }
+
+type Queues {
+  events: Heap<Event> = Heap(),
+  open_debts: Heap<OpenDebt> = Heap(),
+  unspent: Deque<PaymentId> = Deque(),  // Oldest first.
+}
+
+pub fn replay(account: Account) -> Books {
+  var books = opening_books(account), queues = schedule(account)
+  while queues.events.pop(happens_before) is some(event) {
+    match event.happening {
+      :payment_arrives(id) => queues.unspent.push_back(id)
+      :debt_arises(id) => {
+        rank = rank_of(id, books.debts[id].debt, event.position, account.terms.pay_order)
+        queues.open_debts.push(OpenDebt { id, rank }, is_paid_before)
+      }
+    }
+
+    // Money is applied at the end of the day, so that all of that day's debts compete for it.
+    if queues.events.peek()?.date != event.date { apply_money(edit books, edit queues) }
+  }
+
+  books
+}
+
+// The books with every payment and invoice entered, and nothing applied yet.
+fn opening_books(account: Account) -> Books {
+  var books = Books.new()
+  for _, payment in account.payments { books.receive(payment) }
+  for id, invoice in account.invoices {
+    books.charge(:invoice(id), Debt {
+      date: invoice.issued,
+      due: invoice.due,
+      amount: invoice.amount,
+    })
+  }
+
+  books
+}
+
+fn schedule(account: Account) -> Queues {
+  var queues = Queues {}
+  for position, invoice in account.invoices.values() {
+    queues.add_event(invoice.issued, position, :debt_arises(:invoice(invoice.id)))
+  }
+
+  for position, payment in account.payments.values() {
+    queues.add_event(payment.received, position, :payment_arrives(payment.id))
+  }
+
+  queues
+}
+
+fn Queues.add_event(edit self, date: Date, position: Int, take happening: Happening) {
+  @events.push(Event { date, position, happening }, happens_before)
+}
+
+fn happens_before(a: Event, b: Event) -> Bool { (a.date, a.position) < (b.date, b.position) }
+
+fn is_paid_before(a: OpenDebt, b: OpenDebt) -> Bool { a.rank < b.rank }
+
+// These settle the ties that the clerk's order leaves, ahead of the order of listing.
+const tie_breakers: List<Priority> = [:oldest_first, :invoices_first, :late_fees_first]
+
+fn rank_of(id: DebtId, debt: Debt, position: Int, pay_order: [Priority]) -> List<Int> {
+  var rank = (pay_order + tie_breakers).map(priority => sort_key(priority, id, debt))
+  rank.push(position)
+  rank
+}
+
+fn sort_key(priority: Priority, id: DebtId, debt: Debt) -> Int {
+  match priority {
+    :invoices_first => if id is :invoice(_) { 0 } else { 1 }
+    :late_fees_first => if id is :late_fee(_, _) { 0 } else { 1 }
+    :return_fees_first => if id is :return_fee(_) { 0 } else { 1 }
+    :oldest_first => debt.date.day_number()
+    :newest_first => -debt.date.day_number()
+    :earliest_due_first => debt.due.day_number()
+  }
+}
+
+// Applies the oldest money to the first debt in order, until the money or the debts run out.
+fn apply_money(edit books: Books, edit queues: Queues) {
+  while queues.unspent.first() is some(payment) and queues.open_debts.peek() is some(debt) {
+    books.apply(payment, debt.id)
+    is_spent = books.funds[payment].unapplied == 0
+    is_settled = books.debts[debt.id].owed == 0
+    if is_spent { _ = queues.unspent.pop_front() }
+    if is_settled { queues.open_debts.pop(is_paid_before) }
+  }
+}

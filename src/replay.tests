@@ -1,0 +1,61 @@
+import ./account { Invoice, Payment }
+import ./samples { day, invoice, payment }
+import ./terms { Terms }
+
+fn account_of(terms: Terms, invoices: [Invoice], payments: [Payment]) -> Account {
+  var account = Account.new(terms)
+  for each in invoices { account.add_invoice(each) }
+  for each in payments { account.add_payment(each) }
+  account
+}
+
+// Each application in order, as in "P pays A 10.00".
+fn flows(account: Account) -> List<Text> {
+  replay(account).applications.map(each => {
+    debt = match each.debt {
+      :invoice(id) => "{id}"
+      :late_fee(id, _) => "late fee on {id}"
+      :return_fee(id) => "return fee on {id}"
+    }
+
+    "{each.payment} pays {debt} {each.amount}"
+  })
+}
+
+fn first_paid(pay_order: [Priority]) -> Text {
+  invoices = [
+    invoice("new", 3, 10),
+    invoice("old", 1, 10),
+    Invoice { ..invoice("urgent", 2, 10), due: day(9) },
+  ]
+  flows(account_of(Terms { pay_order }, invoices, [payment("P", 5, 10)])).join(", ")
+}
+
+test "the clerk's order decides which debt is paid first" {
+  expect first_paid([]) == "P pays old 10.00"
+  expect first_paid([:oldest_first]) == "P pays old 10.00"
+  expect first_paid([:newest_first]) == "P pays new 10.00"
+  expect first_paid([:earliest_due_first]) == "P pays urgent 10.00"
+  expect first_paid([:late_fees_first, :newest_first, :oldest_first]) == "P pays new 10.00"
+}
+
+test "ties go to what was listed first" {
+  invoices = [invoice("B", 1, 10), invoice("A", 1, 10)]
+  payments = [payment("Q", 1, 15), payment("P", 1, 15)]
+  expect flows(account_of(Terms {}, invoices, payments))
+    == ["Q pays B 10.00", "Q pays A 5.00", "P pays A 5.00"]
+}
+
+test "spare money waits for the next invoice, and the oldest is spent first" {
+  account = account_of(Terms {}, [invoice("A", 9, 25)], [payment("Q", 2, 20), payment("P", 1, 20)])
+  expect flows(account) == ["P pays A 20.00", "Q pays A 5.00"]
+  expect replay(account).applications.all(each => each.date == day(9))
+}
+
+test "money isn't held back for an invoice that doesn't exist yet" {
+  invoices = [invoice("A", 1, 10), invoice("B", 3, 10)]
+  account = account_of(Terms { pay_order: [:newest_first] }, invoices, [payment("P", 2, 10)])
+  expect flows(account) == ["P pays A 10.00"]
+}
+
+expect flows(account_of(Terms {}, [], [])).is_empty()
