@@ -1,18 +1,31 @@
 // What the clerk supplies about one customer.
 import json { Json }
 import time { Date }
-import ./money { Positive }
+import ./money { Percent, Positive }
 import ./terms { Terms }
 
 pub type InvoiceId = distinct Text
 pub type PaymentId = distinct Text
 
-pub data Invoice is Json { id: InvoiceId, issued: Date, due: Date, amount: Positive }
-  where issued <= due, "an invoice can't be due before it's issued"
+// The customer may keep `percent` of the invoice by paying the rest on or before `deadline`.
+pub data Discount is Json { percent: Percent, deadline: Date }
+
+pub data Invoice is Json {
+  id: InvoiceId,
+  issued: Date,
+  due: Date,
+  amount: Positive,
+  discount: Discount? = none,
+}
 
 pub data Payment is Json { id: PaymentId, received: Date, amount: Positive }
 
-pub type Problem = invoice_differs(InvoiceId) | payment_differs(PaymentId)
+pub type Problem =
+  | invoice_differs(InvoiceId)
+  | payment_differs(PaymentId)
+  | due_before_issued(InvoiceId)
+  | deadline_before_issued(InvoiceId)
+  | nothing_left_to_pay(InvoiceId)
 
 // Invoices and payments are kept in the order in which they were added, which breaks ties.
 pub type Account {
@@ -25,8 +38,20 @@ pub fn Account.new(terms: Terms) -> Account { Account { terms } }
 
 // Adding the same invoice again does nothing. Another with the same id is refused.
 pub fn Account.add_invoice(edit self, invoice: Invoice) {
+  check_invoice(invoice)
   known = @invoices.get_or_insert(invoice.id, invoice)
   if known != invoice { fail Problem.invoice_differs(invoice.id) }
+}
+
+fn check_invoice(invoice: Invoice) {
+  if invoice.due < invoice.issued { fail Problem.due_before_issued(invoice.id) }
+  discount = invoice.discount else return
+  if discount.deadline < invoice.issued { fail Problem.deadline_before_issued(invoice.id) }
+
+  // No payment could earn such a discount, since there would be nothing to pay.
+  if money.percent_of(invoice.amount, discount.percent) == invoice.amount {
+    fail Problem.nothing_left_to_pay(invoice.id)
+  }
 }
 
 // Adding the same payment again does nothing. Another with the same id is refused.

@@ -1,4 +1,4 @@
-import ./samples { invoice, payment }
+import ./samples { day, invoice, payment }
 
 test "an invoice that's added twice counts once, and its id can't be reused" {
   var account = Account.new(Terms {})
@@ -14,4 +14,21 @@ test "a payment that's added twice counts once, and its id can't be reused" {
   account.add_payment(payment("P", 1, 100))
   expect account.add_payment(payment("P", 2, 100)) fails :payment_differs("P")
   expect account.payments.values() == [payment("P", 1, 100)]
+}
+
+test "an invoice that contradicts itself is refused" {
+  var account = Account.new(Terms {})
+  plain = invoice("A", 5, 0.01)
+  expired = Discount { percent: 2, deadline: day(4) }
+  rounds_to_all = Discount { percent: 50, deadline: day(5) }
+  expect account.add_invoice(Invoice { ..plain, due: day(4) }) fails :due_before_issued("A")
+  expect account.add_invoice(Invoice { ..plain, discount: expired }) fails :deadline_before_issued(
+    "A"
+  )
+  expect account.add_invoice(Invoice {
+    ..plain,
+    discount: rounds_to_all,
+  }) fails :nothing_left_to_pay("A")
+
+  expect account.invoices.is_empty()
 }

@@ -10,14 +10,20 @@ pub type DebtId =
   | late_fee(invoice: InvoiceId, date: Date)
   | return_fee(PaymentId)
 
+// `amount` is taken off a debt if the rest is paid on or before `deadline`.
+pub data Offer { deadline: Date, amount: NonNegative }
+
 // Something that the customer has to pay.
-pub data Debt { date: Date, due: Date, amount: Positive }
+pub data Debt { date: Date, due: Date, amount: Positive, offer: Offer? = none }
+  where if offer is some(offered) { offered.amount < amount } else { true }
 
 // Money from one payment that went to one debt.
 pub data Application { payment: PaymentId, debt: DebtId, date: Date, amount: Positive }
 
 pub data Funds { payment: Payment, unapplied: NonNegative }
-pub data Standing { debt: Debt, owed: NonNegative }
+
+// `last_change` is the date of the debt's latest application, or its own date until it has one.
+pub data Standing { debt: Debt, discount: NonNegative, owed: NonNegative, last_change: Date }
 
 pub spec fn applied_from(applications: [Application], payment: PaymentId) -> Int {
   applications.sum(each => if each.payment == payment { each.amount.units } else { 0 })
@@ -25,6 +31,20 @@ pub spec fn applied_from(applications: [Application], payment: PaymentId) -> Int
 
 pub spec fn applied_to(applications: [Application], debt: DebtId) -> Int {
   applications.sum(each => if each.debt == debt { each.amount.units } else { 0 })
+}
+
+pub spec fn applied_by(applications: [Application], debt: DebtId, deadline: Date) -> Int {
+  applications.sum(each => {
+    if each.debt == debt and each.date <= deadline { each.amount.units } else { 0 }
+  })
+}
+
+// The discount that the applications entitle the customer to, in cents.
+pub spec fn discount_earned(applications: [Application], id: DebtId, debt: Debt) -> Int {
+  offer = debt.offer else return 0
+  is_covered =
+    applied_by(applications, id, offer.deadline) + offer.amount.units >= debt.amount.units
+  if is_covered { offer.amount.units } else { 0 }
 }
 
 pub type Books {
@@ -35,14 +55,33 @@ pub type Books {
   // Money only goes from a payment in these books to a debt in them.
   claim every each in @applications { @funds.has(each.payment) and @debts.has(each.debt) }
 
+  // Money counts from the day that it arrived, or from the debt's date if it was there first.
+  claim every each in @applications {
+    each.date == max(@funds[each.payment].payment.received, @debts[each.debt].debt.date)
+  }
+
   // Each payment's applied and unapplied cents add up to its amount.
   claim every id, funds in @funds {
     applied_from(@applications, id) + funds.unapplied.units == funds.payment.amount.units
   }
 
-  // No debt is overpaid, and what's owed on it is exactly what hasn't been paid.
+  // No debt is overpaid, and what's owed on it is exactly what hasn't been paid or discounted.
   claim every id, standing in @debts {
-    applied_to(@applications, id) + standing.owed.units == standing.debt.amount.units
+    applied_to(@applications, id) + standing.discount.units + standing.owed.units
+      == standing.debt.amount.units
+  }
+
+  // A discount is given if, and only if, money covered the rest of the debt by its deadline.
+  claim every id, standing in @debts {
+    standing.discount.units == discount_earned(@applications, id, standing.debt)
+  }
+
+  // These two facts let `apply` keep that rule without searching the applications.
+  claim every _, standing in @debts { standing.discount == 0 or standing.owed == 0 }
+  claim every id, standing in @debts {
+    if standing.debt.offer is some(offer) and standing.last_change <= offer.deadline {
+      applied_by(@applications, id, offer.deadline) == applied_to(@applications, id)
+    }
   }
 
 pub fn Books.new() -> Books { Books {} }
@@ -56,19 +95,34 @@ pub fn Books.receive(edit self, payment: Payment) {
 pub fn Books.charge(edit self, id: DebtId, debt: Debt) {
   require not @debts.has(id)
 
-  @debts[id] = Standing { debt, owed: debt.amount }
+  @debts[id] = Standing { debt, discount: 0, owed: debt.amount, last_change: debt.date }
 }
 
-// Pays as much of the debt as the payment can, on the first day that both exist.
+// Pays as much of the debt as the payment can, on the first day that both exist. Calls for one debt
+// have to come in order of date.
 pub fn Books.apply(edit self, payment: PaymentId, debt: DebtId) {
   require @funds.has(payment) and @funds[payment].unapplied > 0
   require @debts.has(debt) and @debts[debt].owed > 0
+  require max(@funds[payment].payment.received, @debts[debt].debt.date) >= @debts[debt].last_change
 
   edit funds = @funds[payment]
   edit standing = @debts[debt]
   date = max(funds.payment.received, standing.debt.date)
-  amount = min(funds.unapplied, standing.owed)
+  discount = discount_for(standing, funds.unapplied, date)
+  amount = min(funds.unapplied, standing.owed - discount)
   funds.unapplied -= amount
-  standing.owed -= amount
+  standing.owed -= amount + discount
+  standing.discount = discount
+  standing.last_change = date
   @applications.push(Application { payment, debt, date, amount })
+}
+
+// A discount is all or nothing, so paying part of a debt early earns none of it.
+fn discount_for(standing: Standing, available: Money, date: Date) -> NonNegative {
+  offer = standing.debt.offer else return 0
+  if date <= offer.deadline and available >= standing.owed - offer.amount {
+    offer.amount
+  } else {
+    0
+  }
 }

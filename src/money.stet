@@ -4,7 +4,7 @@ pub type Money = Decimal(2)
 pub type NonNegative = Money where it >= 0, "can't be negative"
 pub type Positive = Money where it > 0, "must be more than 0"
 
-type Rate = Decimal(4)
+pub type Rate = Decimal(4)
 pub type Percent = Rate where 0 <= it <= 100, "must be 0 to 100"
 
 const units_in_100_percent = 1_000_000

@@ -1,7 +1,8 @@
 // Works out the books from an account's whole history, one day at a time.
 import time { Date }
-import ./account { Account, PaymentId }
-import ./books { Books, Debt, DebtId }
+import ./account { Account, Invoice, PaymentId }
+import ./books { Books, Debt, DebtId, Offer }
+import ./money
 import ./terms { Priority }
 
 type Happening = payment_arrives(PaymentId) | debt_arises(DebtId)
@@ -40,15 +41,17 @@ pub fn replay(account: Account) -> Books {
 fn opening_books(account: Account) -> Books {
   var books = Books.new()
   for _, payment in account.payments { books.receive(payment) }
-  for id, invoice in account.invoices {
-    books.charge(:invoice(id), Debt {
-      date: invoice.issued,
-      due: invoice.due,
-      amount: invoice.amount,
-    })
-  }
-
+  for id, invoice in account.invoices { books.charge(:invoice(id), debt_for(invoice)) }
   books
+}
+
+fn debt_for(invoice: Invoice) -> Debt {
+  offer = invoice.discount.map(discount => Offer {
+    deadline: discount.deadline,
+    amount: money.percent_of(invoice.amount, discount.percent),
+  })
+
+  Debt { date: invoice.issued, due: invoice.due, amount: invoice.amount, offer }
 }
 
 fn schedule(account: Account) -> Queues {

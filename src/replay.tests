@@ -1,5 +1,5 @@
-import ./account { Invoice, Payment }
-import ./samples { day, invoice, payment }
+import ./account { Payment }
+import ./samples { day, discounted, invoice, payment }
 import ./terms { Terms }
 
 fn account_of(terms: Terms, invoices: [Invoice], payments: [Payment]) -> Account {
@@ -59,3 +59,24 @@ test "money isn't held back for an invoice that doesn't exist yet" {
 }
 
 expect flows(account_of(Terms {}, [], [])).is_empty()
+
+// The discount and what's still owed on an invoice for 100.00, with 2% off until day 11.
+fn discount_and_owed(payments: [Payment]) -> Text {
+  books = replay(account_of(Terms {}, [discounted("A", 1, 100)], payments))
+  standing = books.debts[:invoice("A")]
+  "{standing.discount} off, {standing.owed} owed"
+}
+
+test "a discount takes the whole of the rest, by the end of its last day" {
+  expect discount_and_owed([payment("P", 11, 98)]) == "2.00 off, 0.00 owed"
+  expect discount_and_owed([payment("P", 12, 98)]) == "0.00 off, 2.00 owed"
+  expect discount_and_owed([payment("P", 11, 97.99)]) == "0.00 off, 2.01 owed"
+  expect discount_and_owed([payment("P", 2, 50), payment("Q", 11, 48)]) == "2.00 off, 0.00 owed"
+  expect discount_and_owed([payment("P", 2, 50), payment("Q", 12, 48)]) == "0.00 off, 2.00 owed"
+}
+
+test "money that came before the invoice earns its discount, and keeps the difference" {
+  account = account_of(Terms {}, [discounted("A", 5, 100)], [payment("P", 1, 100)])
+  expect flows(account) == ["P pays A 98.00"]
+  expect replay(account).funds["P"].unapplied == 2
+}

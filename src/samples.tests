@@ -1,6 +1,6 @@
 // Short ways for tests to write their inputs.
 import time { Date }
-import ./account { Invoice, InvoiceId, Payment, PaymentId }
+import ./account { Discount, Invoice, InvoiceId, Payment, PaymentId }
 import ./money { Positive }
 
 // Day 1 is 2025-01-01.
@@ -11,6 +11,14 @@ pub fn day(number: Int) -> Date {
 // An invoice that's due 30 days after it's issued.
 pub fn invoice(id: InvoiceId, issued: Int, amount: Positive) -> Invoice {
   Invoice { id, issued: day(issued), due: day(issued + 30), amount }
+}
+
+// The same, with 2% off if it's paid within 10 days.
+pub fn discounted(id: InvoiceId, issued: Int, amount: Positive) -> Invoice {
+  Invoice {
+    ..invoice(id, issued, amount),
+    discount: Discount { percent: 2, deadline: day(issued + 10) },
+  }
 }
 
 pub fn payment(id: PaymentId, received: Int, amount: Positive) -> Payment {
