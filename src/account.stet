@@ -26,19 +26,30 @@ pub type Problem =
   | due_before_issued(InvoiceId)
   | deadline_before_issued(InvoiceId)
   | nothing_left_to_pay(InvoiceId)
+  | invoice_in_future(InvoiceId)
+  | payment_in_future(PaymentId)
+  | already_posted_through(Date)
 
+// Everything that's known up to the end of the day `as_of`.
 // Invoices and payments are kept in the order in which they were added, which breaks ties.
 pub type Account {
   pub readonly terms: Terms,
+  pub readonly as_of: Date,
   pub readonly invoices: Map<InvoiceId, Invoice> = Map(),
   pub readonly payments: Map<PaymentId, Payment> = Map(),
 }
 
-pub fn Account.new(terms: Terms) -> Account { Account { terms } }
+pub fn Account.new(terms: Terms, as_of: Date) -> Account { Account { terms, as_of } }
+
+pub fn Account.advance_to(edit self, date: Date) {
+  if date < @as_of { fail Problem.already_posted_through(@as_of) }
+  @as_of = date
+}
 
 // Adding the same invoice again does nothing. Another with the same id is refused.
 pub fn Account.add_invoice(edit self, invoice: Invoice) {
   check_invoice(invoice)
+  if invoice.issued > @as_of { fail Problem.invoice_in_future(invoice.id) }
   known = @invoices.get_or_insert(invoice.id, invoice)
   if known != invoice { fail Problem.invoice_differs(invoice.id) }
 }
@@ -56,6 +67,7 @@ fn check_invoice(invoice: Invoice) {
 
 // Adding the same payment again does nothing. Another with the same id is refused.
 pub fn Account.add_payment(edit self, payment: Payment) {
+  if payment.received > @as_of { fail Problem.payment_in_future(payment.id) }
   known = @payments.get_or_insert(payment.id, payment)
   if known != payment { fail Problem.payment_differs(payment.id) }
 }

@@ -1,7 +1,7 @@
 import ./samples { day, invoice, payment }
 
 test "an invoice that's added twice counts once, and its id can't be reused" {
-  var account = Account.new(Terms {})
+  var account = Account.new(Terms {}, day(100))
   account.add_invoice(invoice("A", 1, 100))
   account.add_invoice(invoice("A", 1, 100))
   expect account.add_invoice(invoice("A", 1, 101)) fails :invoice_differs("A")
@@ -9,7 +9,7 @@ test "an invoice that's added twice counts once, and its id can't be reused" {
 }
 
 test "a payment that's added twice counts once, and its id can't be reused" {
-  var account = Account.new(Terms {})
+  var account = Account.new(Terms {}, day(100))
   account.add_payment(payment("P", 1, 100))
   account.add_payment(payment("P", 1, 100))
   expect account.add_payment(payment("P", 2, 100)) fails :payment_differs("P")
@@ -17,7 +17,7 @@ test "a payment that's added twice counts once, and its id can't be reused" {
 }
 
 test "an invoice that contradicts itself is refused" {
-  var account = Account.new(Terms {})
+  var account = Account.new(Terms {}, day(100))
   plain = invoice("A", 5, 0.01)
   expired = Discount { percent: 2, deadline: day(4) }
   rounds_to_all = Discount { percent: 50, deadline: day(5) }
@@ -31,4 +31,14 @@ test "an invoice that contradicts itself is refused" {
   }) fails :nothing_left_to_pay("A")
 
   expect account.invoices.is_empty()
+}
+
+test "nothing is dated after the account, whose date never goes back" {
+  var account = Account.new(Terms {}, day(100))
+  expect account.add_invoice(invoice("A", 101, 1)) fails :invoice_in_future("A")
+  expect account.add_payment(payment("P", 101, 1)) fails :payment_in_future("P")
+  account.advance_to(day(101))
+  account.add_invoice(invoice("A", 101, 1))
+  account.add_payment(payment("P", 101, 1))
+  expect account.advance_to(day(100)) fails :already_posted_through(_)
 }

@@ -1,11 +1,11 @@
 // Works out the books from an account's whole history, one day at a time.
 import time { Date }
-import ./account { Account, Invoice, PaymentId }
+import ./account { Account, Invoice, InvoiceId, PaymentId }
 import ./books { Books, Debt, DebtId, Offer }
 import ./money
-import ./terms { Priority }
+import ./terms { LateFee, Priority }
 
-type Happening = payment_arrives(PaymentId) | debt_arises(DebtId)
+type Happening = payment_arrives(PaymentId) | debt_arises(DebtId) | late_fee_looms(InvoiceId)
 
 // `position` is where the clerk listed the invoice or payment that this is about.
 type Event { date: Date, position: Int, happening: Happening }
@@ -21,16 +21,19 @@ type Queues {
 
 pub fn replay(account: Account) -> Books {
   var books = opening_books(account), queues = schedule(account)
-  while queues.events.pop(happens_before) is some(event) {
+  while queues.events.pop(happens_before) is some(event) and event.date <= account.as_of {
     match event.happening {
       :payment_arrives(id) => queues.unspent.push_back(id)
       :debt_arises(id) => {
         rank = rank_of(id, books.debts[id].debt, event.position, account.terms.pay_order)
         queues.open_debts.push(OpenDebt { id, rank }, is_paid_before)
       }
+      :late_fee_looms(id) =>
+        assess_late_fee(edit books, edit queues, account.terms.late_fee, id, event)
     }
 
     // Money is applied at the end of the day, so that all of that day's debts compete for it.
+    // It also means that a late fee sees what was owed at the end of the day before.
     if queues.events.peek()?.date != event.date { apply_money(edit books, edit queues) }
   }
 
@@ -58,6 +61,9 @@ fn schedule(account: Account) -> Queues {
   var queues = Queues {}
   for position, invoice in account.invoices.values() {
     queues.add_event(invoice.issued, position, :debt_arises(:invoice(invoice.id)))
+    if account.terms.late_fee.first_date(invoice.due) is some(date) {
+      queues.add_event(date, position, :late_fee_looms(invoice.id))
+    }
   }
 
   for position, payment in account.payments.values() {
@@ -65,6 +71,23 @@ fn schedule(account: Account) -> Queues {
   }
 
   queues
+}
+
+fn assess_late_fee(
+  edit books: Books,
+  edit queues: Queues,
+  terms: LateFee,
+  invoice: InvoiceId,
+  event: Event,
+) {
+  // What's owed on an invoice only falls, so once it draws no fee, it never will.
+  amount = terms.amount_on(books.debts[:invoice(invoice)].owed) else return
+  fee = DebtId.late_fee(invoice, event.date)
+  books.charge(fee, Debt { date: event.date, due: event.date, amount })
+  queues.add_event(event.date, event.position, :debt_arises(fee))
+  if terms.next_date(event.date) is some(date) {
+    queues.add_event(date, event.position, :late_fee_looms(invoice))
+  }
 }
 
 fn Queues.add_event(edit self, date: Date, position: Int, take happening: Happening) {

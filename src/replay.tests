@@ -2,8 +2,9 @@ import ./account { Payment }
 import ./samples { day, discounted, invoice, payment }
 import ./terms { Terms }
 
+// An account as of day 100.
 fn account_of(terms: Terms, invoices: [Invoice], payments: [Payment]) -> Account {
-  var account = Account.new(terms)
+  var account = Account.new(terms, day(100))
   for each in invoices { account.add_invoice(each) }
   for each in payments { account.add_payment(each) }
   account
@@ -79,4 +80,38 @@ test "money that came before the invoice earns its discount, and keeps the diffe
   account = account_of(Terms {}, [discounted("A", 5, 100)], [payment("P", 1, 100)])
   expect flows(account) == ["P pays A 98.00"]
   expect replay(account).funds["P"].unapplied == 2
+}
+
+// The late fees on an invoice for 100.00 that's due on day 31, by the day that each is charged.
+fn late_fees(late_fee: LateFee, payments: [Payment]) -> List<Text> {
+  books = replay(account_of(Terms { late_fee }, [invoice("A", 1, 100)], payments))
+  books.debts.filter_map((id, standing) => {
+    :late_fee(_, date) = id else return none
+    "day {date.day_of_year()}: {standing.debt.amount}"
+  })
+}
+
+test "a late fee falls on the day after the grace period, on what was then unpaid" {
+  terms = LateFee { grace_days: 5, flat: 10, percent: 1.5 }
+  expect late_fees(terms, [payment("P", 36, 100)]).is_empty()
+  expect late_fees(terms, [payment("P", 37, 100)]) == ["day 37: 11.50"]
+  expect late_fees(terms, [payment("P", 36, 60)]) == ["day 37: 10.60"]
+}
+
+test "a late fee repeats until the invoice is settled, and draws no fee itself" {
+  terms = LateFee { percent: 10, repeat_days: 34 }
+  expect late_fees(terms, []) == ["day 32: 10.00", "day 66: 10.00", "day 100: 10.00"]
+  expect late_fees(terms, [payment("P", 40, 50), payment("Q", 99, 50)])
+    == ["day 32: 10.00", "day 66: 5.00"]
+}
+
+test "a date beyond the calendar never comes" {
+  expect late_fees(LateFee { flat: 1, grace_days: Int.max_value() }, []).is_empty()
+  expect late_fees(LateFee { flat: 1, repeat_days: Int.max_value() }, []) == ["day 32: 1.00"]
+}
+
+test "paying fees first can leave the invoice open" {
+  terms = Terms { pay_order: [:late_fees_first], late_fee: LateFee { flat: 10 } }
+  account = account_of(terms, [invoice("A", 1, 100)], [payment("P", 32, 100)])
+  expect flows(account) == ["P pays late fee on A 10.00", "P pays A 90.00"]
 }

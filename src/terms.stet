@@ -1,5 +1,7 @@
 // The terms that apply to a customer's whole account.
 import json { Json }
+import time { Date }
+import ./money { NonNegative, Percent, Positive }
 
 // One way to choose which of two debts is paid first.
 pub type Priority =
@@ -10,7 +12,36 @@ pub type Priority =
   | newest_first
   | earliest_due_first
 
+pub type GraceDays = Int where it >= 0, "can't be negative"
+pub type RepeatDays = Int where it >= 1, "must be at least 1"
+
+// A late fee is `flat` plus `percent` of what's unpaid on the invoice. By default there's none.
+pub data LateFee is Json {
+  grace_days: GraceDays = 0,
+  flat: NonNegative = 0,
+  percent: Percent = 0,
+  repeat_days: RepeatDays? = none,
+}
+
 pub data Terms is Json {
   // Each priority settles the ties that the earlier ones leave.
   pay_order: List<Priority> = [],
+  late_fee: LateFee = LateFee {},
+}
+
+// The day after the grace period ends, or none if that's beyond the calendar.
+pub fn LateFee.first_date(self, due: Date) -> Date? {
+  (try due.plus_days(@grace_days)).plus_days(1)
+}
+
+pub fn LateFee.next_date(self, previous: Date) -> Date? { previous.plus_days(try @repeat_days) }
+
+// Returns none if there's nothing to charge.
+pub fn LateFee.amount_on(self, unpaid: NonNegative) -> Positive? {
+  // A settled invoice never draws a fee, even a flat one.
+  claim if succeeds and unpaid == 0 { result is none }
+
+  if unpaid == 0 { return none }
+  fee = money.add(@flat, money.percent_of(unpaid, @percent))
+  if fee > 0 { fee } else { none }
 }
