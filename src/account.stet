@@ -18,7 +18,15 @@ pub data Invoice is Json {
   discount: Discount? = none,
 }
 
-pub data Payment is Json { id: PaymentId, received: Date, amount: Positive }
+pub data Payment is Json {
+  id: PaymentId,
+  received: Date,
+  amount: Positive,
+  redeposit_of: PaymentId? = none,  // The returned payment that this one presents again.
+}
+
+// The bank's notice that it sent a payment back unpaid.
+pub data Return is Json { payment: PaymentId, date: Date, bank_reason: Text? = none }
 
 pub type Problem =
   | invoice_differs(InvoiceId)
@@ -29,6 +37,10 @@ pub type Problem =
   | invoice_in_future(InvoiceId)
   | payment_in_future(PaymentId)
   | already_posted_through(Date)
+  | unknown_payment(PaymentId)
+  | already_returned(payment: PaymentId, date: Date)
+  | returned_before_received(PaymentId)
+  | bad_redeposit(PaymentId)
 
 // Everything that's known up to the end of the day `as_of`.
 // Invoices and payments are kept in the order in which they were added, which breaks ties.
@@ -37,6 +49,7 @@ pub type Account {
   pub readonly as_of: Date,
   pub readonly invoices: Map<InvoiceId, Invoice> = Map(),
   pub readonly payments: Map<PaymentId, Payment> = Map(),
+  pub readonly returns: Map<PaymentId, Return> = Map(),
 }
 
 pub fn Account.new(terms: Terms, as_of: Date) -> Account { Account { terms, as_of } }
@@ -68,6 +81,22 @@ fn check_invoice(invoice: Invoice) {
 // Adding the same payment again does nothing. Another with the same id is refused.
 pub fn Account.add_payment(edit self, payment: Payment) {
   if payment.received > @as_of { fail Problem.payment_in_future(payment.id) }
+  if not @is_first_deposit_or_follows_return(payment) { fail Problem.bad_redeposit(payment.id) }
   known = @payments.get_or_insert(payment.id, payment)
   if known != payment { fail Problem.payment_differs(payment.id) }
+}
+
+fn Account.is_first_deposit_or_follows_return(self, payment: Payment) -> Bool {
+  original = payment.redeposit_of else return true
+  @returns.get(original) is some(notice) and notice.date <= payment.received
+}
+
+// Moves the account on to the notice's date, if that's later.
+pub fn Account.add_return(edit self, notice: Return) {
+  id = notice.payment
+  payment = @payments.get(id) else fail Problem.unknown_payment(id)
+  if @returns.get(id) is some(earlier) { fail Problem.already_returned(id, earlier.date) }
+  if notice.date < payment.received { fail Problem.returned_before_received(id) }
+  @returns[id] = notice
+  @as_of = max(@as_of, notice.date)
 }

@@ -1,4 +1,4 @@
-import ./samples { day, invoice, payment }
+import ./samples { day, invoice, notice, payment }
 
 test "an invoice that's added twice counts once, and its id can't be reused" {
   var account = Account.new(Terms {}, day(100))
@@ -41,4 +41,24 @@ test "nothing is dated after the account, whose date never goes back" {
   account.add_invoice(invoice("A", 101, 1))
   account.add_payment(payment("P", 101, 1))
   expect account.advance_to(day(100)) fails :already_posted_through(_)
+}
+
+test "a payment can be returned once, after it was received" {
+  var account = Account.new(Terms {}, day(100))
+  account.add_payment(payment("P", 5, 1))
+  expect account.add_return(notice("Q", 5)) fails :unknown_payment("Q")
+  expect account.add_return(notice("P", 4)) fails :returned_before_received("P")
+  account.add_return(notice("P", 120))
+  expect account.add_return(notice("P", 130)) fails :already_returned("P", _)
+  expect account.as_of == day(120)
+}
+
+test "a redeposit has to follow a return" {
+  var account = Account.new(Terms {}, day(100))
+  account.add_payment(payment("P", 5, 1))
+  again = Payment { ..payment("P2", 9, 1), redeposit_of: "P" }
+  expect account.add_payment(again) fails :bad_redeposit("P2")
+  account.add_return(notice("P", 9))
+  expect account.add_payment(Payment { ..again, received: day(8) }) fails :bad_redeposit("P2")
+  account.add_payment(again)
 }

@@ -1,6 +1,6 @@
 // Works out the books from an account's whole history, one day at a time.
 import time { Date }
-import ./account { Account, Invoice, InvoiceId, PaymentId }
+import ./account { Account, Invoice, InvoiceId, Payment, PaymentId }
 import ./books { Books, Debt, DebtId, Offer }
 import ./money
 import ./terms { LateFee, Priority }
@@ -40,12 +40,23 @@ pub fn replay(account: Account) -> Books {
   books
 }
 
-// The books with every payment and invoice entered, and nothing applied yet.
+// The books with every good payment, invoice and return fee entered, and nothing applied yet.
 fn opening_books(account: Account) -> Books {
   var books = Books.new()
-  for _, payment in account.payments { books.receive(payment) }
+  for id, payment in account.payments {
+    if not account.returns.has(id) { books.receive(payment) }
+    if return_fee_for(account, payment) is some(fee) { books.charge(:return_fee(id), fee) }
+  }
+
   for id, invoice in account.invoices { books.charge(:invoice(id), debt_for(invoice)) }
   books
+}
+
+// A redeposit draws no fee, since the same check drew one when it first failed.
+fn return_fee_for(account: Account, payment: Payment) -> Debt? {
+  notice = try account.returns.get(payment.id)
+  if payment.redeposit_of is not none or account.terms.return_fee == 0 { return none }
+  Debt { date: notice.date, due: notice.date, amount: account.terms.return_fee }
 }
 
 fn debt_for(invoice: Invoice) -> Debt {
@@ -67,7 +78,13 @@ fn schedule(account: Account) -> Queues {
   }
 
   for position, payment in account.payments.values() {
-    queues.add_event(payment.received, position, :payment_arrives(payment.id))
+    if not account.returns.has(payment.id) {
+      queues.add_event(payment.received, position, :payment_arrives(payment.id))
+    }
+
+    if return_fee_for(account, payment) is some(fee) {
+      queues.add_event(fee.date, position, :debt_arises(:return_fee(payment.id)))
+    }
   }
 
   queues

@@ -1,5 +1,4 @@
-import ./account { Payment }
-import ./samples { day, discounted, invoice, payment }
+import ./samples { day, discounted, invoice, notice, payment }
 import ./terms { Terms }
 
 // An account as of day 100.
@@ -114,4 +113,24 @@ test "paying fees first can leave the invoice open" {
   terms = Terms { pay_order: [:late_fees_first], late_fee: LateFee { flat: 10 } }
   account = account_of(terms, [invoice("A", 1, 100)], [payment("P", 32, 100)])
   expect flows(account) == ["P pays late fee on A 10.00", "P pays A 90.00"]
+}
+
+test "a returned payment pays nothing, and later money takes its place" {
+  invoices = [invoice("A", 1, 100), invoice("B", 2, 100)]
+  payments = [payment("P", 3, 100), payment("Q", 4, 100), payment("R", 20, 100)]
+  var account =
+    account_of(Terms { pay_order: [:return_fees_first], return_fee: 25 }, invoices, payments)
+  expect flows(account) == ["P pays A 100.00", "Q pays B 100.00"]
+
+  // Q came before the return, so it can't go to the fee.
+  account.add_return(notice("P", 10))
+  expect flows(account) == ["Q pays A 100.00", "R pays return fee on P 25.00", "R pays B 75.00"]
+}
+
+test "a check that fails again when it's redeposited draws no second fee" {
+  var account = account_of(Terms { return_fee: 25 }, [], [payment("P", 1, 100)])
+  account.add_return(notice("P", 5))
+  account.add_payment(Payment { ..payment("P2", 6, 100), redeposit_of: "P" })
+  account.add_return(notice("P2", 9))
+  expect replay(account).debts.keys() == [:return_fee("P")]
 }

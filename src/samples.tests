@@ -1,6 +1,6 @@
 // Short ways for tests to write their inputs.
 import time { Date }
-import ./account { Discount, Invoice, InvoiceId, Payment, PaymentId }
+import ./account { Discount, Invoice, InvoiceId, Payment, PaymentId, Return }
 import ./money { Positive }
 
 // Day 1 is 2025-01-01.
@@ -24,3 +24,5 @@ pub fn discounted(id: InvoiceId, issued: Int, amount: Positive) -> Invoice {
 pub fn payment(id: PaymentId, received: Int, amount: Positive) -> Payment {
   Payment { id, received: day(received), amount }
 }
+
+pub fn notice(id: PaymentId, date: Int) -> Return { Return { payment: id, date: day(date) } }

@@ -27,6 +27,7 @@ pub data Terms is Json {
   // Each priority settles the ties that the earlier ones leave.
   pay_order: List<Priority> = [],
   late_fee: LateFee = LateFee {},
+  return_fee: NonNegative = 0,
 }
 
 // The day after the grace period ends, or none if that's beyond the calendar.
