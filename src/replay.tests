@@ -1,3 +1,5 @@
+import ./model { Story }
+import ./stories
 import ./samples { day, discounted, invoice, notice, payment }
 import ./terms { Terms }
 
@@ -133,4 +135,12 @@ test "a check that fails again when it's redeposited draws no second fee" {
   account.add_payment(Payment { ..payment("P2", 6, 100), redeposit_of: "P" })
   account.add_return(notice("P2", 9))
   expect replay(account).debts.keys() == [:return_fee("P")]
+}
+
+test "the books match a plain model" (story: Story) {
+  var account = Account.new(stories.terms_of(story), day(model.last_day))
+  for each in stories.invoices_of(story) { account.add_invoice(each) }
+  for each in stories.payments_of(story) { account.add_payment(each) }
+  for each in stories.returns_of(story) { account.add_return(each) }
+  expect stories.lines_of(replay(account)) == model.outcome(story)
 }
