@@ -51,6 +51,7 @@ pub type Account {
   pub readonly payments: Map<PaymentId, Payment> = Map(),
   pub readonly returns: Map<PaymentId, Return> = Map(),
 }
+  claim every id, payment in @payments { payment.id == id }
 
 pub fn Account.new(terms: Terms, as_of: Date) -> Account { Account { terms, as_of } }
 

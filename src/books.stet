@@ -84,6 +84,12 @@ pub type Books {
     }
   }
 
+// Both books hold the same payments and debts, however much of each is left.
+pub spec fn same_entries(a: Books, b: Books) -> Bool {
+  every id: PaymentId { a.funds.get(id)?.payment == b.funds.get(id)?.payment }
+    and every id: DebtId { a.debts.get(id)?.debt == b.debts.get(id)?.debt }
+}
+
 pub fn Books.new() -> Books { Books {} }
 
 pub fn Books.receive(edit self, payment: Payment) {
@@ -104,6 +110,8 @@ pub fn Books.apply(edit self, payment: PaymentId, debt: DebtId) {
   require @funds.has(payment) and @funds[payment].unapplied > 0
   require @debts.has(debt) and @debts[debt].owed > 0
   require max(@funds[payment].payment.received, @debts[debt].debt.date) >= @debts[debt].last_change
+
+  claim same_entries(self, old self)
 
   edit funds = @funds[payment]
   edit standing = @debts[debt]

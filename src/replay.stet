@@ -1,7 +1,7 @@
 // Works out the books from an account's whole history, one day at a time.
 import time { Date }
 import ./account { Account, Invoice, InvoiceId, Payment, PaymentId }
-import ./books { Books, Debt, DebtId, Offer }
+import ./books { Books, Debt, DebtId, Offer, same_entries }
 import ./money
 import ./terms { LateFee, Priority }
 
@@ -19,9 +19,52 @@ type Queues {
   unspent: Deque<PaymentId> = Deque(),  // Oldest first.
 }
 
+// The books hold every good payment as it was received, and no other.
+spec fn has_good_payments(books: Books, account: Account) -> Bool {
+  every id: PaymentId {
+    books.funds.get(id)?.payment
+      == if account.returns.has(id) { none } else { account.payments.get(id) }
+  }
+}
+
+spec fn is_debt_of(debt: Debt, invoice: Invoice) -> Bool {
+  debt.date == invoice.issued
+    and debt.amount == invoice.amount
+    and debt.offer?.deadline == invoice.discount?.deadline
+}
+
+// The books hold every invoice, with its own amount and its discount's own deadline.
+spec fn has_invoices(books: Books, account: Account) -> Bool {
+  every id, invoice in account.invoices {
+    books.debts.get(:invoice(id)) is some(standing) and is_debt_of(standing.debt, invoice)
+  }
+}
+
+// Only the first deposit of a returned payment has a return fee, and it's the agreed amount.
+spec fn has_fair_return_fees(books: Books, account: Account) -> Bool {
+  every id: PaymentId {
+    if books.debts.get(:return_fee(id)) is some(fee) {
+      account.returns.has(id)
+        and fee.debt.amount == account.terms.return_fee
+        and account.payments.get(id) is some(payment)
+        and payment.redeposit_of is none
+    }
+  }
+}
+
+spec fn agrees_with(books: Books, account: Account) -> Bool {
+  has_good_payments(books, account)
+    and has_invoices(books, account)
+    and has_fair_return_fees(books, account)
+}
+
 pub fn replay(account: Account) -> Books {
+  claim if succeeds { agrees_with(result, account) }
+
   var books = opening_books(account), queues = schedule(account)
   while queues.events.pop(happens_before) is some(event) and event.date <= account.as_of {
+    invariant agrees_with(books, account)
+
     match event.happening {
       :payment_arrives(id) => queues.unspent.push_back(id)
       :debt_arises(id) => {
@@ -42,13 +85,33 @@ pub fn replay(account: Account) -> Books {
 
 // The books with every good payment, invoice and return fee entered, and nothing applied yet.
 fn opening_books(account: Account) -> Books {
+  claim agrees_with(result, account)
+
   var books = Books.new()
   for id, payment in account.payments {
+    invariant every other: PaymentId {
+      is_left_out = _rest.has(other) or account.returns.has(other)
+      books.funds.get(other)?.payment
+        == if is_left_out { none } else { account.payments.get(other) }
+    }
+
+    invariant has_fair_return_fees(books, account)
+
     if not account.returns.has(id) { books.receive(payment) }
     if return_fee_for(account, payment) is some(fee) { books.charge(:return_fee(id), fee) }
   }
 
-  for id, invoice in account.invoices { books.charge(:invoice(id), debt_for(invoice)) }
+  for id, invoice in account.invoices {
+    invariant has_good_payments(books, account) and has_fair_return_fees(books, account)
+    invariant every other, entered in account.invoices {
+      _rest.has(other)
+        or (books.debts.get(:invoice(other)) is some(standing)
+          and is_debt_of(standing.debt, entered))
+    }
+
+    books.charge(:invoice(id), debt_for(invoice))
+  }
+
   books
 }
 
@@ -60,6 +123,8 @@ fn return_fee_for(account: Account, payment: Payment) -> Debt? {
 }
 
 fn debt_for(invoice: Invoice) -> Debt {
+  claim is_debt_of(result, invoice)
+
   offer = invoice.discount.map(discount => Offer {
     deadline: discount.deadline,
     amount: money.percent_of(invoice.amount, discount.percent),
@@ -97,6 +162,11 @@ fn assess_late_fee(
   invoice: InvoiceId,
   event: Event,
 ) {
+  claim identical(books.funds, (old books).funds)
+  claim every id: DebtId {
+    id is :late_fee(_, _) or books.debts.get(id) == (old books).debts.get(id)
+  }
+
   // What's owed on an invoice only falls, so once it draws no fee, it never will.
   amount = terms.amount_on(books.debts[:invoice(invoice)].owed) else return
   fee = DebtId.late_fee(invoice, event.date)
@@ -137,7 +207,11 @@ fn sort_key(priority: Priority, id: DebtId, debt: Debt) -> Int {
 
 // Applies the oldest money to the first debt in order, until the money or the debts run out.
 fn apply_money(edit books: Books, edit queues: Queues) {
+  claim same_entries(books, old books)
+
   while queues.unspent.first() is some(payment) and queues.open_debts.peek() is some(debt) {
+    invariant same_entries(books, old books)
+
     books.apply(payment, debt.id)
     is_spent = books.funds[payment].unapplied == 0
     is_settled = books.debts[debt.id].owed == 0
