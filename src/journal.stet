@@ -1,0 +1,107 @@
+// The entries that have been issued. They never change: a wrong one is reversed by a new entry.
+import time { Date }
+import ./account { PaymentId }
+import ./money { Positive }
+import ./postings { Item, Posting, Postings }
+
+pub data Entry {
+  number: Int,  // Counts from 1.
+  issued: Date,
+  item: Item,
+  date: Date,  // When the item took effect.
+  amount: Positive,
+  reverses: Int? = none,  // The number of the entry that this one cancels in full.
+  after_return_of: PaymentId? = none,
+}
+
+// When and why entries are being issued.
+pub data Occasion { issued: Date, after_return_of: PaymentId? = none }
+
+// An entry that hasn't been reversed.
+data Live { number: Int, posting: Posting }
+
+// What the entries for an item add up to, in cents.
+pub spec fn net_cents(entries: [Entry], item: Item) -> Int {
+  entries.sum(entry => {
+    if entry.item != item {
+      0
+    } else if entry.reverses is none {
+      entry.amount.units
+    } else {
+      -entry.amount.units
+    }
+  })
+}
+
+pub type Journal { pub readonly entries: List<Entry> = [], live: Map<Item, Live> = Map() }
+  // Once reversals are taken off, all that's left for an item is its one live entry, if any.
+  claim every item: Item {
+    net_cents(@entries, item) == (@live.get(item)?.posting.amount.units else 0)
+  }
+
+  // An issued entry is never changed or removed.
+  claim every method { extends(@entries, old @entries) }
+
+pub spec fn extends(entries: [Entry], earlier: [Entry]) -> Bool {
+  entries.size >= earlier.size and entries[..earlier.size] == earlier
+}
+
+pub fn Journal.new() -> Journal { Journal {} }
+
+// Reverses each live entry that isn't wanted, and then issues what's missing.
+pub fn Journal.correct(edit self, wanted: Postings, occasion: Occasion) {
+  claim every item: Item {
+    net_cents(@entries, item) == (wanted.get(item)?.amount.units else 0)
+  }
+
+  @reverse_unwanted(wanted, occasion)
+  for item, posting in wanted {
+    invariant extends(@entries, old @entries)
+    invariant every other, live in @live { wanted.get(other) == live.posting }
+    invariant every other, _ in wanted { _rest.has(other) or @live.has(other) }
+
+    if not @live.has(item) { @issue(item, posting, occasion) }
+  }
+}
+
+fn Journal.reverse_unwanted(edit self, wanted: Postings, occasion: Occasion) {
+  claim every item, live in @live { wanted.get(item) == live.posting }
+
+  // These are in the order in which they were issued.
+  items = @live.keys().sorted_by(item => @live[item].number)
+  for at, item in items {
+    invariant extends(@entries, old @entries)
+    invariant every other, live in @live {
+      items[at..].has(other) or wanted.get(other) == live.posting
+    }
+
+    if wanted.get(item) != @live[item].posting { @reverse(item, occasion) }
+  }
+}
+
+fn Journal.issue(edit self, item: Item, posting: Posting, occasion: Occasion) {
+  require not @live.has(item)
+
+  entry = next_entry(@entries, item, posting, occasion)
+  @live[item] = Live { number: entry.number, posting }
+  @entries.push(entry)
+}
+
+fn Journal.reverse(edit self, item: Item, occasion: Occasion) {
+  live = @live.swap_remove(item) else panic("only a live entry is reversed")
+  @entries.push(Entry {
+    ..next_entry(@entries, item, live.posting, occasion),
+    reverses: live.number,
+  })
+}
+
+fn next_entry(entries: [Entry], item: Item, posting: Posting, occasion: Occasion) -> Entry {
+  Entry {
+    number: entries.size + 1,
+    issued: occasion.issued,
+    item,
+    date: posting.date,
+    amount: posting.amount,
+    after_return_of: occasion.after_return_of,
+  }
+}

@@ -1,0 +1,28 @@
+import ./samples { day }
+
+fn receipts(amounts: [(PaymentId, Positive)]) -> Postings {
+  Map.of(amounts, ((id, amount)) => (Item.receipt(id), Posting { date: day(1), amount }))
+}
+
+test "only what changed is reversed and issued again" {
+  var journal = Journal.new()
+  journal.correct(receipts([("gone", 1), ("same", 2), ("changed", 3)]), Occasion { issued: day(2) })
+  journal.correct(receipts([("new", 4), ("same", 2), ("changed", 5)]), Occasion { issued: day(3) })
+  expect journal.entries.map(entry => (entry.number, entry.amount.units, entry.reverses else 0))
+    == [(1, 100, 0), (2, 200, 0), (3, 300, 0), (4, 100, 1), (5, 300, 3), (6, 400, 0), (7, 500, 0)]
+}
+
+test "an item that comes back gets a new entry, and nothing is reversed twice" {
+  var journal = Journal.new()
+  for wanted in [
+    receipts([("P", 1)]),
+    receipts([]),
+    receipts([]),
+    receipts([("P", 1)]),
+    receipts([]),
+  ] {
+    journal.correct(wanted, Occasion { issued: day(2) })
+  }
+
+  expect journal.entries.map(entry => entry.reverses else 0) == [0, 1, 0, 3]
+}
