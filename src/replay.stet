@@ -52,7 +52,7 @@ spec fn has_fair_return_fees(books: Books, account: Account) -> Bool {
   }
 }
 
-spec fn agrees_with(books: Books, account: Account) -> Bool {
+pub spec fn agrees_with(books: Books, account: Account) -> Bool {
   has_good_payments(books, account)
     and has_invoices(books, account)
     and has_fair_return_fees(books, account)

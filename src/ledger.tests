@@ -1,0 +1,130 @@
+import ./model { Story }
+import ./money { Money, TooLarge }
+import ./postings { Item }
+import ./samples { day, discounted, invoice, notice, payment }
+import ./stories
+import ./terms { LateFee }
+
+// P pays A in time for its discount, Q does the same for B, and R pays C.
+fn three_invoices() -> Ledger {
+  var ledger = Ledger.new(Terms { late_fee: LateFee { percent: 1 }, return_fee: 25 }, day(1))
+  invoices = [discounted("A", 1, 100), discounted("B", 15, 100), invoice("C", 20, 100)]
+  payments = [payment("P", 10, 98), payment("Q", 24, 98), payment("R", 48, 100)]
+  _ = ledger.post(invoices, payments, day(55))
+  ledger
+}
+
+test "a return loses two discounts and makes three invoices late" {
+  var ledger = three_invoices()
+  report = ledger.return_payment(notice("P", 55))
+  expect report.before.owed == 0 and report.after.owed == 129.02
+  expect report.after.debts.map(each => {
+    "{stories.name_of(each.debt)}: {each.paid} paid, {each.owed} owed, {each.days_overdue} days"
+  })
+    == [
+      "A: 100.00 paid, 0.00 owed, 0 days",
+      "B: 98.00 paid, 2.00 owed, 10 days",
+      "C: 0.00 paid, 100.00 owed, 5 days",
+      "A late 32: 0.00 paid, 0.02 owed, 23 days",
+      "B late 46: 0.00 paid, 1.00 owed, 9 days",
+      "C late 51: 0.00 paid, 1.00 owed, 4 days",
+      "P fee: 0.00 paid, 25.00 owed, 0 days",
+    ]
+  expect report.entries.all(entry => entry.after_return_of == "P" and entry.issued == day(55))
+}
+
+test "posting the same things again issues nothing" {
+  var ledger = three_invoices()
+  _ = ledger.return_payment(notice("P", 55))
+  again = ledger.post(ledger.account.invoices.values(), ledger.account.payments.values(), day(55))
+  expect again.entries.is_empty() and again.before == again.after
+}
+
+test "a total that's too large is refused" {
+  var ledger = Ledger.new(Terms {}, day(1))
+  most = Money.units(Int.max_value())
+  expect ledger.post([invoice("A", 1, most), invoice("B", 1, 0.01)], [], day(1)) fails TooLarge {}
+  expect ledger.post([], [payment("P", 1, most), payment("Q", 1, 0.01)], day(1)) fails TooLarge {}
+  expect ledger.post([invoice("A", 1, most)], [], day(1)).after.owed == most
+}
+
+// Checks the rules from the entries alone, as an auditor would.
+fn audit(ledger: Ledger) {
+  entries = ledger.journal.entries
+  var net = Map<Item, Int>()
+  for entry in entries {
+    if entry.reverses is some(number) {
+      original = entries[number - 1]
+      expect number < entry.number and original.reverses is none
+      expect (original.item, original.date, original.amount)
+        == (entry.item, entry.date, entry.amount)
+    }
+
+    net.get_or_insert(entry.item, 0) += if entry.reverses is none {
+      entry.amount.units
+    } else {
+      -entry.amount.units
+    }
+  }
+
+  for each in ledger.balances.payments {
+    applied = net
+      .map((item, cents) => if item is :application(id, _) and id == each.payment {
+        cents
+      } else {
+        0
+      })
+      .sum()
+    received = net.get(:receipt(each.payment)) else 0
+    expect received == if each.returned is none { each.amount.units } else { 0 }
+    expect applied == each.applied.units and applied + each.unapplied.units == received
+    fees = entries.count(entry => entry.item == :debt(:return_fee(each.payment)))
+    expect fees
+      == if each.returned is not none and ledger.account.terms.return_fee > 0 { 1 } else { 0 }
+  }
+
+  for each in ledger.balances.debts {
+    paid = net
+      .map((item, cents) => if item is :application(_, id) and id == each.debt { cents } else { 0 })
+      .sum()
+    discount = if each.debt is :invoice(id) { net.get(:discount(id)) else 0 } else { 0 }
+    expect paid == each.paid.units and discount == each.discount.units
+    expect net[:debt(each.debt)] == paid + discount + each.owed.units
+  }
+
+  balance = net.map((item, cents) => match item {
+    :debt(_) => cents
+    :receipt(_) | :discount(_) => -cents
+    :application(_, _) => 0
+  })
+
+  expect balance.sum() == ledger.balances.owed.units - ledger.balances.unapplied.units
+}
+
+// The invoices are posted first, then the payments, which are thus late, and then each return.
+fn play(story: Story, after_each: fn(Ledger, Report)) -> Ledger {
+  var ledger = Ledger.new(stories.terms_of(story), day(1))
+  billed = ledger.post(stories.invoices_of(story), [], day(15))
+  after_each(ledger, billed)
+  paid = ledger.post([], stories.payments_of(story), day(15))
+  after_each(ledger, paid)
+  for each in stories.returns_of(story) {
+    unwound = ledger.return_payment(each)
+    after_each(ledger, unwound)
+  }
+
+  closed = ledger.post([], [], day(model.last_day))
+  after_each(ledger, closed)
+  ledger
+}
+
+test "the entries pass an audit after each call, and end up matching the model" (story: Story) {
+  var reported = List<Entry>()
+  ledger = play(story, (now, report) => {
+    reported.extend(report.entries)
+    expect reported == now.journal.entries
+    audit(now)
+  })
+
+  expect stories.lines_of(ledger.books) == model.outcome(story)
+}
