@@ -3,6 +3,7 @@ import time { Date }
 import ./account { PaymentId }
 import ./money { Positive }
 import ./postings { Item, Posting, Postings }
+import ./reasons { Change, Reason, is_charge }
 
 pub data Entry {
   number: Int,  // Counts from 1.
@@ -12,6 +13,7 @@ pub data Entry {
   amount: Positive,
   reverses: Int? = none,  // The number of the entry that this one cancels in full.
   after_return_of: PaymentId? = none,
+  reason: Reason? = none,  // Every charge has one.
 }
 
 // When and why entries are being issued.
@@ -39,6 +41,11 @@ pub type Journal { pub readonly entries: List<Entry> = [], live: Map<Item, Live>
     net_cents(@entries, item) == (@live.get(item)?.posting.amount.units else 0)
   }
 
+  // Every charge has a reason.
+  claim every entry in @entries {
+    (entry.reason is not none) == is_charge(entry.item, entry.reverses is not none)
+  }
+
   // An issued entry is never changed or removed.
   claim every method { extends(@entries, old @entries) }
 
@@ -49,22 +56,24 @@ pub spec fn extends(entries: [Entry], earlier: [Entry]) -> Bool {
 pub fn Journal.new() -> Journal { Journal {} }
 
 // Reverses each live entry that isn't wanted, and then issues what's missing.
-pub fn Journal.correct(edit self, wanted: Postings, occasion: Occasion) {
+pub fn Journal.correct(edit self, wanted: Postings, occasion: Occasion, change: Change) {
   claim every item: Item {
     net_cents(@entries, item) == (wanted.get(item)?.amount.units else 0)
   }
 
-  @reverse_unwanted(wanted, occasion)
+  @reverse_unwanted(wanted, occasion, change)
   for item, posting in wanted {
     invariant extends(@entries, old @entries)
     invariant every other, live in @live { wanted.get(other) == live.posting }
     invariant every other, _ in wanted { _rest.has(other) or @live.has(other) }
 
-    if not @live.has(item) { @issue(item, posting, occasion) }
+    if not @live.has(item) {
+      @issue(item, posting, occasion, change.reason_for(item, is_reversal: false))
+    }
   }
 }
 
-fn Journal.reverse_unwanted(edit self, wanted: Postings, occasion: Occasion) {
+fn Journal.reverse_unwanted(edit self, wanted: Postings, occasion: Occasion, change: Change) {
   claim every item, live in @live { wanted.get(item) == live.posting }
 
   // These are in the order in which they were issued.
@@ -75,23 +84,29 @@ fn Journal.reverse_unwanted(edit self, wanted: Postings, occasion: Occasion) {
       items[at..].has(other) or wanted.get(other) == live.posting
     }
 
-    if wanted.get(item) != @live[item].posting { @reverse(item, occasion) }
+    if wanted.get(item) != @live[item].posting {
+      @reverse(item, occasion, change.reason_for(item, is_reversal: true))
+    }
   }
 }
 
-fn Journal.issue(edit self, item: Item, posting: Posting, occasion: Occasion) {
+fn Journal.issue(edit self, item: Item, posting: Posting, occasion: Occasion, reason: Reason?) {
+  require (reason is not none) == is_charge(item, is_reversal: false)
   require not @live.has(item)
 
-  entry = next_entry(@entries, item, posting, occasion)
+  entry = Entry { ..next_entry(@entries, item, posting, occasion), reason }
   @live[item] = Live { number: entry.number, posting }
   @entries.push(entry)
 }
 
-fn Journal.reverse(edit self, item: Item, occasion: Occasion) {
+fn Journal.reverse(edit self, item: Item, occasion: Occasion, reason: Reason?) {
+  require (reason is not none) == is_charge(item, is_reversal: true)
+
   live = @live.swap_remove(item) else panic("only a live entry is reversed")
   @entries.push(Entry {
     ..next_entry(@entries, item, live.posting, occasion),
     reverses: live.number,
+    reason,
   })
 }
 

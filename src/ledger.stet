@@ -5,6 +5,7 @@ import ./balances { Balances, balances_of }
 import ./books { Books }
 import ./journal { Entry, Journal, Occasion, extends }
 import ./postings { postings_of }
+import ./reasons { Change }
 import ./replay { agrees_with, replay }
 import ./terms { Terms }
 
@@ -63,7 +64,8 @@ fn Ledger.revise(edit self, take account: Account, after_return_of: PaymentId?) 
   books = replay(account)
   after = balances_of(account, books)
   issued_before = @journal.entries.size
-  @journal.correct(postings_of(books), Occasion { issued: account.as_of, after_return_of })
+  occasion = Occasion { issued: account.as_of, after_return_of }
+  @journal.correct(postings_of(books), occasion, Change(account, @books, books))
   @account = account
   @books = books
   before = replace(edit @balances, after)

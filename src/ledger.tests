@@ -1,6 +1,7 @@
 import ./model { Story }
-import ./money { Money, TooLarge }
+import ./money { Money, Rate, TooLarge }
 import ./postings { Item }
+import ./reasons { LostMoney, MissedDiscount, Overdue, Reason }
 import ./samples { day, discounted, invoice, notice, payment }
 import ./stories
 import ./terms { LateFee }
@@ -31,6 +32,40 @@ test "a return loses two discounts and makes three invoices late" {
       "P fee: 0.00 paid, 25.00 owed, 0 days",
     ]
   expect report.entries.all(entry => entry.after_return_of == "P" and entry.issued == day(55))
+}
+
+test "each new charge names the money that it lost" {
+  var ledger = three_invoices()
+  reasons = ledger.return_payment(notice("P", 55)).entries.filter_map(entry => entry.reason)
+  bounced = LostMoney { payment: "P", amount: 98, was_returned: true }
+  moved = LostMoney { payment: "Q", amount: 98, was_returned: false }
+  also_moved = LostMoney { payment: "R", amount: 100, was_returned: false }
+  expected: List<Reason> = [
+    :missed_discount(MissedDiscount { deadline: day(11), needed: 98, paid: 0, lost: [bounced] }),
+    :missed_discount(MissedDiscount { deadline: day(25), needed: 98, paid: 0, lost: [moved] }),
+    :overdue(Overdue { due: day(31), unpaid: 2, flat: 0, percent: 1, lost: [bounced] }),
+    :overdue(Overdue { due: day(45), unpaid: 100, flat: 0, percent: 1, lost: [moved] }),
+    :overdue(Overdue { due: day(50), unpaid: 100, flat: 0, percent: 1, lost: [also_moved] }),
+    :returned(notice("P", 55)),
+  ]
+  expect reasons == expected
+}
+
+test "a discount that other good money earns in time needs no correction" {
+  var ledger = Ledger.new(Terms {}, day(1))
+  _ = ledger.post([discounted("A", 1, 100)], [payment("P", 2, 98), payment("Q", 11, 98)], day(40))
+  report = ledger.return_payment(notice("P", 40))
+  expect report.entries.all(entry => entry.item is not :discount(_) and entry.reason is none)
+  expect report.after.owed == 0 and report.after.debts[0].discount == 2
+}
+
+test "a late fee is replaced only if its amount changes" {
+  percent = each(0, 10)
+  var ledger = Ledger.new(Terms { late_fee: LateFee { flat: 5, percent: Rate(percent) } }, day(1))
+  _ = ledger.post([invoice("A", 1, 100)], [payment("P", 2, 60)], day(40))
+  fees = ledger.return_payment(notice("P", 40)).entries.filter(entry => entry.item is :debt(_))
+  expect fees.map(entry => "{entry.amount} {entry.reverses is none}").join(", ")
+    == if percent == 0 { "" } else { "9.00 false, 15.00 true" }
 }
 
 test "posting the same things again issues nothing" {
@@ -127,4 +162,27 @@ test "the entries pass an audit after each call, and end up matching the model" 
   })
 
   expect stories.lines_of(ledger.books) == model.outcome(story)
+}
+
+test "the figures in each reason justify its charge" (story: Story) {
+  _ = play(story, (_, report) => {
+    for entry in report.entries {
+      reason = entry.reason else continue
+      match reason {
+        :overdue(late) => {
+          expect late.unpaid > 0
+            and entry.date.day_of_year() > late.due.day_of_year() + story.rules.grace
+          expect entry.amount.units
+            == story.rules.flat + (late.unpaid.units * story.rules.percent + 50) / 100
+        }
+        :missed_discount(missed) => {
+          expect missed.paid < missed.needed
+          expect missed.paid + missed.lost.sum(each => each.amount) >= missed.needed
+        }
+        :returned(returned) => {
+          expect entry.item == :debt(:return_fee(returned.payment)) and entry.date == returned.date
+        }
+      }
+    }
+  })
 }
