@@ -1,11 +1,12 @@
 // The entries that have been issued. They never change: a wrong one is reversed by a new entry.
+import json { Json }
 import time { Date }
 import ./account { PaymentId }
 import ./money { Positive }
 import ./postings { Item, Posting, Postings }
 import ./reasons { Change, Reason, is_charge }
 
-pub data Entry {
+pub data Entry is Json {
   number: Int,  // Counts from 1.
   issued: Date,
   item: Item,
@@ -54,6 +55,37 @@ pub spec fn extends(entries: [Entry], earlier: [Entry]) -> Bool {
 }
 
 pub fn Journal.new() -> Journal { Journal {} }
+
+// Issues saved entries again. Returns none if they aren't what a journal could have issued.
+pub fn Journal.restore(entries: [Entry]) -> Journal? {
+  var journal = Journal.new()
+  for entry in entries {
+    is_reversal = entry.reverses is not none
+    if journal.live.has(entry.item) != is_reversal { return none }
+    if (entry.reason is not none) != is_charge(entry.item, is_reversal) { return none }
+
+    occasion = Occasion { issued: entry.issued, after_return_of: entry.after_return_of }
+    if is_reversal {
+      journal.reverse(entry.item, occasion, entry.reason)
+    } else {
+      journal.issue(
+        entry.item,
+        Posting { date: entry.date, amount: entry.amount },
+        occasion,
+        entry.reason,
+      )
+    }
+
+    if journal.entries.last() != entry { return none }
+  }
+
+  journal
+}
+
+// Whether `correct` would have nothing to do.
+pub fn Journal.is_up_to_date(self, wanted: Postings) -> Bool {
+  @live.size == wanted.size and @live.all((item, live) => wanted.get(item) == live.posting)
+}
 
 // Reverses each live entry that isn't wanted, and then issues what's missing.
 pub fn Journal.correct(edit self, wanted: Postings, occasion: Occasion, change: Change) {

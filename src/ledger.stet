@@ -1,6 +1,9 @@
 // The library's front door: one customer's account, and every entry that's been issued on it.
+part saving
+
+import json { Json }
 import time { Date }
-import ./account { Account, Invoice, Payment, PaymentId, Return }
+import ./account { Account, Invoice, Payment, PaymentId, Problem, Return }
 import ./balances { Balances, balances_of }
 import ./books { Books }
 import ./journal { Entry, Journal, Occasion, extends }

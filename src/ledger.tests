@@ -186,3 +186,34 @@ test "the figures in each reason justify its charge" (story: Story) {
     }
   })
 }
+
+test "a saved ledger loads as it was" (story: Story) {
+  _ = play(story, (now, _) => { expect Ledger.load(now.save()) == now })
+}
+
+test "a ledger with a redeposit loads" {
+  var ledger = three_invoices()
+  _ = ledger.return_payment(notice("P", 55))
+  _ = ledger.post([], [Payment { ..payment("P2", 56, 98), redeposit_of: "P" }], day(56))
+  _ = ledger.return_payment(notice("P2", 60))
+  expect Ledger.load(ledger.save()) == ledger
+}
+
+test "a ledger that was tampered with is refused" {
+  var ledger = three_invoices()
+  _ = ledger.return_payment(notice("P", 55))
+  var saved = json.decode_saved<Saved>(ledger.save())
+  last = saved.entries.size - 1
+  match each(0..8) {
+    0 => saved.entries.truncate(last)
+    1 => saved.entries.push(Entry { ..saved.entries[last], number: last + 2 })
+    2 => saved.entries[0].amount = 1
+    3 => saved.entries[last].reason = none
+    4 => saved.returns.clear()
+    5 => saved.returns.push(notice("nobody", 55))
+    6 => saved.as_of = day(54)
+    else => saved.invoices[2].amount = 99
+  }
+
+  expect Ledger.load(json.encode(saved)) fails Inconsistent {}
+}

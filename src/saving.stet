@@ -1,0 +1,57 @@
+// A ledger as JSON. Only the facts and the entries are saved, and the books are worked out again.
+part of ledger
+
+data Saved {
+  terms: Terms,
+  as_of: Date,
+  invoices: List<Invoice>,
+  payments: List<Payment>,
+  returns: List<Return>,
+  entries: List<Entry>,
+}
+
+Saved is Json { is_saved = true }
+
+// A saved ledger is well formed, but isn't one that this library could have written.
+pub data Inconsistent {}
+
+pub fn Ledger.save(self) -> Text {
+  json.encode(Saved {
+    terms: @account.terms,
+    as_of: @account.as_of,
+    invoices: @account.invoices.values(),
+    payments: @account.payments.values(),
+    returns: @account.returns.values(),
+    entries: @journal.entries,
+  })
+}
+
+// Refuses a ledger whose entries don't follow from its facts, since the next call would otherwise
+// pass the damage on to the customer as corrections.
+pub fn Ledger.load(text: [u8]) -> Ledger {
+  saved = json.decode_saved<Saved>(text)
+  account = restore_account(saved) catch Problem(_) { fail Inconsistent {} }
+  journal = Journal.restore(saved.entries) else fail Inconsistent {}
+  books = replay(account)
+  if not journal.is_up_to_date(postings_of(books)) { fail Inconsistent {} }
+  balances = balances_of(account, books)
+  Ledger { account, books, journal, balances }
+}
+
+fn restore_account(saved: Saved) -> Account {
+  var account = Account.new(saved.terms, saved.as_of)
+  for invoice in saved.invoices { account.add_invoice(invoice) }
+
+  // A redeposit can only be added after the return that it follows.
+  notices = Map.of(saved.returns, notice => (notice.payment, notice))
+  for payment in saved.payments {
+    account.add_payment(payment)
+    if notices.get(payment.id) is some(notice) { account.add_return(notice) }
+  }
+
+  if account.returns.size != saved.returns.size or account.as_of != saved.as_of {
+    fail Inconsistent {}
+  }
+
+  account
+}
