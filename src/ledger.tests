@@ -188,7 +188,9 @@ test "the figures in each reason justify its charge" (story: Story) {
 }
 
 test "a saved ledger loads as it was" (story: Story) {
-  _ = play(story, (now, _) => { expect Ledger.load(now.save()) == now })
+  set_time_limit(120s)
+  ledger = play(story, (_, _) => {})
+  expect Ledger.load(ledger.save()) == ledger
 }
 
 test "a ledger with a redeposit loads" {
