@@ -1,0 +1,63 @@
+import ./account { Return }
+import ./samples { day, discounted, invoice, notice, payment }
+import ./terms { LateFee, Terms }
+
+test "a return's statement has the corrections, the reasons and what's now owed" {
+  var ledger =
+    Ledger.new(Terms { late_fee: LateFee { flat: 5, percent: 1.5 }, return_fee: 25 }, day(1))
+  invoices = [invoice("old", 1, 10), discounted("A", 2, 100), invoice("B", 3, 98)]
+  _ = ledger.post(
+    invoices,
+    [payment("O", 1, 10), payment("P", 10, 98), payment("Q", 24, 98)],
+    day(35),
+  )
+  report = ledger.return_payment(Return { ..notice("P", 35), bank_reason: "no funds" })
+  expect of_report(report) == """
+    Entry  Issued      Dated       Amount  For
+       11  2025-02-04  2025-01-02   -2.00  reverses 5: discount on A
+       12  2025-02-04  2025-01-10  -98.00  reverses 7: payment P
+       13  2025-02-04  2025-01-10  -98.00  reverses 8: P applied to invoice A
+       14  2025-02-04  2025-01-24  -98.00  reverses 10: Q applied to invoice B
+       15  2025-02-04  2025-01-24   98.00  Q applied to invoice A
+       16  2025-02-04  2025-02-02    5.03  late fee of 2025-02-02 on A
+       17  2025-02-04  2025-02-03    6.47  late fee of 2025-02-03 on B
+       18  2025-02-04  2025-02-04   25.00  return fee on P
+
+    Entry 11 takes back the 2.00 discount on A:
+      Good money covered 0.00 of the 98.00 needed by 2025-01-12.
+      98.00 of P had reached it in time, but that payment was returned.
+    Entry 16 charges 5.03 as the late fee of 2025-02-02 on A:
+      It was due on 2025-02-01, and 2.00 was still unpaid. The fee is 5.00 plus 1.5% of that.
+      98.00 of P had reached it in time, but that payment was returned.
+    Entry 17 charges 6.47 as the late fee of 2025-02-03 on B:
+      It was due on 2025-02-02, and 98.00 was still unpaid. The fee is 5.00 plus 1.5% of that.
+      98.00 of Q had reached it in time, but now goes elsewhere.
+    Entry 18 charges 25.00 as the return fee on P:
+      The bank returned it unpaid on 2025-02-04 (no funds).
+
+    Debt                         Due         Amount  Discount   Paid   Owed
+    invoice A                    2025-02-01  100.00      0.00  98.00   2.00  reopened, 3 days overdue
+    invoice B                    2025-02-02   98.00      0.00   0.00  98.00  reopened, 2 days overdue
+    late fee of 2025-02-02 on A  2025-02-02    5.03      0.00   0.00   5.03  2 days overdue
+    late fee of 2025-02-03 on B  2025-02-03    6.47      0.00   0.00   6.47  1 day overdue
+    return fee on P              2025-02-04   25.00      0.00   0.00  25.00
+
+    Payment  Amount  Applied  Unapplied
+    P         98.00     0.00       0.00  returned 2025-02-04
+
+    As of 2025-02-04: 136.50 owed (was 0.00), 0.00 unapplied (was 0.00).
+
+    """
+}
+
+test "an empty ledger shows only its totals" {
+  expect of_ledger(Ledger.new(Terms {}, day(1))) == "As of 2025-01-01: 0.00 owed, 0.00 unapplied.\n"
+}
+
+test "an id or a bank's words can't add a line or control the terminal" {
+  var ledger = Ledger.new(Terms { return_fee: 25 }, day(1))
+  _ = ledger.post([], [payment("P\nforged", 1, 1)], day(1))
+  _ = ledger.return_payment(Return { ..notice("P\nforged", 1), bank_reason: "\u{1b}[2J\nforged" })
+  text = of_ledger(ledger)
+  expect not text.contains("\nforged") and not text.contains("\u{1b}")
+}
