@@ -42,6 +42,25 @@ pub type Problem =
   | returned_before_received(PaymentId)
   | bad_redeposit(PaymentId)
 
+pub Problem is Shown {
+  fn text(self) -> Text {
+    match self {
+      :invoice_differs(id) => "invoice {id} is already posted, with other details"
+      :payment_differs(id) => "payment {id} is already posted, with other details"
+      :due_before_issued(id) => "invoice {id} is due before it's issued"
+      :deadline_before_issued(id) => "the discount on invoice {id} ends before it's issued"
+      :nothing_left_to_pay(id) => "the discount on invoice {id} leaves nothing to pay"
+      :invoice_in_future(id) => "invoice {id} is issued after the posting date"
+      :payment_in_future(id) => "payment {id} is received after the posting date"
+      :already_posted_through(date) => "the ledger is already posted through {date}"
+      :unknown_payment(id) => "there's no payment {id}"
+      :already_returned(id, date) => "payment {id} was already returned on {date}"
+      :returned_before_received(id) => "payment {id} can't be returned before it was received"
+      :bad_redeposit(id) => "payment {id} redeposits one that hadn't been returned by then"
+    }
+  }
+}
+
 // Everything that's known up to the end of the day `as_of`.
 // Invoices and payments are kept in the order in which they were added, which breaks ties.
 pub type Account {
