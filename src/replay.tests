@@ -144,3 +144,16 @@ test "the books match a plain model" (story: Story) {
   for each in stories.returns_of(story) { account.add_return(each) }
   expect stories.lines_of(replay(account)) == model.outcome(story)
 }
+
+test "debts of one date go invoice, late fee, return fee, unless the clerk says otherwise" {
+  terms = Terms { late_fee: LateFee { flat: 2 }, return_fee: 3 }
+  payments = [payment("P", 2, 1), payment("Q", 32, 10)]
+  var account = account_of(terms, [invoice("A", 1, 1), invoice("B", 32, 4)], payments)
+  account.add_return(notice("P", 32))
+  expect flows(account) == [
+    "Q pays A 1.00",
+    "Q pays B 4.00",
+    "Q pays late fee on A 2.00",
+    "Q pays return fee on P 3.00",
+  ]
+}
