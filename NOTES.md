@@ -22,3 +22,29 @@ SPEC.md is a brief, and these answers are mine. Each changes what a customer owe
 5. Nobody pays more on a debt than they owe, or is charged a late fee on an invoice that good money
    settled in time.
 6. Every new charge says why it was made.
+
+## Other rules
+- Money is applied at the end of each day, oldest payment first, to the debts that exist by then.
+  What's left waits for the next debt, including a fee. It's never refunded.
+- Where the clerk's order leaves a tie, the older debt goes first, then invoices, late fees and
+  return fees in that order, then whichever invoice or payment was posted first.
+- A payment on the day of a deadline, or on the last day of grace, is in time.
+- A discount is all or nothing. It's taken whenever the money that reaches the invoice is enough,
+  so paying in full early leaves a credit. Money isn't steered toward a discount.
+- A discount's entry has its invoice's date, and stands if other good money earns it in time.
+- Percentages round to the nearest cent, and half a cent up.
+- A late fee is dated the day after the grace period. Any unpaid amount draws it, even just a lost
+  discount. Fees are due at once, and draw no late fees.
+- A return fee has the date of the return, so earlier payments go to it only if they had money left.
+- An entry whose amount changes is reversed in full and issued again. One that stays the same keeps
+  the reason that it was first given.
+- Entries are issued on the ledger's date, which never goes back. A return with a later date moves
+  it on, and any late fee that fell due meanwhile is issued with that return's entries.
+- An invoice or a payment may be posted late, and is corrected for in the same way as a return.
+  One that's dated after the posting date is refused, and so is an id that's reused for other
+  details. Posting the same one again does nothing.
+- An invoice is refused if it's due, or its discount ends, before it's issued, or if its discount
+  leaves nothing to pay.
+- A return can't be dated before its payment, or a redeposit before the return that it follows.
+- The command refuses a date that hasn't yet begun anywhere on Earth.
+- The statement for a `post` or a `return` leaves out closed debts and payments that didn't change.
