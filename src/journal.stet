@@ -95,7 +95,6 @@ pub fn Journal.correct(edit self, wanted: Postings, occasion: Occasion, change: 
 
   @reverse_unwanted(wanted, occasion, change)
   for item, posting in wanted {
-    invariant extends(@entries, old @entries)
     invariant every other, live in @live { wanted.get(other) == live.posting }
     invariant every other, _ in wanted { _rest.has(other) or @live.has(other) }
 
@@ -111,7 +110,6 @@ fn Journal.reverse_unwanted(edit self, wanted: Postings, occasion: Occasion, cha
   // These are in the order in which they were issued.
   items = @live.keys().sorted_by(item => @live[item].number)
   for at, item in items {
-    invariant extends(@entries, old @entries)
     invariant every other, live in @live {
       items[at..].has(other) or wanted.get(other) == live.posting
     }

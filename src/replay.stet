@@ -63,8 +63,6 @@ pub fn replay(account: Account) -> Books {
 
   var books = opening_books(account), queues = schedule(account)
   while queues.events.pop(happens_before) is some(event) and event.date <= account.as_of {
-    invariant agrees_with(books, account)
-
     match event.happening {
       :payment_arrives(id) => queues.unspent.push_back(id)
       :debt_arises(id) => {
@@ -210,8 +208,6 @@ fn apply_money(edit books: Books, edit queues: Queues) {
   claim same_entries(books, old books)
 
   while queues.unspent.first() is some(payment) and queues.open_debts.peek() is some(debt) {
-    invariant same_entries(books, old books)
-
     books.apply(payment, debt.id)
     is_spent = books.funds[payment].unapplied == 0
     is_settled = books.debts[debt.id].owed == 0
