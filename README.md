@@ -57,8 +57,8 @@ seconds and 3.4 GB.
 
 ## How far it's checked
 **Proved,** for every call that returns:
-- A ledger's books hold every good payment and no returned one. Each one's applied and unapplied
-  cents add up to its amount, and no debt is overpaid.
+- The books hold every good payment on the account, and no returned one. Each one's applied and
+  unapplied cents add up to its amount, and no debt is overpaid.
 - The books give a discount if, and only if, good money covered the rest of the invoice by its
   deadline. Working out the discount from its percentage is only tested.
 - The books have a return fee only for the first deposit of a returned payment, once and at the
@@ -73,7 +73,8 @@ seconds and 3.4 GB.
 - The order in which debts are paid, the dates and amounts of late fees, and that a return fee is
   charged at all. The books are compared with a plain model on generated accounts.
 - That the reported balances match the entries, by an audit after each call on those accounts.
-- Saving and loading, the printed text, two commands at once, and crashes during a return.
+- Adding invoices and payments, saving and loading, the printed text, two commands at once, and
+  crashes during a return.
 
 **Checked at run time:** the inputs, that totals fit in 64 bits of cents, and that the amounts in a
 loaded ledger's entries follow from its invoices and payments.

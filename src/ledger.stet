@@ -27,6 +27,11 @@ pub type Ledger {
   // No call changes or removes an issued entry.
   claim every method { extends(@journal.entries, old @journal.entries) }
 
+  // No call forgets a return, which would let the same payment be returned again.
+  claim every pub method {
+    every id, _ in old @account.returns { @account.returns.has(id) }
+  }
+
 pub fn Ledger.new(terms: Terms, opened: Date) -> Ledger {
   Ledger {
     account: Account.new(terms, opened),
@@ -50,7 +55,9 @@ pub fn Ledger.post(edit self, invoices: [Invoice], payments: [Payment], date: Da
 // Removes a failed payment, reapplies the others, and issues the corrections.
 pub fn Ledger.return_payment(edit self, notice: Return) -> Report {
   claim if fails { identical(self, old self) }
-  claim if succeeds { not @books.funds.has(notice.payment) }
+  claim if succeeds {
+    @account.returns.has(notice.payment) and not @books.funds.has(notice.payment)
+  }
 
   // A second notice for the same payment is refused, so it can't draw a second fee.
   claim if (old self).account.returns.has(notice.payment) { fails }
