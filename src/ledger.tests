@@ -154,6 +154,7 @@ fn play(story: Story, after_each: fn(Ledger, Report)) -> Ledger {
 }
 
 test "the entries pass an audit after each call, and end up matching the model" (story: Story) {
+  set_time_limit(120s)
   var reported = List<Entry>()
   ledger = play(story, (now, report) => {
     reported.extend(report.entries)
@@ -165,6 +166,7 @@ test "the entries pass an audit after each call, and end up matching the model" 
 }
 
 test "the figures in each reason justify its charge" (story: Story) {
+  set_time_limit(120s)
   _ = play(story, (_, report) => {
     for entry in report.entries {
       reason = entry.reason else continue

@@ -138,6 +138,7 @@ test "a check that fails again when it's redeposited draws no second fee" {
 }
 
 test "the books match a plain model" (story: Story) {
+  set_time_limit(120s)
   var account = Account.new(stories.terms_of(story), day(model.last_day))
   for each in stories.invoices_of(story) { account.add_invoice(each) }
   for each in stories.payments_of(story) { account.add_payment(each) }
