@@ -1,9 +1,9 @@
-import ./model { Story }
+import ./model { Facts }
 import ./money { Money, Rate, TooLarge }
 import ./postings { Item }
 import ./reasons { LostMoney, MissedDiscount, Overdue, Reason }
 import ./samples { day, discounted, invoice, notice, payment }
-import ./stories
+import ./stories { Story }
 import ./terms { LateFee }
 
 // P pays A in time for its discount, Q does the same for B, and R pays C.
@@ -136,38 +136,44 @@ fn audit(ledger: Ledger) {
   expect balance.sum() == ledger.balances.owed.units - ledger.balances.unapplied.units
 }
 
-// The invoices are posted first, then the payments, which are thus late, and then each return.
-fn play(story: Story, after_each: fn(Ledger, Report)) -> Ledger {
-  var ledger = Ledger.new(stories.terms_of(story), day(1))
-  billed = ledger.post(stories.invoices_of(story), [], day(15))
-  after_each(ledger, billed)
-  paid = ledger.post([], stories.payments_of(story), day(15))
-  after_each(ledger, paid)
-  for each in stories.returns_of(story) {
-    unwound = ledger.return_payment(each)
-    after_each(ledger, unwound)
+// Takes each step of the story, in the library and in the model's facts. Returns the reports.
+fn play(story: Story, after_each: fn(Ledger, Report, Facts)) -> List<Report> {
+  var facts = Facts { rules: story.rules, today: stories.first_day }, reports = List<Report>()
+  var ledger = Ledger.new(stories.terms_of(story.rules), day(facts.today))
+  for step in story.steps {
+    call = stories.take_step(edit facts, step) else continue
+    report = match call {
+      :post(invoices, payments) => ledger.post(invoices, payments, day(facts.today))
+      :return_payment(returned) => ledger.return_payment(returned)
+      :reload => {
+        ledger = Ledger.load(ledger.save())
+        continue
+      }
+    }
+
+    after_each(ledger, report, facts)
+    reports.push(report)
   }
 
-  closed = ledger.post([], [], day(model.last_day))
-  after_each(ledger, closed)
-  ledger
+  reports
 }
 
-test "the entries pass an audit after each call, and end up matching the model" (story: Story) {
+test "after each call, the entries pass an audit and the books match the model" (story: Story) {
   set_time_limit(120s)
-  var reported = List<Entry>()
-  ledger = play(story, (now, report) => {
+  var reported = List<Entry>(), balances = Balances { as_of: day(stories.first_day) }
+  _ = play(story, (ledger, report, facts) => {
     reported.extend(report.entries)
-    expect reported == now.journal.entries
-    audit(now)
+    expect reported == ledger.journal.entries
+    expect report.before == balances and report.after == ledger.balances
+    balances = report.after
+    audit(ledger)
+    expect stories.lines_of(ledger.books) == model.outcome(facts)
   })
-
-  expect stories.lines_of(ledger.books) == model.outcome(story)
 }
 
 test "the figures in each reason justify its charge" (story: Story) {
   set_time_limit(120s)
-  _ = play(story, (_, report) => {
+  _ = play(story, (_, report, _) => {
     for entry in report.entries {
       reason = entry.reason else continue
       match reason {
@@ -191,8 +197,13 @@ test "the figures in each reason justify its charge" (story: Story) {
 
 test "a saved ledger loads as it was" (story: Story) {
   set_time_limit(120s)
-  ledger = play(story, (_, _) => {})
-  expect Ledger.load(ledger.save()) == ledger
+  _ = play(story, (ledger, _, _) => { expect Ledger.load(ledger.save()) == ledger })
+}
+
+test "a ledger that was saved and loaded goes on as if it hadn't been" (story: Story) {
+  set_time_limit(120s)
+  unbroken = Story { ..story, steps: story.steps.filter(step => step is not :reload) }
+  expect play(story, (_, _, _) => {}) == play(unbroken, (_, _, _) => {})
 }
 
 test "a ledger with a redeposit loads" {

@@ -2,8 +2,6 @@
 // at a time, and calls nothing of the library's.
 import ./terms { Priority }
 
-pub const last_day = 30
-
 // The ranges are small so that dates and amounts often tie.
 pub type Day = Int where 1 <= it <= 15
 pub type Wait = Int where 0 <= it <= 10
@@ -11,8 +9,9 @@ pub type Cents = Int where 1 <= it <= 40
 pub type Fee = Int where 0 <= it <= 5
 pub type Percent = Int where 0 <= it <= 49
 
-pub data Sale { day: Day, days_to_pay: Wait, cents: Cents, percent_off: Percent, days_off: Wait }
-pub data Check { day: Day, cents: Cents, bounces_after: Wait? }
+pub data Deal { days_to_pay: Wait, cents: Cents, percent_off: Percent, days_off: Wait }
+pub data Sale { day: Int, deal: Deal }
+pub data Deposit { day: Int, cents: Cents, returned_on: Int? = none }
 
 pub data Rules {
   order: List<Priority>,
@@ -23,8 +22,8 @@ pub data Rules {
   return_fee: Fee,
 }
 
-// Invoices are named I0, I1 and so on, and payments P0, P1.
-pub data Story { rules: Rules, sales: List<Sale>, checks: List<Check> }
+// All that's known by the end of `today`. Invoices are named I0, I1 and so on, and payments P0, P1.
+pub data Facts { rules: Rules, today: Int, sales: List<Sale> = [], deposits: List<Deposit> = [] }
 
 type Kind = invoice | late_fee | return_fee
 
@@ -50,36 +49,35 @@ fn is_fee_day(rules: Rules, due: Int, today: Int) -> Bool {
   since == 0 or (since > 0 and rules.repeat is some(days) and since % days == 0)
 }
 
-fn new_debts(story: Story, debts: [Owing], today: Int) -> List<Owing> {
+fn new_debts(facts: Facts, debts: [Owing], today: Int) -> List<Owing> {
   var found = List<Owing>()
-  for i, sale in story.sales {
+  for i, sale in facts.sales {
     if sale.day != today { continue }
     found.push(Owing {
       name: "I{i}",
       kind: :invoice,
       day: today,
-      due: today + sale.days_to_pay,
-      cents: sale.cents,
+      due: today + sale.deal.days_to_pay,
+      cents: sale.deal.cents,
       sale,
     })
   }
 
-  for i in 0..story.sales.size {
+  for i in 0..facts.sales.size {
     late = debts.first_where(debt => debt.name == "I{i}") else continue
-    if late.left() == 0 or not is_fee_day(story.rules, late.due, today) { continue }
-    cents = story.rules.flat + share(late.left(), story.rules.percent)
+    if late.left() == 0 or not is_fee_day(facts.rules, late.due, today) { continue }
+    cents = facts.rules.flat + share(late.left(), facts.rules.percent)
     found.push(Owing { name: "I{i} late {today}", kind: :late_fee, day: today, due: today, cents })
   }
 
-  for i, check in story.checks {
-    wait = check.bounces_after else continue
-    if check.day + wait != today { continue }
+  for i, deposit in facts.deposits {
+    if deposit.returned_on != today { continue }
     found.push(Owing {
       name: "P{i} fee",
       kind: :return_fee,
       day: today,
       due: today,
-      cents: story.rules.return_fee,
+      cents: facts.rules.return_fee,
     })
   }
 
@@ -110,26 +108,26 @@ fn pay(edit cash: Cash, edit debt: Owing, today: Int) -> Int {
     cash.left -= 1
     debt.paid += 1
     cents += 1
-    if debt.sale is some(sale) and today <= sale.day + sale.days_off {
-      if debt.left() == share(sale.cents, sale.percent_off) { debt.off = debt.left() }
+    if debt.sale is some(sale) and today <= sale.day + sale.deal.days_off {
+      if debt.left() == share(sale.deal.cents, sale.deal.percent_off) { debt.off = debt.left() }
     }
   }
 
   cents
 }
 
-// A line for each application, debt and good payment on the last day, sorted.
-pub fn outcome(story: Story) -> List<Text> {
+// A line for each application, debt and good payment as of today, sorted.
+pub fn outcome(facts: Facts) -> List<Text> {
   var debts = List<Owing>(), purse = List<Cash>(), lines = List<Text>()
-  for today in 1..=last_day {
-    debts.append(new_debts(story, debts, today))
-    for i, check in story.checks {
-      if check.day == today and check.bounces_after is none {
-        purse.push(Cash { name: "P{i}", left: check.cents })
+  for today in 1..=facts.today {
+    debts.append(new_debts(facts, debts, today))
+    for i, deposit in facts.deposits {
+      if deposit.day == today and deposit.returned_on is none {
+        purse.push(Cash { name: "P{i}", left: deposit.cents })
       }
     }
 
-    for i in in_paying_order(debts, story.rules.order) {
+    for i in in_paying_order(debts, facts.rules.order) {
       for edit cash in purse {
         cents = pay(edit cash, edit debts[i], today)
         if cents > 0 {

@@ -1,4 +1,4 @@
-import ./model { Story }
+import ./model { Cents, Day, Deal, Deposit, Facts, Rules, Sale, Wait }
 import ./stories
 import ./samples { day, discounted, invoice, notice, payment }
 import ./terms { Terms }
@@ -137,13 +137,30 @@ test "a check that fails again when it's redeposited draws no second fee" {
   expect replay(account).debts.keys() == [:return_fee("P")]
 }
 
-test "the books match a plain model" (story: Story) {
+data Check { day: Day, cents: Cents, bounces_after: Wait? }
+
+// These accounts are larger than a story's, and crowd into fewer days.
+test "the books match a plain model" (rules: Rules, sales: List<(Day, Deal)>, checks: List<Check>) {
   set_time_limit(120s)
-  var account = Account.new(stories.terms_of(story), day(model.last_day))
-  for each in stories.invoices_of(story) { account.add_invoice(each) }
-  for each in stories.payments_of(story) { account.add_payment(each) }
-  for each in stories.returns_of(story) { account.add_return(each) }
-  expect stories.lines_of(replay(account)) == model.outcome(story)
+  facts = Facts {
+    rules,
+    today: 30,
+    sales: sales.map(((sold_on, deal)) => Sale { day: sold_on, deal }),
+    deposits: checks.map(check => Deposit {
+      day: check.day,
+      cents: check.cents,
+      returned_on: check.bounces_after.map(wait => check.day + wait),
+    }),
+  }
+
+  var account = Account.new(stories.terms_of(rules), day(facts.today))
+  for i, sale in facts.sales { account.add_invoice(stories.invoice_of(i, sale)) }
+  for i, deposit in facts.deposits {
+    account.add_payment(stories.payment_of(i, deposit))
+    if deposit.returned_on is some(date) { account.add_return(stories.notice_of(i, date)) }
+  }
+
+  expect stories.lines_of(replay(account)) == model.outcome(facts)
 }
 
 test "debts of one date go invoice, late fee, return fee, unless the clerk says otherwise" {

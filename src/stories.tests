@@ -1,13 +1,75 @@
-// Turns the model's stories into the library's inputs, and its books into the model's lines.
+// Generated stories of what a clerk does, and the translation between the model and the library.
 import ./account { Discount, Invoice, InvoiceId, Payment, PaymentId, Return }
 import ./books { Books, DebtId }
-import ./model { Story }
+import ./model { Cents, Deal, Deposit, Facts, Rules, Sale, Wait }
 import ./money { Money, Rate }
 import ./samples { day }
 import ./terms { LateFee, Terms }
 
-pub fn terms_of(story: Story) -> Terms {
-  rules = story.rules
+pub data Bill { days_ago: Wait, deal: Deal }
+pub data Check { days_ago: Wait, cents: Cents }
+
+pub type Bills = List<Bill> where it.size <= 3
+pub type Checks = List<Check> where it.size <= 3
+pub type Pause = Int where 0 <= it <= 5
+
+// Counts back from the latest of the payments that a step could be about.
+pub type Pick = Int where 0 <= it <= 3
+
+pub type Step =
+  | post(after: Pause, bills: Bills, checks: Checks)
+  | bounce(which: Pick, after: Wait)  // `after` its deposit, which may be before or after today.
+  | reload
+
+pub type Steps = List<Step> where it.size <= 16
+pub data Story { rules: Rules, steps: Steps }
+
+// Late enough that nothing can be dated before day 1.
+pub const first_day = 11
+
+// What the library is asked to do.
+pub type Call =
+  | post(invoices: List<Invoice>, payments: List<Payment>)
+  | return_payment(Return)
+  | reload
+
+// Adds a step to the facts. Returns none if there's no payment for it to be about.
+pub fn take_step(edit facts: Facts, step: Step) -> Call? {
+  match step {
+    :post(after, bills, checks) => {
+      facts.today += after
+      sales = bills.map(bill => Sale { day: facts.today - bill.days_ago, deal: bill.deal })
+      deposits =
+        checks.map(check => Deposit { day: facts.today - check.days_ago, cents: check.cents })
+
+      post(edit facts, sales, deposits)
+    }
+    :bounce(which, after) => {
+      at = try pick(facts.deposits, which, deposit => deposit.returned_on is none)
+      returned_on = facts.deposits[at].day + after
+      facts.deposits[at].returned_on = returned_on
+      facts.today = max(facts.today, returned_on)
+      :return_payment(notice_of(at, returned_on))
+    }
+    :reload => :reload
+  }
+}
+
+fn post(edit facts: Facts, sales: [Sale], deposits: [Deposit]) -> Call {
+  invoices = List.filled_by(sales.size, i => invoice_of(facts.sales.size + i, sales[i]))
+  payments = List.filled_by(deposits.size, i => payment_of(facts.deposits.size + i, deposits[i]))
+  facts.sales.extend(sales)
+  facts.deposits.extend(deposits)
+  :post(invoices, payments)
+}
+
+fn pick(deposits: [Deposit], which: Pick, fits: fn(Deposit) -> Bool) -> Int? {
+  positions = List.filled_by(deposits.size, i => i).filter(i => fits(deposits[i]))
+  if positions.is_empty() { return none }
+  positions[positions.size - 1 - which % positions.size]
+}
+
+pub fn terms_of(rules: Rules) -> Terms {
   late_fee = LateFee {
     grace_days: rules.grace,
     flat: Money.units(rules.flat),
@@ -18,37 +80,27 @@ pub fn terms_of(story: Story) -> Terms {
   Terms { pay_order: rules.order, late_fee, return_fee: Money.units(rules.return_fee) }
 }
 
-pub fn invoices_of(story: Story) -> List<Invoice> {
-  List.filled_by(story.sales.size, i => {
-    sale = story.sales[i]
-    Invoice {
-      id: InvoiceId("I{i}"),
-      issued: day(sale.day),
-      due: day(sale.day + sale.days_to_pay),
-      amount: Money.units(sale.cents),
-      discount: Discount {
-        percent: Rate(sale.percent_off),
-        deadline: day(sale.day + sale.days_off),
-      },
-    }
-  })
-}
-
-pub fn payments_of(story: Story) -> List<Payment> {
-  List.filled_by(story.checks.size, i => {
-    check = story.checks[i]
-    Payment { id: PaymentId("P{i}"), received: day(check.day), amount: Money.units(check.cents) }
-  })
-}
-
-pub fn returns_of(story: Story) -> List<Return> {
-  var notices = List<Return>()
-  for i, check in story.checks {
-    wait = check.bounces_after else continue
-    notices.push(Return { payment: PaymentId("P{i}"), date: day(check.day + wait) })
+pub fn invoice_of(position: Int, sale: Sale) -> Invoice {
+  deal = sale.deal
+  Invoice {
+    id: InvoiceId("I{position}"),
+    issued: day(sale.day),
+    due: day(sale.day + deal.days_to_pay),
+    amount: Money.units(deal.cents),
+    discount: Discount { percent: Rate(deal.percent_off), deadline: day(sale.day + deal.days_off) },
   }
+}
 
-  notices
+pub fn payment_of(position: Int, deposit: Deposit) -> Payment {
+  Payment {
+    id: PaymentId("P{position}"),
+    received: day(deposit.day),
+    amount: Money.units(deposit.cents),
+  }
+}
+
+pub fn notice_of(position: Int, returned_on: Int) -> Return {
+  Return { payment: PaymentId("P{position}"), date: day(returned_on) }
 }
 
 pub fn name_of(debt: DebtId) -> Text {
