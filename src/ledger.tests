@@ -3,7 +3,7 @@ import ./money { Money, Rate, TooLarge }
 import ./postings { Item }
 import ./reasons { LostMoney, MissedDiscount, Overdue, Reason }
 import ./samples { day, discounted, invoice, notice, payment }
-import ./stories { Story }
+import ./stories { Check, Step, Story }
 import ./terms { LateFee }
 
 // P pays A in time for its discount, Q does the same for B, and R pays C.
@@ -114,8 +114,9 @@ fn audit(ledger: Ledger) {
     expect received == if each.returned is none { each.amount.units } else { 0 }
     expect applied == each.applied.units and applied + each.unapplied.units == received
     fees = entries.count(entry => entry.item == :debt(:return_fee(each.payment)))
-    expect fees
-      == if each.returned is not none and ledger.account.terms.return_fee > 0 { 1 } else { 0 }
+    is_first_failure =
+      each.returned is not none and ledger.account.payments[each.payment].redeposit_of is none
+    expect fees == if is_first_failure and ledger.account.terms.return_fee > 0 { 1 } else { 0 }
   }
 
   for each in ledger.balances.debts {
@@ -168,6 +169,27 @@ test "after each call, the entries pass an audit and the books match the model" 
     balances = report.after
     audit(ledger)
     expect stories.lines_of(ledger.books) == model.outcome(facts)
+  })
+}
+
+test "a check draws one return fee, however often it's deposited and fails" (story: Story) {
+  set_time_limit(120s)
+
+  // Whatever else happens, the story ends with a check that fails three times.
+  deposit = Step.post(0, [], [Check { days_ago: 0, cents: 9 }])
+  failures: List<Step> = [
+    :bounce(0, 1),
+    :redeposit(0, 1),
+    :bounce(0, 1),
+    :redeposit(0, 0),
+    :bounce(0, 2),
+  ]
+  steps = story.steps.first_items(10) + [deposit] + failures
+  _ = play(Story { ..story, steps }, (ledger, _, facts) => {
+    failed_checks =
+      facts.deposits.count(each => each.again is none and each.returned_on is not none)
+    fees = ledger.journal.entries.filter(entry => entry.item is :debt(:return_fee(_)))
+    expect fees.sum(entry => entry.amount.units) == failed_checks * story.rules.return_fee
   })
 }
 

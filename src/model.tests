@@ -11,7 +11,9 @@ pub type Percent = Int where 0 <= it <= 49
 
 pub data Deal { days_to_pay: Wait, cents: Cents, percent_off: Percent, days_off: Wait }
 pub data Sale { day: Int, deal: Deal }
-pub data Deposit { day: Int, cents: Cents, returned_on: Int? = none }
+
+// `again` is the position of the deposit that this one repeats.
+pub data Deposit { day: Int, cents: Cents, returned_on: Int? = none, again: Int? = none }
 
 pub data Rules {
   order: List<Priority>,
@@ -71,7 +73,7 @@ fn new_debts(facts: Facts, debts: [Owing], today: Int) -> List<Owing> {
   }
 
   for i, deposit in facts.deposits {
-    if deposit.returned_on != today { continue }
+    if deposit.returned_on != today or deposit.again is not none { continue }
     found.push(Owing {
       name: "P{i} fee",
       kind: :return_fee,

@@ -19,6 +19,7 @@ pub type Pick = Int where 0 <= it <= 3
 pub type Step =
   | post(after: Pause, bills: Bills, checks: Checks)
   | bounce(which: Pick, after: Wait)  // `after` its deposit, which may be before or after today.
+  | redeposit(which: Pick, after: Pause)  // `after` its return.
   | reload
 
 pub type Steps = List<Step> where it.size <= 16
@@ -50,6 +51,13 @@ pub fn take_step(edit facts: Facts, step: Step) -> Call? {
       facts.deposits[at].returned_on = returned_on
       facts.today = max(facts.today, returned_on)
       :return_payment(notice_of(at, returned_on))
+    }
+    :redeposit(which, after) => {
+      at = try pick(facts.deposits, which, deposit => deposit.returned_on is not none)
+      failed = facts.deposits[at]
+      deposit = Deposit { day: (try failed.returned_on) + after, cents: failed.cents, again: at }
+      facts.today = max(facts.today, deposit.day)
+      post(edit facts, [], [deposit])
     }
     :reload => :reload
   }
@@ -96,6 +104,7 @@ pub fn payment_of(position: Int, deposit: Deposit) -> Payment {
     id: PaymentId("P{position}"),
     received: day(deposit.day),
     amount: Money.units(deposit.cents),
+    redeposit_of: deposit.again.map(at => PaymentId("P{at}")),
   }
 }
 
