@@ -12,8 +12,14 @@ const units_in_100_percent = 1_000_000
 // A total or a fee doesn't fit in Money.
 pub data TooLarge {}
 
-// Rounds to the nearest cent, and half a cent up.
+// Whether `cents` is the nearest to that percentage of `whole_cents`, with half a cent rounded up.
+pub spec fn is_share(cents: Int, whole_cents: Int, percent: Percent) -> Bool {
+  millionths = whole_cents * percent.units
+  cents * 1_000_000 - 500_000 <= millionths < cents * 1_000_000 + 500_000
+}
+
 pub fn percent_of(amount: NonNegative, percent: Percent) -> NonNegative {
+  claim is_share(result.units, amount.units, percent)
   claim result <= amount
 
   cents = amount.units.mul_div(percent.units, units_in_100_percent, :half_up)

@@ -29,14 +29,22 @@ spec fn has_good_payments(books: Books, account: Account) -> Bool {
 
 spec fn is_debt_of(debt: Debt, invoice: Invoice) -> Bool {
   debt.date == invoice.issued
+    and debt.due == invoice.due
     and debt.amount == invoice.amount
     and debt.offer?.deadline == invoice.discount?.deadline
+    and if debt.offer is some(offer) and invoice.discount is some(discount) {
+      money.is_share(offer.amount.units, invoice.amount.units, discount.percent)
+    }
 }
 
-// The books hold every invoice, with its own amount and its discount's own deadline.
+// The books hold every invoice and no other, with its own dates, amount and percentage off.
 spec fn has_invoices(books: Books, account: Account) -> Bool {
-  every id, invoice in account.invoices {
-    books.debts.get(:invoice(id)) is some(standing) and is_debt_of(standing.debt, invoice)
+  every id: InvoiceId {
+    if account.invoices.get(id) is some(invoice) {
+      books.debts.get(:invoice(id)) is some(standing) and is_debt_of(standing.debt, invoice)
+    } else {
+      not books.debts.has(:invoice(id))
+    }
   }
 }
 
@@ -94,6 +102,7 @@ fn opening_books(account: Account) -> Books {
     }
 
     invariant has_fair_return_fees(books, account)
+    invariant every other: InvoiceId { not books.debts.has(:invoice(other)) }
 
     if not account.returns.has(id) { books.receive(payment) }
     if return_fee_for(account, payment) is some(fee) { books.charge(:return_fee(id), fee) }
@@ -105,6 +114,10 @@ fn opening_books(account: Account) -> Books {
       _rest.has(other)
         or (books.debts.get(:invoice(other)) is some(standing)
           and is_debt_of(standing.debt, entered))
+    }
+
+    invariant every other: InvoiceId {
+      account.invoices.has(other) or not books.debts.has(:invoice(other))
     }
 
     books.charge(:invoice(id), debt_for(invoice))
