@@ -48,16 +48,24 @@ spec fn has_invoices(books: Books, account: Account) -> Bool {
   }
 }
 
-// Only the first deposit of a returned payment has a return fee, and it's the agreed amount.
+// Only the first deposit of a returned payment draws a fee, and only if the terms set one.
+pub spec fn draws_return_fee(account: Account, id: PaymentId) -> Bool {
+  account.terms.return_fee > 0
+    and account.returns.has(id)
+    and account.payments.get(id) is some(payment)
+    and payment.redeposit_of is none
+}
+
+// A fee that's drawn has the agreed amount and the date of the return, and there's no other.
+spec fn has_fair_return_fee(books: Books, account: Account, id: PaymentId) -> Bool {
+  fee = books.debts.get(:return_fee(id))?.debt else return not draws_return_fee(account, id)
+  draws_return_fee(account, id)
+    and fee.amount == account.terms.return_fee
+    and fee.date == account.returns[id].date
+}
+
 spec fn has_fair_return_fees(books: Books, account: Account) -> Bool {
-  every id: PaymentId {
-    if books.debts.get(:return_fee(id)) is some(fee) {
-      account.returns.has(id)
-        and fee.debt.amount == account.terms.return_fee
-        and account.payments.get(id) is some(payment)
-        and payment.redeposit_of is none
-    }
-  }
+  every id: PaymentId { has_fair_return_fee(books, account, id) }
 }
 
 pub spec fn agrees_with(books: Books, account: Account) -> Bool {
@@ -101,7 +109,14 @@ fn opening_books(account: Account) -> Books {
         == if is_left_out { none } else { account.payments.get(other) }
     }
 
-    invariant has_fair_return_fees(books, account)
+    invariant every other: PaymentId {
+      if _rest.has(other) {
+        not books.debts.has(:return_fee(other))
+      } else {
+        has_fair_return_fee(books, account, other)
+      }
+    }
+
     invariant every other: InvoiceId { not books.debts.has(:invoice(other)) }
 
     if not account.returns.has(id) { books.receive(payment) }
