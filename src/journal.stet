@@ -36,10 +36,41 @@ pub spec fn net_cents(entries: [Entry], item: Item) -> Int {
   })
 }
 
+// The date and amount of an item's latest entry, unless that's a reversal.
+pub spec fn standing(entries: [Entry], item: Item) -> Posting? {
+  entry = try entries.last()
+  if entry.item != item { return standing(entries[..entries.size - 1], item) }
+  if entry.reverses is none { Posting { date: entry.date, amount: entry.amount } } else { none }
+}
+
+// Entry `number` posts just this for the item, and isn't a reversal.
+spec fn posts(entries: [Entry], number: Int, item: Item, posting: Posting) -> Bool {
+  entries.get(number - 1) is some(entry)
+    and entry.reverses is none
+    and entry.item == item
+    and entry.date == posting.date
+    and entry.amount == posting.amount
+}
+
 pub type Journal { pub readonly entries: List<Entry> = [], live: Map<Item, Live> = Map() }
+  // `live` says no more than the entries do.
+  claim every item: Item { @live.get(item)?.posting == standing(@entries, item) }
+  claim every item, live in @live { posts(@entries, live.number, item, live.posting) }
+
   // Once reversals are taken off, all that's left for an item is its one live entry, if any.
   claim every item: Item {
-    net_cents(@entries, item) == (@live.get(item)?.posting.amount.units else 0)
+    net_cents(@entries, item) == (standing(@entries, item)?.amount.units else 0)
+  }
+
+  // Entries are numbered in order, and a reversal names an earlier one that it cancels in full.
+  claim every at, entry in @entries {
+    entry.number == at + 1
+      and if entry.reverses is some(number) {
+        number <= at and posts(@entries, number, entry.item, Posting {
+          date: entry.date,
+          amount: entry.amount,
+        })
+      }
   }
 
   // Every charge has a reason.
@@ -84,11 +115,18 @@ pub fn Journal.restore(entries: [Entry]) -> Journal? {
 
 // Whether `correct` would have nothing to do.
 pub fn Journal.is_up_to_date(self, wanted: Postings) -> Bool {
-  @live.size == wanted.size and @live.all((item, live) => wanted.get(item) == live.posting)
+  claim if result {
+    every item: Item { standing(@entries, item) == wanted.get(item) }
+  }
+
+  if not @live.all((item, live) => wanted.get(item) == live.posting) { return false }
+  proof pigeonhole(@live.keys(), item => item, wanted.keys())
+  @live.size == wanted.size
 }
 
 // Reverses each live entry that isn't wanted, and then issues what's missing.
 pub fn Journal.correct(edit self, wanted: Postings, occasion: Occasion, change: Change) {
+  claim every item: Item { standing(@entries, item) == wanted.get(item) }
   claim every item: Item {
     net_cents(@entries, item) == (wanted.get(item)?.amount.units else 0)
   }
