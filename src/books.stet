@@ -60,6 +60,13 @@ pub type Books {
     each.date == max(@funds[each.payment].payment.received, @debts[each.debt].debt.date)
   }
 
+  // An application uses up its payment or its debt, so the same two never meet again.
+  claim every each in @applications {
+    @funds[each.payment].unapplied == 0 or @debts[each.debt].owed == 0
+  }
+
+  claim @applications.all_distinct(each => (each.payment, each.debt))
+
   // Each payment's applied and unapplied cents add up to its amount.
   claim every id, funds in @funds {
     applied_from(@applications, id) + funds.unapplied.units == funds.payment.amount.units

@@ -6,8 +6,8 @@ import time { Date }
 import ./account { Account, Invoice, Payment, PaymentId, Problem, Return }
 import ./balances { Balances, balances_of }
 import ./books { Books }
-import ./journal { Entry, Journal, Occasion, extends }
-import ./postings { postings_of }
+import ./journal { Entry, Journal, Occasion, extends, standing }
+import ./postings { Item, posting_in, postings_of }
 import ./reasons { Change }
 import ./replay { agrees_with, replay }
 import ./terms { Terms }
@@ -23,6 +23,9 @@ pub type Ledger {
 }
   // The books are never out of step with the account, so no returned payment is in them.
   claim agrees_with(@books, @account)
+
+  // The entries that stand are just what the books have, with the same dates and amounts.
+  claim every item: Item { standing(@journal.entries, item) == posting_in(@books, item) }
 
   // No call changes or removes an issued entry.
   claim every method { extends(@journal.entries, old @journal.entries) }

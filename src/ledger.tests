@@ -1,6 +1,5 @@
 import ./model { Facts }
 import ./money { Money, Rate, TooLarge }
-import ./postings { Item }
 import ./reasons { LostMoney, MissedDiscount, Overdue, Reason }
 import ./samples { day, discounted, invoice, notice, payment }
 import ./stories { Check, Step, Story }

@@ -14,10 +14,51 @@ pub type Item =
 pub data Posting { date: Date, amount: Positive }
 pub type Postings = Map<Item, Posting>
 
+// The date and amount that the books give for an item, if they have it.
+pub spec fn posting_in(books: Books, item: Item) -> Posting? {
+  match item {
+    :debt(id) => {
+      debt = (try books.debts.get(id)).debt
+      Posting { date: debt.date, amount: debt.amount }
+    }
+    :receipt(id) => {
+      payment = (try books.funds.get(id)).payment
+      Posting { date: payment.received, amount: payment.amount }
+    }
+    :application(payment, debt) => {
+      each =
+        try books.applications.first_where(each => each.payment == payment and each.debt == debt)
+      Posting { date: each.date, amount: each.amount }
+    }
+    :discount(id) => {
+      standing = try books.debts.get(:invoice(id))
+      if standing.discount == 0 { return none }
+      Posting { date: standing.debt.date, amount: standing.discount }
+    }
+  }
+}
+
+spec fn are_in(books: Books, pairs: [(Item, Posting)]) -> Bool {
+  every pair in pairs { posting_in(books, pair.0) == pair.1 }
+}
+
+// The item is among the pairs, if the books have it.
+spec fn is_listed(books: Books, pairs: [(Item, Posting)], item: Item) -> Bool {
+  posting_in(books, item) is none or pairs.any(pair => pair.0 == item)
+}
+
 // In order of date.
 pub fn postings_of(books: Books) -> Postings {
+  claim every item: Item { result.get(item) == posting_in(books, item) }
+
   var all = List<(Item, Posting)>()
   for id, standing in books.debts {
+    invariant are_in(books, all)
+    invariant every other: DebtId { _rest.has(other) or is_listed(books, all, :debt(other)) }
+    invariant every other: InvoiceId {
+      _rest.has(:invoice(other)) or is_listed(books, all, :discount(other))
+    }
+
     // A discount has its invoice's date, so that it needs no correction if other money earns it.
     date = standing.debt.date
     all.push((:debt(id), Posting { date, amount: standing.debt.amount }))
@@ -27,20 +68,31 @@ pub fn postings_of(books: Books) -> Postings {
   }
 
   for id, funds in books.funds {
+    invariant are_in(books, all)
+    invariant every item: Item {
+      item is :receipt(_) | :application(_, _) or is_listed(books, all, item)
+    }
+
+    invariant every other: PaymentId { _rest.has(other) or is_listed(books, all, :receipt(other)) }
+
     all.push((:receipt(id), Posting { date: funds.payment.received, amount: funds.payment.amount }))
   }
 
-  for each in books.applications {
+  for at, each in books.applications {
+    invariant are_in(books, all)
+    invariant every item: Item { item is :application(_, _) or is_listed(books, all, item) }
+    invariant every done in books.applications[..at] {
+      is_listed(books, all, :application(done.payment, done.debt))
+    }
+
     all.push(
       (:application(each.payment, each.debt), Posting { date: each.date, amount: each.amount })
     )
   }
 
+  prove every item: Item { is_listed(books, all, item) }
   all.sort_by(((_, posting)) => posting.date)
-  postings = Map.of_pairs(all)
-  if postings.size != all.size {
-    panic("an application uses up its payment or its debt, so none repeats")
-  }
-
-  postings
+  prove are_in(books, all)
+  prove every item: Item { is_listed(books, all, item) }
+  Map.of_pairs(all)
 }
