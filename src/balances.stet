@@ -1,8 +1,9 @@
 // Where each debt and payment stands, as the clerk would want to read it.
 import time { Date }
 import ./account { Account, PaymentId }
-import ./books { Books, DebtId }
+import ./books { Books, DebtId, applied_from, applied_to }
 import ./money { Money, NonNegative }
+import ./replay { agrees_with }
 
 pub data DebtBalance {
   debt: DebtId,
@@ -31,9 +32,56 @@ pub data Balances {
   unapplied: NonNegative = 0,
 }
 
+spec fn is_true_of_debt(line: DebtBalance, books: Books, as_of: Date) -> Bool {
+  standing = books.debts.get(line.debt) else return false
+  days_past_due = as_of.day_number() - standing.debt.due.day_number()
+  line.due == standing.debt.due
+    and line.amount == standing.debt.amount
+    and line.discount == standing.discount
+    and line.paid.units == applied_to(books.applications, line.debt)
+    and line.owed == standing.owed
+    and line.days_overdue == if line.owed > 0 { max(days_past_due, 0) } else { 0 }
+}
+
+spec fn is_true_of_payment(line: PaymentBalance, account: Account, books: Books) -> Bool {
+  payment = account.payments.get(line.payment) else return false
+  line.amount == payment.amount
+    and line.returned == account.returns.get(line.payment)?.date
+    and line.applied.units == applied_from(books.applications, line.payment)
+    and line.unapplied == (books.funds.get(line.payment)?.unapplied else 0)
+}
+
+spec fn has_true_debts(balances: Balances, books: Books) -> Bool {
+  every line in balances.debts { is_true_of_debt(line, books, balances.as_of) }
+    and balances.owed.units == balances.debts.sum(line => line.owed.units)
+}
+
+spec fn has_true_payments(balances: Balances, account: Account, books: Books) -> Bool {
+  every line in balances.payments { is_true_of_payment(line, account, books) }
+    and balances.unapplied.units == balances.payments.sum(line => line.unapplied.units)
+}
+
+// There's one line for each debt and each payment, it's true, and the totals add up the lines.
+pub spec fn are_true(balances: Balances, account: Account, books: Books) -> Bool {
+  balances.as_of == account.as_of
+    and has_true_debts(balances, books)
+    and has_true_payments(balances, account, books)
+    and every id, _ in books.debts { balances.debts.count(line => line.debt == id) == 1 }
+    and every id, _ in account.payments { balances.payments.count(line => line.payment == id) == 1 }
+}
+
 pub fn balances_of(account: Account, books: Books) -> Balances {
+  proved require agrees_with(books, account)
+
+  claim if succeeds { are_true(result, account, books) }
+
   var balances = Balances { as_of: account.as_of }
   for id, standing in books.debts {
+    invariant has_true_debts(balances, books)
+    invariant every other, _ in books.debts {
+      balances.debts.count(line => line.debt == other) == if _rest.has(other) { 0 } else { 1 }
+    }
+
     debt = standing.debt
     is_overdue = standing.owed > 0 and debt.due < account.as_of
     balances.owed = money.add(balances.owed, standing.owed)
@@ -51,6 +99,11 @@ pub fn balances_of(account: Account, books: Books) -> Balances {
   balances.debts.sort_by(each => books.debts[each.debt].debt.date)
 
   for id, payment in account.payments {
+    invariant has_true_payments(balances, account, books)
+    invariant every other, _ in account.payments {
+      balances.payments.count(line => line.payment == other) == if _rest.has(other) { 0 } else { 1 }
+    }
+
     var balance = PaymentBalance {
       payment: id,
       amount: payment.amount,

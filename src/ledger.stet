@@ -4,7 +4,7 @@ part saving
 import json { Json }
 import time { Date }
 import ./account { Account, Invoice, Payment, PaymentId, Problem, Return }
-import ./balances { Balances, balances_of }
+import ./balances { Balances, are_true, balances_of }
 import ./books { Books }
 import ./journal { Entry, Journal, Occasion, extends, standing }
 import ./postings { Item, posting_in, postings_of }
@@ -26,6 +26,9 @@ pub type Ledger {
 
   // The entries that stand are just what the books have, with the same dates and amounts.
   claim every item: Item { standing(@journal.entries, item) == posting_in(@books, item) }
+
+  // The balances are those of the books.
+  claim are_true(@balances, @account, @books)
 
   // No call changes or removes an issued entry.
   claim every method { extends(@journal.entries, old @journal.entries) }
