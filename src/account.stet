@@ -71,6 +71,16 @@ pub type Account {
   pub readonly returns: Map<PaymentId, Return> = Map(),
 }
   claim every id, payment in @payments { payment.id == id }
+  claim every method { follows(self, old self) }
+
+// The terms are the same, the date is no earlier, and nothing that was known is changed or lost.
+pub spec fn follows(later: Account, earlier: Account) -> Bool {
+  later.terms == earlier.terms
+    and later.as_of >= earlier.as_of
+    and every id, invoice in earlier.invoices { later.invoices.get(id) == invoice }
+    and every id, payment in earlier.payments { later.payments.get(id) == payment }
+    and every id, notice in earlier.returns { later.returns.get(id) == notice }
+}
 
 pub fn Account.new(terms: Terms, as_of: Date) -> Account { Account { terms, as_of } }
 

@@ -3,7 +3,7 @@ part saving
 
 import json { Json }
 import time { Date }
-import ./account { Account, Invoice, Payment, PaymentId, Problem, Return }
+import ./account { Account, Invoice, Payment, PaymentId, Problem, Return, follows }
 import ./balances { Balances, are_true, balances_of }
 import ./books { Books }
 import ./journal { Entry, Journal, Occasion, extends, standing }
@@ -33,10 +33,15 @@ pub type Ledger {
   // No call changes or removes an issued entry.
   claim every method { extends(@journal.entries, old @journal.entries) }
 
-  // No call forgets a return, which would let the same payment be returned again.
-  claim every pub method {
-    every id, _ in old @account.returns { @account.returns.has(id) }
-  }
+  // No call changes or forgets what was posted. A forgotten return could be made again.
+  claim every pub method { follows(@account, old @account) }
+
+// The report has just the entries that a call added, and the balances on either side of it.
+spec fn tells(report: Report, before: Ledger, after: Ledger) -> Bool {
+  after.journal.entries == before.journal.entries + report.entries
+    and report.before == before.balances
+    and report.after == after.balances
+}
 
 pub fn Ledger.new(terms: Terms, opened: Date) -> Ledger {
   Ledger {
@@ -49,7 +54,21 @@ pub fn Ledger.new(terms: Terms, opened: Date) -> Ledger {
 
 // Adds the invoices and payments that are new, and issues every entry up to the end of `date`.
 pub fn Ledger.post(edit self, invoices: [Invoice], payments: [Payment], date: Date) -> Report {
-  claim if fails { identical(self, old self) }
+  claim if fails { identical(self, old self) } else { tells(result, old self, self) }
+
+  // The account gains what it's given, and nothing else.
+  claim if succeeds {
+    @account.as_of == date
+      and identical(@account.returns, old @account.returns)
+      and every invoice in invoices { @account.invoices.get(invoice.id) == invoice }
+      and every payment in payments { @account.payments.get(payment.id) == payment }
+      and every id, invoice in @account.invoices {
+        (old @account.invoices).has(id) or invoices.has(invoice)
+      }
+      and every id, payment in @account.payments {
+        (old @account.payments).has(id) or payments.has(payment)
+      }
+  }
 
   var account = @account
   account.advance_to(date)
@@ -60,10 +79,17 @@ pub fn Ledger.post(edit self, invoices: [Invoice], payments: [Payment], date: Da
 
 // Removes a failed payment, reapplies the others, and issues the corrections.
 pub fn Ledger.return_payment(edit self, notice: Return) -> Report {
-  claim if fails { identical(self, old self) }
+  claim if fails { identical(self, old self) } else { tells(result, old self, self) }
   claim if succeeds {
-    @account.returns.has(notice.payment) and not @books.funds.has(notice.payment)
+    @account.returns.get(notice.payment) == notice
+      and not @books.funds.has(notice.payment)
+      and @account.as_of == max(old @account.as_of, notice.date)
   }
+
+  // Nothing else on the account changes.
+  claim identical(@account.invoices, old @account.invoices)
+  claim identical(@account.payments, old @account.payments)
+  claim every id, _ in @account.returns { id == notice.payment or (old @account.returns).has(id) }
 
   // A second notice for the same payment is refused, so it can't draw a second fee.
   claim if (old self).account.returns.has(notice.payment) { fails }
@@ -76,6 +102,7 @@ pub fn Ledger.return_payment(edit self, notice: Return) -> Report {
 // Everything that can fail comes before the first change.
 fn Ledger.revise(edit self, take account: Account, after_return_of: PaymentId?) -> Report {
   claim if fails { identical(self, old self) } else { identical(@account, old account) }
+  claim if succeeds { tells(result, old self, self) }
 
   books = replay(account)
   after = balances_of(account, books)
