@@ -36,6 +36,11 @@ pub spec fn net_cents(entries: [Entry], item: Item) -> Int {
   })
 }
 
+// How many entries are about this payment's return fee, counting any reversal.
+pub spec fn return_fee_entries(entries: [Entry], id: PaymentId) -> Int {
+  entries.count(entry => entry.item == :debt(:return_fee(id)))
+}
+
 // The date and amount of an item's latest entry, unless that's a reversal.
 pub spec fn standing(entries: [Entry], item: Item) -> Posting? {
   entry = try entries.last()
@@ -78,11 +83,25 @@ pub type Journal { pub readonly entries: List<Entry> = [], live: Map<Item, Live>
     (entry.reason is not none) == is_charge(entry.item, entry.reverses is not none)
   }
 
+  // A return fee is issued at most once, and is never reversed to be issued again.
+  claim every id: PaymentId {
+    return_fee_entries(@entries, id) == if @live.has(:debt(:return_fee(id))) { 1 } else { 0 }
+  }
+
   // An issued entry is never changed or removed.
   claim every method { extends(@entries, old @entries) }
 
 pub spec fn extends(entries: [Entry], earlier: [Entry]) -> Bool {
   entries.size >= earlier.size and entries[..earlier.size] == earlier
+}
+
+// Every return fee that has been issued is still wanted, just as it is.
+spec fn keeps_return_fees(entries: [Entry], wanted: Postings) -> Bool {
+  every id: PaymentId {
+    if standing(entries, :debt(:return_fee(id))) is some(fee) {
+      wanted.get(:debt(:return_fee(id))) == fee
+    }
+  }
 }
 
 pub fn Journal.new() -> Journal { Journal {} }
@@ -94,6 +113,7 @@ pub fn Journal.restore(entries: [Entry]) -> Journal? {
     is_reversal = entry.reverses is not none
     if journal.live.has(entry.item) != is_reversal { return none }
     if (entry.reason is not none) != is_charge(entry.item, is_reversal) { return none }
+    if is_reversal and entry.item is :debt(:return_fee(_)) { return none }
 
     occasion = Occasion { issued: entry.issued, after_return_of: entry.after_return_of }
     if is_reversal {
@@ -126,6 +146,8 @@ pub fn Journal.is_up_to_date(self, wanted: Postings) -> Bool {
 
 // Reverses each live entry that isn't wanted, and then issues what's missing.
 pub fn Journal.correct(edit self, wanted: Postings, occasion: Occasion, change: Change) {
+  proved require keeps_return_fees(@entries, wanted)
+
   claim every item: Item { standing(@entries, item) == wanted.get(item) }
   claim every item: Item {
     net_cents(@entries, item) == (wanted.get(item)?.amount.units else 0)
@@ -143,11 +165,14 @@ pub fn Journal.correct(edit self, wanted: Postings, occasion: Occasion, change: 
 }
 
 fn Journal.reverse_unwanted(edit self, wanted: Postings, occasion: Occasion, change: Change) {
+  proved require keeps_return_fees(@entries, wanted)
+
   claim every item, live in @live { wanted.get(item) == live.posting }
 
   // These are in the order in which they were issued.
   items = @live.keys().sorted_by(item => @live[item].number)
   for at, item in items {
+    invariant keeps_return_fees(@entries, wanted)
     invariant every other, live in @live {
       items[at..].has(other) or wanted.get(other) == live.posting
     }
@@ -169,6 +194,7 @@ fn Journal.issue(edit self, item: Item, posting: Posting, occasion: Occasion, re
 
 fn Journal.reverse(edit self, item: Item, occasion: Occasion, reason: Reason?) {
   require (reason is not none) == is_charge(item, is_reversal: true)
+  proved require item is not :debt(:return_fee(_))
 
   live = @live.swap_remove(item) else panic("only a live entry is reversed")
   @entries.push(Entry {

@@ -101,6 +101,8 @@ pub fn Ledger.return_payment(edit self, notice: Return) -> Report {
 
 // Everything that can fail comes before the first change.
 fn Ledger.revise(edit self, take account: Account, after_return_of: PaymentId?) -> Report {
+  proved require follows(account, @account)
+
   claim if fails { identical(self, old self) } else { identical(@account, old account) }
   claim if succeeds { tells(result, old self, self) }
 

@@ -253,3 +253,15 @@ test "a ledger that was tampered with is refused" {
 
   expect Ledger.load(json.encode(saved)) fails Inconsistent {}
 }
+
+test "a ledger whose return fee was issued twice is refused, though its entries add up" {
+  var ledger = three_invoices()
+  _ = ledger.return_payment(notice("P", 55))
+  var saved = json.decode_saved<Saved>(ledger.save())
+  fee = saved.entries.first_where(entry => entry.item == :debt(:return_fee("P")))
+    else panic("P drew a fee")
+  count = saved.entries.size
+  saved.entries.push(Entry { ..fee, number: count + 1, reverses: fee.number, reason: none })
+  saved.entries.push(Entry { ..fee, number: count + 2 })
+  expect Ledger.load(json.encode(saved)) fails Inconsistent {}
+}
