@@ -70,6 +70,7 @@ pub type Account {
   pub readonly payments: Map<PaymentId, Payment> = Map(),
   pub readonly returns: Map<PaymentId, Return> = Map(),
 }
+  claim every id, invoice in @invoices { invoice.id == id }
   claim every id, payment in @payments { payment.id == id }
   claim every method { follows(self, old self) }
 

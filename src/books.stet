@@ -39,6 +39,14 @@ pub spec fn applied_by(applications: [Application], debt: DebtId, deadline: Date
   })
 }
 
+pub spec fn applied_before(applications: [Application], debt: DebtId, date: Date) -> Int {
+  applications.sum(each => if each.debt == debt and each.date < date {
+    each.amount.units
+  } else {
+    0
+  })
+}
+
 // The discount that the applications entitle the customer to, in cents.
 pub spec fn discount_earned(applications: [Application], id: DebtId, debt: Debt) -> Int {
   offer = debt.offer else return 0
@@ -97,6 +105,32 @@ pub spec fn same_entries(a: Books, b: Books) -> Bool {
     and every id: DebtId { a.debts.get(id)?.debt == b.debts.get(id)?.debt }
 }
 
+// Money was only applied on this date, and a discount was only given along with some of it.
+pub spec fn adds_money_on(today: Date, books: Books, earlier: Books) -> Bool {
+  every id: DebtId, date: Date {
+    if date <= today {
+      applied_before(books.applications, id, date) == applied_before(earlier.applications, id, date)
+    }
+  }
+    and every id: DebtId {
+      if books.debts.get(id) is some(now) and earlier.debts.get(id)?.discount != now.discount {
+        applied_before(earlier.applications, id, today) + now.discount.units < now.debt.amount.units
+      }
+    }
+}
+
+pub proof fn applied_before_grows(
+  applications: [Application],
+  id: DebtId,
+  date: Date,
+  later: Date,
+) {
+  require date <= later
+
+  claim applied_before(applications, id, date) <= applied_before(applications, id, later)
+  claim applied_before(applications, id, later) <= applied_to(applications, id)
+}
+
 pub fn Books.new() -> Books { Books {} }
 
 pub fn Books.receive(edit self, payment: Payment) {
@@ -118,8 +152,13 @@ pub fn Books.apply(edit self, payment: PaymentId, debt: DebtId) {
   require @debts.has(debt) and @debts[debt].owed > 0
   require max(@funds[payment].payment.received, @debts[debt].debt.date) >= @debts[debt].last_change
 
-  claim same_entries(self, old self)
+  spec today = max((old @funds)[payment].payment.received, (old @debts)[debt].debt.date)
 
+  claim same_entries(self, old self)
+  claim adds_money_on(today, self, old self)
+  claim every each in @applications { each.date == today or (old @applications).has(each) }
+
+  proof applied_before_grows(@applications, debt, today, today)
   edit funds = @funds[payment]
   edit standing = @debts[debt]
   date = max(funds.payment.received, standing.debt.date)

@@ -1,7 +1,11 @@
 // Works out the books from an account's whole history, one day at a time.
+part proofs/replay
+
 import time { Date }
 import ./account { Account, Invoice, InvoiceId, Payment, PaymentId }
-import ./books { Books, Debt, DebtId, Offer, same_entries }
+import ./books {
+  Books, Debt, DebtId, Offer, adds_money_on, applied_before, applied_before_grows, same_entries,
+}
 import ./money
 import ./terms { LateFee, Priority }
 
@@ -68,10 +72,36 @@ spec fn has_fair_return_fees(books: Books, account: Account) -> Bool {
   every id: PaymentId { has_fair_return_fee(books, account, id) }
 }
 
+// The invoice was past its grace period, and money from before that day hadn't settled it, even
+// with a discount that it earned later. The fee is the agreed amount on what was unpaid.
+spec fn is_fair_late_fee(books: Books, terms: LateFee, id: InvoiceId, fee: Debt) -> Bool {
+  invoice = books.debts.get(:invoice(id)) else return false
+  unpaid = invoice.debt.amount.units - applied_before(books.applications, :invoice(id), fee.date)
+  terms.can_fall_on(fee.date, invoice.debt.due)
+    and unpaid > invoice.discount.units
+    and money.is_share(fee.amount.units - terms.flat.units, unpaid, terms.percent)
+}
+
+spec fn has_fair_late_fees(books: Books, terms: LateFee) -> Bool {
+  every id: InvoiceId, date: Date {
+    if books.debts.get(:late_fee(id, date)) is some(fee) {
+      fee.debt.date == date and is_fair_late_fee(books, terms, id, fee.debt)
+    }
+  }
+}
+
+spec fn has_no_late_fee_after(books: Books, last_day: Date) -> Bool {
+  every id: InvoiceId, date: Date {
+    if books.debts.has(:late_fee(id, date)) { date <= last_day }
+  }
+}
+
 pub spec fn agrees_with(books: Books, account: Account) -> Bool {
   has_good_payments(books, account)
     and has_invoices(books, account)
     and has_fair_return_fees(books, account)
+    and has_fair_late_fees(books, account.terms.late_fee)
+    and has_no_late_fee_after(books, account.as_of)
 }
 
 pub fn replay(account: Account) -> Books {
@@ -79,6 +109,13 @@ pub fn replay(account: Account) -> Books {
 
   var books = opening_books(account), queues = schedule(account)
   while queues.events.pop(happens_before) is some(event) and event.date <= account.as_of {
+    invariant agrees_with(books, account)
+    invariant is_on_schedule(queues, books, account.terms.late_fee)
+    invariant if queues.events.peek() is some(next) { is_partway_through(next.date, queues, books) }
+
+    prove is_timely(event, books, account.terms.late_fee)
+    prove is_on_schedule(queues, books, account.terms.late_fee)
+    prove is_partway_through(event.date, queues, books)
     match event.happening {
       :payment_arrives(id) => queues.unspent.push_back(id)
       :debt_arises(id) => {
@@ -89,9 +126,20 @@ pub fn replay(account: Account) -> Books {
         assess_late_fee(edit books, edit queues, account.terms.late_fee, id, event)
     }
 
+    prove agrees_with(books, account)
+    prove is_on_schedule(queues, books, account.terms.late_fee)
+    prove is_partway_through(event.date, queues, books)
+
     // Money is applied at the end of the day, so that all of that day's debts compete for it.
     // It also means that a late fee sees what was owed at the end of the day before.
-    if queues.events.peek()?.date != event.date { apply_money(edit books, edit queues) }
+    if queues.events.peek()?.date != event.date {
+      spec before = books
+      apply_money(edit books, edit queues, proof_only(event.date))
+      proof later_money_keeps_fees_fair(before, books, account.terms.late_fee, event.date)
+      proof if queues.events.peek() is some(next) {
+        heap_root_is_minimum(queues.events.items(), happens_before)
+      }
+    }
   }
 
   books
@@ -100,6 +148,7 @@ pub fn replay(account: Account) -> Books {
 // The books with every good payment, invoice and return fee entered, and nothing applied yet.
 fn opening_books(account: Account) -> Books {
   claim agrees_with(result, account)
+  claim result.applications.is_empty() and has_no_late_fees(result)
 
   var books = Books.new()
   for id, payment in account.payments {
@@ -117,6 +166,7 @@ fn opening_books(account: Account) -> Books {
       }
     }
 
+    invariant books.applications.is_empty() and has_no_late_fees(books)
     invariant every other: InvoiceId { not books.debts.has(:invoice(other)) }
 
     if not account.returns.has(id) { books.receive(payment) }
@@ -124,6 +174,7 @@ fn opening_books(account: Account) -> Books {
   }
 
   for id, invoice in account.invoices {
+    invariant books.applications.is_empty() and has_no_late_fees(books)
     invariant has_good_payments(books, account) and has_fair_return_fees(books, account)
     invariant every other, entered in account.invoices {
       _rest.has(other)
@@ -160,8 +211,15 @@ fn debt_for(invoice: Invoice) -> Debt {
 }
 
 fn schedule(account: Account) -> Queues {
+  claim result.unspent.is_empty() and result.open_debts.is_empty()
+  claim is_heap(result.events.items(), happens_before)
+  claim every event in result.events.items() { is_foreseen(event, account) }
+
   var queues = Queues {}
   for position, invoice in account.invoices.values() {
+    invariant is_heap(queues.events.items(), happens_before)
+    invariant every event in queues.events.items() { is_foreseen(event, account) }
+
     queues.add_event(invoice.issued, position, :debt_arises(:invoice(invoice.id)))
     if account.terms.late_fee.first_date(invoice.due) is some(date) {
       queues.add_event(date, position, :late_fee_looms(invoice.id))
@@ -169,6 +227,9 @@ fn schedule(account: Account) -> Queues {
   }
 
   for position, payment in account.payments.values() {
+    invariant is_heap(queues.events.items(), happens_before)
+    invariant every event in queues.events.items() { is_foreseen(event, account) }
+
     if not account.returns.has(payment.id) {
       queues.add_event(payment.received, position, :payment_arrives(payment.id))
     }
@@ -188,6 +249,14 @@ fn assess_late_fee(
   invoice: InvoiceId,
   event: Event,
 ) {
+  proved require event.happening == :late_fee_looms(invoice) and is_timely(event, books, terms)
+  proved require is_on_schedule(queues, books, terms)
+    and is_partway_through(event.date, queues, books)
+  proved require has_fair_late_fees(books, terms)
+
+  claim if succeeds { is_on_schedule(queues, books, terms) }
+  claim if succeeds { is_partway_through(event.date, queues, books) }
+  claim if succeeds { has_fair_late_fees(books, terms) }
   claim identical(books.funds, (old books).funds)
   claim every id: DebtId {
     id is :late_fee(_, _) or books.debts.get(id) == (old books).debts.get(id)
@@ -232,11 +301,27 @@ fn sort_key(priority: Priority, id: DebtId, debt: Debt) -> Int {
 }
 
 // Applies the oldest money to the first debt in order, until the money or the debts run out.
-fn apply_money(edit books: Books, edit queues: Queues) {
+fn apply_money(edit books: Books, edit queues: Queues, today: ProofOnly<Date>) {
+  proved require meet_on(today, queues, books)
+  proved require every each in books.applications { each.date < today }
+
   claim same_entries(books, old books)
+  claim adds_money_on(today, books, old books)
+  claim every each in books.applications { each.date <= today }
+  claim identical(queues.events, (old queues).events)
+  claim queues.unspent.is_empty() or queues.open_debts.is_empty()
+  claim meet_on(today, queues, books)
 
   while queues.unspent.first() is some(payment) and queues.open_debts.peek() is some(debt) {
+    invariant same_entries(books, old books)
+    invariant meet_on(today, queues, books)
+    invariant adds_money_on(today, books, old books)
+    invariant every each in books.applications { each.date <= today }
+
+    spec before = books
+    prove max(books.funds[payment].payment.received, books.debts[debt.id].debt.date) == today
     books.apply(payment, debt.id)
+    proof adds_more_money(old books, before, books, today)
     is_spent = books.funds[payment].unapplied == 0
     is_settled = books.debts[debt.id].owed == 0
     if is_spent { _ = queues.unspent.pop_front() }

@@ -30,17 +30,36 @@ pub data Terms is Json {
   return_fee: NonNegative = 0,
 }
 
+// A fee can fall on the day after the grace period, and then only at each repeat.
+pub spec fn LateFee.can_fall_on(self, date: Date, due: Date) -> Bool {
+  since = date.day_number() - (due.day_number() + @grace_days + 1)
+  since == 0 or (since > 0 and @repeat_days is some(days) and since % days == 0)
+}
+
 // The day after the grace period ends, or none if that's beyond the calendar.
 pub fn LateFee.first_date(self, due: Date) -> Date? {
+  claim if result is some(date) { @can_fall_on(date, due) }
+
   (try due.plus_days(@grace_days)).plus_days(1)
 }
 
-pub fn LateFee.next_date(self, previous: Date) -> Date? { previous.plus_days(try @repeat_days) }
+pub fn LateFee.next_date(self, previous: Date) -> Date? {
+  claim if result is some(date) {
+    date > previous and every due: Date {
+      if @can_fall_on(previous, due) { @can_fall_on(date, due) }
+    }
+  }
+
+  previous.plus_days(try @repeat_days)
+}
 
 // Returns none if there's nothing to charge.
 pub fn LateFee.amount_on(self, unpaid: NonNegative) -> Positive? {
   // A settled invoice never draws a fee, even a flat one.
   claim if succeeds and unpaid == 0 { result is none }
+  claim if succeeds and result is some(fee) {
+    money.is_share(fee.units - @flat.units, unpaid.units, @percent)
+  }
 
   if unpaid == 0 { return none }
   fee = money.add(@flat, money.percent_of(unpaid, @percent))
