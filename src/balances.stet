@@ -1,9 +1,9 @@
 // Where each debt and payment stands, as the clerk would want to read it.
 import time { Date }
 import ./account { Account, PaymentId }
+import ./agreement { agrees_with }
 import ./books { Books, DebtId, applied_from, applied_to }
 import ./money { Money, NonNegative }
-import ./replay { agrees_with }
 
 pub data DebtBalance {
   debt: DebtId,

@@ -4,12 +4,13 @@ part saving
 import json { Json }
 import time { Date }
 import ./account { Account, Invoice, Payment, PaymentId, Problem, Return, follows }
+import ./agreement { agrees_with }
 import ./balances { Balances, are_true, balances_of }
 import ./books { Books }
 import ./journal { Entry, Journal, Occasion, extends, standing }
 import ./postings { Item, posting_in, postings_of }
 import ./reasons { Change }
-import ./replay { agrees_with, replay }
+import ./replay { replay }
 import ./terms { Terms }
 
 // What one call changed.

@@ -1,0 +1,87 @@
+// What it means for the books to agree with an account. `replay` is proved to make such books.
+import time { Date }
+import ./account { Account, Invoice, InvoiceId, PaymentId }
+import ./books { Books, Debt, applied_before }
+import ./money
+import ./terms { LateFee }
+
+// The books hold every good payment as it was received, and no other.
+pub spec fn has_good_payments(books: Books, account: Account) -> Bool {
+  every id: PaymentId {
+    books.funds.get(id)?.payment
+      == if account.returns.has(id) { none } else { account.payments.get(id) }
+  }
+}
+
+pub spec fn is_debt_of(debt: Debt, invoice: Invoice) -> Bool {
+  debt.date == invoice.issued
+    and debt.due == invoice.due
+    and debt.amount == invoice.amount
+    and debt.offer?.deadline == invoice.discount?.deadline
+    and if debt.offer is some(offer) and invoice.discount is some(discount) {
+      money.is_share(offer.amount.units, invoice.amount.units, discount.percent)
+    }
+}
+
+// The books hold every invoice and no other, with its own dates, amount and percentage off.
+spec fn has_invoices(books: Books, account: Account) -> Bool {
+  every id: InvoiceId {
+    if account.invoices.get(id) is some(invoice) {
+      books.debts.get(:invoice(id)) is some(standing) and is_debt_of(standing.debt, invoice)
+    } else {
+      not books.debts.has(:invoice(id))
+    }
+  }
+}
+
+// Only the first deposit of a returned payment draws a fee, and only if the terms set one.
+pub spec fn draws_return_fee(account: Account, id: PaymentId) -> Bool {
+  account.terms.return_fee > 0
+    and account.returns.has(id)
+    and account.payments.get(id) is some(payment)
+    and payment.redeposit_of is none
+}
+
+// A fee that's drawn has the agreed amount and the date of the return, and there's no other.
+pub spec fn has_fair_return_fee(books: Books, account: Account, id: PaymentId) -> Bool {
+  fee = books.debts.get(:return_fee(id))?.debt else return not draws_return_fee(account, id)
+  draws_return_fee(account, id)
+    and fee.amount == account.terms.return_fee
+    and fee.date == account.returns[id].date
+}
+
+pub spec fn has_fair_return_fees(books: Books, account: Account) -> Bool {
+  every id: PaymentId { has_fair_return_fee(books, account, id) }
+}
+
+// The invoice was past its grace period, and money from before that day hadn't settled it, even
+// with a discount that it earned later. The fee is the agreed amount on what was unpaid.
+spec fn is_fair_late_fee(books: Books, terms: LateFee, id: InvoiceId, fee: Debt) -> Bool {
+  invoice = books.debts.get(:invoice(id)) else return false
+  unpaid = invoice.debt.amount.units - applied_before(books.applications, :invoice(id), fee.date)
+  terms.can_fall_on(fee.date, invoice.debt.due)
+    and unpaid > invoice.discount.units
+    and money.is_share(fee.amount.units - terms.flat.units, unpaid, terms.percent)
+}
+
+pub spec fn has_fair_late_fees(books: Books, terms: LateFee) -> Bool {
+  every id: InvoiceId, date: Date {
+    if books.debts.get(:late_fee(id, date)) is some(fee) {
+      fee.debt.date == date and is_fair_late_fee(books, terms, id, fee.debt)
+    }
+  }
+}
+
+pub spec fn has_no_late_fee_after(books: Books, last_day: Date) -> Bool {
+  every id: InvoiceId, date: Date {
+    if books.debts.has(:late_fee(id, date)) { date <= last_day }
+  }
+}
+
+pub spec fn agrees_with(books: Books, account: Account) -> Bool {
+  has_good_payments(books, account)
+    and has_invoices(books, account)
+    and has_fair_return_fees(books, account)
+    and has_fair_late_fees(books, account.terms.late_fee)
+    and has_no_late_fee_after(books, account.as_of)
+}
