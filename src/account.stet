@@ -70,8 +70,11 @@ pub type Account {
   pub readonly payments: Map<PaymentId, Payment> = Map(),
   pub readonly returns: Map<PaymentId, Return> = Map(),
 }
-  claim every id, invoice in @invoices { invoice.id == id }
-  claim every id, payment in @payments { payment.id == id }
+  claim every id, invoice in @invoices {
+    invoice.id == id and invoice.issued <= min(invoice.due, @as_of)
+  }
+  claim every id, payment in @payments { payment.id == id and payment.received <= @as_of }
+  claim every _, notice in @returns { notice.date <= @as_of }
   claim every method { follows(self, old self) }
 
 // The terms are the same, the date is no earlier, and nothing that was known is changed or lost.

@@ -78,10 +78,21 @@ pub spec fn has_no_late_fee_after(books: Books, last_day: Date) -> Bool {
   }
 }
 
-pub spec fn agrees_with(books: Books, account: Account) -> Bool {
+// No money is left unapplied while anything is owed.
+pub spec fn has_no_idle_money(books: Books) -> Bool {
+  every _, funds in books.funds { funds.unapplied == 0 }
+    or every _, standing in books.debts { standing.owed == 0 }
+}
+
+// This much is true all the way through a replay.
+pub spec fn is_drawn_from(books: Books, account: Account) -> Bool {
   has_good_payments(books, account)
     and has_invoices(books, account)
     and has_fair_return_fees(books, account)
     and has_fair_late_fees(books, account.terms.late_fee)
     and has_no_late_fee_after(books, account.as_of)
+}
+
+pub spec fn agrees_with(books: Books, account: Account) -> Bool {
+  is_drawn_from(books, account) and has_no_idle_money(books)
 }

@@ -155,6 +155,8 @@ pub fn Books.apply(edit self, payment: PaymentId, debt: DebtId) {
   spec today = max((old @funds)[payment].payment.received, (old @debts)[debt].debt.date)
 
   claim same_entries(self, old self)
+  claim every id: PaymentId { id == payment or @funds.get(id) == (old @funds).get(id) }
+  claim every id: DebtId { id == debt or @debts.get(id) == (old @debts).get(id) }
   claim adds_money_on(today, self, old self)
   claim every each in @applications { each.date == today or (old @applications).has(each) }
 

@@ -5,7 +5,7 @@ import time { Date }
 import ./account { Account, Invoice, InvoiceId, Payment, PaymentId }
 import ./agreement {
   agrees_with, draws_return_fee, has_fair_late_fees, has_fair_return_fee, has_fair_return_fees,
-  has_good_payments, has_no_late_fee_after, is_debt_of,
+  has_good_payments, has_no_late_fee_after, is_debt_of, is_drawn_from, has_no_idle_money,
 }
 import ./books {
   Books, Debt, DebtId, Offer, adds_money_on, applied_before, applied_before_grows, same_entries,
@@ -31,11 +31,16 @@ pub fn replay(account: Account) -> Books {
   claim if succeeds { agrees_with(result, account) }
 
   var books = opening_books(account), queues = schedule(account)
+  proof schedule_tracks_all(account, books, queues)
+  proof leaves_no_idle_money(account, books, queues)
   while queues.events.pop(happens_before) is some(event) and event.date <= account.as_of {
-    invariant agrees_with(books, account)
+    invariant is_drawn_from(books, account)
+    invariant tracks_all(queues, books)
+    invariant has_event_by(queues, account.as_of) or has_no_idle_money(books)
     invariant is_on_schedule(queues, books, account.terms.late_fee)
     invariant if queues.events.peek() is some(next) { is_partway_through(next.date, queues, books) }
 
+    prove tracks_all_but(event.happening, queues, books)
     prove is_timely(event, books, account.terms.late_fee)
     prove is_on_schedule(queues, books, account.terms.late_fee)
     prove is_partway_through(event.date, queues, books)
@@ -49,7 +54,8 @@ pub fn replay(account: Account) -> Books {
         assess_late_fee(edit books, edit queues, account.terms.late_fee, id, event)
     }
 
-    prove agrees_with(books, account)
+    prove is_drawn_from(books, account)
+    prove tracks_all(queues, books)
     prove is_on_schedule(queues, books, account.terms.late_fee)
     prove is_partway_through(event.date, queues, books)
 
@@ -62,6 +68,8 @@ pub fn replay(account: Account) -> Books {
       proof if queues.events.peek() is some(next) {
         heap_root_is_minimum(queues.events.items(), happens_before)
       }
+
+      proof leaves_no_idle_money(account, books, queues)
     }
   }
 
@@ -70,7 +78,7 @@ pub fn replay(account: Account) -> Books {
 
 // The books with every good payment, invoice and return fee entered, and nothing applied yet.
 fn opening_books(account: Account) -> Books {
-  claim agrees_with(result, account)
+  claim is_drawn_from(result, account)
   claim result.applications.is_empty() and has_no_late_fees(result)
 
   var books = Books.new()
@@ -137,11 +145,16 @@ fn schedule(account: Account) -> Queues {
   claim result.unspent.is_empty() and result.open_debts.is_empty()
   claim is_heap(result.events.items(), happens_before)
   claim every event in result.events.items() { is_foreseen(event, account) }
+  claim every _, invoice in account.invoices { awaits(result, :debt_arises(:invoice(invoice.id))) }
+  claim every _, payment in account.payments { awaits_payment(result, account, payment.id) }
 
   var queues = Queues {}
   for position, invoice in account.invoices.values() {
     invariant is_heap(queues.events.items(), happens_before)
     invariant every event in queues.events.items() { is_foreseen(event, account) }
+    invariant every done in account.invoices.values()[..position] {
+      awaits(queues, :debt_arises(:invoice(done.id)))
+    }
 
     queues.add_event(invoice.issued, position, :debt_arises(:invoice(invoice.id)))
     if account.terms.late_fee.first_date(invoice.due) is some(date) {
@@ -152,6 +165,13 @@ fn schedule(account: Account) -> Queues {
   for position, payment in account.payments.values() {
     invariant is_heap(queues.events.items(), happens_before)
     invariant every event in queues.events.items() { is_foreseen(event, account) }
+    invariant every _, invoice in account.invoices {
+      awaits(queues, :debt_arises(:invoice(invoice.id)))
+    }
+
+    invariant every done in account.payments.values()[..position] {
+      awaits_payment(queues, account, done.id)
+    }
 
     if not account.returns.has(payment.id) {
       queues.add_event(payment.received, position, :payment_arrives(payment.id))
@@ -175,8 +195,9 @@ fn assess_late_fee(
   proved require event.happening == :late_fee_looms(invoice) and is_timely(event, books, terms)
   proved require is_on_schedule(queues, books, terms)
     and is_partway_through(event.date, queues, books)
-  proved require has_fair_late_fees(books, terms)
+  proved require has_fair_late_fees(books, terms) and tracks_all(queues, books)
 
+  claim if succeeds { tracks_all(queues, books) }
   claim if succeeds { is_on_schedule(queues, books, terms) }
   claim if succeeds { is_partway_through(event.date, queues, books) }
   claim if succeeds { has_fair_late_fees(books, terms) }
@@ -196,6 +217,10 @@ fn assess_late_fee(
 }
 
 fn Queues.add_event(edit self, date: Date, position: Int, take happening: Happening) {
+  claim every other: Happening {
+    awaits(self, other) == (other == old happening or awaits(old self, other))
+  }
+
   @events.push(Event { date, position, happening }, happens_before)
 }
 
@@ -227,7 +252,9 @@ fn sort_key(priority: Priority, id: DebtId, debt: Debt) -> Int {
 fn apply_money(edit books: Books, edit queues: Queues, today: ProofOnly<Date>) {
   proved require meet_on(today, queues, books)
   proved require every each in books.applications { each.date < today }
+  proved require tracks_all(queues, books)
 
+  claim tracks_all(queues, books)
   claim same_entries(books, old books)
   claim adds_money_on(today, books, old books)
   claim every each in books.applications { each.date <= today }
@@ -238,6 +265,8 @@ fn apply_money(edit books: Books, edit queues: Queues, today: ProofOnly<Date>) {
   while queues.unspent.first() is some(payment) and queues.open_debts.peek() is some(debt) {
     invariant same_entries(books, old books)
     invariant meet_on(today, queues, books)
+    invariant tracks_all(queues, books)
+    invariant identical(queues.events, (old queues).events)
     invariant adds_money_on(today, books, old books)
     invariant every each in books.applications { each.date <= today }
 
