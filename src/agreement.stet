@@ -1,7 +1,7 @@
 // What it means for the books to agree with an account. `replay` is proved to make such books.
 import time { Date }
 import ./account { Account, Invoice, InvoiceId, PaymentId }
-import ./books { Books, Debt, applied_before }
+import ./books { Books, Debt, applied_before, was_spent_before }
 import ./money
 import ./terms { LateFee }
 
@@ -84,6 +84,13 @@ pub spec fn has_no_idle_money(books: Books) -> Bool {
     or every _, standing in books.debts { standing.owed == 0 }
 }
 
+// A customer is never charged a late fee while the books are holding money of theirs.
+pub spec fn has_no_fee_despite_credit(books: Books) -> Bool {
+  every id: InvoiceId, date: Date {
+    if books.debts.has(:late_fee(id, date)) { was_spent_before(books, date) }
+  }
+}
+
 // This much is true all the way through a replay.
 pub spec fn is_drawn_from(books: Books, account: Account) -> Bool {
   has_good_payments(books, account)
@@ -91,6 +98,7 @@ pub spec fn is_drawn_from(books: Books, account: Account) -> Bool {
     and has_fair_return_fees(books, account)
     and has_fair_late_fees(books, account.terms.late_fee)
     and has_no_late_fee_after(books, account.as_of)
+    and has_no_fee_despite_credit(books)
 }
 
 pub spec fn agrees_with(books: Books, account: Account) -> Bool {

@@ -105,6 +105,14 @@ pub spec fn same_entries(a: Books, b: Books) -> Bool {
     and every id: DebtId { a.debts.get(id)?.debt == b.debts.get(id)?.debt }
 }
 
+// All the money that came before this date had gone to debts before it too.
+pub spec fn was_spent_before(books: Books, date: Date) -> Bool {
+  every _, funds in books.funds { funds.payment.received >= date or funds.unapplied == 0 }
+    and every each in books.applications {
+      each.date < date or books.funds[each.payment].payment.received >= date
+    }
+}
+
 // Money was only applied on this date, and a discount was only given along with some of it.
 pub spec fn adds_money_on(today: Date, books: Books, earlier: Books) -> Bool {
   every id: DebtId, date: Date {
@@ -158,6 +166,10 @@ pub fn Books.apply(edit self, payment: PaymentId, debt: DebtId) {
   claim every id: PaymentId { id == payment or @funds.get(id) == (old @funds).get(id) }
   claim every id: DebtId { id == debt or @debts.get(id) == (old @debts).get(id) }
   claim adds_money_on(today, self, old self)
+  claim every day: Date {
+    if was_spent_before(old self, day) { was_spent_before(self, day) }
+  }
+
   claim every each in @applications { each.date == today or (old @applications).has(each) }
 
   proof applied_before_grows(@applications, debt, today, today)

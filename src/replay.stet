@@ -5,10 +5,12 @@ import time { Date }
 import ./account { Account, Invoice, InvoiceId, Payment, PaymentId }
 import ./agreement {
   agrees_with, draws_return_fee, has_fair_late_fees, has_fair_return_fee, has_fair_return_fees,
-  has_good_payments, has_no_late_fee_after, is_debt_of, is_drawn_from, has_no_idle_money,
+  has_good_payments, has_no_late_fee_after, is_debt_of, has_no_fee_despite_credit, is_drawn_from,
+  has_no_idle_money,
 }
 import ./books {
   Books, Debt, DebtId, Offer, adds_money_on, applied_before, applied_before_grows, same_entries,
+  was_spent_before,
 }
 import ./money
 import ./terms { LateFee, Priority }
@@ -196,7 +198,10 @@ fn assess_late_fee(
   proved require is_on_schedule(queues, books, terms)
     and is_partway_through(event.date, queues, books)
   proved require has_fair_late_fees(books, terms) and tracks_all(queues, books)
+  proved require has_no_fee_despite_credit(books)
+  proved require books.debts[:invoice(invoice)].debt.date < event.date
 
+  claim has_no_fee_despite_credit(books)
   claim if succeeds { tracks_all(queues, books) }
   claim if succeeds { is_on_schedule(queues, books, terms) }
   claim if succeeds { is_partway_through(event.date, queues, books) }
@@ -208,6 +213,7 @@ fn assess_late_fee(
 
   // What's owed on an invoice only falls, so once it draws no fee, it never will.
   amount = terms.amount_on(books.debts[:invoice(invoice)].owed) else return
+  proof open_debt_took_all_money(queues, books, terms, :invoice(invoice), event.date)
   fee = DebtId.late_fee(invoice, event.date)
   books.charge(fee, Debt { date: event.date, due: event.date, amount })
   queues.add_event(event.date, event.position, :debt_arises(fee))
@@ -255,6 +261,7 @@ fn apply_money(edit books: Books, edit queues: Queues, today: ProofOnly<Date>) {
   proved require tracks_all(queues, books)
 
   claim tracks_all(queues, books)
+  claim if has_no_fee_despite_credit(old books) { has_no_fee_despite_credit(books) }
   claim same_entries(books, old books)
   claim adds_money_on(today, books, old books)
   claim every each in books.applications { each.date <= today }
@@ -265,6 +272,7 @@ fn apply_money(edit books: Books, edit queues: Queues, today: ProofOnly<Date>) {
   while queues.unspent.first() is some(payment) and queues.open_debts.peek() is some(debt) {
     invariant same_entries(books, old books)
     invariant meet_on(today, queues, books)
+    invariant if has_no_fee_despite_credit(old books) { has_no_fee_despite_credit(books) }
     invariant tracks_all(queues, books)
     invariant identical(queues.events, (old queues).events)
     invariant adds_money_on(today, books, old books)

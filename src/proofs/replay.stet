@@ -162,3 +162,21 @@ proof fn leaves_no_idle_money(account: Account, books: Books, queues: Queues) {
     cases id
   }
 }
+
+// A debt from an earlier day is still open, so any money that's waiting only came today.
+proof fn open_debt_took_all_money(
+  queues: Queues,
+  books: Books,
+  terms: LateFee,
+  id: DebtId,
+  today: Date,
+) {
+  require is_on_schedule(queues, books, terms) and is_partway_through(today, queues, books)
+  require tracks_all(queues, books)
+  require books.debts.get(id) is some(standing) and standing.owed > 0 and standing.debt.date < today
+
+  claim was_spent_before(books, today)
+
+  prove not awaits(queues, :debt_arises(id))
+  prove every payment in queues.unspent.items() { books.funds[payment].payment.received == today }
+}
