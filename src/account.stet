@@ -101,6 +101,19 @@ pub fn Account.add_invoice(edit self, invoice: Invoice) {
   if known != invoice { fail Problem.invoice_differs(invoice.id) }
 }
 
+// The later account has each of these invoices, and no other that's new.
+pub spec fn gains_invoices(later: Account, earlier: Account, invoices: [Invoice]) -> Bool {
+  every invoice in invoices { later.invoices.get(invoice.id) == invoice }
+    and every id, invoice in later.invoices { earlier.invoices.has(id) or invoices.has(invoice) }
+}
+
+pub fn Account.add_invoices(edit self, invoices: [Invoice]) {
+  claim if succeeds { gains_invoices(self, old self, invoices) }
+  claim identical(self, Account { ..old self, invoices: @invoices })
+
+  for invoice in invoices { @add_invoice(invoice) }
+}
+
 fn check_invoice(invoice: Invoice) {
   if invoice.due < invoice.issued { fail Problem.due_before_issued(invoice.id) }
   discount = invoice.discount else return
@@ -118,6 +131,19 @@ pub fn Account.add_payment(edit self, payment: Payment) {
   if not @is_first_deposit_or_follows_return(payment) { fail Problem.bad_redeposit(payment.id) }
   known = @payments.get_or_insert(payment.id, payment)
   if known != payment { fail Problem.payment_differs(payment.id) }
+}
+
+// The later account has each of these payments, and no other that's new.
+pub spec fn gains_payments(later: Account, earlier: Account, payments: [Payment]) -> Bool {
+  every payment in payments { later.payments.get(payment.id) == payment }
+    and every id, payment in later.payments { earlier.payments.has(id) or payments.has(payment) }
+}
+
+pub fn Account.add_payments(edit self, payments: [Payment]) {
+  claim if succeeds { gains_payments(self, old self, payments) }
+  claim identical(self, Account { ..old self, payments: @payments })
+
+  for payment in payments { @add_payment(payment) }
 }
 
 fn Account.is_first_deposit_or_follows_return(self, payment: Payment) -> Bool {

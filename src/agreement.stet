@@ -34,6 +34,11 @@ spec fn has_invoices(books: Books, account: Account) -> Bool {
   }
 }
 
+// A fee is due at once, with nothing off.
+spec fn is_fee_of(fee: Debt, date: Date) -> Bool {
+  fee.date == date and fee.due == date and fee.offer is none
+}
+
 // Only the first deposit of a returned payment draws a fee, and only if the terms set one.
 pub spec fn draws_return_fee(account: Account, id: PaymentId) -> Bool {
   account.terms.return_fee > 0
@@ -47,7 +52,7 @@ pub spec fn has_fair_return_fee(books: Books, account: Account, id: PaymentId) -
   fee = books.debts.get(:return_fee(id))?.debt else return not draws_return_fee(account, id)
   draws_return_fee(account, id)
     and fee.amount == account.terms.return_fee
-    and fee.date == account.returns[id].date
+    and is_fee_of(fee, account.returns[id].date)
 }
 
 pub spec fn has_fair_return_fees(books: Books, account: Account) -> Bool {
@@ -67,7 +72,7 @@ spec fn is_fair_late_fee(books: Books, terms: LateFee, id: InvoiceId, fee: Debt)
 pub spec fn has_fair_late_fees(books: Books, terms: LateFee) -> Bool {
   every id: InvoiceId, date: Date {
     if books.debts.get(:late_fee(id, date)) is some(fee) {
-      fee.debt.date == date and is_fair_late_fee(books, terms, id, fee.debt)
+      is_fee_of(fee.debt, date) and is_fair_late_fee(books, terms, id, fee.debt)
     }
   }
 }

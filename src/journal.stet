@@ -23,17 +23,13 @@ pub data Occasion { issued: Date, after_return_of: PaymentId? = none }
 // An entry that hasn't been reversed.
 data Live { number: Int, posting: Posting }
 
+pub spec fn Entry.signed_cents(self) -> Int {
+  if @reverses is none { @amount.units } else { -@amount.units }
+}
+
 // What the entries for an item add up to, in cents.
 pub spec fn net_cents(entries: [Entry], item: Item) -> Int {
-  entries.sum(entry => {
-    if entry.item != item {
-      0
-    } else if entry.reverses is none {
-      entry.amount.units
-    } else {
-      -entry.amount.units
-    }
-  })
+  entries.sum(entry => if entry.item == item { entry.signed_cents() } else { 0 })
 }
 
 // How many entries are about this payment's return fee, counting any reversal.

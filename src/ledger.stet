@@ -1,13 +1,15 @@
 // The library's front door: one customer's account, and every entry that's been issued on it.
-part saving
+part saving, rules, proofs/totals
 
 import json { Json }
 import time { Date }
-import ./account { Account, Invoice, Payment, PaymentId, Problem, Return, follows }
-import ./agreement { agrees_with }
-import ./balances { Balances, are_true, balances_of }
-import ./books { Books }
-import ./journal { Entry, Journal, Occasion, extends, standing }
+import ./account {
+  Account, Invoice, Payment, PaymentId, Problem, Return, follows, gains_invoices, gains_payments,
+}
+import ./agreement { agrees_with, has_fair_return_fee }
+import ./balances { Balances, DebtBalance, PaymentBalance, are_true, balances_of }
+import ./books { Application, Books, DebtId, applied_from, applied_to }
+import ./journal { Entry, Journal, Occasion, extends, net_cents, standing }
 import ./postings { Item, posting_in, postings_of }
 import ./reasons { Change }
 import ./replay { replay }
@@ -61,20 +63,14 @@ pub fn Ledger.post(edit self, invoices: [Invoice], payments: [Payment], date: Da
   claim if succeeds {
     @account.as_of == date
       and identical(@account.returns, old @account.returns)
-      and every invoice in invoices { @account.invoices.get(invoice.id) == invoice }
-      and every payment in payments { @account.payments.get(payment.id) == payment }
-      and every id, invoice in @account.invoices {
-        (old @account.invoices).has(id) or invoices.has(invoice)
-      }
-      and every id, payment in @account.payments {
-        (old @account.payments).has(id) or payments.has(payment)
-      }
+      and gains_invoices(@account, old @account, invoices)
+      and gains_payments(@account, old @account, payments)
   }
 
   var account = @account
   account.advance_to(date)
-  for invoice in invoices { account.add_invoice(invoice) }
-  for payment in payments { account.add_payment(payment) }
+  account.add_invoices(invoices)
+  account.add_payments(payments)
   @revise(account, none)
 }
 

@@ -40,7 +40,7 @@ pub fn Ledger.load(text: [u8]) -> Ledger {
 
 fn restore_account(saved: Saved) -> Account {
   var account = Account.new(saved.terms, saved.as_of)
-  for invoice in saved.invoices { account.add_invoice(invoice) }
+  account.add_invoices(saved.invoices)
 
   // A redeposit can only be added after the return that it follows.
   notices = Map.of(saved.returns, notice => (notice.payment, notice))
