@@ -4,12 +4,14 @@ part saving, rules, proofs/totals
 import json { Json }
 import time { Date }
 import ./account {
-  Account, Invoice, Payment, PaymentId, Problem, Return, follows, gains_invoices, gains_payments,
+  Account, Invoice, InvoiceId, Payment, PaymentId, Problem, Return, follows, gains_invoices,
+  gains_payments,
 }
-import ./agreement { agrees_with, has_fair_return_fee }
+import ./agreement { agrees_with, draws_return_fee, has_fair_return_fee }
 import ./balances { Balances, DebtBalance, PaymentBalance, are_true, balances_of }
-import ./books { Application, Books, DebtId, applied_from, applied_to }
-import ./journal { Entry, Journal, Occasion, extends, net_cents, standing }
+import ./books { Application, Books, DebtId, applied_before, applied_by, applied_from, applied_to }
+import ./journal { Entry, Journal, Occasion, extends, net_cents, return_fee_entries, standing }
+import ./money
 import ./postings { Item, posting_in, postings_of }
 import ./reasons { Change }
 import ./replay { replay }

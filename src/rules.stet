@@ -54,3 +54,68 @@ pub proof fn debt_adds_up(ledger: Ledger, line: DebtBalance) {
     :return_fee(id) => { prove has_fair_return_fee(ledger.books, ledger.account, id) }
   }
 }
+
+// Rule 2. The discount entries come to the invoice's own percentage, `cents_off`, if good money
+// covered the rest by its deadline, and otherwise to nothing.
+pub proof fn discount_is_earned(ledger: Ledger, id: InvoiceId, cents_off: Int) {
+  require ledger.account.invoices.has(id)
+
+  spec invoice = ledger.account.invoices[id]
+  spec given = net_cents(ledger.journal.entries, :discount(id))
+
+  claim if invoice.discount is none { given == 0 }
+  claim if invoice.discount is some(terms)
+      and money.is_share(cents_off, invoice.amount.units, terms.percent) {
+    in_time = applied_by(ledger.books.applications, :invoice(id), terms.deadline)
+    given == if in_time + cents_off >= invoice.amount.units { cents_off } else { 0 }
+  }
+
+  prove standing(ledger.journal.entries, :discount(id)) == posting_in(ledger.books, :discount(id))
+  prove given == ledger.books.debts[:invoice(id)].discount.units
+}
+
+// Rule 4. Of all the entries ever issued, at most one is a payment's return fee. A good payment has
+// none, and nor does a redeposit, so a check draws one fee however often it fails.
+pub proof fn return_fee_is_issued_once(ledger: Ledger, id: PaymentId) {
+  spec account = ledger.account
+  spec issued = return_fee_entries(ledger.journal.entries, id)
+
+  claim issued <= 1
+  claim if not account.returns.has(id) { issued == 0 }
+  claim if account.payments.get(id)?.redeposit_of is not none { issued == 0 }
+  claim net_cents(ledger.journal.entries, :debt(:return_fee(id)))
+    == if draws_return_fee(account, id) { account.terms.return_fee.units } else { 0 }
+
+  prove has_fair_return_fee(ledger.books, account, id)
+  prove standing(ledger.journal.entries, :debt(:return_fee(id)))
+    == posting_in(ledger.books, :debt(:return_fee(id)))
+}
+
+// Rule 5. If good money had settled an invoice by `paid_on`, no late fee on it stands for any later
+// day. If that was within the grace period, none stands at all.
+pub proof fn settled_invoice_has_no_late_fee(
+  ledger: Ledger,
+  id: InvoiceId,
+  paid_on: Date,
+  fee_date: Date,
+) {
+  require ledger.account.invoices.has(id)
+
+  spec invoice = ledger.account.invoices[id]
+  spec entries = ledger.journal.entries
+  spec paid = applied_by(ledger.books.applications, :invoice(id), paid_on)
+  spec is_settled = paid + net_cents(entries, :discount(id)) >= invoice.amount.units
+  spec days_late = time.days_between(invoice.due, paid_on)
+
+  claim if is_settled
+      and (paid_on < fee_date or days_late <= ledger.account.terms.late_fee.grace_days) {
+    net_cents(entries, :debt(:late_fee(id, fee_date))) == 0
+  }
+
+  prove standing(entries, :discount(id)) == posting_in(ledger.books, :discount(id))
+  prove standing(entries, :debt(:late_fee(id, fee_date)))
+    == posting_in(ledger.books, :debt(:late_fee(id, fee_date)))
+  prove if paid_on < fee_date {
+    paid <= applied_before(ledger.books.applications, :invoice(id), fee_date)
+  }
+}
