@@ -35,7 +35,7 @@ spec fn has_invoices(books: Books, account: Account) -> Bool {
 }
 
 // A fee is due at once, with nothing off.
-spec fn is_fee_of(fee: Debt, date: Date) -> Bool {
+pub spec fn is_fee_of(fee: Debt, date: Date) -> Bool {
   fee.date == date and fee.due == date and fee.offer is none
 }
 
@@ -61,7 +61,7 @@ pub spec fn has_fair_return_fees(books: Books, account: Account) -> Bool {
 
 // The invoice was past its grace period, and money from before that day hadn't settled it, even
 // with a discount that it earned later. The fee is the agreed amount on what was unpaid.
-spec fn is_fair_late_fee(books: Books, terms: LateFee, id: InvoiceId, fee: Debt) -> Bool {
+pub spec fn is_fair_late_fee(books: Books, terms: LateFee, id: InvoiceId, fee: Debt) -> Bool {
   invoice = books.debts.get(:invoice(id)) else return false
   unpaid = invoice.debt.amount.units - applied_before(books.applications, :invoice(id), fee.date)
   terms.can_fall_on(fee.date, invoice.debt.due)

@@ -183,6 +183,9 @@ fn Journal.issue(edit self, item: Item, posting: Posting, occasion: Occasion, re
   require (reason is not none) == is_charge(item, is_reversal: false)
   require not @live.has(item)
 
+  claim @live.get(item)?.posting == posting
+  claim every other: Item { other == item or @live.get(other) == (old @live).get(other) }
+
   entry = Entry { ..next_entry(@entries, item, posting, occasion), reason }
   @live[item] = Live { number: entry.number, posting }
   @entries.push(entry)
@@ -191,6 +194,9 @@ fn Journal.issue(edit self, item: Item, posting: Posting, occasion: Occasion, re
 fn Journal.reverse(edit self, item: Item, occasion: Occasion, reason: Reason?) {
   require (reason is not none) == is_charge(item, is_reversal: true)
   proved require item is not :debt(:return_fee(_))
+
+  claim not @live.has(item)
+  claim every other: Item { other == item or @live.get(other) == (old @live).get(other) }
 
   live = @live.swap_remove(item) else panic("only a live entry is reversed")
   @entries.push(Entry {

@@ -5,8 +5,8 @@ import time { Date }
 import ./account { Account, Invoice, InvoiceId, Payment, PaymentId }
 import ./agreement {
   agrees_with, draws_return_fee, has_fair_late_fees, has_fair_return_fee, has_fair_return_fees,
-  has_good_payments, has_no_late_fee_after, is_debt_of, has_no_fee_despite_credit, is_drawn_from,
-  has_no_idle_money,
+  has_good_payments, has_no_late_fee_after, is_debt_of, is_fair_late_fee, is_fee_of,
+  has_no_fee_despite_credit, is_drawn_from, has_no_idle_money,
 }
 import ./books {
   Books, Debt, DebtId, Offer, adds_money_on, applied_before, applied_before_grows, same_entries,
@@ -215,7 +215,11 @@ fn assess_late_fee(
   amount = terms.amount_on(books.debts[:invoice(invoice)].owed) else return
   proof open_debt_took_all_money(queues, books, terms, :invoice(invoice), event.date)
   fee = DebtId.late_fee(invoice, event.date)
-  books.charge(fee, Debt { date: event.date, due: event.date, amount })
+  debt = Debt { date: event.date, due: event.date, amount }
+  proof unpaid_invoice_draws_fair_fee(books, terms, invoice, debt)
+  spec before = books
+  books.charge(fee, debt)
+  proof fair_fee_is_added(before, books, terms, invoice, debt)
   queues.add_event(event.date, event.position, :debt_arises(fee))
   if terms.next_date(event.date) is some(date) {
     queues.add_event(date, event.position, :late_fee_looms(invoice))

@@ -57,6 +57,31 @@ spec fn is_partway_through(today: Date, queues: Queues, books: Books) -> Bool {
     and meet_on(today, queues, books)
 }
 
+proof fn unpaid_invoice_draws_fair_fee(books: Books, terms: LateFee, id: InvoiceId, fee: Debt) {
+  require books.debts.has(:invoice(id)) and books.debts[:invoice(id)].owed > 0
+  require every each in books.applications { each.date < fee.date }
+  require terms.can_fall_on(fee.date, books.debts[:invoice(id)].debt.due)
+  require money.is_share(
+    fee.amount.units - terms.flat.units,
+    books.debts[:invoice(id)].owed.units,
+    terms.percent,
+  )
+
+  claim is_fair_late_fee(books, terms, id, fee)
+}
+
+proof fn fair_fee_is_added(earlier: Books, books: Books, terms: LateFee, id: InvoiceId, fee: Debt) {
+  require has_fair_late_fees(earlier, terms)
+  require is_fair_late_fee(earlier, terms, id, fee) and is_fee_of(fee, fee.date)
+  require books.applications == earlier.applications
+  require books.debts.get(:late_fee(id, fee.date))?.debt == fee
+  require every other: DebtId {
+    other == :late_fee(id, fee.date) or books.debts.get(other) == earlier.debts.get(other)
+  }
+
+  claim has_fair_late_fees(books, terms)
+}
+
 proof fn adds_more_money(first: Books, second: Books, third: Books, today: Date) {
   require same_entries(second, first) and same_entries(third, second)
   require adds_money_on(today, second, first) and adds_money_on(today, third, second)
