@@ -127,12 +127,7 @@ pub spec fn adds_money_on(today: Date, books: Books, earlier: Books) -> Bool {
     }
 }
 
-pub proof fn applied_before_grows(
-  applications: [Application],
-  id: DebtId,
-  date: Date,
-  later: Date,
-) {
+proof fn applied_before_grows(applications: [Application], id: DebtId, date: Date, later: Date) {
   require date <= later
 
   claim applied_before(applications, id, date) <= applied_before(applications, id, later)

@@ -53,7 +53,6 @@ pub fn postings_of(books: Books) -> Postings {
 
   var all = List<(Item, Posting)>()
   for id, standing in books.debts {
-    invariant are_in(books, all)
     invariant every other: DebtId { _rest.has(other) or is_listed(books, all, :debt(other)) }
     invariant every other: InvoiceId {
       _rest.has(:invoice(other)) or is_listed(books, all, :discount(other))
@@ -68,7 +67,6 @@ pub fn postings_of(books: Books) -> Postings {
   }
 
   for id, funds in books.funds {
-    invariant are_in(books, all)
     invariant every item: Item {
       item is :receipt(_) | :application(_, _) or is_listed(books, all, item)
     }
@@ -92,7 +90,5 @@ pub fn postings_of(books: Books) -> Postings {
 
   prove every item: Item { is_listed(books, all, item) }
   all.sort_by(((_, posting)) => posting.date)
-  prove are_in(books, all)
-  prove every item: Item { is_listed(books, all, item) }
   Map.of_pairs(all)
 }

@@ -8,10 +8,7 @@ import ./agreement {
   has_good_payments, has_no_late_fee_after, is_debt_of, is_fair_late_fee, is_fee_of,
   has_no_fee_despite_credit, is_drawn_from, has_no_idle_money,
 }
-import ./books {
-  Books, Debt, DebtId, Offer, adds_money_on, applied_before, applied_before_grows, same_entries,
-  was_spent_before,
-}
+import ./books { Books, Debt, DebtId, Offer, adds_money_on, same_entries, was_spent_before }
 import ./money
 import ./terms { LateFee, Priority }
 

@@ -85,10 +85,6 @@ pub proof fn return_fee_is_issued_once(ledger: Ledger, id: PaymentId) {
   claim if account.payments.get(id)?.redeposit_of is not none { issued == 0 }
   claim net_cents(ledger.journal.entries, :debt(:return_fee(id)))
     == if draws_return_fee(account, id) { account.terms.return_fee.units } else { 0 }
-
-  prove has_fair_return_fee(ledger.books, account, id)
-  prove standing(ledger.journal.entries, :debt(:return_fee(id)))
-    == posting_in(ledger.books, :debt(:return_fee(id)))
 }
 
 // Rule 5. If good money had settled an invoice by `paid_on`, no late fee on it stands for any later

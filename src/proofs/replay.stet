@@ -94,15 +94,6 @@ proof fn later_money_keeps_fees_fair(earlier: Books, books: Books, terms: LateFe
   require same_entries(books, earlier) and adds_money_on(today, books, earlier)
 
   claim has_fair_late_fees(books, terms)
-
-  prove every id: DebtId, date: Date {
-    if date <= today {
-      applied_before(earlier.applications, id, date)
-        <= applied_before(earlier.applications, id, today)
-    }
-  } by {
-    applied_before_grows(earlier.applications, id, date, today)
-  }
 }
 
 spec fn awaits(queues: Queues, happening: Happening) -> Bool {
@@ -148,23 +139,10 @@ proof fn schedule_tracks_all(account: Account, books: Books, queues: Queues) {
 
   claim tracks_all(queues, books)
 
-  prove every id: PaymentId {
-    if books.funds.has(id) { awaits(queues, :payment_arrives(id)) }
-  } by {
-    prove account.payments.get(id)?.id == id
-  }
-
   prove every id: DebtId {
     if books.debts.has(id) { awaits(queues, :debt_arises(id)) }
   } by {
-    match id {
-      :invoice(invoice) => { prove account.invoices.get(invoice)?.id == invoice }
-      :return_fee(payment) => {
-        prove has_fair_return_fee(books, account, payment)
-        prove account.payments.get(payment)?.id == payment
-      }
-      :late_fee(_, _) => {}
-    }
+    cases id
   }
 }
 
@@ -203,5 +181,4 @@ proof fn open_debt_took_all_money(
   claim was_spent_before(books, today)
 
   prove not awaits(queues, :debt_arises(id))
-  prove every payment in queues.unspent.items() { books.funds[payment].payment.received == today }
 }

@@ -32,14 +32,8 @@ proof fn groups_match(entries: [Entry], applications: [Application], items: [Ite
   last = items.last() else return
   rest = items[..items.size - 1]
   groups_match(entries, applications, rest)
-  prove every item: Item { items.has(item) == (rest.has(item) or item == last) }
-  if rest.has(last) {
-    prove entered_among(entries, items) == entered_among(entries, rest)
-    prove applied_among(applications, items) == applied_among(applications, rest)
-  } else {
+  if not rest.has(last) {
     prove entered_among(entries, items) == entered_among(entries, rest) + net_cents(entries, last)
-    prove applied_among(applications, items)
-      == applied_among(applications, rest) + applied_as(applications, last)
   }
 }
 
@@ -85,6 +79,4 @@ proof fn entered_to_is_applied(ledger: Ledger, debt: DebtId) {
   items = items_in(ledger).filter(item => item is :application(_, id) and id == debt)
   applications_match(ledger, items)
   prove entered_to(ledger.journal.entries, debt) == entered_among(ledger.journal.entries, items)
-  prove applied_to(ledger.books.applications, debt)
-    == applied_among(ledger.books.applications, items)
 }
