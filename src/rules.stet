@@ -115,3 +115,13 @@ pub proof fn settled_invoice_has_no_late_fee(
     paid <= applied_before(ledger.books.applications, :invoice(id), fee_date)
   }
 }
+
+// Rule 6. Every entry that charges a fee, or takes a discount back, gives a reason.
+pub proof fn charge_has_reason(ledger: Ledger, entry: Entry) {
+  require ledger.journal.entries.has(entry)
+
+  spec is_fee = entry.item is :debt(:late_fee(_, _)) | :debt(:return_fee(_))
+
+  claim if is_fee and entry.reverses is none { entry.reason is not none }
+  claim if entry.item is :discount(_) and entry.reverses is not none { entry.reason is not none }
+}
