@@ -56,25 +56,44 @@ the difference (src/journal.stet). A return among 500,000 invoices and as many p
 seconds and 3.4 GB.
 
 ## How far it's checked
-**Proved,** for every call that returns:
-- The books hold every good payment on the account, and no returned one. Each one's applied and
-  unapplied cents add up to its amount, and no debt is overpaid.
-- The books give a discount if, and only if, good money covered the rest of the invoice by its
-  deadline. Working out the discount from its percentage is only tested.
-- The books have a return fee only for the first deposit of a returned payment, once and at the
-  agreed amount. A second notice for the same payment is refused.
-- Posting or returning never changes or removes an issued entry, and a call that fails changes
-  nothing.
-- After a correction, each item's entries add up to just the amount that the journal was asked for.
-  Copying those amounts from the books is only tested.
-- Every entry for a fee, or that takes a discount back, has a reason. What it says is only tested.
+**Proved** of every `Ledger`, whether it's new, changed or loaded. [src/rules.stet](src/rules.stet)
+states the rules of NOTES.md, and the rest are claims on `Ledger` and the types that it holds.
+- **Payments.** Each good payment's applied and unapplied cents add up to its amount, and a returned
+  one pays for nothing. No debt is overpaid, and no money is left unapplied while anything is owed.
+- **Discounts.** A discount is given if, and only if, the good money applied to the invoice by its
+  deadline covered the rest. It's the invoice's own percentage, to the nearest cent.
+- **Late fees.** None stands on an invoice that good money settled within its grace period, or for
+  any day after it was settled, or while the customer had money unapplied from an earlier day. One
+  that stands is dated the day after the grace period, or a whole number of repeats later, and is
+  the agreed amount on what was then unpaid.
+- **Return fees.** Of all the entries ever issued, at most one is a payment's return fee. It's
+  there, at the agreed amount and with the date of the return, if and only if the terms set a fee
+  and the payment was returned and isn't marked as a redeposit. A second notice is refused.
+- **Entries.** No call changes or removes one. A reversal names an earlier entry with the same item,
+  date and amount. The entries that stand have just the books' dates and amounts. Every entry that
+  charges a fee, or takes a discount back, has a reason.
+- **Balances.** There's one line for each debt and each payment. The entries add up to each line,
+  and the lines to the totals.
+- **Calls.** `post` and `return_payment` add just what they're given to the account, and change
+  nothing that was posted before. The report has just the entries that the call added, and the
+  balances before and after. A call that fails changes nothing.
+
+**Where the proofs stop.** They cover the calls that return, and don't show that a valid call is
+accepted, that it ends, or that it doesn't panic. They take the clerk's word for what's a redeposit.
+They end at the library's values, and don't cover the saved JSON, the printed text or the command.
+A loaded ledger keeps the rules above, but that it's the one that was saved is only tested.
 
 **Only tested:**
-- The order in which debts are paid, the dates and amounts of late fees, and that a return fee is
-  charged at all. The books are compared with a plain model on generated accounts.
-- That the reported balances match the entries, by an audit after each call on those accounts.
-- Adding invoices and payments, saving and loading, the printed text, two commands at once, and
+- Which debt is paid first, and from which payment, and that every late fee that falls due is
+  charged. The books are compared with a plain model on generated accounts, and after each call of
+  generated stories. These mix invoices, payments, returns, redeposits and reloads in any order.
+- That the valid calls in those stories are accepted, and that a ledger which was saved and loaded
+  goes on as if it hadn't been.
+- What each reason says, the day on which an entry is issued, and that an entry which is still right
+  isn't reversed and issued again.
+- The order of the lines, which inputs are refused, the printed text, two commands at once, and
   crashes during a return.
 
-**Checked at run time:** the inputs, that totals fit in 64 bits of cents, and that the amounts in a
-loaded ledger's entries follow from its invoices and payments.
+**Checked at run time:** the inputs, that totals fit in 64 bits of cents, and that a loaded ledger's
+entries follow from its invoices and payments and reverse no return fee. Loading doesn't check what
+an entry's reason says, or when it was issued.
