@@ -61,3 +61,11 @@ test "an id or a bank's words can't add a line or control the terminal" {
   text = of_ledger(ledger)
   expect not text.contains("\nforged") and not text.contains("\u{1b}")
 }
+
+test "a payment that was itself late isn't said to have come in time" {
+  var ledger = Ledger.new(Terms { late_fee: LateFee { flat: 5, repeat_days: 30 } }, day(1))
+  _ = ledger.post([invoice("A", 1, 100)], [payment("P", 40, 105)], day(70))
+  text = of_report(ledger.return_payment(notice("P", 70)))
+  expect not text.contains("in time")
+  expect text.contains("100.00 of P had reached it before this fee, but that payment was returned.")
+}
