@@ -2,6 +2,7 @@ import ./model { Facts }
 import ./money { Money, Rate, TooLarge }
 import ./reasons { LostMoney, MissedDiscount, Overdue, Reason }
 import ./samples { day, discounted, invoice, notice, payment }
+import ./statement
 import ./stories { Check, Step, Story }
 import ./terms { LateFee }
 
@@ -211,6 +212,29 @@ test "the figures in each reason justify its charge" (story: Story) {
         :returned(returned) => {
           expect entry.item == :debt(:return_fee(returned.payment)) and entry.date == returned.date
         }
+      }
+    }
+  })
+}
+
+// The last day on which a payment for the entry's invoice counts as in time.
+fn last_day_in_time(entry: Entry, terms: Terms) -> Date? {
+  match try entry.reason {
+    :overdue(late) => late.due.plus_days(terms.late_fee.grace_days)
+    :missed_discount(missed) => missed.deadline
+    :returned(_) => none
+  }
+}
+
+test "a statement only says that a payment came in time if it did" (story: Story) {
+  set_time_limit(120s)
+  _ = play(story, (ledger, report, _) => {
+    no_lines = Balances { as_of: ledger.account.as_of }
+    for entry in report.entries {
+      last_day = last_day_in_time(entry, ledger.account.terms) else continue
+      text = statement.of_report(Report { entries: [entry], before: no_lines, after: no_lines })
+      for id, each in ledger.account.payments {
+        if text.contains(" of {id} had reached it in time") { expect each.received <= last_day }
       }
     }
   })
