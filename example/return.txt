@@ -17,7 +17,7 @@ Entry 12 takes back the 30.00 discount on INV-2:
   1000.00 of CHK-102 had reached it in time, but now goes elsewhere.
 Entry 16 charges 25.45 as the late fee of 2025-02-20 on INV-2:
   It was due on 2025-02-14, and 1030.00 was still unpaid. The fee is 10.00 plus 1.5% of that.
-  1000.00 of CHK-102 had reached it in time, but now goes elsewhere.
+  1000.00 of CHK-102 had reached it before this fee, but now goes elsewhere.
 Entry 17 charges 25.00 as the return fee on CHK-101:
   The bank returned it unpaid on 2025-02-24 (insufficient funds).
 

@@ -13,8 +13,8 @@ pub data Overdue { due: Date, unpaid: Money, flat: Money, percent: Percent, lost
 // Good money covered only `paid` of the `needed` by the deadline.
 pub data MissedDiscount { deadline: Date, needed: Money, paid: Money, lost: List<LostMoney> }
 
-// Money that had reached the invoice in time before this change, and no longer does. If its payment
-// wasn't returned, it now goes to other debts.
+// Money that had reached the invoice by the discount's deadline, or before the day of the fee, and
+// no longer does. If its payment wasn't returned, it now goes to other debts.
 pub data LostMoney { payment: PaymentId, amount: Money, was_returned: Bool }
 
 // The books before and after a change, with each debt's applications gathered.

@@ -95,10 +95,10 @@ fn sentences(reason: Reason) -> List<Text> {
   match reason {
     :overdue(late) => [
       "It was due on {late.due}, and {late.unpaid} was still unpaid. The fee is {fee_formula(late)}.",
-    ] + late.lost.map(lost_sentence)
+    ] + late.lost.map(lost => lost_sentence(lost, "before this fee"))
     :missed_discount(missed) => [
       "Good money covered {missed.paid} of the {missed.needed} needed by {missed.deadline}.",
-    ] + missed.lost.map(lost_sentence)
+    ] + missed.lost.map(lost => lost_sentence(lost, "in time"))
     :returned(notice) => {
       detail = if notice.bank_reason is some(words) { " ({words})" } else { "" }
       ["The bank returned it unpaid on {notice.date}{detail}."]
@@ -117,9 +117,9 @@ fn fee_formula(late: Overdue) -> Text {
   }
 }
 
-fn lost_sentence(lost: LostMoney) -> Text {
+fn lost_sentence(lost: LostMoney, when: Str) -> Text {
   fate = if lost.was_returned { "that payment was returned" } else { "now goes elsewhere" }
-  "{lost.amount} of {lost.payment} had reached it in time, but {fate}."
+  "{lost.amount} of {lost.payment} had reached it {when}, but {fate}."
 }
 
 fn debt_table(debts: [DebtBalance], before: [DebtBalance]) -> Text {

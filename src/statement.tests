@@ -28,10 +28,10 @@ test "a return's statement has the corrections, the reasons and what's now owed"
       98.00 of P had reached it in time, but that payment was returned.
     Entry 16 charges 5.03 as the late fee of 2025-02-02 on A:
       It was due on 2025-02-01, and 2.00 was still unpaid. The fee is 5.00 plus 1.5% of that.
-      98.00 of P had reached it in time, but that payment was returned.
+      98.00 of P had reached it before this fee, but that payment was returned.
     Entry 17 charges 6.47 as the late fee of 2025-02-03 on B:
       It was due on 2025-02-02, and 98.00 was still unpaid. The fee is 5.00 plus 1.5% of that.
-      98.00 of Q had reached it in time, but now goes elsewhere.
+      98.00 of Q had reached it before this fee, but now goes elsewhere.
     Entry 18 charges 25.00 as the return fee on P:
       The bank returned it unpaid on 2025-02-04 (no funds).
 
