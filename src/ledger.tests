@@ -68,6 +68,27 @@ test "a late fee is replaced only if its amount changes" {
     == if percent == 0 { "" } else { "9.00 false, 15.00 true" }
 }
 
+test "a daily fee doesn't list every installment again each day" {
+  days = 100
+  terms = Terms { pay_order: [:invoices_first], late_fee: LateFee { percent: 1, repeat_days: 1 } }
+  installments = List.filled_by(days, i => payment(PaymentId("Q{i}"), 31 + i, 10))
+  var ledger = Ledger.new(terms, day(1))
+  invoices = [invoice("A", 1, 1000), invoice("B", 1, 1000)]
+  _ = ledger.post(invoices, [payment("P", 1, 1000)] + installments, day(31 + days))
+
+  // Every installment now goes to A, so each of B's fees is larger.
+  report = ledger.return_payment(notice("P", 31 + days))
+  named = report.entries.sum(entry => {
+    if entry.reason is some(:overdue(late)) {
+      late.lost.count(each => each.payment != "P")
+    } else {
+      0
+    }
+  })
+
+  expect named == days
+}
+
 test "posting the same things again issues nothing" {
   var ledger = three_invoices()
   _ = ledger.return_payment(notice("P", 55))
