@@ -3,7 +3,7 @@ import ./money { Money, Rate, TooLarge }
 import ./reasons { LostMoney, MissedDiscount, Overdue, Reason }
 import ./samples { day, discounted, invoice, notice, payment }
 import ./statement
-import ./stories { Check, Step, Story }
+import ./stories { Arrears, Check, Step, Story }
 import ./terms { LateFee }
 
 // P pays A in time for its discount, Q does the same for B, and R pays C.
@@ -233,6 +233,52 @@ test "the figures in each reason justify its charge" (story: Story) {
         :returned(returned) => {
           expect entry.item == :debt(:return_fee(returned.payment)) and entry.date == returned.date
         }
+      }
+    }
+  })
+}
+
+// What the entries, less their reversals, apply to the invoice from each payment by `last_day`.
+fn entered_by(entries: [Entry], id: InvoiceId, last_day: Date) -> Map<PaymentId, Money> {
+  var net = Map<PaymentId, Money>()
+  for entry in entries {
+    :application(from, :invoice(to)) = entry.item else continue
+    if to != id or entry.date > last_day { continue }
+    net.get_or_insert(from, 0) += if entry.reverses is none { entry.amount } else { -entry.amount }
+  }
+
+  net
+}
+
+// What the report's entries take off the invoice, of the money that had come by `last_day`.
+fn taken_off(ledger: Ledger, report: Report, id: InvoiceId, last_day: Date) -> List<LostMoney> {
+  entered_by(report.entries, id, last_day).filter_map((from, net) => {
+    if net >= 0 { return none }
+    LostMoney { payment: from, amount: -net, was_returned: ledger.account.returns.has(from) }
+  })
+}
+
+test "reasons agree with the entries, and name moved money once for an invoice's fees" (
+  arrears: Arrears,
+) {
+  set_time_limit(120s)
+  _ = play(arrears.story(), (ledger, report, _) => {
+    var named = Set<(InvoiceId, PaymentId)>()
+    for entry in report.entries {
+      if entry.item is :debt(:late_fee(id, date)) and entry.reason is some(:overdue(late)) {
+        eve = day(date.day_of_year() - 1)
+        paid = entered_by(ledger.journal.entries, id, eve).values().sum()
+        expect late.unpaid == ledger.account.invoices[id].amount - paid
+        news = taken_off(ledger, report, id, eve)
+          .filter(each => each.was_returned or not named.has((id, each.payment)))
+        expect late.lost.size == news.size and news.all(each => late.lost.has(each))
+        for each in news { named.add((id, each.payment)) }
+      }
+
+      if entry.item is :discount(id) and entry.reason is some(:missed_discount(missed)) {
+        expect missed.paid == entered_by(ledger.journal.entries, id, missed.deadline).values().sum()
+        taken = taken_off(ledger, report, id, missed.deadline)
+        expect missed.lost.size == taken.size and taken.all(each => missed.lost.has(each))
       }
     }
   })

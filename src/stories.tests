@@ -25,6 +25,33 @@ pub type Step =
 pub type Steps = List<Step> where it.size <= 16
 pub data Story { rules: Rules, steps: Steps }
 
+pub type Often = Int where 1 <= it <= 3
+pub type Installment = Int where 1 <= it <= 8
+
+// Invoices that are paid off in installments while fees repeat, which a plain Story seldom has.
+pub data Arrears {
+  repeat: Often,
+  bills: [Bill; 3],
+  first_check: Check,
+  installments: [(Pause, Installment); 3],
+  sequel: Story,
+}
+
+// The first check bounces, and that moves the installments. Then anything may happen.
+pub fn Arrears.story(self) -> Story {
+  var steps: List<Step> = [:post(0, copy @bills[..], [@first_check])]
+  for (after, cents) in @installments {
+    steps.push(:post(after, [], [Check { days_ago: 0, cents }]))
+  }
+
+  steps.push(:post(5, [], []))
+  steps.push(:bounce(3, 0))
+  Story {
+    rules: Rules { ..@sequel.rules, repeat: @repeat },
+    steps: steps + @sequel.steps.first_items(6),
+  }
+}
+
 // Late enough that nothing can be dated before day 1.
 pub const first_day = 11
 
