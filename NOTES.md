@@ -38,6 +38,9 @@ SPEC.md is a brief, and these answers are mine. Each changes what a customer owe
 - A return fee has the date of the return, so earlier payments go to it only if they had money left.
 - An entry whose amount changes is reversed in full and issued again. One that stays the same keeps
   the reason that it was first given.
+- A charge's reason names the money that the same call took off its invoice. If the call issues
+  several late fees on one invoice, each names the returned payment, but a payment that now goes
+  elsewhere is only named by the first of them that comes after it.
 - Entries are issued on the ledger's date, which never goes back. A return with a later date moves
   it on, and any late fee that fell due meanwhile is issued with that return's entries.
 - An invoice or a payment may be posted late, and is corrected for in the same way as a return.

@@ -1,7 +1,7 @@
 // Why a customer is being charged: for a late fee, a return fee, or a discount that's taken back.
 import time { Date }
 import ./account { Account, InvoiceId, PaymentId, Return }
-import ./books { Application, Books, DebtId }
+import ./books { Books, DebtId }
 import ./money { Money, Percent }
 import ./postings { Item }
 
@@ -17,21 +17,49 @@ pub data MissedDiscount { deadline: Date, needed: Money, paid: Money, lost: List
 // no longer does. If its payment wasn't returned, it now goes to other debts.
 pub data LostMoney { payment: PaymentId, amount: Money, was_returned: Bool }
 
-// The books before and after a change, with each debt's applications gathered.
+// A debt had been paid `total` in all, once an application of this date was made.
+data Progress { date: Date, total: Money }
+
+// `date` is when the money had been applied.
+data Loss { date: Date, money: LostMoney }
+
+// What a change did to each debt. Every list is in order of date, as the books' own are.
 pub type Change {
   account: read Account,
   books: read Books,
-  before: Map<DebtId, List<Application>>,
-  after: Map<DebtId, List<Application>>,
+  progress: Map<DebtId, List<Progress>> = Map(),
+  returned: Map<DebtId, List<Loss>> = Map(),
+  moved: Map<DebtId, List<Loss>> = Map(),
+  new_fees: Map<InvoiceId, List<Date>> = Map(),  // The late fees that need an entry.
 }
 
 pub fn Change.new(account: Account, before: Books, after: Books) -> Change {
-  Change {
-    account,
-    books: after,
-    before: before.applications.group_by(each => each.debt),
-    after: after.applications.group_by(each => each.debt),
+  var change = Change { account, books: after }
+  for each in after.applications {
+    edit progress = change.progress.get_or_insert(each.debt, [])
+    progress.push(Progress {
+      date: each.date,
+      total: (progress.last()?.total else 0) + each.amount,
+    })
   }
+
+  now = Map.of(after.applications, each => ((each.payment, each.debt), each.amount))
+  for was in before.applications {
+    amount = was.amount - (now.get((was.payment, was.debt)) else 0)
+    if amount <= 0 { continue }
+    was_returned = account.returns.has(was.payment)
+    lost = LostMoney { payment: was.payment, amount, was_returned }
+    edit losses = if was_returned { change.returned } else { change.moved }
+    losses.get_or_insert(was.debt, []).push(Loss { date: was.date, money: lost })
+  }
+
+  for id, standing in after.debts {
+    if id is :late_fee(invoice, date) and before.debts.get(id)?.debt != standing.debt {
+      change.new_fees.get_or_insert(invoice, []).push(date)
+    }
+  }
+
+  change
 }
 
 // Whether an entry raises what's owed, other than by an invoice or by the failed payment itself.
@@ -53,16 +81,21 @@ pub fn Change.reason_for(self, item: Item, is_reversal: Bool) -> Reason? {
   }
 }
 
+// Every fee names the returned payment. Money that moved is only named by the first new fee after
+// it, or a fee that repeats would list the invoice's whole history each time.
 fn Change.overdue(self, invoice: InvoiceId, fee_date: Date) -> Overdue {
   debt = @books.debts[:invoice(invoice)].debt
   last_day = fee_date.plus_days(-1) else panic("a late fee comes after a due date")
+  fees = @new_fees[invoice]
+  previous_fee = fees[..fees.partition_point(date => date < fee_date)].last()
   terms = @account.terms.late_fee
   Overdue {
     due: debt.due,
-    unpaid: debt.amount - paid_by(@after, invoice, last_day).values().sum(),
+    unpaid: debt.amount - @paid_by(invoice, last_day),
     flat: terms.flat,
     percent: terms.percent,
-    lost: @lost_money(invoice, last_day),
+    lost: lost_by(@returned, invoice, last_day)
+      + lost_by(@moved, invoice, last_day, since: previous_fee),
   }
 }
 
@@ -72,31 +105,26 @@ fn Change.missed_discount(self, invoice: InvoiceId) -> MissedDiscount {
   MissedDiscount {
     deadline: offer.deadline,
     needed: debt.amount - offer.amount,
-    paid: paid_by(@after, invoice, offer.deadline).values().sum(),
-    lost: @lost_money(invoice, offer.deadline),
+    paid: @paid_by(invoice, offer.deadline),
+    lost: lost_by(@returned, invoice, offer.deadline) + lost_by(@moved, invoice, offer.deadline),
   }
 }
 
-fn Change.lost_money(self, invoice: InvoiceId, last_day: Date) -> List<LostMoney> {
-  now = paid_by(@after, invoice, last_day)
-  paid_by(@before, invoice, last_day).filter_map((payment, was) => {
-    amount = was - (now.get(payment) else 0)
-    if amount <= 0 { return none }
-    LostMoney { payment, amount, was_returned: @account.returns.has(payment) }
-  })
+// What good money had put toward the invoice by the end of `last_day`.
+fn Change.paid_by(self, invoice: InvoiceId, last_day: Date) -> Money {
+  progress = @progress.get(:invoice(invoice)) else return 0
+  progress[..progress.partition_point(each => each.date <= last_day)].last()?.total else 0
 }
 
-// What each payment had put toward the invoice by the end of `last_day`.
-fn paid_by(
-  by_debt: Map<DebtId, List<Application>>,
+// What the invoice lost of the money that was applied to it from `since` through `last_day`.
+fn lost_by(
+  by_debt: Map<DebtId, List<Loss>>,
   invoice: InvoiceId,
   last_day: Date,
-) -> Map<PaymentId, Money> {
-  var paid = Map<PaymentId, Money>()
-  applications = by_debt.get(:invoice(invoice)) else return paid
-  for each in applications {
-    if each.date <= last_day { paid[each.payment] = each.amount }
-  }
-
-  paid
+  since: Date? = none,
+) -> List<LostMoney> {
+  losses = by_debt.get(:invoice(invoice)) else return []
+  by_then = losses[..losses.partition_point(each => each.date <= last_day)]
+  first = by_then.partition_point(each => since is some(first_day) and each.date < first_day)
+  by_then[first..].map(each => each.money)
 }
