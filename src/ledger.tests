@@ -1,7 +1,7 @@
 import ./model { Facts }
 import ./money { Money, Rate, TooLarge }
 import ./reasons { LostMoney, MissedDiscount, Overdue, Reason }
-import ./samples { day, discounted, invoice, notice, payment }
+import ./samples { day, discounted, invoice, notice, payment, redeposit }
 import ./statement
 import ./stories { Arrears, Check, Step, Story }
 import ./terms { LateFee }
@@ -94,6 +94,19 @@ test "posting the same things again issues nothing" {
   _ = ledger.return_payment(notice("P", 55))
   again = ledger.post(ledger.account.invoices.values(), ledger.account.payments.values(), day(55))
   expect again.entries.is_empty() and again.before == again.after
+}
+
+test "a returned check isn't credited twice by two redeposits" {
+  var ledger = three_invoices()
+  _ = ledger.return_payment(notice("P", 55))
+  _ = ledger.post([], [redeposit("P2", 56, 98, "P")], day(56))
+  expect ledger.post([], [redeposit("P3", 57, 98, "P")], day(57)) fails _
+}
+
+test "another check can't pass for a redeposit, and so escape its return fee" {
+  var ledger = three_invoices()
+  _ = ledger.return_payment(notice("P", 55))
+  expect ledger.post([], [redeposit("X", 56, 9999, "P")], day(56)) fails _
 }
 
 test "a total that's too large is refused" {
@@ -321,7 +334,7 @@ test "a ledger that was saved and loaded goes on as if it hadn't been" (story: S
 test "a ledger with a redeposit loads" {
   var ledger = three_invoices()
   _ = ledger.return_payment(notice("P", 55))
-  _ = ledger.post([], [Payment { ..payment("P2", 56, 98), redeposit_of: "P" }], day(56))
+  _ = ledger.post([], [redeposit("P2", 56, 98, "P")], day(56))
   _ = ledger.return_payment(notice("P2", 60))
   expect Ledger.load(ledger.save()) == ledger
 }

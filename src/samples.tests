@@ -25,4 +25,8 @@ pub fn payment(id: PaymentId, received: Int, amount: Positive) -> Payment {
   Payment { id, received: day(received), amount }
 }
 
+pub fn redeposit(id: PaymentId, received: Int, amount: Positive, original: PaymentId) -> Payment {
+  Payment { id, received: day(received), amount, redeposit_of: original }
+}
+
 pub fn notice(id: PaymentId, date: Int) -> Return { Return { payment: id, date: day(date) } }
