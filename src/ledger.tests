@@ -1,9 +1,9 @@
-import ./model { Facts }
+import ./model { Cents, Facts, Rules, Wait }
 import ./money { Money, Rate, TooLarge }
 import ./reasons { LostMoney, MissedDiscount, Overdue, Reason }
 import ./samples { day, discounted, invoice, notice, payment, redeposit }
 import ./statement
-import ./stories { Arrears, Check, Step, Story }
+import ./stories { Arrears, Check, Pause, Pick, Step, Story }
 import ./terms { LateFee }
 
 // P pays A in time for its discount, Q does the same for B, and R pays C.
@@ -179,6 +179,10 @@ fn play(story: Story, after_each: fn(Ledger, Report, Facts)) -> List<Report> {
     call = stories.take_step(edit facts, step) else continue
     report = match call {
       :post(invoices, payments) => ledger.post(invoices, payments, day(facts.today))
+      :refuse(wrong) => {
+        expect ledger.post([], [wrong], max(wrong.received, day(facts.today))) fails Problem(_)
+        continue
+      }
       :return_payment(returned) => ledger.return_payment(returned)
       :reload => {
         ledger = Ledger.load(ledger.save())
@@ -213,9 +217,9 @@ test "a check draws one return fee, however often it's deposited and fails" (sto
   deposit = Step.post(0, [], [Check { days_ago: 0, cents: 9 }])
   failures: List<Step> = [
     :bounce(0, 1),
-    :redeposit(0, 1),
+    :redeposit(0, 1, none),
     :bounce(0, 1),
-    :redeposit(0, 0),
+    :redeposit(0, 0, none),
     :bounce(0, 2),
   ]
   steps = story.steps.first_items(10) + [deposit] + failures
@@ -224,6 +228,25 @@ test "a check draws one return fee, however often it's deposited and fails" (sto
       facts.deposits.count(each => each.again is none and each.returned_on is not none)
     fees = ledger.journal.entries.filter(entry => entry.item is :debt(:return_fee(_)))
     expect fees.sum(entry => entry.amount.units) == failed_checks * story.rules.return_fee
+  })
+}
+
+data Retry { which: Pick, after: Pause, mistyped: Cents?, fails_after: Wait? }
+
+test "a check is credited at most once, however it's redeposited" (
+  rules: Rules,
+  retries: [Retry; 6],
+) {
+  set_time_limit(120s)
+  var steps: List<Step> = [:post(0, [], [Check { days_ago: 0, cents: 9 }]), :bounce(0, 1)]
+  for retry in retries {
+    steps.push(:redeposit(retry.which, retry.after, retry.mistyped))
+    if retry.fails_after is some(days) { steps.push(:bounce(0, days)) }
+  }
+
+  _ = play(Story { rules, steps }, (ledger, _, _) => {
+    credited = ledger.balances.payments.sum(each => each.applied + each.unapplied)
+    expect credited == 0 or credited == 0.09
   })
 }
 

@@ -27,6 +27,22 @@ pub data Rules {
 // All that's known by the end of `today`. Invoices are named I0, I1 and so on, and payments P0, P1.
 pub data Facts { rules: Rules, today: Int, sales: List<Sale> = [], deposits: List<Deposit> = [] }
 
+fn first_deposit(deposits: [Deposit], at: Int) -> Int {
+  if deposits[at].again is some(earlier) { first_deposit(deposits, earlier) } else { at }
+}
+
+// A check has one amount, and can only go to the bank when it's back from every earlier trip.
+pub fn can_deposit(deposits: [Deposit], next: Deposit) -> Bool {
+  check = first_deposit(deposits, next.again else return true)
+  for at, deposit in deposits {
+    if first_deposit(deposits, at) != check { continue }
+    is_back = deposit.returned_on is some(returned_on) and returned_on <= next.day
+    if not is_back or deposit.cents != next.cents { return false }
+  }
+
+  true
+}
+
 type Kind = invoice | late_fee | return_fee
 
 data Owing {

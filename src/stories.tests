@@ -19,7 +19,7 @@ pub type Pick = Int where 0 <= it <= 3
 pub type Step =
   | post(after: Pause, bills: Bills, checks: Checks)
   | bounce(which: Pick, after: Wait)  // `after` its deposit, which may be before or after today.
-  | redeposit(which: Pick, after: Pause)  // `after` its return.
+  | redeposit(which: Pick, after: Pause, mistyped: Cents?)  // `after` its return.
   | reload
 
 pub type Steps = List<Step> where it.size <= 16
@@ -58,6 +58,7 @@ pub const first_day = 11
 // What the library is asked to do.
 pub type Call =
   | post(invoices: List<Invoice>, payments: List<Payment>)
+  | refuse(Payment)
   | return_payment(Return)
   | reload
 
@@ -79,10 +80,15 @@ pub fn take_step(edit facts: Facts, step: Step) -> Call? {
       facts.today = max(facts.today, returned_on)
       :return_payment(notice_of(at, returned_on))
     }
-    :redeposit(which, after) => {
+    :redeposit(which, after, mistyped) => {
       at = try pick(facts.deposits, which, deposit => deposit.returned_on is not none)
       failed = facts.deposits[at]
-      deposit = Deposit { day: (try failed.returned_on) + after, cents: failed.cents, again: at }
+      cents = mistyped else failed.cents
+      deposit = Deposit { day: (try failed.returned_on) + after, cents, again: at }
+      if not model.can_deposit(facts.deposits, deposit) {
+        return :refuse(payment_of(facts.deposits.size, deposit))
+      }
+
       facts.today = max(facts.today, deposit.day)
       post(edit facts, [], [deposit])
     }
