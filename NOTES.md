@@ -49,8 +49,9 @@ SPEC.md is a brief, and these answers are mine. Each changes what a customer owe
 - An invoice is refused if it's due, or its discount ends, before it's issued, or if its discount
   leaves nothing to pay.
 - A return can't be dated before its payment, or a redeposit before the return that it follows.
-- A redeposit is taken on the clerk's word. Its amount isn't compared with the returned payment's,
-  and one payment may have several.
+- A redeposit may name any returned deposit of its check. It's refused if its amount differs from
+  the first one's, or if the one that was posted last hadn't been returned by its date. Beyond that
+  it's taken on the clerk's word, and so is one that a saved ledger already holds.
 - A saved ledger in which a return fee was reversed is refused as damaged.
 - The command refuses a date that hasn't yet begun anywhere on Earth.
 - The statement for a `post` or a `return` leaves out closed debts and payments that didn't change.

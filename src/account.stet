@@ -41,6 +41,8 @@ pub type Problem =
   | already_returned(payment: PaymentId, date: Date)
   | returned_before_received(PaymentId)
   | bad_redeposit(PaymentId)
+  | redeposit_differs(payment: PaymentId, original: PaymentId)
+  | already_redeposited(payment: PaymentId, previous: PaymentId)
 
 pub Problem is Shown {
   fn text(self) -> Text {
@@ -57,6 +59,10 @@ pub Problem is Shown {
       :already_returned(id, date) => "payment {id} was already returned on {date}"
       :returned_before_received(id) => "payment {id} can't be returned before it was received"
       :bad_redeposit(id) => "payment {id} redeposits one that hadn't been returned by then"
+      :redeposit_differs(id, original) =>
+        "payment {id} redeposits {original}, but for another amount"
+      :already_redeposited(id, previous) =>
+        "payment {id} redeposits the same check as {previous}, which hadn't been returned by then"
     }
   }
 }
@@ -128,7 +134,10 @@ fn check_invoice(invoice: Invoice) {
 // Adding the same payment again does nothing. Another with the same id is refused.
 pub fn Account.add_payment(edit self, payment: Payment) {
   if payment.received > @as_of { fail Problem.payment_in_future(payment.id) }
-  if not @is_first_deposit_or_follows_return(payment) { fail Problem.bad_redeposit(payment.id) }
+  if payment.redeposit_of is some(original) and not @was_returned_by(original, payment.received) {
+    fail Problem.bad_redeposit(payment.id)
+  }
+
   known = @payments.get_or_insert(payment.id, payment)
   if known != payment { fail Problem.payment_differs(payment.id) }
 }
@@ -143,12 +152,35 @@ pub fn Account.add_payments(edit self, payments: [Payment]) {
   claim if succeeds { gains_payments(self, old self, payments) }
   claim identical(self, Account { ..old self, payments: @payments })
 
+  first_new = @payments.size
   for payment in payments { @add_payment(payment) }
+  @check_redeposits(first_new)
 }
 
-fn Account.is_first_deposit_or_follows_return(self, payment: Payment) -> Bool {
-  original = payment.redeposit_of else return true
-  @returns.get(original) is some(notice) and notice.date <= payment.received
+// A check keeps its amount, and is back from its latest deposit before it goes again. Payments
+// before `first_new` aren't judged, since a saved ledger may hold a wrong one and can't be amended.
+fn Account.check_redeposits(self, first_new: Int) {
+  var first_deposits = Map<PaymentId, PaymentId>(), latest_by_first = Map<PaymentId, PaymentId>()
+  for position, payment in @payments.values() {
+    original = payment.redeposit_of else continue
+    first = first_deposits.get(original) else original
+    previous = latest_by_first.get(first) else first
+    first_deposits[payment.id] = first
+    latest_by_first[first] = payment.id
+    if position < first_new { continue }
+
+    if payment.amount != @payments[first].amount {
+      fail Problem.redeposit_differs(payment.id, first)
+    }
+
+    if not @was_returned_by(previous, payment.received) {
+      fail Problem.already_redeposited(payment.id, previous)
+    }
+  }
+}
+
+fn Account.was_returned_by(self, id: PaymentId, date: Date) -> Bool {
+  @returns.get(id) is some(notice) and notice.date <= date
 }
 
 // Moves the account on to the notice's date, if that's later.

@@ -99,14 +99,18 @@ test "posting the same things again issues nothing" {
 test "a returned check isn't credited twice by two redeposits" {
   var ledger = three_invoices()
   _ = ledger.return_payment(notice("P", 55))
-  _ = ledger.post([], [redeposit("P2", 56, 98, "P")], day(56))
-  expect ledger.post([], [redeposit("P3", 57, 98, "P")], day(57)) fails _
+  once = redeposit("P2", 56, 98, "P")
+  twice = redeposit("P3", 57, 98, "P")
+  expect ledger.post([], [once, twice], day(57)) fails :already_redeposited("P3", "P2")
+  _ = ledger.post([], [once], day(56))
+  expect ledger.post([], [twice], day(57)) fails :already_redeposited("P3", "P2")
 }
 
 test "another check can't pass for a redeposit, and so escape its return fee" {
   var ledger = three_invoices()
   _ = ledger.return_payment(notice("P", 55))
-  expect ledger.post([], [redeposit("X", 56, 9999, "P")], day(56)) fails _
+  other = redeposit("X", 56, 9999, "P")
+  expect ledger.post([], [other], day(56)) fails :redeposit_differs("X", "P")
 }
 
 test "a total that's too large is refused" {
@@ -360,6 +364,19 @@ test "a ledger with a redeposit loads" {
   _ = ledger.post([], [redeposit("P2", 56, 98, "P")], day(56))
   _ = ledger.return_payment(notice("P2", 60))
   expect Ledger.load(ledger.save()) == ledger
+}
+
+test "a ledger that already holds wrong redeposits loads, and they can be returned" {
+  var ledger = three_invoices()
+  _ = ledger.return_payment(notice("P", 55))
+  _ = ledger.post([], [payment("P2", 56, 98), payment("P3", 56, 50)], day(56))
+  var saved = json.decode_saved<Saved>(ledger.save())
+  for edit each in saved.payments[3..] { each.redeposit_of = "P" }
+
+  ledger = Ledger.load(json.encode(saved))
+  expect ledger.post([], saved.payments, day(56)).entries.is_empty()
+  _ = ledger.return_payment(notice("P2", 56))
+  expect ledger.return_payment(notice("P3", 56)).after.owed == 129.02
 }
 
 test "a ledger that was tampered with is refused" {
