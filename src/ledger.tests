@@ -409,3 +409,16 @@ test "a ledger whose return fee was issued twice is refused, though its entries 
   saved.entries.push(Entry { ..fee, number: count + 2 })
   expect Ledger.load(json.encode(saved)) fails Inconsistent {}
 }
+
+test "a ledger with an impossible reason or day of issue is refused" {
+  var ledger = three_invoices()
+  _ = ledger.return_payment(notice("P", 55))
+  var saved = json.decode_saved<Saved>(ledger.save())
+  return_fee = saved.entries.size - 1
+  match each(0..2) {
+    0 => saved.entries[0].issued = day(9999)
+    else => saved.entries[return_fee].reason = saved.entries[return_fee - 1].reason
+  }
+
+  expect Ledger.load(json.encode(saved)) fails Inconsistent {}
+}
