@@ -1,3 +1,4 @@
+import ./damage { Damage }
 import ./model { Cents, Facts, Rules, Wait }
 import ./money { Money, Rate, TooLarge }
 import ./reasons { LostMoney, MissedDiscount, Overdue, Reason }
@@ -421,4 +422,23 @@ test "a ledger with an impossible reason or day of issue is refused" {
   }
 
   expect Ledger.load(json.encode(saved)) fails Inconsistent {}
+}
+
+test "a ledger is refused, whichever entry is damaged and how" (arrears: Arrears, which: u16) {
+  set_time_limit(120s)
+  var text = ""
+  _ = play(arrears.story(), (ledger, _, _) => { text = ledger.save() })
+  sound = json.decode_saved<Saved>(text)
+  charges = sound.entries.filter(entry => entry.reason is not none)
+  for candidates in [sound.entries, charges] {
+    if candidates.is_empty() { continue }
+    at = candidates[Int(which) % candidates.size].number - 1
+    for kind in Damage.all {
+      var saved = copy sound
+      saved.entries[at] = damage.damaged(sound.entries, at, kind, sound.as_of)
+      if saved != sound { expect Ledger.load(json.encode(saved)) fails Inconsistent {} }
+    }
+  }
+
+  expect Ledger.load(text) succeeds
 }
