@@ -52,6 +52,7 @@ SPEC.md is a brief, and these answers are mine. Each changes what a customer owe
 - A redeposit may name any returned deposit of its check. It's refused if its amount differs from
   the first one's, or if the one that was posted last hadn't been returned by its date. Beyond that
   it's taken on the clerk's word, and so is one that a saved ledger already holds.
-- A saved ledger in which a return fee was reversed is refused as damaged.
+- A saved ledger is refused as damaged if a return fee was reversed, or if an entry has a reason or
+  a day of issue that it couldn't have been given.
 - The command refuses a date that hasn't yet begun anywhere on Earth.
 - The statement for a `post` or a `return` leaves out closed debts and payments that didn't change.

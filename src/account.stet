@@ -179,7 +179,7 @@ fn Account.check_redeposits(self, first_new: Int) {
   }
 }
 
-fn Account.was_returned_by(self, id: PaymentId, date: Date) -> Bool {
+pub fn Account.was_returned_by(self, id: PaymentId, date: Date) -> Bool {
   @returns.get(id) is some(notice) and notice.date <= date
 }
 

@@ -15,6 +15,7 @@ import ./money
 import ./postings { Item, posting_in, postings_of }
 import ./reasons { Change }
 import ./replay { replay }
+import ./soundness
 import ./terms { Terms }
 
 // What one call changed.

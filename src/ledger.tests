@@ -353,6 +353,34 @@ test "a saved ledger loads as it was" (story: Story) {
   _ = play(story, (ledger, _, _) => { expect Ledger.load(ledger.save()) == ledger })
 }
 
+test "a ledger with extreme dates, amounts and ids loads as it was" (
+  drawn: Terms,
+  invoices: List<Invoice>,
+  payments: List<Payment>,
+  date: Date,
+  bank_reason: Text?,
+) {
+  set_time_limit(120s)
+
+  // These dates span millennia, over which a frequent fee would make millions of entries.
+  var terms = drawn
+  terms.late_fee.repeat_days = drawn.late_fee.repeat_days.map(days => max(days, 100_000))
+  var ledger = Ledger.new(terms, date)
+  for each in invoices {
+    _ = ledger.post([each], [], date) catch _ { continue }
+  }
+
+  for each in payments {
+    _ = ledger.post([], [each], date) catch _ { continue }
+  }
+
+  for each in payments.first_items(3) {
+    _ = ledger.return_payment(Return { payment: each.id, date, bank_reason }) catch _ { continue }
+  }
+
+  expect Ledger.load(ledger.save()) == ledger
+}
+
 test "a ledger that was saved and loaded goes on as if it hadn't been" (story: Story) {
   set_time_limit(120s)
   unbroken = Story { ..story, steps: story.steps.filter(step => step is not :reload) }

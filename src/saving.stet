@@ -32,6 +32,7 @@ pub fn Ledger.load(text: [u8]) -> Ledger {
   saved = json.decode_saved<Saved>(text)
   account = restore_account(saved) catch Problem(_) { fail Inconsistent {} }
   journal = Journal.restore(saved.entries) else fail Inconsistent {}
+  if not soundness.could_be_issued(saved.entries, account) { fail Inconsistent {} }
   books = replay(account)
   if not journal.is_up_to_date(postings_of(books)) { fail Inconsistent {} }
   balances = balances_of(account, books)
