@@ -1,8 +1,6 @@
 // Uses the library without the command.
+import bounce { Invoice, LateFee, Ledger, Payment, Return, Terms }
 import time { Date }
-import /src/account { Invoice, Payment, Return }
-import /src/ledger { Ledger }
-import /src/terms { LateFee, Terms }
 
 fn march(day: Int) -> Date { Date.of(2025, 3, day) else panic("March has that day") }
 
