@@ -37,8 +37,9 @@ percentages four. A `?` marks what may be left out.
 | `payments?` | Each has `id`, `received`, `amount` and `redeposit_of?`, the id of a returned payment that it presents again |
 
 ## The library
-Start at `Ledger`, in [src/ledger.stet](src/ledger.stet). This is from
-[example/demo.stet](example/demo.stet):
+Add this folder to a project with `stet add DIR scope/bounce`, and then `import scope/bounce`.
+[bounce.stet](bounce.stet) lists what that gives you. Start at `Ledger`, in
+[src/ledger.stet](src/ledger.stet). This is from [example/demo.stet](example/demo.stet):
 
     var ledger = Ledger.new(Terms { late_fee: LateFee { percent: 1.5 }, return_fee: 25 }, march(1))
     invoice = Invoice { id: "INV-1", issued: march(1), due: march(10), amount: 200 }
@@ -48,7 +49,7 @@ Start at `Ledger`, in [src/ledger.stet](src/ledger.stet). This is from
     report = ledger.return_payment(Return { payment: "CHK-7", date: march(28) })
 
 A `Report` has the new `entries`, each charge with its `reason`, and the balances `before` and
-`after`, which here come to 228.00 owed. `statement.of_report` turns it into text, and
+`after`, which here come to 228.00 owed. `bounce.report_text` turns it into text, and
 `ledger.save()` and `Ledger.load` keep a ledger as JSON. The library uses no files and no clock.
 
 Each call works out the books again from the whole history (src/replay.stet), and the journal issues

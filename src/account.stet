@@ -92,15 +92,15 @@ pub spec fn follows(later: Account, earlier: Account) -> Bool {
     and every id, notice in earlier.returns { later.returns.get(id) == notice }
 }
 
-pub fn Account.new(terms: Terms, as_of: Date) -> Account { Account { terms, as_of } }
+internal fn Account.new(terms: Terms, as_of: Date) -> Account { Account { terms, as_of } }
 
-pub fn Account.advance_to(edit self, date: Date) {
+internal fn Account.advance_to(edit self, date: Date) {
   if date < @as_of { fail Problem.already_posted_through(@as_of) }
   @as_of = date
 }
 
 // Adding the same invoice again does nothing. Another with the same id is refused.
-pub fn Account.add_invoice(edit self, invoice: Invoice) {
+internal fn Account.add_invoice(edit self, invoice: Invoice) {
   check_invoice(invoice)
   if invoice.issued > @as_of { fail Problem.invoice_in_future(invoice.id) }
   known = @invoices.get_or_insert(invoice.id, invoice)
@@ -113,7 +113,7 @@ pub spec fn gains_invoices(later: Account, earlier: Account, invoices: [Invoice]
     and every id, invoice in later.invoices { earlier.invoices.has(id) or invoices.has(invoice) }
 }
 
-pub fn Account.add_invoices(edit self, invoices: [Invoice]) {
+internal fn Account.add_invoices(edit self, invoices: [Invoice]) {
   claim if succeeds { gains_invoices(self, old self, invoices) }
   claim identical(self, Account { ..old self, invoices: @invoices })
 
@@ -132,7 +132,7 @@ fn check_invoice(invoice: Invoice) {
 }
 
 // Adding the same payment again does nothing. Another with the same id is refused.
-pub fn Account.add_payment(edit self, payment: Payment) {
+internal fn Account.add_payment(edit self, payment: Payment) {
   if payment.received > @as_of { fail Problem.payment_in_future(payment.id) }
   if payment.redeposit_of is some(original) and not @was_returned_by(original, payment.received) {
     fail Problem.bad_redeposit(payment.id)
@@ -148,7 +148,7 @@ pub spec fn gains_payments(later: Account, earlier: Account, payments: [Payment]
     and every id, payment in later.payments { earlier.payments.has(id) or payments.has(payment) }
 }
 
-pub fn Account.add_payments(edit self, payments: [Payment]) {
+internal fn Account.add_payments(edit self, payments: [Payment]) {
   claim if succeeds { gains_payments(self, old self, payments) }
   claim identical(self, Account { ..old self, payments: @payments })
 
@@ -179,12 +179,12 @@ fn Account.check_redeposits(self, first_new: Int) {
   }
 }
 
-pub fn Account.was_returned_by(self, id: PaymentId, date: Date) -> Bool {
+internal fn Account.was_returned_by(self, id: PaymentId, date: Date) -> Bool {
   @returns.get(id) is some(notice) and notice.date <= date
 }
 
 // Moves the account on to the notice's date, if that's later.
-pub fn Account.add_return(edit self, notice: Return) {
+internal fn Account.add_return(edit self, notice: Return) {
   id = notice.payment
   payment = @payments.get(id) else fail Problem.unknown_payment(id)
   if @returns.get(id) is some(earlier) { fail Problem.already_returned(id, earlier.date) }

@@ -100,10 +100,10 @@ spec fn keeps_return_fees(entries: [Entry], wanted: Postings) -> Bool {
   }
 }
 
-pub fn Journal.new() -> Journal { Journal {} }
+internal fn Journal.new() -> Journal { Journal {} }
 
 // Issues saved entries again. Returns none if they aren't what a journal could have issued.
-pub fn Journal.restore(entries: [Entry]) -> Journal? {
+internal fn Journal.restore(entries: [Entry]) -> Journal? {
   var journal = Journal.new()
   for entry in entries {
     is_reversal = entry.reverses is not none
@@ -130,7 +130,7 @@ pub fn Journal.restore(entries: [Entry]) -> Journal? {
 }
 
 // Whether `correct` would have nothing to do.
-pub fn Journal.is_up_to_date(self, wanted: Postings) -> Bool {
+internal fn Journal.is_up_to_date(self, wanted: Postings) -> Bool {
   claim if result {
     every item: Item { standing(@entries, item) == wanted.get(item) }
   }
@@ -141,7 +141,7 @@ pub fn Journal.is_up_to_date(self, wanted: Postings) -> Bool {
 }
 
 // Reverses each live entry that isn't wanted, and then issues what's missing.
-pub fn Journal.correct(edit self, wanted: Postings, occasion: Occasion, change: Change) {
+internal fn Journal.correct(edit self, wanted: Postings, occasion: Occasion, change: Change) {
   proved require keeps_return_fees(@entries, wanted)
 
   claim every item: Item { standing(@entries, item) == wanted.get(item) }

@@ -11,7 +11,7 @@ import ./agreement { agrees_with, draws_return_fee, has_fair_return_fee }
 import ./balances { Balances, DebtBalance, PaymentBalance, are_true, balances_of }
 import ./books { Application, Books, DebtId, applied_before, applied_by, applied_from, applied_to }
 import ./journal { Entry, Journal, Occasion, extends, net_cents, return_fee_entries, standing }
-import ./money
+import ./money { TooLarge }
 import ./postings { Item, posting_in, postings_of }
 import ./reasons { Change }
 import ./replay { replay }
@@ -23,7 +23,7 @@ pub data Report { entries: List<Entry>, before: Balances, after: Balances }
 
 pub type Ledger {
   pub readonly account: Account,
-  pub readonly books: Books,
+  internal readonly books: Books,
   pub readonly journal: Journal,
   pub readonly balances: Balances,
 }
@@ -59,7 +59,8 @@ pub fn Ledger.new(terms: Terms, opened: Date) -> Ledger {
 }
 
 // Adds the invoices and payments that are new, and issues every entry up to the end of `date`.
-pub fn Ledger.post(edit self, invoices: [Invoice], payments: [Payment], date: Date) -> Report {
+pub fn Ledger.post(edit self, invoices: [Invoice], payments: [Payment], date: Date) -> Report
+    fails Problem | TooLarge {
   claim if fails { identical(self, old self) } else { tells(result, old self, self) }
 
   // The account gains what it's given, and nothing else.
@@ -78,7 +79,7 @@ pub fn Ledger.post(edit self, invoices: [Invoice], payments: [Payment], date: Da
 }
 
 // Removes a failed payment, reapplies the others, and issues the corrections.
-pub fn Ledger.return_payment(edit self, notice: Return) -> Report {
+pub fn Ledger.return_payment(edit self, notice: Return) -> Report fails Problem | TooLarge {
   claim if fails { identical(self, old self) } else { tells(result, old self, self) }
   claim if succeeds {
     @account.returns.get(notice.payment) == notice

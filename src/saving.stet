@@ -28,7 +28,7 @@ pub fn Ledger.save(self) -> Text {
 
 // Refuses a ledger whose entries don't follow from its facts, since the next call would otherwise
 // pass the damage on to the customer as corrections.
-pub fn Ledger.load(text: [u8]) -> Ledger {
+pub fn Ledger.load(text: [u8]) -> Ledger fails json.Error | Inconsistent | TooLarge {
   saved = json.decode_saved<Saved>(text)
   account = restore_account(saved) catch Problem(_) { fail Inconsistent {} }
   journal = Journal.restore(saved.entries) else fail Inconsistent {}

@@ -37,13 +37,13 @@ pub spec fn LateFee.can_fall_on(self, date: Date, due: Date) -> Bool {
 }
 
 // The day after the grace period ends, or none if that's beyond the calendar.
-pub fn LateFee.first_date(self, due: Date) -> Date? {
+internal fn LateFee.first_date(self, due: Date) -> Date? {
   claim if result is some(date) { @can_fall_on(date, due) }
 
   (try due.plus_days(@grace_days)).plus_days(1)
 }
 
-pub fn LateFee.next_date(self, previous: Date) -> Date? {
+internal fn LateFee.next_date(self, previous: Date) -> Date? {
   claim if result is some(date) {
     date > previous and every due: Date {
       if @can_fall_on(previous, due) { @can_fall_on(date, due) }
@@ -54,7 +54,7 @@ pub fn LateFee.next_date(self, previous: Date) -> Date? {
 }
 
 // Returns none if there's nothing to charge.
-pub fn LateFee.amount_on(self, unpaid: NonNegative) -> Positive? {
+internal fn LateFee.amount_on(self, unpaid: NonNegative) -> Positive? {
   // A settled invoice never draws a fee, even a flat one.
   claim if succeeds and unpaid == 0 { result is none }
   claim if succeeds and result is some(fee) {
