@@ -202,8 +202,7 @@ fn play(story: Story, after_each: fn(Ledger, Report, Facts)) -> List<Report> {
   reports
 }
 
-test "after each call, the entries pass an audit and the books match the model" (story: Story) {
-  set_time_limit(120s)
+fn audit_each_call(story: Story) {
   var reported = List<Entry>(), balances = Balances { as_of: day(stories.first_day) }
   _ = play(story, (ledger, report, facts) => {
     reported.extend(report.entries)
@@ -213,6 +212,16 @@ test "after each call, the entries pass an audit and the books match the model" 
     audit(ledger)
     expect stories.lines_of(ledger.books) == model.outcome(facts)
   })
+}
+
+test "after each call, the entries pass an audit and the books match the model" (story: Story) {
+  set_time_limit(120s)
+  audit_each_call(story)
+}
+
+test "an account in arrears passes the audit and matches the model too" (arrears: Arrears) {
+  set_time_limit(120s)
+  audit_each_call(arrears.story())
 }
 
 test "a check draws one return fee, however often it's deposited and fails" (story: Story) {
