@@ -10,6 +10,15 @@ SPEC.md is a brief, and these answers are mine. Each changes what a customer owe
 - **May the terms, an invoice or a payment be amended once posted?** No, that's refused, since it
   would silently price the past again. So there's no way yet to mend a mistyped amount, waive a fee
   or withdraw a return.
+- **How far back may an invoice be dated?** Any distance. One that's typed as 0025 for 2025 draws
+  some 24,000 monthly late fees, which can't be undone. It could be refused past some age.
+- **May a discount's deadline be after the grace period?** Yes, so a customer who pays by it can get
+  both the discount and a late fee. Such an invoice could be refused instead.
+- **Is a late fee explained again if a return changes what was unpaid, but not the fee?** No. A flat
+  fee's reason may go on saying that 40.00 was unpaid, when it's now known to have been 100.00. It
+  could be reversed and issued again.
+- **Are two identical lines in one posting one payment or two?** One, with no warning, and the same
+  for invoices. They could be refused instead.
 
 ## Rules that must always hold
 1. No cent of a good payment is lost or used twice: its applied and unapplied cents add up to its
@@ -38,9 +47,9 @@ SPEC.md is a brief, and these answers are mine. Each changes what a customer owe
 - A return fee has the date of the return, so earlier payments go to it only if they had money left.
 - An entry whose amount changes is reversed in full and issued again. One that stays the same keeps
   the reason that it was first given.
-- A charge's reason names the money that the same call took off its invoice. If the call issues
-  several late fees on one invoice, each names the returned payment, but a payment that now goes
-  elsewhere is only named by the first of them that comes after it.
+- A charge's reason names the money that the same call took off its invoice, the returned payment
+  first. If the call issues several late fees on one invoice, each names the returned payment, but a
+  payment that now goes elsewhere is only named by the first of them that comes after it.
 - Entries are issued on the ledger's date, which never goes back. A return with a later date moves
   it on, and any late fee that fell due meanwhile is issued with that return's entries.
 - An invoice or a payment may be posted late, and is corrected for in the same way as a return.

@@ -80,7 +80,9 @@ states the rules of NOTES.md, and the rest are claims on `Ledger` and the types 
   balances before and after. A call that fails changes nothing.
 
 **Where the proofs stop.** They cover the calls that return, and don't show that a valid call is
-accepted, that it ends, or that it doesn't panic. They take the clerk's word for what's a redeposit.
+accepted, that it ends, or that it doesn't panic. They take the clerk's word for what's a redeposit,
+and each payment id for different money. They'd allow any order of paying debts, a late fee that's
+left out, and a reason that says anything.
 They end at the library's values, and don't cover the saved JSON, the printed text or the command.
 A loaded ledger keeps the rules above, but that it's the one that was saved is only tested.
 
@@ -90,11 +92,12 @@ A loaded ledger keeps the rules above, but that it's the one that was saved is o
   generated stories. These mix invoices, payments, returns, redeposits and reloads in any order.
 - That the valid calls in those stories are accepted, and that a ledger which was saved and loaded
   goes on as if it hadn't been.
+- That a redeposit is refused if it's for another amount, or would credit its check twice.
 - What each reason says, the day on which an entry is issued, and that an entry which is still right
   isn't reversed and issued again.
-- The order of the lines, which inputs are refused, the printed text, two commands at once, and
-  crashes during a return.
+- The order of the lines, which inputs are refused, the printed text, two commands at once, crashes
+  during a return, and use from another project.
 
 **Checked at run time:** the inputs, that totals fit in 64 bits of cents, and that a loaded ledger's
-entries follow from its invoices and payments and reverse no return fee. Loading doesn't check what
-an entry's reason says, or when it was issued.
+entries follow from its invoices and payments and reverse no return fee. Loading also checks that
+each entry's reason and day of issue are possible, but can't tell whether they're the original ones.
