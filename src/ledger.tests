@@ -417,6 +417,14 @@ test "a ledger that already holds wrong redeposits loads, and they can be return
   expect ledger.return_payment(notice("P3", 56)).after.owed == 129.02
 }
 
+test "a saved ledger that lists a line twice loads, since only a posting is refused for that" {
+  ledger = three_invoices()
+  var saved = json.decode_saved<Saved>(ledger.save())
+  saved.invoices.push(saved.invoices[0])
+  saved.payments.push(saved.payments[0])
+  expect Ledger.load(json.encode(saved)) == ledger
+}
+
 test "a ledger that was tampered with is refused" {
   var ledger = three_invoices()
   _ = ledger.return_payment(notice("P", 55))

@@ -96,6 +96,76 @@ test "a file that's missing or isn't right is refused" with scenarios {
   })
 }
 
+const usual_terms =
+  `{"late_fee": {"grace_days": 5, "flat": 10, "percent": 1.5, "repeat_days": 30}, "return_fee": 25}`
+
+const invoice_a = `{"id": "A", "issued": "2025-01-02", "due": "2025-02-01", "amount": 1000}`
+
+fn payment_line(id: Str, received: Str, amount: Int) -> Text {
+  "\{\"id\": \"{id}\", \"received\": \"{received}\", \"amount\": {amount}}"
+}
+
+fn write_account(invoices: [Str], payments: [Str], terms: Str = usual_terms) {
+  lines = "\"invoices\": [{invoices.join(", ")}], \"payments\": [{payments.join(", ")}]"
+  write_file("account", "\{\"terms\": {terms}, {lines}}")
+}
+
+// Posts the file `account` to the file `ledger`, and returns the statement.
+fn post_through(date: Str) -> Text {
+  posted = run_command("post ledger account --on {date}")
+  expect posted.exit_code == 0
+  posted.stdout
+}
+
+fn expect_refusal(date: Str, message: Str) {
+  expect_failure("post ledger account --on {date}", 1, message)
+}
+
+test "two payments need two ids" with scenarios {
+  scenarios.run(main, autostart: false, () => {
+    cash = payment_line("CASH", "2025-01-20", 500)
+    write_account([invoice_a], [cash, payment_line("CASH", "2025-01-20", each(500, 501))])
+    expect_refusal("2025-03-31", "payment CASH is listed more than once")
+    expect read_file("ledger") is none
+
+    first = payment_line("CASH-1", "2025-01-20", 500)
+    write_account([invoice_a], [first, payment_line("CASH-2", "2025-01-20", 500)])
+    posted = post_through("2025-03-31")
+    expect not posted.contains("late fee")
+    expect posted.ends_with(": 0.00 owed (was 0.00), 0.00 unapplied (was 0.00).\n")
+  })
+}
+
+test "an invoice that's listed twice is refused" with scenarios {
+  scenarios.run(main, autostart: false, () => {
+    write_account([invoice_a, invoice_a], [])
+    expect_refusal("2025-01-31", "invoice A is listed more than once")
+  })
+}
+
+test "what's already posted may be listed again, but only once" with scenarios {
+  scenarios.run(main, autostart: false, () => {
+    cash = payment_line("CASH", "2025-01-20", 500)
+    write_account([invoice_a], [cash])
+    expect post_through("2025-01-31").contains(": 500.00 owed")
+    saved = read_file("ledger")
+
+    write_account([invoice_a], [cash, cash])
+    expect_refusal("2025-03-31", "payment CASH is listed more than once")
+
+    write_account([invoice_a], [cash])
+    expect not post_through("2025-01-31").contains("Entry")
+    expect read_file("ledger") == saved
+  })
+}
+
+test "an invoice and a payment may share an id" with scenarios {
+  scenarios.run(main, autostart: false, () => {
+    write_account([invoice_a], [payment_line("A", "2025-01-20", 1000)])
+    expect post_through("2025-03-31").contains(": 0.00 owed")
+  })
+}
+
 table Concurrent | arguments: Str {
   first_return   | "return ledger CHK-101 --on 2025-02-24"
   other_return   | "return ledger CHK-102 --on 2025-02-24"
