@@ -49,6 +49,12 @@ spec fn tells(report: Report, before: Ledger, after: Ledger) -> Bool {
     and report.after == after.balances
 }
 
+spec fn are_distinct<Id: Equal>(ids: [Id]) -> Bool {
+  every later in 0..ids.size {
+    every earlier in 0..later { ids[earlier] != ids[later] }
+  }
+}
+
 pub fn Ledger.new(terms: Terms, opened: Date) -> Ledger {
   Ledger {
     account: Account.new(terms, opened),
@@ -70,6 +76,22 @@ pub fn Ledger.post(edit self, invoices: [Invoice], payments: [Payment], date: Da
       and gains_invoices(@account, old @account, invoices)
       and gains_payments(@account, old @account, payments)
   }
+
+  // No line is dropped in favor of another. Each that's new adds an invoice or a payment of its
+  // own.
+  claim if succeeds {
+    @account.invoices.size - old @account.invoices.size
+      == invoices.count(each => not (old @account.invoices).has(each.id))
+  }
+
+  claim if succeeds {
+    @account.payments.size - old @account.payments.size
+      == payments.count(each => not (old @account.payments).has(each.id))
+  }
+
+  // An id that's listed twice is refused, even if it's already posted.
+  claim if succeeds { are_distinct(invoices.map(each => each.id)) }
+  claim if succeeds { are_distinct(payments.map(each => each.id)) }
 
   var account = @account
   account.advance_to(date)

@@ -1,5 +1,5 @@
 import ./damage { Damage }
-import ./model { Cents, Facts, Rules, Wait }
+import ./model { Cents, Facts, Line, Rules, Wait }
 import ./money { Money, Rate, TooLarge }
 import ./reasons { LostMoney, MissedDiscount, Overdue, Reason }
 import ./samples { day, discounted, invoice, notice, payment, redeposit }
@@ -95,6 +95,42 @@ test "posting the same things again issues nothing" {
   _ = ledger.return_payment(notice("P", 55))
   again = ledger.post(ledger.account.invoices.values(), ledger.account.payments.values(), day(55))
   expect again.entries.is_empty() and again.before == again.after
+}
+
+type Lines = List<Line> where it.size <= 4
+
+fn post_lines(edit ledger: Ledger, lines: [Line], date: Date) {
+  var invoices = List<Invoice>(), payments = List<Payment>()
+  for line in lines {
+    amount = Money.units(line.cents)
+    if line.is_invoice {
+      invoices.push(invoice(InvoiceId(line.name.name), 1, amount))
+    } else {
+      payments.push(payment(PaymentId(line.name.name), 1, amount))
+    }
+  }
+
+  _ = ledger.post(invoices, payments, date)
+}
+
+test "a posting is refused whole, or else each new line counts" (postings: [Lines; 6]) {
+  var ledger = Ledger.new(Terms {}, day(1)), held = List<Line>()
+  for at, lines in postings {
+    date = day(2 + at)
+    if model.can_post(held, lines) {
+      post_lines(edit ledger, lines, date)
+      held.append(lines.filter(line => not held.has(line)))
+    } else {
+      before = ledger
+      expect post_lines(edit ledger, lines, date) fails Problem(_)
+      expect ledger == before
+    }
+
+    billed = ledger.balances.debts.sum(each => each.amount.units)
+    received = ledger.balances.payments.sum(each => each.amount.units)
+    expect billed == held.filter(line => line.is_invoice).sum(line => line.cents)
+    expect received == held.filter(line => not line.is_invoice).sum(line => line.cents)
+  }
 }
 
 test "a returned check isn't credited twice by two redeposits" {

@@ -43,6 +43,25 @@ pub fn can_deposit(deposits: [Deposit], next: Deposit) -> Bool {
   true
 }
 
+pub type Name = a | b | c
+pub type FewCents = Int where 1 <= it <= 2
+
+// An invoice or a payment in a posting, for which only the id and the details matter.
+pub data Line { is_invoice: Bool, name: Name, cents: FewCents }
+
+fn share_id(a: Line, b: Line) -> Bool { a.is_invoice == b.is_invoice and a.name == b.name }
+
+// A posting lists each id once, and may repeat what the ledger holds but not change it.
+pub fn can_post(held: [Line], lines: [Line]) -> Bool {
+  for line in lines {
+    if lines.count(other => share_id(line, other)) > 1 { return false }
+    if held.has(line) { continue }
+    if held.any(other => share_id(line, other)) { return false }
+  }
+
+  true
+}
+
 type Kind = invoice | late_fee | return_fee
 
 data Owing {
