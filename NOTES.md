@@ -17,8 +17,6 @@ SPEC.md is a brief, and these answers are mine. Each changes what a customer owe
 - **Is a late fee explained again if a return changes what was unpaid, but not the fee?** No. A flat
   fee's reason may go on saying that 40.00 was unpaid, when it's now known to have been 100.00. It
   could be reversed and issued again.
-- **Are two identical lines in one posting one payment or two?** One, with no warning, and the same
-  for invoices. They could be refused instead.
 
 ## Rules that must always hold
 1. No cent of a good payment is lost or used twice: its applied and unapplied cents add up to its
@@ -31,6 +29,8 @@ SPEC.md is a brief, and these answers are mine. Each changes what a customer owe
 5. Nobody pays more on a debt than they owe, or is charged a late fee on an invoice that good money
    settled in time.
 6. Every new charge says why it was made.
+7. No line of an accepted posting is dropped in favor of another line of that posting.
+8. A refused posting changes nothing, not even the ledger's date.
 
 ## Other rules
 - Money is applied at the end of each day, oldest payment first, to the debts that exist by then.
@@ -54,7 +54,7 @@ SPEC.md is a brief, and these answers are mine. Each changes what a customer owe
   it on, and any late fee that fell due meanwhile is issued with that return's entries.
 - An invoice or a payment may be posted late, and is corrected for in the same way as a return.
   One that's dated after the posting date is refused, and so is an id that's reused for other
-  details. Posting the same one again does nothing.
+  details.
 - An invoice is refused if it's due, or its discount ends, before it's issued, or if its discount
   leaves nothing to pay.
 - A return can't be dated before its payment, or a redeposit before the return that it follows.

@@ -36,6 +36,11 @@ percentages four. A `?` marks what may be left out.
 | `invoices?` | Each has `id`, `issued`, `due`, `amount` and `discount?`, which is a `percent` and a `deadline` |
 | `payments?` | Each has `id`, `received`, `amount` and `redeposit_of?`, the id of a returned payment that it presents again |
 
+A posting that lists an invoice id or a payment id more than once is refused, even if the details
+match or the ledger already has it. An invoice and a payment may share an id. A later posting may
+repeat what's already posted, once each, and that does nothing. So **separate payments need separate
+ids**, and so do invoices: a second `CASH` with the same date and amount is taken for the first.
+
 ## The library
 Add this folder to a project with `stet add DIR scope/bounce`, and then `import scope/bounce`.
 [bounce.stet](bounce.stet) lists what that gives you. Start at `Ledger`, in
@@ -78,6 +83,8 @@ states the rules of NOTES.md, and the rest are claims on `Ledger` and the types 
 - **Calls.** `post` and `return_payment` add just what they're given to the account, and change
   nothing that was posted before. The report has just the entries that the call added, and the
   balances before and after. A call that fails changes nothing.
+- **Postings.** One that's accepted lists no invoice id or payment id twice, and each line that's
+  new to the ledger adds an invoice or a payment of its own.
 
 **Where the proofs stop.** They cover the calls that return, and don't show that a valid call is
 accepted, that it ends, or that it doesn't panic. They take the clerk's word for what's a redeposit,

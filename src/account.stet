@@ -29,6 +29,8 @@ pub data Payment is Json {
 pub data Return is Json { payment: PaymentId, date: Date, bank_reason: Text? = none }
 
 pub type Problem =
+  | invoice_listed_twice(InvoiceId)
+  | payment_listed_twice(PaymentId)
   | invoice_differs(InvoiceId)
   | payment_differs(PaymentId)
   | due_before_issued(InvoiceId)
@@ -47,6 +49,8 @@ pub type Problem =
 pub Problem is Shown {
   fn text(self) -> Text {
     match self {
+      :invoice_listed_twice(id) => "invoice {id} is listed more than once"
+      :payment_listed_twice(id) => "payment {id} is listed more than once"
       :invoice_differs(id) => "invoice {id} is already posted, with other details"
       :payment_differs(id) => "payment {id} is already posted, with other details"
       :due_before_issued(id) => "invoice {id} is due before it's issued"
@@ -99,6 +103,31 @@ internal fn Account.advance_to(edit self, date: Date) {
   @as_of = date
 }
 
+// A second line with the same id would be taken for the first, and its money would be lost.
+internal fn check_listed_once(invoices: [Invoice], payments: [Payment]) {
+  claim succeeds
+    == (invoices.all_distinct(each => each.id) and payments.all_distinct(each => each.id))
+
+  if repeated_id(invoices, each => each.id) is some(id) { fail Problem.invoice_listed_twice(id) }
+
+  if repeated_id(payments, each => each.id) is some(id) { fail Problem.payment_listed_twice(id) }
+}
+
+fn repeated_id<Line, Id: Key + Copy + Owned>(lines: [Line], id_of: pure fn(Line) -> Id) -> Id? {
+  claim (result is none) == lines.all_distinct(id_of)
+
+  var seen = Set<Id>()
+  for at, line in lines {
+    invariant lines[..at].all_distinct(id_of)
+    invariant every id: Id { seen.has(id) == lines[..at].any(each => id_of(each) == id) }
+
+    id = id_of(line)
+    if not seen.add(id) { return id }
+  }
+
+  none
+}
+
 // Adding the same invoice again does nothing. Another with the same id is refused.
 internal fn Account.add_invoice(edit self, invoice: Invoice) {
   check_invoice(invoice)
@@ -116,8 +145,24 @@ pub spec fn gains_invoices(later: Account, earlier: Account, invoices: [Invoice]
 internal fn Account.add_invoices(edit self, invoices: [Invoice]) {
   claim if succeeds { gains_invoices(self, old self, invoices) }
   claim identical(self, Account { ..old self, invoices: @invoices })
+  claim if succeeds and invoices.all_distinct(each => each.id) {
+    @invoices.size - old @invoices.size == invoices.count(each => not (old @invoices).has(each.id))
+  }
 
-  for invoice in invoices { @add_invoice(invoice) }
+  for at, invoice in invoices {
+    invariant if invoices.all_distinct(each => each.id) {
+      @invoices.size - old @invoices.size
+        == invoices[..at].count(each => not (old @invoices).has(each.id))
+    }
+
+    invariant gains_invoices(self, old self, invoices[..at])
+
+    prove if invoices.all_distinct(each => each.id) {
+      @invoices.has(invoice.id) == (old @invoices).has(invoice.id)
+    }
+
+    @add_invoice(invoice)
+  }
 }
 
 fn check_invoice(invoice: Invoice) {
@@ -151,9 +196,26 @@ pub spec fn gains_payments(later: Account, earlier: Account, payments: [Payment]
 internal fn Account.add_payments(edit self, payments: [Payment]) {
   claim if succeeds { gains_payments(self, old self, payments) }
   claim identical(self, Account { ..old self, payments: @payments })
+  claim if succeeds and payments.all_distinct(each => each.id) {
+    @payments.size - old @payments.size == payments.count(each => not (old @payments).has(each.id))
+  }
 
   first_new = @payments.size
-  for payment in payments { @add_payment(payment) }
+  for at, payment in payments {
+    invariant if payments.all_distinct(each => each.id) {
+      @payments.size - old @payments.size
+        == payments[..at].count(each => not (old @payments).has(each.id))
+    }
+
+    invariant gains_payments(self, old self, payments[..at])
+
+    prove if payments.all_distinct(each => each.id) {
+      @payments.has(payment.id) == (old @payments).has(payment.id)
+    }
+
+    @add_payment(payment)
+  }
+
   @check_redeposits(first_new)
 }
 

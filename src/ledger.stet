@@ -4,8 +4,8 @@ part saving, rules, proofs/totals
 import json { Json }
 import time { Date }
 import ./account {
-  Account, Invoice, InvoiceId, Payment, PaymentId, Problem, Return, follows, gains_invoices,
-  gains_payments,
+  Account, Invoice, InvoiceId, Payment, PaymentId, Problem, Return, check_listed_once, follows,
+  gains_invoices, gains_payments,
 }
 import ./agreement { agrees_with, draws_return_fee, has_fair_return_fee }
 import ./balances { Balances, DebtBalance, PaymentBalance, are_true, balances_of }
@@ -49,12 +49,6 @@ spec fn tells(report: Report, before: Ledger, after: Ledger) -> Bool {
     and report.after == after.balances
 }
 
-spec fn are_distinct<Id: Equal>(ids: [Id]) -> Bool {
-  every later in 0..ids.size {
-    every earlier in 0..later { ids[earlier] != ids[later] }
-  }
-}
-
 pub fn Ledger.new(terms: Terms, opened: Date) -> Ledger {
   Ledger {
     account: Account.new(terms, opened),
@@ -90,9 +84,10 @@ pub fn Ledger.post(edit self, invoices: [Invoice], payments: [Payment], date: Da
   }
 
   // An id that's listed twice is refused, even if it's already posted.
-  claim if succeeds { are_distinct(invoices.map(each => each.id)) }
-  claim if succeeds { are_distinct(payments.map(each => each.id)) }
+  claim if succeeds { invoices.all_distinct(each => each.id) }
+  claim if succeeds { payments.all_distinct(each => each.id) }
 
+  check_listed_once(invoices, payments)
   var account = @account
   account.advance_to(date)
   account.add_invoices(invoices)

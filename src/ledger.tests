@@ -97,6 +97,14 @@ test "posting the same things again issues nothing" {
   expect again.entries.is_empty() and again.before == again.after
 }
 
+test "a refusal names the id that's listed twice, wherever its lines are" {
+  var ledger = three_invoices()
+  invoices = [invoice("D", 1, 1), invoice("E", 1, 1), invoice("F", 1, 1), invoice("E", 2, 1)]
+  payments = [payment("S", 1, 1), payment("T", 1, 1), payment("U", 1, 1), payment("T", 2, 1)]
+  expect ledger.post(invoices, [], day(56)) fails :invoice_listed_twice("E")
+  expect ledger.post([], payments, day(56)) fails :payment_listed_twice("T")
+}
+
 type Lines = List<Line> where it.size <= 4
 
 fn post_lines(edit ledger: Ledger, lines: [Line], date: Date) {
