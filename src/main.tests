@@ -99,7 +99,11 @@ test "a file that's missing or isn't right is refused" with scenarios {
 const usual_terms =
   `{"late_fee": {"grace_days": 5, "flat": 10, "percent": 1.5, "repeat_days": 30}, "return_fee": 25}`
 
-const invoice_a = `{"id": "A", "issued": "2025-01-02", "due": "2025-02-01", "amount": 1000}`
+fn invoice_line(issued: Str, due: Str, amount: Int) -> Text {
+  "\{\"id\": \"A\", \"issued\": \"{issued}\", \"due\": \"{due}\", \"amount\": {amount}}"
+}
+
+const invoice_a = invoice_line("2025-01-02", "2025-02-01", 1000)
 
 fn payment_line(id: Str, received: Str, amount: Int) -> Text {
   "\{\"id\": \"{id}\", \"received\": \"{received}\", \"amount\": {amount}}"
@@ -163,6 +167,62 @@ test "an invoice and a payment may share an id" with scenarios {
   scenarios.run(main, autostart: false, () => {
     write_account([invoice_a], [payment_line("A", "2025-01-20", 1000)])
     expect post_through("2025-03-31").contains(": 0.00 owed")
+  })
+}
+
+const too_old = "over 20 years before the posting date"
+
+test "a year that's typed as 0025 is refused" with scenarios {
+  scenarios.run(main, autostart: false, () => {
+    write_account([invoice_line("0025-01-02", "0025-02-01", 1000)], [])
+    expect_refusal("2025-01-31", "invoice A is issued on 0025-01-02, {too_old}")
+    write_account([invoice_a], [payment_line("P", "0025-03-20", 1000)])
+    expect_refusal("2025-03-31", "payment P is received on 0025-03-20, {too_old}")
+  })
+}
+
+test "an invoice may be from the start of the 20th year back" with scenarios {
+  scenarios.run(main, autostart: false, () => {
+    write_account([invoice_line("2005-01-01", "2005-01-01", 100)], [], terms: `{}`)
+    expect post_through("2025-12-31").contains(": 100.00 owed")
+  })
+}
+
+test "an older invoice has to be posted through an earlier date" with scenarios {
+  scenarios.run(main, autostart: false, () => {
+    write_account([invoice_line("2004-12-31", "2004-12-31", 100)], [], terms: `{}`)
+    expect_refusal("2025-01-01", "invoice A is issued on 2004-12-31, {too_old}")
+    expect post_through("2024-12-31").contains(": 100.00 owed")
+  })
+}
+
+test "what a ledger holds is never too old to list again or to return" with scenarios {
+  scenarios.run(main, autostart: false, () => {
+    invoice = invoice_line("2000-01-10", "2000-01-10", 100)
+    write_account([invoice], [payment_line("P", "2000-01-10", 100)], terms: `{"return_fee": 25}`)
+    _ = post_through("2000-01-31")
+    expect not post_through("2025-01-31").contains("Entry")
+    expect run_command("return ledger P --on 2025-02-01").stdout.contains(": 125.00 owed")
+  })
+}
+
+// Saved before there was a limit on an invoice's age.
+const ledger_with_year_25 =
+  `{"terms":{"pay_order":[],"late_fee":{"grace_days":0,"flat":0.00,"percent":0.0000},`
+    + `"return_fee":0.00},"as_of":"2025-01-31",`
+    + `"invoices":[{"id":"A","issued":"0025-01-02","due":"0025-02-01","amount":1000.00}],`
+    + `"payments":[],"returns":[],"entries":[{"number":1,"issued":"2025-01-31",`
+    + `"item":{"debt":{"invoice":"A"}},"date":"0025-01-02","amount":1000.00}]}`
+
+test "a ledger that already holds a mistyped year loads, and may list it again" with scenarios {
+  scenarios.run(main, autostart: false, () => {
+    write_file("ledger", ledger_with_year_25)
+    shown = run_command("show ledger").stdout
+    expect shown.contains("1  2025-01-31  0025-01-02  1000.00  invoice A\n\n")
+    expect shown.ends_with(": 1000.00 owed, 0.00 unapplied.\n")
+
+    write_account([invoice_line("0025-01-02", "0025-02-01", 1000)], [], terms: `{}`)
+    expect not post_through("2025-02-28").contains("Entry")
   })
 }
 
