@@ -87,6 +87,22 @@ pub fn Ledger.post(edit self, invoices: [Invoice], payments: [Payment], date: Da
   claim if succeeds { invoices.all_distinct(each => each.id) }
   claim if succeeds { payments.all_distinct(each => each.id) }
 
+  // Nothing that the account gains is from more than 20 years before the posting date's year.
+  claim every id, invoice in @account.invoices {
+    (old @account.invoices).has(id) or invoice.issued.year >= date.year - 20
+  }
+
+  claim every id, payment in @account.payments {
+    (old @account.payments).has(id) or payment.received.year >= date.year - 20
+  }
+
+  // So a mistyped year can't bring centuries of late fees.
+  claim every debt, _ in @books.debts {
+    if debt is :late_fee(id, day) and not (old @account.invoices).has(id) {
+      day.year >= date.year - 20
+    }
+  }
+
   check_listed_once(invoices, payments)
   var account = @account
   account.advance_to(date)

@@ -111,21 +111,23 @@ fn post_lines(edit ledger: Ledger, lines: [Line], date: Date) {
   var invoices = List<Invoice>(), payments = List<Payment>()
   for line in lines {
     amount = Money.units(line.cents)
+    dated = Date { year: line.year, month: 6, day: 15 }
     if line.is_invoice {
-      invoices.push(invoice(InvoiceId(line.name.name), 1, amount))
+      invoices.push(Invoice { id: InvoiceId(line.name.name), issued: dated, due: day(1), amount })
     } else {
-      payments.push(payment(PaymentId(line.name.name), 1, amount))
+      payments.push(Payment { id: PaymentId(line.name.name), received: dated, amount })
     }
   }
 
   _ = ledger.post(invoices, payments, date)
 }
 
-test "a posting is refused whole, or else each new line counts" (postings: [Lines; 6]) {
-  var ledger = Ledger.new(Terms {}, day(1)), held = List<Line>()
+test "a posting is refused whole, or else each new line counts" (postings: [Lines; 8]) {
+  var ledger = Ledger.new(Terms {}, Date { year: 2020, month: 1, day: 1 }), held = List<Line>()
   for at, lines in postings {
-    date = day(2 + at)
-    if model.can_post(held, lines) {
+    // Each March and September, while the lines go from all being recent enough to all too old.
+    date = Date { year: 2020 + (at + 1) / 2, month: if at % 2 == 0 { 9 } else { 3 }, day: 1 }
+    if model.can_post(held, lines, date.year) {
       post_lines(edit ledger, lines, date)
       held.append(lines.filter(line => not held.has(line)))
     } else {
@@ -418,15 +420,23 @@ test "a ledger with extreme dates, amounts and ids loads as it was" (
   // These dates span millennia, over which a frequent fee would make millions of entries.
   var terms = drawn
   terms.late_fee.repeat_days = drawn.late_fee.repeat_days.map(days => max(days, 100_000))
-  var ledger = Ledger.new(terms, date)
-  for each in invoices {
-    _ = ledger.post([each], [], date) catch _ { continue }
+
+  // Each line is posted on its own day, so that none is too old.
+  days = (invoices.map(each => each.issued) + payments.map(each => each.received)).filter(
+    each => each <= date
+  )
+  var ledger = Ledger.new(terms, days.min() else date)
+  for today in Set.of(days.sorted()) {
+    for each in invoices.filter(each => each.issued == today) {
+      _ = ledger.post([each], [], today) catch _ { continue }
+    }
+
+    for each in payments.filter(each => each.received == today) {
+      _ = ledger.post([], [each], today) catch _ { continue }
+    }
   }
 
-  for each in payments {
-    _ = ledger.post([], [each], date) catch _ { continue }
-  }
-
+  _ = ledger.post([], [], date) catch TooLarge(_) {}
   for each in payments.first_items(3) {
     _ = ledger.return_payment(Return { payment: each.id, date, bank_reason }) catch _ { continue }
   }

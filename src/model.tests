@@ -45,18 +45,20 @@ pub fn can_deposit(deposits: [Deposit], next: Deposit) -> Bool {
 
 pub type Name = a | b | c
 pub type FewCents = Int where 1 <= it <= 2
+pub type EarlyYear = Int where 2000 <= it <= 2003
 
 // An invoice or a payment in a posting, for which only the id and the details matter.
-pub data Line { is_invoice: Bool, name: Name, cents: FewCents }
+pub data Line { is_invoice: Bool, name: Name, cents: FewCents, year: EarlyYear }
 
 fn share_id(a: Line, b: Line) -> Bool { a.is_invoice == b.is_invoice and a.name == b.name }
 
-// A posting lists each id once, and may repeat what the ledger holds but not change it.
-pub fn can_post(held: [Line], lines: [Line]) -> Bool {
+// A posting lists each id once, and may repeat what the ledger holds but not change it. A new line
+// can be from up to 20 years before the posting's.
+pub fn can_post(held: [Line], lines: [Line], year: Int) -> Bool {
   for line in lines {
     if lines.count(other => share_id(line, other)) > 1 { return false }
     if held.has(line) { continue }
-    if held.any(other => share_id(line, other)) { return false }
+    if held.any(other => share_id(line, other)) or year - line.year > 20 { return false }
   }
 
   true
