@@ -10,8 +10,6 @@ SPEC.md is a brief, and these answers are mine. Each changes what a customer owe
 - **May the terms, an invoice or a payment be amended once posted?** No, that's refused, since it
   would silently price the past again. So there's no way yet to mend a mistyped amount, waive a fee
   or withdraw a return.
-- **How far back may an invoice be dated?** Any distance. One that's typed as 0025 for 2025 draws
-  some 24,000 monthly late fees, which can't be undone. It could be refused past some age.
 - **May a discount's deadline be after the grace period?** Yes, so a customer who pays by it can get
   both the discount and a late fee. Such an invoice could be refused instead.
 - **Is a late fee explained again if a return changes what was unpaid, but not the fee?** No. A flat
@@ -31,6 +29,7 @@ SPEC.md is a brief, and these answers are mine. Each changes what a customer owe
 6. Every new charge says why it was made.
 7. No line of an accepted posting is dropped in favor of another line of that posting.
 8. A refused posting changes nothing, not even the ledger's date.
+9. A ledger that once loaded still loads, with the same entries and balances.
 
 ## Other rules
 - Money is applied at the end of each day, oldest payment first, to the debts that exist by then.

@@ -41,6 +41,12 @@ match or the ledger already has it. An invoice and a payment may share an id. A 
 repeat what's already posted, once each, and that does nothing. So **separate payments need separate
 ids**, and so do invoices: a second `CASH` with the same date and amount is taken for the first.
 
+A new invoice or payment is refused if its year of issue or receipt is more than 20 below the year
+of the posting date, as 0025 is for 2025. Only the years are compared. **A nearer slip, such as 2024
+for 2025, is accepted**, since it can't be told from a real date. What a ledger already holds is
+never too old. To enter older history, post it first, through an earlier date, since a ledger's date
+never goes back.
+
 ## The library
 Add this folder to a project with `stet add DIR scope/bounce`, and then `import scope/bounce`.
 [bounce.stet](bounce.stet) lists what that gives you. Start at `Ledger`, in
@@ -84,7 +90,8 @@ states the rules of NOTES.md, and the rest are claims on `Ledger` and the types 
   nothing that was posted before. The report has just the entries that the call added, and the
   balances before and after. A call that fails changes nothing.
 - **Postings.** One that's accepted lists no invoice id or payment id twice, and each line that's
-  new to the ledger adds an invoice or a payment of its own.
+  new to the ledger adds an invoice or a payment of its own. No such line's year is more than 20
+  below the posting date's, and nor is the year of a late fee on a new invoice.
 
 **Where the proofs stop.** They cover the calls that return, and don't show that a valid call is
 accepted, that it ends, or that it doesn't panic. They take the clerk's word for what's a redeposit,
@@ -99,10 +106,12 @@ A loaded ledger keeps the rules above, but that it's the one that was saved is o
   generated stories. These mix invoices, payments, returns, redeposits and reloads in any order.
 - That the valid calls in those stories are accepted, and that a ledger which was saved and loaded
   goes on as if it hadn't been.
+- That a posting which repeats held lines, however old, is accepted, and which id and date a refusal
+  names.
 - That a redeposit is refused if it's for another amount, or would credit its check twice.
 - What each reason says, the day on which an entry is issued, and that an entry which is still right
   isn't reversed and issued again.
-- The order of the lines, which inputs are refused, the printed text, two commands at once, crashes
+- The order of the lines, which other inputs are refused, the printed text, two commands at once, crashes
   during a return, and use from another project.
 
 **Checked at run time:** the inputs, that totals fit in 64 bits of cents, and that a loaded ledger's

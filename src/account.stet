@@ -28,6 +28,9 @@ pub data Payment is Json {
 // The bank's notice that it sent a payment back unpaid.
 pub data Return is Json { payment: PaymentId, date: Date, bank_reason: Text? = none }
 
+// How far a new invoice's or payment's year may be below that of the posting date.
+const max_years_back = 20
+
 pub type Problem =
   | invoice_listed_twice(InvoiceId)
   | payment_listed_twice(PaymentId)
@@ -38,6 +41,8 @@ pub type Problem =
   | nothing_left_to_pay(InvoiceId)
   | invoice_in_future(InvoiceId)
   | payment_in_future(PaymentId)
+  | invoice_too_old(invoice: InvoiceId, issued: Date)
+  | payment_too_old(payment: PaymentId, received: Date)
   | already_posted_through(Date)
   | unknown_payment(PaymentId)
   | already_returned(payment: PaymentId, date: Date)
@@ -58,6 +63,10 @@ pub Problem is Shown {
       :nothing_left_to_pay(id) => "the discount on invoice {id} leaves nothing to pay"
       :invoice_in_future(id) => "invoice {id} is issued after the posting date"
       :payment_in_future(id) => "payment {id} is received after the posting date"
+      :invoice_too_old(id, date) =>
+        "invoice {id} is issued on {date}, over {max_years_back} years before the posting date"
+      :payment_too_old(id, date) =>
+        "payment {id} is received on {date}, over {max_years_back} years before the posting date"
       :already_posted_through(date) => "the ledger is already posted through {date}"
       :unknown_payment(id) => "there's no payment {id}"
       :already_returned(id, date) => "payment {id} was already returned on {date}"
@@ -126,6 +135,26 @@ fn repeated_id<Line, Id: Key + Copy + Owned>(lines: [Line], id_of: pure fn(Line)
   }
 
   none
+}
+
+// A mistyped year would be charged for, and can't be amended. What's already held is never too old.
+internal fn Account.check_ages(self, invoices: [Invoice], payments: [Payment]) {
+  claim succeeds
+    == (invoices.all(each => @invoices.has(each.id) or @as_of.year - each.issued.year <= 20)
+      and payments.all(each => @payments.has(each.id) or @as_of.year - each.received.year <= 20))
+
+  earliest_year = @as_of.year - max_years_back
+  for invoice in invoices {
+    if invoice.issued.year < earliest_year and not @invoices.has(invoice.id) {
+      fail Problem.invoice_too_old(invoice.id, invoice.issued)
+    }
+  }
+
+  for payment in payments {
+    if payment.received.year < earliest_year and not @payments.has(payment.id) {
+      fail Problem.payment_too_old(payment.id, payment.received)
+    }
+  }
 }
 
 // Adding the same invoice again does nothing. Another with the same id is refused.

@@ -103,9 +103,13 @@ pub fn Ledger.post(edit self, invoices: [Invoice], payments: [Payment], date: Da
     }
   }
 
-  check_listed_once(invoices, payments)
   var account = @account
   account.advance_to(date)
+
+  // Loading adds lines too, but mustn't make these checks: a saved ledger may not pass them.
+  check_listed_once(invoices, payments)
+  account.check_ages(invoices, payments)
+
   account.add_invoices(invoices)
   account.add_payments(payments)
   @revise(account, none)

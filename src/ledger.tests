@@ -105,6 +105,20 @@ test "a refusal names the id that's listed twice, wherever its lines are" {
   expect ledger.post([], payments, day(56)) fails :payment_listed_twice("T")
 }
 
+test "a refusal names the new line that's too old, and its date" {
+  long_ago = Date { year: 2004, month: 12, day: 31 }
+  old_invoice = Invoice { ..invoice("A", 1, 1), issued: long_ago }
+  old_payment = Payment { ..payment("P", 1, 1), received: long_ago }
+  var ledger = Ledger.new(Terms {}, long_ago)
+  _ = ledger.post([old_invoice], [old_payment], long_ago)
+
+  // Each has an id that the ledger only holds for the other kind of line.
+  invoices = [old_invoice, Invoice { ..old_invoice, id: "P" }]
+  payments = [old_payment, Payment { ..old_payment, id: "A" }]
+  expect ledger.post(invoices, [], day(1)) fails :invoice_too_old("P", long_ago)
+  expect ledger.post([], payments, day(1)) fails :payment_too_old("A", long_ago)
+}
+
 type Lines = List<Line> where it.size <= 4
 
 fn post_lines(edit ledger: Ledger, lines: [Line], date: Date) {
