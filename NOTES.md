@@ -1,20 +1,7 @@
 # Notes
 
 ## Open questions
-SPEC.md is a brief, and these answers are mine. Each changes what a customer owes.
-- **Are late fees charged for the weeks before the bank sent the check back?** Yes. The account is
-  worked out again as if the payment had never arrived, though the customer may not have known.
-- **Is a check that's deposited again, and fails again, one failed payment or two?** One, so it
-  draws one fee, provided that the clerk marks the second deposit with `redeposit_of`.
-- **May a customer say which invoice a payment is for?** No. The clerk's order alone decides.
-- **May the terms, an invoice or a payment be amended once posted?** No, that's refused, since it
-  would silently price the past again. So there's no way yet to mend a mistyped amount, waive a fee
-  or withdraw a return.
-- **May a discount's deadline be after the grace period?** Yes, so a customer who pays by it can get
-  both the discount and a late fee. Such an invoice could be refused instead.
-- **Is a late fee explained again if a return changes what was unpaid, but not the fee?** No. A flat
-  fee's reason may go on saying that 40.00 was unpaid, when it's now known to have been 100.00. It
-  could be reversed and issued again.
+None.
 
 ## Rules that must always hold
 1. No cent of a good payment is lost or used twice: its applied and unapplied cents add up to its
@@ -34,18 +21,23 @@ SPEC.md is a brief, and these answers are mine. Each changes what a customer owe
 ## Other rules
 - Money is applied at the end of each day, oldest payment first, to the debts that exist by then.
   What's left waits for the next debt, including a fee. It's never refunded.
+- A payment can't name the invoices that it's for. The clerk's order alone decides.
 - Where the clerk's order leaves a tie, the older debt goes first, then invoices, late fees and
   return fees in that order, then whichever invoice or payment was posted first.
 - A payment on the day of a deadline, or on the last day of grace, is in time.
 - A discount is all or nothing. It's taken whenever the money that reaches the invoice is enough,
   so paying in full early leaves a credit. Money isn't steered toward a discount.
+- A discount's deadline may fall after the grace period. Both terms then apply as written, so one
+  invoice can have both the discount and a late fee.
 - A discount's entry has its invoice's date, and stands if other good money earns it in time.
 - Percentages round to the nearest cent, and half a cent up.
 - A late fee is dated the day after the grace period. Any unpaid amount draws it, even just a lost
   discount. Fees are due at once, and draw no late fees.
+- Late fees reach back through the weeks before a return, as if the payment had never arrived.
+- A redeposit that fails escapes a second return fee only if it's marked with `redeposit_of`.
 - A return fee has the date of the return, so earlier payments go to it only if they had money left.
 - An entry whose amount changes is reversed in full and issued again. One that stays the same keeps
-  the reason that it was first given.
+  the reason that it was first given, even a flat fee for which a return changes what was unpaid.
 - A charge's reason names the money that the same call took off its invoice, the returned payment
   first. If the call issues several late fees on one invoice, each names the returned payment, but a
   payment that now goes elsewhere is only named by the first of them that comes after it.
@@ -54,6 +46,8 @@ SPEC.md is a brief, and these answers are mine. Each changes what a customer owe
 - An invoice or a payment may be posted late, and is corrected for in the same way as a return.
   One that's dated after the posting date is refused, and so is an id that's reused for other
   details.
+- The terms, and whatever is posted, can't be amended. So there's no way to mend a mistyped amount,
+  waive a fee or withdraw a return.
 - An invoice is refused if it's due, or its discount ends, before it's issued, or if its discount
   leaves nothing to pay.
 - A return can't be dated before its payment, or a redeposit before the return that it follows.
