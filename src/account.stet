@@ -127,7 +127,6 @@ fn repeated_id<Line, Id: Key + Copy + Owned>(lines: [Line], id_of: pure fn(Line)
 
   var seen = Set<Id>()
   for at, line in lines {
-    invariant lines[..at].all_distinct(id_of)
     invariant every id: Id { seen.has(id) == lines[..at].any(each => id_of(each) == id) }
 
     id = id_of(line)
@@ -178,20 +177,7 @@ internal fn Account.add_invoices(edit self, invoices: [Invoice]) {
     @invoices.size - old @invoices.size == invoices.count(each => not (old @invoices).has(each.id))
   }
 
-  for at, invoice in invoices {
-    invariant if invoices.all_distinct(each => each.id) {
-      @invoices.size - old @invoices.size
-        == invoices[..at].count(each => not (old @invoices).has(each.id))
-    }
-
-    invariant gains_invoices(self, old self, invoices[..at])
-
-    prove if invoices.all_distinct(each => each.id) {
-      @invoices.has(invoice.id) == (old @invoices).has(invoice.id)
-    }
-
-    @add_invoice(invoice)
-  }
+  for invoice in invoices { @add_invoice(invoice) }
 }
 
 fn check_invoice(invoice: Invoice) {
@@ -230,20 +216,7 @@ internal fn Account.add_payments(edit self, payments: [Payment]) {
   }
 
   first_new = @payments.size
-  for at, payment in payments {
-    invariant if payments.all_distinct(each => each.id) {
-      @payments.size - old @payments.size
-        == payments[..at].count(each => not (old @payments).has(each.id))
-    }
-
-    invariant gains_payments(self, old self, payments[..at])
-
-    prove if payments.all_distinct(each => each.id) {
-      @payments.has(payment.id) == (old @payments).has(payment.id)
-    }
-
-    @add_payment(payment)
-  }
+  for payment in payments { @add_payment(payment) }
 
   @check_redeposits(first_new)
 }
