@@ -69,7 +69,7 @@ seconds and 3.4 GB.
 
 ## How far it's checked
 **Proved** of every `Ledger`, whether it's new, changed or loaded. [src/rules.stet](src/rules.stet)
-states the rules of NOTES.md, and the rest are claims on `Ledger` and the types that it holds.
+states rules 1 to 6 of NOTES.md, and the rest are claims on `Ledger` and the types that it holds.
 - **Payments.** Each good payment's applied and unapplied cents add up to its amount, and a returned
   one pays for nothing. No debt is overpaid, and no money is left unapplied while anything is owed.
 - **Discounts.** A discount is given if, and only if, the good money applied to the invoice by its
@@ -106,13 +106,13 @@ A loaded ledger keeps the rules above, but that it's the one that was saved is o
   generated stories. These mix invoices, payments, returns, redeposits and reloads in any order.
 - That the valid calls in those stories are accepted, and that a ledger which was saved and loaded
   goes on as if it hadn't been.
-- That a posting which repeats held lines, however old, is accepted, and which id and date a refusal
-  names.
+- That what a ledger holds, however old, still loads and may be listed again or returned, and which
+  id and date a refusal names.
 - That a redeposit is refused if it's for another amount, or would credit its check twice.
 - What each reason says, the day on which an entry is issued, and that an entry which is still right
   isn't reversed and issued again.
-- The order of the lines, which other inputs are refused, the printed text, two commands at once, crashes
-  during a return, and use from another project.
+- The order of the lines, which other inputs are refused, the printed text, two commands at once,
+  crashes during a return, and use from another project.
 
 **Checked at run time:** the inputs, that totals fit in 64 bits of cents, and that a loaded ledger's
 entries follow from its invoices and payments and reverse no return fee. Loading also checks that

@@ -118,7 +118,6 @@ internal fn check_listed_once(invoices: [Invoice], payments: [Payment]) {
     == (invoices.all_distinct(each => each.id) and payments.all_distinct(each => each.id))
 
   if repeated_id(invoices, each => each.id) is some(id) { fail Problem.invoice_listed_twice(id) }
-
   if repeated_id(payments, each => each.id) is some(id) { fail Problem.payment_listed_twice(id) }
 }
 
@@ -217,7 +216,6 @@ internal fn Account.add_payments(edit self, payments: [Payment]) {
 
   first_new = @payments.size
   for payment in payments { @add_payment(payment) }
-
   @check_redeposits(first_new)
 }
 

@@ -71,8 +71,7 @@ pub fn Ledger.post(edit self, invoices: [Invoice], payments: [Payment], date: Da
       and gains_payments(@account, old @account, payments)
   }
 
-  // No line is dropped in favor of another. Each that's new adds an invoice or a payment of its
-  // own.
+  // No line is dropped in favor of another: each new one adds an invoice or a payment of its own.
   claim if succeeds {
     @account.invoices.size - old @account.invoices.size
       == invoices.count(each => not (old @account.invoices).has(each.id))

@@ -1,4 +1,4 @@
-// The rules in NOTES.md, for any ledger, in terms of the entries and balances that a clerk reads.
+// Rules 1 to 6 of NOTES.md, for any ledger, in terms of the entries and balances a clerk reads.
 part of ledger
 
 // What the entries, less their reversals, apply from a payment.
