@@ -1,7 +1,12 @@
 # Notes
 
 ## Open questions
-None.
+- A posting may repeat a redeposit that has no remittance of its own. May it give the lines that the
+  redeposit follows? For now that's refused, since it would look as if they had become its own, and
+  later advice for the first deposit would still move it.
+- A saved ledger may hold a redeposit for less than the deposit that it names. For now, amounts that
+  such a redeposit would follow but can't cover are refused, naming it, so that rule 10 holds.
+  Advice can give it a remittance of its own.
 
 ## Rules that must always hold
 1. No cent of a good payment is lost or used twice: its applied and unapplied cents add up to its
@@ -17,16 +22,33 @@ None.
 7. No line of an accepted posting is dropped in favor of another line of that posting.
 8. A refused posting changes nothing, not even the ledger's date.
 9. A ledger that once loaded still loads, with the same entries and balances.
+10. An invoice that a good payment names with an amount gets that amount from it, or is settled by
+    the end of the day that it arrived, whichever other payments are returned.
+11. No cent of a payment goes to a debt that it doesn't name, or stays unapplied, while an invoice
+    that it names without an amount is still open.
 
 ## Other rules
-- Money is applied at the end of each day, oldest payment first, to the debts that exist by then.
+- Money is applied at the end of each day. First the lines of that day's payments are served, in the
+  order that the payments were posted. Within a payment, those with an amount go first, and each
+  kind goes as listed.
+- A line takes the least of its amount, what's left of the payment, and what settles the invoice,
+  allowing for a discount that this earns. It pays no fees.
+- All other money goes, oldest payment first, to the debts that exist by then, in the clerk's order.
   What's left waits for the next debt, including a fee. It's never refunded.
-- A payment can't name the invoices that it's for. The clerk's order alone decides.
+- What one payment puts on one invoice, by a line and as ordinary money, is one entry.
+- A redeposit with no remittance of its own follows whichever now governs the deposit that it names.
+- A remittance is refused if it names an invoice twice, or one that's unknown or was issued after
+  the payment was received, or if its amounts add up to more than the payment.
+- Advice replaces the remittance of each payment that it lists, returned or not, as if the payment
+  had arrived with it. Its date works as a posting's does. It's refused if it lists a payment twice,
+  or an unknown one. Each item has to give `pays`, so that a slip can't erase a remittance.
+- A posting that repeats a payment may give no lines, which changes nothing, or just the payment's
+  own current ones, in their order.
 - Where the clerk's order leaves a tie, the older debt goes first, then invoices, late fees and
   return fees in that order, then whichever invoice or payment was posted first.
 - A payment on the day of a deadline, or on the last day of grace, is in time.
 - A discount is all or nothing. It's taken whenever the money that reaches the invoice is enough,
-  so paying in full early leaves a credit. Money isn't steered toward a discount.
+  so paying in full early leaves a credit. Only a line can steer money toward a discount.
 - A discount's deadline may fall after the grace period. Both terms then apply as written, so one
   invoice can have both the discount and a late fee.
 - A discount's entry has its invoice's date, and stands if other good money earns it in time.
@@ -41,13 +63,15 @@ None.
 - A charge's reason names the money that the same call took off its invoice, the returned payment
   first. If the call issues several late fees on one invoice, each names the returned payment, but a
   payment that now goes elsewhere is only named by the first of them that comes after it.
+- After advice, each new late fee names the money that it lost of every payment whose lines changed.
+  One that would name nothing names the last money to have left its invoice before it, if any did.
 - Entries are issued on the ledger's date, which never goes back. A return with a later date moves
   it on, and any late fee that fell due meanwhile is issued with that return's entries.
 - An invoice or a payment may be posted late, and is corrected for in the same way as a return.
   One that's dated after the posting date is refused, and so is an id that's reused for other
   details.
-- The terms, and whatever is posted, can't be amended. So there's no way to mend a mistyped amount,
-  waive a fee or withdraw a return.
+- Only a remittance can be amended, and not the terms or anything else that's posted. So there's no
+  way to mend a mistyped payment, waive a fee or withdraw a return.
 - An invoice is refused if it's due, or its discount ends, before it's issued, or if its discount
   leaves nothing to pay.
 - A return can't be dated before its payment, or a redeposit before the return that it follows.
@@ -57,4 +81,7 @@ None.
 - A saved ledger is refused as damaged if a return fee was reversed, or if an entry has a reason or
   a day of issue that it couldn't have been given.
 - The command refuses a date that hasn't yet begun anywhere on Earth.
-- The statement for a `post` or a `return` leaves out closed debts and payments that didn't change.
+- The statement for a `post`, a `return` or a `remit` leaves out closed debts and payments that
+  didn't change. It gives a payment's lines only if they, or what they took, changed, and says so if
+  a payment no longer has any.
+- A returned payment's balance still gives its lines, each of which took 0.00.
