@@ -22,6 +22,7 @@ pub type InvoiceId = account.InvoiceId
 pub type Discount = account.Discount
 pub type Payment = account.Payment
 pub type PaymentId = account.PaymentId
+pub type RemittanceLine = account.RemittanceLine
 pub type Return = account.Return
 pub type Terms = terms.Terms
 pub type Priority = terms.Priority

@@ -1,7 +1,7 @@
 // What the clerk supplies about one customer.
 import json { Json }
 import time { Date }
-import ./money { Percent, Positive }
+import ./money { Money, Percent, Positive }
 import ./terms { Terms }
 
 pub type InvoiceId = distinct Text
@@ -18,12 +18,19 @@ pub data Invoice is Json {
   discount: Discount? = none,
 }
 
-pub data Payment is Json {
+// A line of a remittance. With no amount, it's for all that the invoice needs.
+pub data RemittanceLine is Json { invoice: InvoiceId, amount: Positive? = none }
+
+pub data Payment {
   id: PaymentId,
   received: Date,
   amount: Positive,
   redeposit_of: PaymentId? = none,  // The returned payment that this one presents again.
+  pays: List<RemittanceLine> = [],  // Its remittance, which is what the customer says it's for.
 }
+
+// A payment with no remittance is saved just as it was before there were any.
+pub Payment is Json { omits_defaults = true }
 
 // The bank's notice that it sent a payment back unpaid.
 pub data Return is Json { payment: PaymentId, date: Date, bank_reason: Text? = none }
@@ -50,6 +57,10 @@ pub type Problem =
   | bad_redeposit(PaymentId)
   | redeposit_differs(payment: PaymentId, original: PaymentId)
   | already_redeposited(payment: PaymentId, previous: PaymentId)
+  | unknown_invoice(payment: PaymentId, invoice: InvoiceId)
+  | named_in_advance(payment: PaymentId, invoice: InvoiceId)
+  | named_twice(payment: PaymentId, invoice: InvoiceId)
+  | lines_exceed_payment(PaymentId)
 
 pub Problem is Shown {
   fn text(self) -> Text {
@@ -76,6 +87,11 @@ pub Problem is Shown {
         "payment {id} redeposits {original}, but for another amount"
       :already_redeposited(id, previous) =>
         "payment {id} redeposits the same check as {previous}, which hadn't been returned by then"
+      :unknown_invoice(id, invoice) => "payment {id} names invoice {invoice}, which isn't posted"
+      :named_in_advance(id, invoice) =>
+        "payment {id} names invoice {invoice}, which was issued after it was received"
+      :named_twice(id, invoice) => "payment {id} names invoice {invoice} more than once"
+      :lines_exceed_payment(id) => "the lines of payment {id} add up to more than its amount"
     }
   }
 }
@@ -190,21 +206,56 @@ fn check_invoice(invoice: Invoice) {
   }
 }
 
-// Adding the same payment again does nothing. Another with the same id is refused.
+// Adding the same payment again does nothing, even without its remittance. Another with the same id
+// is refused.
 internal fn Account.add_payment(edit self, payment: Payment) {
   if payment.received > @as_of { fail Problem.payment_in_future(payment.id) }
   if payment.redeposit_of is some(original) and not @was_returned_by(original, payment.received) {
     fail Problem.bad_redeposit(payment.id)
   }
 
-  known = @payments.get_or_insert(payment.id, payment)
-  if known != payment { fail Problem.payment_differs(payment.id) }
+  if @payments.get(payment.id) is some(known) {
+    if not repeats(payment, known) { fail Problem.payment_differs(payment.id) }
+    return
+  }
+
+  @check_remittance(payment, payment.pays)
+  @payments[payment.id] = payment
 }
 
-// The later account has each of these payments, and no other that's new.
+fn repeats(payment: Payment, known: Payment) -> Bool {
+  payment == known or payment == Payment { ..known, pays: [] }
+}
+
+fn Account.check_remittance(self, payment: Payment, lines: [RemittanceLine]) {
+  if repeated_id(lines, line => line.invoice) is some(id) {
+    fail Problem.named_twice(payment.id, id)
+  }
+
+  var left: Money = payment.amount
+  for line in lines {
+    invoice =
+      @invoices.get(line.invoice) else fail Problem.unknown_invoice(payment.id, line.invoice)
+    if invoice.issued > payment.received { fail Problem.named_in_advance(payment.id, invoice.id) }
+    amount = line.amount else continue
+    if amount > left { fail Problem.lines_exceed_payment(payment.id) }
+    left -= amount
+  }
+}
+
+// The two agree in everything but their remittances.
+pub spec fn same_but_for_lines(a: Payment, b: Payment) -> Bool {
+  (a.id, a.received, a.amount) == (b.id, b.received, b.amount) and a.redeposit_of == b.redeposit_of
+}
+
+// The later account has each of these payments, and no other that's new. One that was already held
+// may have been listed without its remittance.
 pub spec fn gains_payments(later: Account, earlier: Account, payments: [Payment]) -> Bool {
-  every payment in payments { later.payments.get(payment.id) == payment }
-    and every id, payment in later.payments { earlier.payments.has(id) or payments.has(payment) }
+  every payment in payments {
+    later.payments.get(payment.id) is some(held)
+      and same_but_for_lines(held, payment)
+      and (held.pays == payment.pays or payment.pays.is_empty())
+  } and every id, payment in later.payments { earlier.payments.has(id) or payments.has(payment) }
 }
 
 internal fn Account.add_payments(edit self, payments: [Payment]) {

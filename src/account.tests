@@ -1,4 +1,4 @@
-import ./samples { day, invoice, notice, payment }
+import ./samples { day, invoice, line, naming, notice, payment }
 
 test "an invoice that's added twice counts once, and its id can't be reused" {
   var account = Account.new(Terms {}, day(100))
@@ -61,4 +61,45 @@ test "a redeposit has to follow a return" {
   account.add_return(notice("P", 9))
   expect account.add_payment(Payment { ..again, received: day(8) }) fails :bad_redeposit("P2")
   account.add_payment(again)
+}
+
+// A is issued on day 1, B on day 5 and C on day 6.
+fn with_three_invoices() -> Account {
+  var account = Account.new(Terms {}, day(100))
+  account.add_invoices([invoice("A", 1, 100), invoice("B", 5, 100), invoice("C", 6, 100)])
+  account
+}
+
+test "a remittance names invoices that exist by then, once each, for no more than the payment" {
+  var account = with_three_invoices()
+  check = payment("P", 5, 50)
+  expect account.add_payment(naming(check, [line("A"), line("Z")])) fails :unknown_invoice("P", "Z")
+  expect account.add_payment(naming(check, [line("C")])) fails :named_in_advance("P", "C")
+  twice = [line("B", 1), line("A"), line("B")]
+  expect account.add_payment(naming(check, twice)) fails :named_twice("P", "B")
+  too_much = [line("A", 0.01), line("B", each(50, Money.units(Int.max_value())))]
+  expect account.add_payment(naming(check, too_much)) fails :lines_exceed_payment("P")
+  expect account.payments.is_empty()
+  account.add_payment(naming(check, [line("A", 0.01), line("B", 49.99)]))
+}
+
+test "a payment may be repeated with its remittance or with none, but not with another" {
+  var account = with_three_invoices()
+  held = [naming(payment("P", 9, 50), [line("A"), line("B")]), payment("Q", 9, 50)]
+  account.add_payments(held)
+  account.add_payments(held)
+  account.add_payment(payment("P", 9, 50))
+  expect account.add_payment(payment("P", 9, 51)) fails :payment_differs("P")
+  others: List<List<RemittanceLine>> = [
+    [line("A")],
+    [line("B"), line("A")],
+    [line("A"), line("B", 1)],
+    [line("Z")],
+  ]
+  for other in others {
+    expect account.add_payment(naming(held[0], other)) fails :payment_differs("P")
+    expect account.add_payment(naming(held[1], other)) fails :payment_differs("Q")
+  }
+
+  expect account.payments.values() == held
 }

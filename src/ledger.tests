@@ -422,6 +422,14 @@ test "a saved ledger loads as it was" (story: Story) {
   _ = play(story, (ledger, _, _) => { expect Ledger.load(ledger.save()) == ledger })
 }
 
+// Has the payment's lines name invoices that the ledger holds.
+fn aimed_at(ledger: Ledger, take check: Payment) -> Payment {
+  ids = ledger.account.invoices.keys()
+  check.pays.truncate(ids.size)
+  for at, edit each in check.pays { each.invoice = ids[at] }
+  check
+}
+
 test "a ledger with extreme dates, amounts and ids loads as it was" (
   drawn: Terms,
   invoices: List<Invoice>,
@@ -445,8 +453,10 @@ test "a ledger with extreme dates, amounts and ids loads as it was" (
       _ = ledger.post([each], [], today) catch _ { continue }
     }
 
+    // A drawn remittance is seldom valid, so each payment is tried without it too.
     for each in payments.filter(each => each.received == today) {
-      _ = ledger.post([], [each], today) catch _ { continue }
+      _ = ledger.post([], [aimed_at(ledger, each)], today) catch _ {}
+      _ = ledger.post([], [Payment { ..each, pays: [] }], today) catch _ { continue }
     }
   }
 

@@ -226,6 +226,58 @@ test "a ledger that already holds a mistyped year loads, and may list it again" 
   })
 }
 
+const invoices_a_and_b: List<Text> = [
+  `{"id": "A", "issued": "2025-01-02", "due": "2025-02-01", "amount": 1000,`
+    + ` "discount": {"percent": 2, "deadline": "2025-01-12"}}`,
+  `{"id": "B", "issued": "2025-01-15", "due": "2025-02-14", "amount": 1500,`
+    + ` "discount": {"percent": 2, "deadline": "2025-01-25"}}`,
+]
+
+fn check_p(pays: Str) -> Text {
+  `{"id": "P", "received": "2025-01-10", "amount": 980, "pays": ` + "[{pays}]}"
+}
+
+fn check_q(pays: Str) -> Text {
+  `{"id": "Q", "received": "2025-01-24", "amount": 1470, "pays": ` + "[{pays}]}"
+}
+
+fn write_checks(checks: [Str]) {
+  write_account([invoices_a_and_b[0], invoices_a_and_b[1]], checks)
+}
+
+test "a posting with a wrong remittance is refused, and makes no ledger" with scenarios {
+  scenarios.run(main, autostart: false, () => {
+    write_checks([check_q(`{"invoice": "Z"}`)])
+    expect_refusal("2025-01-31", "payment Q names invoice Z, which isn't posted")
+    write_checks([check_p(`{"invoice": "B"}`)])
+    expect_refusal(
+      "2025-01-31",
+      "payment P names invoice B, which was issued after it was received",
+    )
+    write_checks([check_q(`{"invoice": "B"}, {"invoice": "B"}`)])
+    expect_refusal("2025-01-31", "payment Q names invoice B more than once")
+    write_checks([check_q(`{"invoice": "A", "amount": 0.01}, {"invoice": "B", "amount": 1470.00}`)])
+    expect_refusal("2025-01-31", "the lines of payment Q add up to more than its amount")
+    write_checks([check_q(`{"invoice": "A", "amount": 0}`)])
+    expect_failure(
+      "post ledger account --on 2025-01-31",
+      2,
+      `the account file is invalid: "payments[0].pays[0].amount": must be more than 0`,
+    )
+    expect read_file("ledger") is none
+  })
+}
+
+test "a remittance is saved, and an empty one adds nothing to the file" with scenarios {
+  scenarios.run(main, autostart: false, () => {
+    write_checks([check_p(""), check_q(`{"invoice": "B"}`)])
+    _ = post_through("2025-01-31")
+    saved = read_file("ledger") else panic("the ledger was made")
+    expect saved.contains(`{"id":"P","received":"2025-01-10","amount":980.00}`)
+    expect saved.contains(`"amount":1470.00,"pays":[{"invoice":"B"}]}`)
+  })
+}
+
 table Concurrent | arguments: Str {
   first_return   | "return ledger CHK-101 --on 2025-02-24"
   other_return   | "return ledger CHK-102 --on 2025-02-24"

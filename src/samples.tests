@@ -1,6 +1,6 @@
 // Short ways for tests to write their inputs.
 import time { Date }
-import ./account { Discount, Invoice, InvoiceId, Payment, PaymentId, Return }
+import ./account { Discount, Invoice, InvoiceId, Payment, PaymentId, RemittanceLine, Return }
 import ./money { Positive }
 
 // Day 1 is 2025-01-01.
@@ -24,6 +24,12 @@ pub fn discounted(id: InvoiceId, issued: Int, amount: Positive) -> Invoice {
 pub fn payment(id: PaymentId, received: Int, amount: Positive) -> Payment {
   Payment { id, received: day(received), amount }
 }
+
+pub fn line(id: InvoiceId, amount: Positive? = none) -> RemittanceLine {
+  RemittanceLine { invoice: id, amount }
+}
+
+pub fn naming(check: Payment, pays: [RemittanceLine]) -> Payment { Payment { ..check, pays } }
 
 pub fn redeposit(id: PaymentId, received: Int, amount: Positive, original: PaymentId) -> Payment {
   Payment { id, received: day(received), amount, redeposit_of: original }
