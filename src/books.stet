@@ -1,7 +1,7 @@
 // Where each cent of each good payment went. This is the only module that moves money, so the rules
 // about money are claims on Books.
 import time { Date }
-import ./account { InvoiceId, Payment, PaymentId }
+import ./account { InvoiceId, Payment, PaymentId, RemittanceLine }
 import ./money { Money, NonNegative, Positive }
 
 // An invoice draws at most one late fee on any date, and a payment at most one return fee.
@@ -19,6 +19,9 @@ pub data Debt { date: Date, due: Date, amount: Positive, offer: Offer? = none }
 
 // Money from one payment that went to one debt.
 pub data Application { payment: PaymentId, debt: DebtId, date: Date, amount: Positive }
+
+// What a line of a remittance took, and the position of the application that this is part of.
+pub data ServedLine { took: Positive, position: Int }
 
 pub data Funds { payment: Payment, unapplied: NonNegative }
 
@@ -59,6 +62,7 @@ pub type Books {
   pub readonly funds: Map<PaymentId, Funds> = Map(),
   pub readonly debts: Map<DebtId, Standing> = Map(),
   pub readonly applications: List<Application> = [],
+  pub readonly served: Map<(PaymentId, DebtId), ServedLine> = Map(),
 }
   // Money only goes from a payment in these books to a debt in them.
   claim every each in @applications { @funds.has(each.payment) and @debts.has(each.debt) }
@@ -68,9 +72,17 @@ pub type Books {
     each.date == max(@funds[each.payment].payment.received, @debts[each.debt].debt.date)
   }
 
-  // An application uses up its payment or its debt, so the same two never meet again.
+  // An application uses up its payment or its debt, so the same two only meet again after a line.
   claim every each in @applications {
-    @funds[each.payment].unapplied == 0 or @debts[each.debt].owed == 0
+    @funds[each.payment].unapplied == 0
+      or @debts[each.debt].owed == 0
+      or @served.has((each.payment, each.debt))
+  }
+
+  claim every pair, line in @served {
+    @applications.get(line.position) is some(each)
+      and (each.payment, each.debt) == pair
+      and line.took <= each.amount
   }
 
   claim @applications.all_distinct(each => (each.payment, each.debt))
@@ -148,12 +160,18 @@ pub fn Books.charge(edit self, id: DebtId, debt: Debt) {
   @debts[id] = Standing { debt, discount: 0, owed: debt.amount, last_change: debt.date }
 }
 
+pub fn Books.can_apply(self, payment: PaymentId, debt: DebtId) -> Bool {
+  @funds[payment].unapplied > 0 and @debts[debt].owed > 0
+}
+
 // Pays as much of the debt as the payment can, on the first day that both exist. Calls for one debt
-// have to come in order of date.
-pub fn Books.apply(edit self, payment: PaymentId, debt: DebtId) {
+// have to come in order of date. If a `line` asks for this, it pays no more than that line's
+// amount.
+pub fn Books.apply(edit self, payment: PaymentId, debt: DebtId, line: RemittanceLine? = none) {
   require @funds.has(payment) and @funds[payment].unapplied > 0
   require @debts.has(debt) and @debts[debt].owed > 0
   require max(@funds[payment].payment.received, @debts[debt].debt.date) >= @debts[debt].last_change
+  require line is none or not @served.has((payment, debt))
 
   spec today = max((old @funds)[payment].payment.received, (old @debts)[debt].debt.date)
 
@@ -171,12 +189,29 @@ pub fn Books.apply(edit self, payment: PaymentId, debt: DebtId) {
   edit funds = @funds[payment]
   edit standing = @debts[debt]
   date = max(funds.payment.received, standing.debt.date)
-  discount = discount_for(standing, funds.unapplied, date)
-  amount = min(funds.unapplied, standing.owed - discount)
+  available = if line?.amount is some(limit) {
+    min(limit, funds.unapplied)
+  } else {
+    funds.unapplied
+  }
+
+  discount = discount_for(standing, available, date)
+  amount = min(available, standing.owed - discount)
   funds.unapplied -= amount
   standing.owed -= amount + discount
   standing.discount = discount
   standing.last_change = date
+
+  // What one payment puts on one debt, by both routes, is one application.
+  if @served.get((payment, debt)) is some(earlier) {
+    @applications[earlier.position].amount += amount
+    return
+  }
+
+  if line is not none {
+    @served[(payment, debt)] = ServedLine { took: amount, position: @applications.size }
+  }
+
   @applications.push(Application { payment, debt, date, amount })
 }
 

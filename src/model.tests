@@ -12,8 +12,17 @@ pub type Percent = Int where 0 <= it <= 49
 pub data Deal { days_to_pay: Wait, cents: Cents, percent_off: Percent, days_off: Wait }
 pub data Sale { day: Int, deal: Deal }
 
+// A line of a remittance, which names a sale by its position.
+pub data Ask { sale: Int, cents: Cents? }
+
 // `again` is the position of the deposit that this one repeats.
-pub data Deposit { day: Int, cents: Cents, returned_on: Int? = none, again: Int? = none }
+pub data Deposit {
+  day: Int,
+  cents: Cents,
+  returned_on: Int? = none,
+  again: Int? = none,
+  asks: List<Ask> = [],
+}
 
 pub data Rules {
   order: List<Priority>,
@@ -140,10 +149,10 @@ fn in_paying_order(debts: [Owing], order: [Priority]) -> List<Int> {
   positions
 }
 
-// Pays one cent at a time, and returns how many it paid.
-fn pay(edit cash: Cash, edit debt: Owing, today: Int) -> Int {
+// Pays one cent at a time, up to any limit, and returns how many it paid.
+fn pay(edit cash: Cash, edit debt: Owing, today: Int, limit: Int? = none) -> Int {
   var cents = 0
-  while cash.left > 0 and debt.left() > 0 {
+  while cash.left > 0 and debt.left() > 0 and limit != cents {
     cash.left -= 1
     debt.paid += 1
     cents += 1
@@ -160,20 +169,30 @@ pub fn outcome(facts: Facts) -> List<Text> {
   var debts = List<Owing>(), purse = List<Cash>(), lines = List<Text>()
   for today in 1..=facts.today {
     debts.append(new_debts(facts, debts, today))
+    var paid = Map<Text, Int>()
     for i, deposit in facts.deposits {
-      if deposit.day == today and deposit.returned_on is none {
-        purse.push(Cash { name: "P{i}", left: deposit.cents })
+      if deposit.day != today or deposit.returned_on is not none { continue }
+      var cash = Cash { name: "P{i}", left: deposit.cents }
+      for ask in deposit.asks.sorted_by(ask => ask.cents is none) {
+        edit debt = debts.first_where(debt => debt.name == "I{ask.sale}")
+          else panic("a line names an invoice that exists by then")
+        cents = pay(edit cash, edit debt, today, ask.cents)
+        if cents > 0 { paid["{cash.name} pays {debt.name}"] = cents }
       }
+
+      purse.push(cash)
     }
 
     for i in in_paying_order(debts, facts.rules.order) {
       for edit cash in purse {
         cents = pay(edit cash, edit debts[i], today)
         if cents > 0 {
-          lines.push("{cash.name} pays {debts[i].name} {cents} on {today}")
+          paid.get_or_insert("{cash.name} pays {debts[i].name}", 0) += cents
         }
       }
     }
+
+    for flow, cents in paid { lines.push("{flow} {cents} on {today}") }
   }
 
   for debt in debts {

@@ -2,7 +2,7 @@
 part proofs/replay
 
 import time { Date }
-import ./account { Account, Invoice, InvoiceId, Payment, PaymentId }
+import ./account { Account, Invoice, InvoiceId, Payment, PaymentId, RemittanceLine }
 import ./agreement {
   agrees_with, draws_return_fee, has_fair_late_fees, has_fair_return_fee, has_fair_return_fees,
   has_good_payments, has_no_late_fee_after, is_debt_of, is_fair_late_fee, is_fee_of,
@@ -24,6 +24,7 @@ type Queues {
   events: Heap<Event> = Heap(),
   open_debts: Heap<OpenDebt> = Heap(),
   unspent: Deque<PaymentId> = Deque(),  // Oldest first.
+  arrivals: List<PaymentId> = [],       // Today's payments, in the order that they were posted.
 }
 
 pub fn replay(account: Account) -> Books {
@@ -44,7 +45,10 @@ pub fn replay(account: Account) -> Books {
     prove is_on_schedule(queues, books, account.terms.late_fee)
     prove is_partway_through(event.date, queues, books)
     match event.happening {
-      :payment_arrives(id) => queues.unspent.push_back(id)
+      :payment_arrives(id) => {
+        queues.unspent.push_back(id)
+        queues.arrivals.push(id)
+      }
       :debt_arises(id) => {
         rank = rank_of(id, books.debts[id].debt, event.position, account.terms.pay_order)
         queues.open_debts.push(OpenDebt { id, rank }, is_paid_before)
@@ -62,6 +66,8 @@ pub fn replay(account: Account) -> Books {
     // It also means that a late fee sees what was owed at the end of the day before.
     if queues.events.peek()?.date != event.date {
       spec before = books
+      for id in queues.arrivals { serve_lines(edit books, id, account.payments[id].pays) }
+      queues.arrivals.clear()
       apply_money(edit books, edit queues, proof_only(event.date))
       proof later_money_keeps_fees_fair(before, books, account.terms.late_fee, event.date)
       proof if queues.events.peek() is some(next) {
@@ -255,10 +261,26 @@ fn sort_key(priority: Priority, id: DebtId, debt: Debt) -> Int {
   }
 }
 
+// Lines with an amount go first, so that no other line can take their money.
+fn serve_lines(edit books: Books, payment: PaymentId, lines: [RemittanceLine]) {
+  for line in lines {
+    if line.amount is not none { serve_line(edit books, payment, line) }
+  }
+
+  for line in lines {
+    if line.amount is none { serve_line(edit books, payment, line) }
+  }
+}
+
+fn serve_line(edit books: Books, payment: PaymentId, line: RemittanceLine) {
+  debt = DebtId.invoice(line.invoice)
+  if books.can_apply(payment, debt) { books.apply(payment, debt, line) }
+}
+
 // Applies the oldest money to the first debt in order, until the money or the debts run out.
 fn apply_money(edit books: Books, edit queues: Queues, today: ProofOnly<Date>) {
   proved require meet_on(today, queues, books)
-  proved require every each in books.applications { each.date < today }
+  proved require every each in books.applications { each.date <= today }
   proved require tracks_all(queues, books)
 
   claim tracks_all(queues, books)
@@ -281,7 +303,9 @@ fn apply_money(edit books: Books, edit queues: Queues, today: ProofOnly<Date>) {
 
     spec before = books
     prove max(books.funds[payment].payment.received, books.debts[debt.id].debt.date) == today
-    books.apply(payment, debt.id)
+
+    // A line may have used up either of them since it was queued.
+    if books.can_apply(payment, debt.id) { books.apply(payment, debt.id) }
     proof adds_more_money(old books, before, books, today)
     is_spent = books.funds[payment].unapplied == 0
     is_settled = books.debts[debt.id].owed == 0

@@ -1,5 +1,5 @@
 import ./model { Cents, Day, Deal, Deposit, Facts, Rules, Sale, Wait }
-import ./stories
+import ./stories { Wishes }
 import ./samples { day, discounted, invoice, notice, payment }
 import ./terms { Terms }
 
@@ -137,12 +137,12 @@ test "a check that fails again when it's redeposited draws no second fee" {
   expect replay(account).debts.keys() == [:return_fee("P")]
 }
 
-data Check { day: Day, cents: Cents, bounces_after: Wait? }
+data Check { day: Day, cents: Cents, bounces_after: Wait?, wishes: Wishes }
 
 // These accounts are larger than a story's, and crowd into fewer days.
 test "the books match a plain model" (rules: Rules, sales: List<(Day, Deal)>, checks: List<Check>) {
   set_time_limit(120s)
-  facts = Facts {
+  var facts = Facts {
     rules,
     today: 30,
     sales: sales.map(((sold_on, deal)) => Sale { day: sold_on, deal }),
@@ -151,6 +151,10 @@ test "the books match a plain model" (rules: Rules, sales: List<(Day, Deal)>, ch
       cents: check.cents,
       returned_on: check.bounces_after.map(wait => check.day + wait),
     }),
+  }
+
+  for i, check in checks {
+    facts.deposits[i] = stories.with_wishes(facts.deposits[i], check.wishes, facts.sales)
   }
 
   var account = Account.new(stories.terms_of(rules), day(facts.today))

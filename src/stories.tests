@@ -1,19 +1,23 @@
 // Generated stories of what a clerk does, and the translation between the model and the library.
-import ./account { Discount, Invoice, InvoiceId, Payment, PaymentId, Return }
+import ./account { Discount, Invoice, InvoiceId, Payment, PaymentId, RemittanceLine, Return }
 import ./books { Books, DebtId }
-import ./model { Cents, Deal, Deposit, Facts, Rules, Sale, Wait }
+import ./model { Ask, Cents, Deal, Deposit, Facts, Rules, Sale, Wait }
 import ./money { Money, Rate }
 import ./samples { day }
 import ./terms { LateFee, Terms }
 
 pub data Bill { days_ago: Wait, deal: Deal }
-pub data Check { days_ago: Wait, cents: Cents }
+pub data Check { days_ago: Wait, cents: Cents, wishes: Wishes = [] }
+
+// A line that a customer might write, for one of the latest invoices.
+pub data Wish { which: Pick, cents: Cents? }
+pub type Wishes = List<Wish> where it.size <= 3
 
 pub type Bills = List<Bill> where it.size <= 3
 pub type Checks = List<Check> where it.size <= 3
 pub type Pause = Int where 0 <= it <= 5
 
-// Counts back from the latest of the payments that a step could be about.
+// Counts back from the latest of the payments or invoices that a step could be about.
 pub type Pick = Int where 0 <= it <= 3
 
 pub type Step =
@@ -68,8 +72,10 @@ pub fn take_step(edit facts: Facts, step: Step) -> Call? {
     :post(after, bills, checks) => {
       facts.today += after
       sales = bills.map(bill => Sale { day: facts.today - bill.days_ago, deal: bill.deal })
-      deposits =
-        checks.map(check => Deposit { day: facts.today - check.days_ago, cents: check.cents })
+      deposits = checks.map(check => {
+        deposit = Deposit { day: facts.today - check.days_ago, cents: check.cents }
+        with_wishes(deposit, check.wishes, facts.sales + sales)
+      })
 
       post(edit facts, sales, deposits)
     }
@@ -104,8 +110,22 @@ fn post(edit facts: Facts, sales: [Sale], deposits: [Deposit]) -> Call {
   :post(invoices, payments)
 }
 
-fn pick(deposits: [Deposit], which: Pick, fits: fn(Deposit) -> Bool) -> Int? {
-  positions = List.filled_by(deposits.size, i => i).filter(i => fits(deposits[i]))
+// Gives the deposit a valid remittance that's as near to the wishes as can be.
+pub fn with_wishes(deposit: Deposit, wishes: [Wish], sales: [Sale]) -> Deposit {
+  var asks = List<Ask>(), left: Int = deposit.cents
+  for wish in wishes {
+    sale = pick(sales, wish.which, each => each.day <= deposit.day) else continue
+    if asks.any(ask => ask.sale == sale) { continue }
+    cents = if wish.cents is some(wanted) { Cents.of(min(wanted, left)) } else { none }
+    left -= (cents else 0)
+    asks.push(Ask { sale, cents })
+  }
+
+  Deposit { ..deposit, asks }
+}
+
+fn pick<T>(items: [T], which: Pick, fits: fn(T) -> Bool) -> Int? {
+  positions = List.filled_by(items.size, i => i).filter(i => fits(items[i]))
   if positions.is_empty() { return none }
   positions[positions.size - 1 - which % positions.size]
 }
@@ -138,6 +158,14 @@ pub fn payment_of(position: Int, deposit: Deposit) -> Payment {
     received: day(deposit.day),
     amount: Money.units(deposit.cents),
     redeposit_of: deposit.again.map(at => PaymentId("P{at}")),
+    pays: deposit.asks.map(line_of),
+  }
+}
+
+fn line_of(ask: Ask) -> RemittanceLine {
+  RemittanceLine {
+    invoice: InvoiceId("I{ask.sale}"),
+    amount: if ask.cents is some(cents) { Money.units(cents) } else { none },
   }
 }
 

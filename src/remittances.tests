@@ -1,0 +1,114 @@
+// Payments that name their invoices, on one small account. Day 31 is 01-31, and day 55 is 02-24.
+import ./account { Payment, PaymentId, RemittanceLine }
+import ./journal { Entry }
+import ./ledger { Ledger }
+import ./money { Positive }
+import ./samples { day, discounted, line, naming, notice, payment }
+import ./stories
+import ./terms { LateFee, Priority, Terms }
+
+// A is for 1000.00 with 2% off by day 12, and B is for 1500.00 with 2% off by day 25.
+fn posted(payments: [Payment], order: Priority = :oldest_first) -> Ledger {
+  late_fee = LateFee { grace_days: 5, flat: 10, percent: 1.5, repeat_days: 30 }
+  var ledger = Ledger.new(Terms { pay_order: [order], late_fee, return_fee: 25 }, day(31))
+  _ = ledger.post([discounted("A", 2, 1000), discounted("B", 15, 1500)], payments, day(31))
+  ledger
+}
+
+fn p(pays: [RemittanceLine]) -> Payment { naming(payment("P", 10, 980), pays) }
+fn q(pays: [RemittanceLine]) -> Payment { naming(payment("Q", 24, 1470), pays) }
+fn s(amount: Positive, pays: [RemittanceLine]) -> Payment { naming(payment("S", 24, amount), pays) }
+
+// The entries that apply money and haven't been reversed.
+fn flows(ledger: Ledger) -> List<Text> {
+  entries = ledger.journal.entries
+  entries.filter_map(entry => {
+    :application(from, debt) = entry.item else return none
+    if entry.reverses is not none or entries.any(each => each.reverses == entry.number) {
+      return none
+    }
+
+    "{from} pays {stories.name_of(debt)} {entry.amount}"
+  })
+}
+
+fn debts(ledger: Ledger) -> List<Text> {
+  ledger.balances.debts.map(each => {
+    "{stories.name_of(each.debt)}: {each.discount} off, {each.owed} owed"
+  })
+}
+
+fn touches_q_or_b(entry: Entry) -> Bool {
+  match entry.item {
+    :debt(debt) => stories.name_of(debt).starts_with("B")
+    :receipt(id) => id == "Q"
+    :application(id, debt) => id == "Q" or debt == :invoice("B")
+    :discount(id) => id == "B"
+  }
+}
+
+test "a return doesn't drag a later check off the invoice that it names" {
+  var ledger = posted([p([line("A")]), q([line("B")])])
+  expect ledger.balances.owed == 0
+  report = ledger.return_payment(notice("P", 55))
+  expect not report.entries.any(touches_q_or_b)
+  expect debts(ledger) == [
+    "A: 0.00 off, 1000.00 owed",
+    "B: 30.00 off, 0.00 owed",
+    "A late 38: 0.00 off, 25.00 owed",
+    "P fee: 0.00 off, 25.00 owed",
+  ]
+  expect report.after.owed == 1050
+}
+
+test "a line with an amount goes first, and takes no more than settles its invoice" {
+  ledger = posted([s(2000, each([line("A"), line("B", 1470)], [line("B", 1500)]))])
+  expect flows(ledger) == ["S pays B 1470.00", "S pays A 530.00"]
+  expect debts(ledger) == ["A: 0.00 off, 470.00 owed", "B: 30.00 off, 0.00 owed"]
+}
+
+test "lines without amounts go as listed" {
+  ledger = posted([s(2000, [line("A"), line("B")])])
+  expect flows(ledger) == ["S pays A 1000.00", "S pays B 1000.00"]
+  expect debts(ledger) == ["A: 0.00 off, 0.00 owed", "B: 0.00 off, 500.00 owed"]
+}
+
+test "a line and ordinary money make one entry for an invoice" {
+  ledger = posted([s(1200, [line("A", 300), line("B", 100)])])
+  expect flows(ledger) == ["S pays A 1000.00", "S pays B 200.00"]
+  expect ledger.balances.owed == 1300
+}
+
+test "a line and ordinary money can earn a discount together" {
+  ledger = posted([p([line("A", 500)])])
+  expect flows(ledger) == ["P pays A 980.00"]
+  expect debts(ledger) == ["A: 20.00 off, 0.00 owed", "B: 0.00 off, 1500.00 owed"]
+}
+
+test "a line is served before the money of a payment that was listed earlier" {
+  ledger = posted([payment("U", 24, 1470), q([line("B")])], :newest_first)
+  expect flows(ledger) == ["Q pays B 1470.00", "U pays A 1000.00"]
+  expect debts(ledger) == ["A: 0.00 off, 0.00 owed", "B: 30.00 off, 0.00 owed"]
+  expect ledger.balances.payments[0].unapplied == 470
+}
+
+test "a line is served before credit from an earlier day" {
+  ledger = posted([payment("U", 10, 3000), naming(payment("V", 15, 1000), [line("B")])])
+  expect flows(ledger) == ["U pays A 980.00", "V pays B 1000.00", "U pays B 470.00"]
+}
+
+test "a line pays no fees, though its payment's other money may" {
+  var ledger = posted([], :late_fees_first)
+  _ = ledger.post([], [naming(payment("V", 40, 1010), [line("A", 1010)])], day(40))
+  expect flows(ledger) == ["V pays A 1000.00", "V pays A late 38 10.00"]
+}
+
+test "a second check for one invoice is ordinary money, until the first is returned" {
+  var ledger = posted([p([line("A")]), naming(payment("V", 20, 980), [line("A")])])
+  expect flows(ledger) == ["P pays A 980.00", "V pays B 980.00"]
+  expect ledger.balances.owed == 520
+
+  expect ledger.return_payment(notice("P", 31)).after.owed == 1545
+  expect flows(ledger) == ["V pays A 980.00"]
+  expect debts(ledger)[..2] == ["A: 0.00 off, 20.00 owed", "B: 0.00 off, 1500.00 owed"]
+}
