@@ -104,6 +104,8 @@ pub type Account {
   pub readonly invoices: Map<InvoiceId, Invoice> = Map(),
   pub readonly payments: Map<PaymentId, Payment> = Map(),
   pub readonly returns: Map<PaymentId, Return> = Map(),
+  // The lines that govern each payment that has any. A redeposit's may not be its own.
+  pub readonly remittances: Map<PaymentId, List<RemittanceLine>> = Map(),
 }
   claim every id, invoice in @invoices {
     invoice.id == id and invoice.issued <= min(invoice.due, @as_of)
@@ -219,8 +221,23 @@ internal fn Account.add_payment(edit self, payment: Payment) {
     return
   }
 
-  @check_remittance(payment, payment.pays)
+  lines = @lines_to_follow(payment)
+  @check_remittance(payment, lines)
+  if not lines.is_empty() { @remittances[payment.id] = lines }
   @payments[payment.id] = payment
+}
+
+// A redeposit with no remittance of its own follows whichever governs the deposit that it names.
+fn Account.lines_to_follow(self, payment: Payment) -> List<RemittanceLine> {
+  if payment.pays.is_empty() and payment.redeposit_of is some(original) {
+    @lines_of(original)
+  } else {
+    payment.pays
+  }
+}
+
+internal fn Account.lines_of(self, id: PaymentId) -> [RemittanceLine] {
+  @remittances.get(id) else []
 }
 
 fn repeats(payment: Payment, known: Payment) -> Bool {
@@ -260,7 +277,7 @@ pub spec fn gains_payments(later: Account, earlier: Account, payments: [Payment]
 
 internal fn Account.add_payments(edit self, payments: [Payment]) {
   claim if succeeds { gains_payments(self, old self, payments) }
-  claim identical(self, Account { ..old self, payments: @payments })
+  claim identical(self, Account { ..old self, payments: @payments, remittances: @remittances })
   claim if succeeds and payments.all_distinct(each => each.id) {
     @payments.size - old @payments.size == payments.count(each => not (old @payments).has(each.id))
   }

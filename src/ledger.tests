@@ -291,9 +291,9 @@ test "a check draws one return fee, however often it's deposited and fails" (sto
   deposit = Step.post(0, [], [Check { days_ago: 0, cents: 9 }])
   failures: List<Step> = [
     :bounce(0, 1),
-    :redeposit(0, 1, none),
+    :redeposit(0, 1, none, []),
     :bounce(0, 1),
-    :redeposit(0, 0, none),
+    :redeposit(0, 0, none, []),
     :bounce(0, 2),
   ]
   steps = story.steps.first_items(10) + [deposit] + failures
@@ -314,7 +314,7 @@ test "a check is credited at most once, however it's redeposited" (
   set_time_limit(120s)
   var steps: List<Step> = [:post(0, [], [Check { days_ago: 0, cents: 9 }]), :bounce(0, 1)]
   for retry in retries {
-    steps.push(:redeposit(retry.which, retry.after, retry.mistyped))
+    steps.push(:redeposit(retry.which, retry.after, retry.mistyped, []))
     if retry.fails_after is some(days) { steps.push(:bounce(0, days)) }
   }
 

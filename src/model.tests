@@ -40,6 +40,15 @@ fn first_deposit(deposits: [Deposit], at: Int) -> Int {
   if deposits[at].again is some(earlier) { first_deposit(deposits, earlier) } else { at }
 }
 
+fn governing(deposits: [Deposit], at: Int) -> List<Ask> {
+  deposit = deposits[at]
+  if deposit.asks.is_empty() and deposit.again is some(earlier) {
+    governing(deposits, earlier)
+  } else {
+    deposit.asks
+  }
+}
+
 // A check has one amount, and can only go to the bank when it's back from every earlier trip.
 pub fn can_deposit(deposits: [Deposit], next: Deposit) -> Bool {
   check = first_deposit(deposits, next.again else return true)
@@ -173,7 +182,7 @@ pub fn outcome(facts: Facts) -> List<Text> {
     for i, deposit in facts.deposits {
       if deposit.day != today or deposit.returned_on is not none { continue }
       var cash = Cash { name: "P{i}", left: deposit.cents }
-      for ask in deposit.asks.sorted_by(ask => ask.cents is none) {
+      for ask in governing(facts.deposits, i).sorted_by(ask => ask.cents is none) {
         edit debt = debts.first_where(debt => debt.name == "I{ask.sale}")
           else panic("a line names an invoice that exists by then")
         cents = pay(edit cash, edit debt, today, ask.cents)

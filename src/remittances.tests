@@ -3,7 +3,7 @@ import ./account { Payment, PaymentId, RemittanceLine }
 import ./journal { Entry }
 import ./ledger { Ledger }
 import ./money { Positive }
-import ./samples { day, discounted, line, naming, notice, payment }
+import ./samples { day, discounted, line, naming, notice, payment, redeposit }
 import ./stories
 import ./terms { LateFee, Priority, Terms }
 
@@ -111,4 +111,36 @@ test "a second check for one invoice is ordinary money, until the first is retur
   expect ledger.return_payment(notice("P", 31)).after.owed == 1545
   expect flows(ledger) == ["V pays A 980.00"]
   expect debts(ledger)[..2] == ["A: 0.00 off, 20.00 owed", "B: 0.00 off, 1500.00 owed"]
+}
+
+// Q names B and is returned, and R presents it again with no remittance.
+fn redeposited() -> Ledger {
+  var ledger = posted([q([line("B")])])
+  _ = ledger.return_payment(notice("Q", 28))
+  _ = ledger.post([], [redeposit("R", 30, 1470, "Q")], day(31))
+  ledger
+}
+
+test "a redeposit with no remittance follows the deposit that it names" {
+  ledger = redeposited()
+  expect flows(ledger) == ["R pays B 1470.00"]
+  expect debts(ledger)[..2] == ["A: 0.00 off, 1000.00 owed", "B: 0.00 off, 30.00 owed"]
+}
+
+test "a check's third deposit follows the one that it names, whichever that is" {
+  var ledger = posted([q([line("B")])])
+  _ = ledger.return_payment(notice("Q", 26))
+  _ = ledger.post([], [naming(redeposit("R", 27, 1470, "Q"), [line("B", 500)])], day(31))
+  _ = ledger.return_payment(notice("R", 28))
+  named = each("Q", "R")
+  _ = ledger.post([], [redeposit("T", 29, 1470, PaymentId(named))], day(31))
+  expect flows(ledger).join(", ")
+    == if named == "Q" { "T pays B 1470.00" } else { "T pays B 500.00, T pays A 970.00" }
+}
+
+test "a redeposit can't be repeated with lines that it only follows" {
+  var ledger = redeposited()
+  again = redeposit("R", 30, 1470, "Q")
+  expect ledger.post([], [again], day(31)).entries.is_empty()
+  expect ledger.post([], [naming(again, [line("B")])], day(31)) fails :payment_differs("R")
 }

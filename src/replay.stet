@@ -66,7 +66,7 @@ pub fn replay(account: Account) -> Books {
     // It also means that a late fee sees what was owed at the end of the day before.
     if queues.events.peek()?.date != event.date {
       spec before = books
-      for id in queues.arrivals { serve_lines(edit books, id, account.payments[id].pays) }
+      for id in queues.arrivals { serve_lines(edit books, id, account.lines_of(id)) }
       queues.arrivals.clear()
       apply_money(edit books, edit queues, proof_only(event.date))
       proof later_money_keeps_fees_fair(before, books, account.terms.late_fee, event.date)

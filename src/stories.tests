@@ -23,7 +23,7 @@ pub type Pick = Int where 0 <= it <= 3
 pub type Step =
   | post(after: Pause, bills: Bills, checks: Checks)
   | bounce(which: Pick, after: Wait)  // `after` its deposit, which may be before or after today.
-  | redeposit(which: Pick, after: Pause, mistyped: Cents?)  // `after` its return.
+  | redeposit(which: Pick, after: Pause, mistyped: Cents?, wishes: Wishes)  // `after` its return.
   | reload
 
 pub type Steps = List<Step> where it.size <= 16
@@ -86,11 +86,12 @@ pub fn take_step(edit facts: Facts, step: Step) -> Call? {
       facts.today = max(facts.today, returned_on)
       :return_payment(notice_of(at, returned_on))
     }
-    :redeposit(which, after, mistyped) => {
+    :redeposit(which, after, mistyped, wishes) => {
       at = try pick(facts.deposits, which, deposit => deposit.returned_on is not none)
       failed = facts.deposits[at]
       cents = mistyped else failed.cents
-      deposit = Deposit { day: (try failed.returned_on) + after, cents, again: at }
+      again = Deposit { day: (try failed.returned_on) + after, cents, again: at }
+      deposit = with_wishes(again, wishes, facts.sales)
       if not model.can_deposit(facts.deposits, deposit) {
         return :refuse(payment_of(facts.deposits.size, deposit))
       }
