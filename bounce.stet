@@ -43,6 +43,7 @@ pub type LostMoney = reasons.LostMoney
 pub type Balances = balances.Balances
 pub type DebtBalance = balances.DebtBalance
 pub type PaymentBalance = balances.PaymentBalance
+pub type LineBalance = balances.LineBalance
 
 // Amounts and percentages.
 pub type Money = money.Money

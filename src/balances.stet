@@ -1,9 +1,9 @@
 // Where each debt and payment stands, as the clerk would want to read it.
 import time { Date }
-import ./account { Account, PaymentId }
+import ./account { Account, InvoiceId, PaymentId }
 import ./agreement { agrees_with }
 import ./books { Books, DebtId, applied_from, applied_to }
-import ./money { Money, NonNegative }
+import ./money { Money, NonNegative, Positive }
 
 pub data DebtBalance {
   debt: DebtId,
@@ -15,13 +15,17 @@ pub data DebtBalance {
   days_overdue: Int,
 }
 
-// A returned payment has nothing applied and nothing unapplied.
+// A line of a remittance. `took` leaves out what its payment put on the invoice as ordinary money.
+pub data LineBalance { invoice: InvoiceId, amount: Positive?, took: Money }
+
+// A returned payment has nothing applied and nothing unapplied, and its lines took nothing.
 pub data PaymentBalance {
   payment: PaymentId,
   amount: Money,
   applied: Money = 0,
   unapplied: Money = 0,
   returned: Date? = none,
+  pays: List<LineBalance> = [],  // The lines that govern it, as they were listed.
 }
 
 pub data Balances {
@@ -49,6 +53,16 @@ spec fn is_true_of_payment(line: PaymentBalance, account: Account, books: Books)
     and line.returned == account.returns.get(line.payment)?.date
     and line.applied.units == applied_from(books.applications, line.payment)
     and line.unapplied == (books.funds.get(line.payment)?.unapplied else 0)
+    and has_true_lines(line, account, books)
+}
+
+spec fn has_true_lines(balance: PaymentBalance, account: Account, books: Books) -> Bool {
+  governing = account.lines_of(balance.payment)
+  balance.pays.size == governing.size and every at, line in balance.pays {
+    line.invoice == governing[at].invoice
+      and line.amount == governing[at].amount
+      and line.took == books.taken_by_line(balance.payment, line.invoice)
+  }
 }
 
 spec fn has_true_debts(balances: Balances, books: Books) -> Bool {
@@ -108,6 +122,11 @@ pub fn balances_of(account: Account, books: Books) -> Balances {
       payment: id,
       amount: payment.amount,
       returned: account.returns.get(id)?.date,
+      pays: account.lines_of(id).map(line => LineBalance {
+        invoice: line.invoice,
+        amount: line.amount,
+        took: books.taken_by_line(id, line.invoice),
+      }),
     }
 
     if books.funds.get(id) is some(funds) {

@@ -160,6 +160,11 @@ pub fn Books.charge(edit self, id: DebtId, debt: Debt) {
   @debts[id] = Standing { debt, discount: 0, owed: debt.amount, last_change: debt.date }
 }
 
+// What the payment's line for this invoice took.
+pub fn Books.taken_by_line(self, payment: PaymentId, invoice: InvoiceId) -> Money {
+  @served.get((payment, DebtId.invoice(invoice)))?.took else 0
+}
+
 pub fn Books.can_apply(self, payment: PaymentId, debt: DebtId) -> Bool {
   @funds[payment].unapplied > 0 and @debts[debt].owed > 0
 }

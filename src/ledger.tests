@@ -1,3 +1,4 @@
+import ./account { RemittanceLine }
 import ./damage { Damage }
 import ./model { Cents, Facts, Line, Rules, Wait }
 import ./money { Money, Rate, TooLarge }
@@ -270,7 +271,18 @@ fn audit_each_call(story: Story) {
     expect report.before == balances and report.after == ledger.balances
     balances = report.after
     audit(ledger)
-    expect stories.lines_of(ledger.books) == model.outcome(facts)
+    outcome = model.outcome(facts)
+    expect stories.lines_of(ledger.books) == outcome
+    for at, balance in balances.payments {
+      lines =
+        balance.pays.map(each => RemittanceLine { invoice: each.invoice, amount: each.amount })
+      expect lines == model.governing(facts.deposits, at).map(stories.line_of)
+      for each in balance.pays {
+        took = "{balance.payment}'s line for {each.invoice} took "
+        expect outcome.filter_map(text => text.strip_prefix(took)?.to_int()).sum()
+          == each.took.units
+      }
+    }
   })
 }
 

@@ -40,7 +40,7 @@ fn first_deposit(deposits: [Deposit], at: Int) -> Int {
   if deposits[at].again is some(earlier) { first_deposit(deposits, earlier) } else { at }
 }
 
-fn governing(deposits: [Deposit], at: Int) -> List<Ask> {
+pub fn governing(deposits: [Deposit], at: Int) -> List<Ask> {
   deposit = deposits[at]
   if deposit.asks.is_empty() and deposit.again is some(earlier) {
     governing(deposits, earlier)
@@ -173,7 +173,7 @@ fn pay(edit cash: Cash, edit debt: Owing, today: Int, limit: Int? = none) -> Int
   cents
 }
 
-// A line for each application, debt and good payment as of today, sorted.
+// A line for each application, debt, good payment and line that took money as of today, sorted.
 pub fn outcome(facts: Facts) -> List<Text> {
   var debts = List<Owing>(), purse = List<Cash>(), lines = List<Text>()
   for today in 1..=facts.today {
@@ -186,7 +186,9 @@ pub fn outcome(facts: Facts) -> List<Text> {
         edit debt = debts.first_where(debt => debt.name == "I{ask.sale}")
           else panic("a line names an invoice that exists by then")
         cents = pay(edit cash, edit debt, today, ask.cents)
-        if cents > 0 { paid["{cash.name} pays {debt.name}"] = cents }
+        if cents == 0 { continue }
+        paid["{cash.name} pays {debt.name}"] = cents
+        lines.push("{cash.name}'s line for {debt.name} took {cents}")
       }
 
       purse.push(cash)

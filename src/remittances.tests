@@ -38,6 +38,13 @@ fn debts(ledger: Ledger) -> List<Text> {
   })
 }
 
+// What each of the payment's lines took.
+fn takings(ledger: Ledger, id: PaymentId) -> List<Text> {
+  balance = ledger.balances.payments.first_where(each => each.payment == id)
+    else panic("the payment was posted")
+  balance.pays.map(each => "{each.invoice} {each.took}")
+}
+
 fn touches_q_or_b(entry: Entry) -> Bool {
   match entry.item {
     :debt(debt) => stories.name_of(debt).starts_with("B")
@@ -76,12 +83,13 @@ test "lines without amounts go as listed" {
 test "a line and ordinary money make one entry for an invoice" {
   ledger = posted([s(1200, [line("A", 300), line("B", 100)])])
   expect flows(ledger) == ["S pays A 1000.00", "S pays B 200.00"]
+  expect takings(ledger, "S") == ["A 300.00", "B 100.00"]
   expect ledger.balances.owed == 1300
 }
 
 test "a line and ordinary money can earn a discount together" {
   ledger = posted([p([line("A", 500)])])
-  expect flows(ledger) == ["P pays A 980.00"]
+  expect flows(ledger) == ["P pays A 980.00"] and takings(ledger, "P") == ["A 500.00"]
   expect debts(ledger) == ["A: 20.00 off, 0.00 owed", "B: 0.00 off, 1500.00 owed"]
 }
 
@@ -106,10 +114,11 @@ test "a line pays no fees, though its payment's other money may" {
 test "a second check for one invoice is ordinary money, until the first is returned" {
   var ledger = posted([p([line("A")]), naming(payment("V", 20, 980), [line("A")])])
   expect flows(ledger) == ["P pays A 980.00", "V pays B 980.00"]
-  expect ledger.balances.owed == 520
+  expect takings(ledger, "V") == ["A 0.00"] and ledger.balances.owed == 520
 
   expect ledger.return_payment(notice("P", 31)).after.owed == 1545
   expect flows(ledger) == ["V pays A 980.00"]
+  expect takings(ledger, "V") == ["A 980.00"] and takings(ledger, "P") == ["A 0.00"]
   expect debts(ledger)[..2] == ["A: 0.00 off, 20.00 owed", "B: 0.00 off, 1500.00 owed"]
 }
 
@@ -123,7 +132,7 @@ fn redeposited() -> Ledger {
 
 test "a redeposit with no remittance follows the deposit that it names" {
   ledger = redeposited()
-  expect flows(ledger) == ["R pays B 1470.00"]
+  expect flows(ledger) == ["R pays B 1470.00"] and takings(ledger, "R") == ["B 1470.00"]
   expect debts(ledger)[..2] == ["A: 0.00 off, 1000.00 owed", "B: 0.00 off, 30.00 owed"]
 }
 

@@ -17,6 +17,7 @@ pub fn of_report(report: Report) -> Text {
     reason_list(report.entries),
     debt_table(after.debts, before.debts),
     payment_table(after.payments, before.payments),
+    line_table(after.payments, before.payments),
     "As of {after.as_of}: {after.owed} owed (was {before.owed}), "
       + "{after.unapplied} unapplied (was {before.unapplied}).\n",
   ])
@@ -29,6 +30,7 @@ pub fn of_ledger(ledger: Ledger) -> Text {
     reason_list(ledger.journal.entries),
     debt_table(now.debts, before: []),
     payment_table(now.payments, before: []),
+    line_table(now.payments, before: []),
     "As of {now.as_of}: {now.owed} owed, {now.unapplied} unapplied.\n",
   ])
 }
@@ -173,4 +175,20 @@ fn payment_table(payments: [PaymentBalance], before: [PaymentBalance]) -> Text {
   })
 
   titled_table(["Payment", "Amount", "Applied", "Unapplied"], rows, [:left, :right, :right, :right])
+}
+
+// The lines of each payment whose lines, or what they took, changed.
+fn line_table(payments: [PaymentBalance], before: [PaymentBalance]) -> Text {
+  earlier =
+    Map.of(before.filter(each => not each.pays.is_empty()), each => (each.payment, each.pays))
+  var rows = List<List<Text>>()
+  for each in payments {
+    if each.pays == (earlier.get(each.payment) else []) { continue }
+    for line in each.pays {
+      amount = if line.amount is some(named) { "{named}" } else { "" }
+      rows.push(["{each.payment}", "invoice {line.invoice}", amount, "{line.took}"])
+    }
+  }
+
+  titled_table(["Payment", "Names", "Amount", "Took"], rows, [:left, :left, :right, :right])
 }

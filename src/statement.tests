@@ -1,5 +1,5 @@
 import ./account { Return }
-import ./samples { day, discounted, invoice, notice, payment }
+import ./samples { day, discounted, invoice, line, naming, notice, payment }
 import ./terms { LateFee, Terms }
 
 test "a return's statement has the corrections, the reasons and what's now owed" {
@@ -56,7 +56,8 @@ test "an empty ledger shows only its totals" {
 
 test "an id or a bank's words can't add a line or control the terminal" {
   var ledger = Ledger.new(Terms { return_fee: 25 }, day(1))
-  _ = ledger.post([], [payment("P\nforged", 1, 1)], day(1))
+  check = naming(payment("P\nforged", 1, 1), [line("A\nforged")])
+  _ = ledger.post([invoice("A\nforged", 1, 1)], [check], day(1))
   _ = ledger.return_payment(Return { ..notice("P\nforged", 1), bank_reason: "\u{1b}[2J\nforged" })
   text = of_ledger(ledger)
   expect not text.contains("\nforged") and not text.contains("\u{1b}")
@@ -68,4 +69,47 @@ test "a payment that was itself late isn't said to have come in time" {
   text = of_report(ledger.return_payment(notice("P", 70)))
   expect not text.contains("in time")
   expect text.contains("100.00 of P had reached it before this fee, but that payment was returned.")
+}
+
+// Q pays A a second time, and R has money left over.
+fn paid_twice() -> Ledger {
+  var ledger = Ledger.new(Terms {}, day(1))
+  payments = [
+    naming(payment("P", 2, 100), [line("A")]),
+    naming(payment("Q", 3, 100), [line("A"), line("B", 40)]),
+    naming(payment("R", 3, 500), [line("C", 10)]),
+    payment("S", 4, 1),
+  ]
+  invoices = [invoice("A", 1, 100), invoice("B", 1, 100), invoice("C", 1, 100)]
+  _ = ledger.post(invoices, payments, day(5))
+  ledger
+}
+
+test "a ledger shows each payment's lines, and what they took" {
+  expect of_ledger(paid_twice()).ends_with("""
+
+    Payment  Names      Amount    Took
+    P        invoice A          100.00
+    Q        invoice A            0.00
+    Q        invoice B   40.00   40.00
+    R        invoice C   10.00   10.00
+
+    As of 2025-01-05: 0.00 owed, 401.00 unapplied.
+
+    """)
+}
+
+test "a report shows only the payments whose lines, or what they took, changed" {
+  var ledger = paid_twice()
+  expect not of_report(ledger.post([], [], day(5))).contains("Names")
+  expect of_report(ledger.return_payment(notice("P", 5))).ends_with("""
+
+    Payment  Names      Amount   Took
+    P        invoice A           0.00
+    Q        invoice A          60.00
+    Q        invoice B   40.00  40.00
+
+    As of 2025-01-05: 0.00 owed (was 0.00), 301.00 unapplied (was 401.00).
+
+    """)
 }

@@ -163,7 +163,7 @@ pub fn payment_of(position: Int, deposit: Deposit) -> Payment {
   }
 }
 
-fn line_of(ask: Ask) -> RemittanceLine {
+pub fn line_of(ask: Ask) -> RemittanceLine {
   RemittanceLine {
     invoice: InvoiceId("I{ask.sale}"),
     amount: if ask.cents is some(cents) { Money.units(cents) } else { none },
@@ -192,5 +192,7 @@ pub fn lines_of(books: Books) -> List<Text> {
   })
 
   funds = books.funds.map((id, each) => "{id}: {each.unapplied.units} unapplied")
-  (applications + debts + funds).sorted()
+  served =
+    books.served.map(((id, debt), each) => "{id}'s line for {name_of(debt)} took {each.took.units}")
+  (applications + debts + funds + served).sorted()
 }
