@@ -23,6 +23,7 @@ pub type Discount = account.Discount
 pub type Payment = account.Payment
 pub type PaymentId = account.PaymentId
 pub type RemittanceLine = account.RemittanceLine
+pub type Advice = account.Advice
 pub type Return = account.Return
 pub type Terms = terms.Terms
 pub type Priority = terms.Priority

@@ -32,6 +32,10 @@ pub data Payment {
 // A payment with no remittance is saved just as it was before there were any.
 pub Payment is Json { omits_defaults = true }
 
+// A remittance that takes the place of a posted payment's. `pays` has no default, so that leaving
+// it out by mistake can't erase one.
+pub data Advice is Json { payment: PaymentId, pays: List<RemittanceLine> }
+
 // The bank's notice that it sent a payment back unpaid.
 pub data Return is Json { payment: PaymentId, date: Date, bank_reason: Text? = none }
 
@@ -113,14 +117,23 @@ pub type Account {
   claim every id, payment in @payments { payment.id == id and payment.received <= @as_of }
   claim every _, notice in @returns { notice.date <= @as_of }
   claim every method { follows(self, old self) }
+  claim every method except [remit] { keeps_payments(self, old self) }
 
-// The terms are the same, the date is no earlier, and nothing that was known is changed or lost.
+// The terms are the same, the date is no earlier, and nothing that was known is lost. Nor is it
+// changed, unless it's a remittance.
 pub spec fn follows(later: Account, earlier: Account) -> Bool {
   later.terms == earlier.terms
     and later.as_of >= earlier.as_of
     and every id, invoice in earlier.invoices { later.invoices.get(id) == invoice }
-    and every id, payment in earlier.payments { later.payments.get(id) == payment }
+    and every id, payment in earlier.payments {
+      later.payments.get(id) is some(held) and same_but_for_lines(held, payment)
+    }
     and every id, notice in earlier.returns { later.returns.get(id) == notice }
+}
+
+// Each payment is just as it was, remittance and all.
+pub spec fn keeps_payments(later: Account, earlier: Account) -> Bool {
+  every id, payment in earlier.payments { later.payments.get(id) == payment }
 }
 
 internal fn Account.new(terms: Terms, as_of: Date) -> Account { Account { terms, as_of } }
@@ -307,6 +320,22 @@ fn Account.check_redeposits(self, first_new: Int) {
       fail Problem.already_redeposited(payment.id, previous)
     }
   }
+}
+
+// Replaces the remittance of each listed payment, as if the payment had arrived with the new one.
+internal fn Account.remit(edit self, advice: [Advice]) {
+  if repeated_id(advice, each => each.payment) is some(id) { fail Problem.payment_listed_twice(id) }
+
+  var payments = copy @payments
+  for each in advice {
+    edit payment = payments.get(each.payment) else fail Problem.unknown_payment(each.payment)
+    payment.pays = each.pays
+  }
+
+  // Adding them all again checks the new lines, and passes them on to any redeposits.
+  var revised = Account { terms: @terms, as_of: @as_of, invoices: @invoices, returns: @returns }
+  for _, payment in payments { revised.add_payment(payment) }
+  self = revised
 }
 
 internal fn Account.was_returned_by(self, id: PaymentId, date: Date) -> Bool {

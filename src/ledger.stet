@@ -4,8 +4,8 @@ part saving, rules, proofs/totals
 import json { Json }
 import time { Date }
 import ./account {
-  Account, Invoice, InvoiceId, Payment, PaymentId, Problem, Return, check_listed_once, follows,
-  gains_invoices, gains_payments,
+  Account, Advice, Invoice, InvoiceId, Payment, PaymentId, Problem, Return, check_listed_once,
+  follows, gains_invoices, gains_payments, keeps_payments,
 }
 import ./agreement { agrees_with, draws_return_fee, has_fair_return_fee }
 import ./balances { Balances, DebtBalance, PaymentBalance, are_true, balances_of }
@@ -39,8 +39,10 @@ pub type Ledger {
   // No call changes or removes an issued entry.
   claim every method { extends(@journal.entries, old @journal.entries) }
 
-  // No call changes or forgets what was posted. A forgotten return could be made again.
+  // No call changes or forgets what was posted, except that advice can replace a remittance.
+  // A forgotten return could be made again.
   claim every pub method { follows(@account, old @account) }
+  claim every pub method except [remit] { keeps_payments(@account, old @account) }
 
 // The report has just the entries that a call added, and the balances on either side of it.
 spec fn tells(report: Report, before: Ledger, after: Ledger) -> Bool {
@@ -134,6 +136,16 @@ pub fn Ledger.return_payment(edit self, notice: Return) -> Report fails Problem 
   var account = @account
   account.add_return(notice)
   @revise(account, notice.payment)
+}
+
+// Replaces the remittance of each listed payment, and issues every entry up to the end of `date`.
+pub fn Ledger.remit(edit self, advice: [Advice], date: Date) -> Report fails Problem | TooLarge {
+  claim if fails { identical(self, old self) } else { tells(result, old self, self) }
+
+  var account = @account
+  account.advance_to(date)
+  account.remit(advice)
+  @revise(account, none)
 }
 
 // Everything that can fail comes before the first change.

@@ -3,7 +3,7 @@ import ./damage { Damage }
 import ./model { Cents, Facts, Line, Rules, Wait }
 import ./money { Money, Rate, TooLarge }
 import ./reasons { LostMoney, MissedDiscount, Overdue, Reason }
-import ./samples { day, discounted, invoice, notice, payment, redeposit }
+import ./samples { advice, day, discounted, invoice, line, notice, payment, redeposit }
 import ./statement
 import ./stories { Arrears, Check, Pause, Pick, Step, Story }
 import ./terms { LateFee }
@@ -505,6 +505,19 @@ test "a ledger that already holds wrong redeposits loads, and they can be return
   expect ledger.post([], saved.payments, day(56)).entries.is_empty()
   _ = ledger.return_payment(notice("P2", 56))
   expect ledger.return_payment(notice("P3", 56)).after.owed == 129.02
+}
+
+test "a wrong redeposit that a ledger holds can't follow amounts that it doesn't cover" {
+  var ledger = three_invoices()
+  _ = ledger.return_payment(notice("P", 55))
+  _ = ledger.post([], [payment("P2", 56, 50)], day(56))
+  var saved = json.decode_saved<Saved>(ledger.save())
+  saved.payments[3].redeposit_of = "P"
+
+  ledger = Ledger.load(json.encode(saved))
+  in_full = advice("P", [line("A", 98)])
+  expect ledger.remit([in_full], day(56)) fails :lines_exceed_payment("P2")
+  expect ledger.remit([in_full, advice("P2", [line("A")])], day(56)) succeeds
 }
 
 test "a saved ledger that lists a line twice loads, since only a posting is refused for that" {

@@ -1,9 +1,10 @@
 // Payments that name their invoices, on one small account. Day 31 is 01-31, and day 55 is 02-24.
 import ./account { Payment, PaymentId, RemittanceLine }
 import ./journal { Entry }
-import ./ledger { Ledger }
+import ./ledger { Ledger, Report }
 import ./money { Positive }
-import ./samples { day, discounted, line, naming, notice, payment, redeposit }
+import ./reasons { LostMoney }
+import ./samples { advice, day, discounted, line, naming, notice, payment, redeposit }
 import ./stories
 import ./terms { LateFee, Priority, Terms }
 
@@ -152,4 +153,72 @@ test "a redeposit can't be repeated with lines that it only follows" {
   again = redeposit("R", 30, 1470, "Q")
   expect ledger.post([], [again], day(31)).entries.is_empty()
   expect ledger.post([], [naming(again, [line("B")])], day(31)) fails :payment_differs("R")
+}
+
+// The money that each new late fee's reason names.
+fn named_by_fees(report: Report) -> List<List<LostMoney>> {
+  report.entries.filter_map(entry => {
+    if entry.reason is some(:overdue(late)) { late.lost } else { none }
+  })
+}
+
+fn moved(id: PaymentId, amount: Positive) -> LostMoney {
+  LostMoney { payment: id, amount, was_returned: false }
+}
+
+test "late advice corrects the books, and can be given again or taken back" {
+  var ledger = posted([p([]), q([])])
+  expect ledger.return_payment(notice("P", 55)).after.owed == 1080.45
+
+  report = ledger.remit([advice("Q", [line("B")])], day(56))
+  expect debts(ledger) == [
+    "A: 0.00 off, 1000.00 owed",
+    "B: 30.00 off, 0.00 owed",
+    "A late 38: 0.00 off, 25.00 owed",
+    "P fee: 0.00 off, 25.00 owed",
+  ]
+  expect report.entries.any(entry => {
+    entry.item == :debt(:late_fee("B", day(51)))
+      and entry.amount == 25.45
+      and entry.reverses is not none
+  })
+
+  expect named_by_fees(report) == [[moved("Q", 1000)]] and report.after.owed == 1050
+  expect report.entries.all(entry => entry.issued == day(56) and entry.after_return_of is none)
+
+  advised = ledger
+  expect ledger.remit([advice("Q", [line("B")])], day(56)).entries.is_empty()
+  expect ledger.post([], [q([])], day(56)).entries.is_empty()
+  expect ledger.post([], [q([line("B")])], day(56)).entries.is_empty()
+  expect ledger.post([], [q([line("A")])], day(56)) fails :payment_differs("Q")
+  expect ledger == advised
+
+  expect ledger.remit([advice("Q", [])], day(56)).after.owed == 1080.45
+  expect ledger.journal.entries.count(entry => entry.item == :debt(:return_fee("P"))) == 1
+}
+
+test "advice for a returned payment moves its redeposit, until that has lines of its own" {
+  var ledger = redeposited()
+  _ = ledger.remit([advice("Q", [line("A")])], day(31))
+  expect flows(ledger) == ["R pays A 1000.00", "R pays B 470.00"]
+  _ = ledger.remit([advice("R", [line("B")])], day(31))
+  expect flows(ledger) == ["R pays B 1470.00"]
+  _ = ledger.remit([advice("R", [])], day(31))
+  expect takings(ledger, "R") == ["A 1000.00"]
+}
+
+test "advice is refused whole, and the refusal says what's at fault" {
+  var ledger = posted([p([]), q([])])
+  before = ledger
+  good = advice("Q", [line("B")])
+  expect ledger.remit([good, advice("P", [line("Z")])], day(56)) fails :unknown_invoice("P", "Z")
+  expect ledger.remit([good, advice("P", [line("B")])], day(56)) fails :named_in_advance("P", "B")
+  twice = advice("P", [line("A"), line("A")])
+  expect ledger.remit([good, twice], day(56)) fails :named_twice("P", "A")
+  too_much = advice("P", [line("A", 980.01)])
+  expect ledger.remit([good, too_much], day(56)) fails :lines_exceed_payment("P")
+  expect ledger.remit([good, advice("X", [])], day(56)) fails :unknown_payment("X")
+  expect ledger.remit([good, good], day(56)) fails :payment_listed_twice("Q")
+  expect ledger.remit([good], day(30)) fails :already_posted_through(_)
+  expect ledger == before
 }

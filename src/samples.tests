@@ -1,6 +1,8 @@
 // Short ways for tests to write their inputs.
 import time { Date }
-import ./account { Discount, Invoice, InvoiceId, Payment, PaymentId, RemittanceLine, Return }
+import ./account {
+  Advice, Discount, Invoice, InvoiceId, Payment, PaymentId, RemittanceLine, Return,
+}
 import ./money { Positive }
 
 // Day 1 is 2025-01-01.
@@ -30,6 +32,8 @@ pub fn line(id: InvoiceId, amount: Positive? = none) -> RemittanceLine {
 }
 
 pub fn naming(check: Payment, pays: [RemittanceLine]) -> Payment { Payment { ..check, pays } }
+
+pub fn advice(id: PaymentId, pays: [RemittanceLine]) -> Advice { Advice { payment: id, pays } }
 
 pub fn redeposit(id: PaymentId, received: Int, amount: Positive, original: PaymentId) -> Payment {
   Payment { id, received: day(received), amount, redeposit_of: original }

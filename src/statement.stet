@@ -184,6 +184,7 @@ fn line_table(payments: [PaymentBalance], before: [PaymentBalance]) -> Text {
   var rows = List<List<Text>>()
   for each in payments {
     if each.pays == (earlier.get(each.payment) else []) { continue }
+    if each.pays.is_empty() { rows.push(["{each.payment}", "no invoice"]) }
     for line in each.pays {
       amount = if line.amount is some(named) { "{named}" } else { "" }
       rows.push(["{each.payment}", "invoice {line.invoice}", amount, "{line.took}"])

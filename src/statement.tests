@@ -1,5 +1,5 @@
 import ./account { Return }
-import ./samples { day, discounted, invoice, line, naming, notice, payment }
+import ./samples { advice, day, discounted, invoice, line, naming, notice, payment }
 import ./terms { LateFee, Terms }
 
 test "a return's statement has the corrections, the reasons and what's now owed" {
@@ -112,4 +112,9 @@ test "a report shows only the payments whose lines, or what they took, changed" 
     As of 2025-01-05: 0.00 owed (was 0.00), 301.00 unapplied (was 401.00).
 
     """)
+}
+
+test "a report says when a payment no longer has lines, even if no money moves" {
+  var ledger = paid_twice()
+  expect of_report(ledger.remit([advice("P", [])], day(5))).contains("\nP        no invoice\n")
 }
