@@ -5,7 +5,7 @@ import ./money { Money, Rate, TooLarge }
 import ./reasons { LostMoney, MissedDiscount, Overdue, Reason }
 import ./samples { advice, day, discounted, invoice, line, notice, payment, redeposit }
 import ./statement
-import ./stories { Arrears, Check, Pause, Pick, Step, Story }
+import ./stories { Arrears, Check, Pause, Pick, Step, Story, Wishes }
 import ./terms { LateFee }
 
 // P pays A in time for its discount, Q does the same for B, and R pays C.
@@ -237,6 +237,29 @@ fn audit(ledger: Ledger) {
   expect balance.sum() == ledger.balances.owed.units - ledger.balances.unapplied.units
 }
 
+// Checks from the entries that each good payment went where the customer asked.
+fn audit_lines(ledger: Ledger) {
+  entries = ledger.journal.entries
+  for balance in ledger.balances.payments.filter(each => each.returned is none) {
+    received = ledger.account.payments[balance.payment].received
+    gave = balance.pays.map(each => {
+      entered_by(entries, each.invoice, received).get(balance.payment) else 0
+    })
+
+    for at, each in balance.pays {
+      debt = ledger.balances.debts.first_where(debt => debt.debt == :invoice(each.invoice))
+        else panic("a line names a posted invoice")
+      paid = entered_by(entries, each.invoice, received).values().sum()
+      if paid + debt.discount == debt.amount { continue }
+      expect if each.amount is some(amount) {
+        gave[at] >= amount
+      } else {
+        gave.sum() == balance.amount
+      }
+    }
+  }
+}
+
 // Takes each step of the story, in the library and in the model's facts. Returns the reports.
 fn play(story: Story, after_each: fn(Ledger, Report, Facts)) -> List<Report> {
   var facts = Facts { rules: story.rules, today: stories.first_day }, reports = List<Report>()
@@ -250,6 +273,11 @@ fn play(story: Story, after_each: fn(Ledger, Report, Facts)) -> List<Report> {
         continue
       }
       :return_payment(returned) => ledger.return_payment(returned)
+      :remit(items) => ledger.remit(items, day(facts.today))
+      :refuse_advice(items) => {
+        expect ledger.remit(items, day(facts.today + 1)) fails Problem(_)
+        continue
+      }
       :reload => {
         ledger = Ledger.load(ledger.save())
         continue
@@ -271,6 +299,7 @@ fn audit_each_call(story: Story) {
     expect report.before == balances and report.after == ledger.balances
     balances = report.after
     audit(ledger)
+    audit_lines(ledger)
     outcome = model.outcome(facts)
     expect stories.lines_of(ledger.books) == outcome
     for at, balance in balances.payments {
@@ -294,6 +323,11 @@ test "after each call, the entries pass an audit and the books match the model" 
 test "an account in arrears passes the audit and matches the model too" (arrears: Arrears) {
   set_time_limit(120s)
   audit_each_call(arrears.story())
+}
+
+test "so does one that's given advice" (arrears: Arrears, wishes: [Wishes; 4]) {
+  set_time_limit(120s)
+  audit_each_call(arrears.advised(wishes))
 }
 
 test "a check draws one return fee, however often it's deposited and fails" (story: Story) {

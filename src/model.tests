@@ -61,6 +61,28 @@ pub fn can_deposit(deposits: [Deposit], next: Deposit) -> Bool {
   true
 }
 
+// A remittance names each invoice once, and only those that exist by its deposit's day, for no more
+// than the deposit in all.
+fn can_ask(facts: Facts, deposit: Deposit, asks: [Ask]) -> Bool {
+  for ask in asks {
+    sale = facts.sales.get(ask.sale) else return false
+    if sale.day > deposit.day or asks.count(other => other.sale == ask.sale) > 1 { return false }
+  }
+
+  asks.sum(ask => Int(ask.cents else 0)) <= deposit.cents
+}
+
+// New lines for the deposit at a position.
+pub data Amendment { deposit: Int, asks: List<Ask> }
+
+pub fn can_amend(facts: Facts, amendments: [Amendment]) -> Bool {
+  amendments.all(each => {
+    facts.deposits.get(each.deposit) is some(deposit)
+      and amendments.count(other => other.deposit == each.deposit) == 1
+      and can_ask(facts, deposit, each.asks)
+  })
+}
+
 pub type Name = a | b | c
 pub type FewCents = Int where 1 <= it <= 2
 pub type EarlyYear = Int where 2000 <= it <= 2003

@@ -1,7 +1,9 @@
 // Generated stories of what a clerk does, and the translation between the model and the library.
-import ./account { Discount, Invoice, InvoiceId, Payment, PaymentId, RemittanceLine, Return }
+import ./account {
+  Advice, Discount, Invoice, InvoiceId, Payment, PaymentId, RemittanceLine, Return,
+}
 import ./books { Books, DebtId }
-import ./model { Ask, Cents, Deal, Deposit, Facts, Rules, Sale, Wait }
+import ./model { Amendment, Ask, Cents, Deal, Deposit, Facts, Rules, Sale, Wait }
 import ./money { Money, Rate }
 import ./samples { day }
 import ./terms { LateFee, Terms }
@@ -20,10 +22,15 @@ pub type Pause = Int where 0 <= it <= 5
 // Counts back from the latest of the payments or invoices that a step could be about.
 pub type Pick = Int where 0 <= it <= 3
 
+// Advice about one of the latest payments. Unless it's `careless`, it's made valid first.
+pub data Letter { which: Pick, wishes: Wishes, careless: Bool }
+pub type Letters = List<Letter> where it.size <= 2
+
 pub type Step =
   | post(after: Pause, bills: Bills, checks: Checks)
   | bounce(which: Pick, after: Wait)  // `after` its deposit, which may be before or after today.
   | redeposit(which: Pick, after: Pause, mistyped: Cents?, wishes: Wishes)  // `after` its return.
+  | advise(after: Pause, letters: Letters)
   | reload
 
 pub type Steps = List<Step> where it.size <= 16
@@ -56,6 +63,16 @@ pub fn Arrears.story(self) -> Story {
   }
 }
 
+// The same account, but first the customer says what each check was for.
+pub fn Arrears.advised(self, wishes: [Wishes; 4]) -> Story {
+  var story = @story()
+  for which, lines in wishes {
+    story.steps.insert(5, :advise(1, [Letter { which, wishes: lines, careless: false }]))
+  }
+
+  story
+}
+
 // Late enough that nothing can be dated before day 1.
 pub const first_day = 11
 
@@ -64,6 +81,8 @@ pub type Call =
   | post(invoices: List<Invoice>, payments: List<Payment>)
   | refuse(Payment)
   | return_payment(Return)
+  | remit(List<Advice>)
+  | refuse_advice(List<Advice>)
   | reload
 
 // Adds a step to the facts. Returns none if there's no payment for it to be about.
@@ -99,7 +118,32 @@ pub fn take_step(edit facts: Facts, step: Step) -> Call? {
       facts.today = max(facts.today, deposit.day)
       post(edit facts, [], [deposit])
     }
+    :advise(after, letters) => {
+      amendments = letters.map(letter => amendment_for(facts, letter))
+      if not model.can_amend(facts, amendments) { return :refuse_advice(amendments.map(advice_of)) }
+
+      facts.today += after
+      for each in amendments { facts.deposits[each.deposit].asks = each.asks }
+      :remit(amendments.map(advice_of))
+    }
     :reload => :reload
+  }
+}
+
+fn amendment_for(facts: Facts, letter: Letter) -> Amendment {
+  if not letter.careless and pick(facts.deposits, letter.which, _ => true) is some(at) {
+    return Amendment {
+      deposit: at,
+      asks: with_wishes(facts.deposits[at], letter.wishes, facts.sales).asks,
+    }
+  }
+
+  Amendment {
+    deposit: facts.deposits.size - 1 - letter.which,
+    asks: letter.wishes.map(wish => Ask {
+      sale: facts.sales.size - 1 - wish.which,
+      cents: wish.cents,
+    }),
   }
 }
 
@@ -168,6 +212,10 @@ pub fn line_of(ask: Ask) -> RemittanceLine {
     invoice: InvoiceId("I{ask.sale}"),
     amount: if ask.cents is some(cents) { Money.units(cents) } else { none },
   }
+}
+
+fn advice_of(amendment: Amendment) -> Advice {
+  Advice { payment: PaymentId("P{amendment.deposit}"), pays: amendment.asks.map(line_of) }
 }
 
 pub fn notice_of(position: Int, returned_on: Int) -> Return {
