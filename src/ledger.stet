@@ -145,11 +145,16 @@ pub fn Ledger.remit(edit self, advice: [Advice], date: Date) -> Report fails Pro
   var account = @account
   account.advance_to(date)
   account.remit(advice)
-  @revise(account, none)
+  @revise(account, none, is_advice: true)
 }
 
 // Everything that can fail comes before the first change.
-fn Ledger.revise(edit self, take account: Account, after_return_of: PaymentId?) -> Report {
+fn Ledger.revise(
+  edit self,
+  take account: Account,
+  after_return_of: PaymentId?,
+  is_advice: Bool = false,
+) -> Report {
   proved require follows(account, @account)
 
   claim if fails { identical(self, old self) } else { identical(@account, old account) }
@@ -159,7 +164,7 @@ fn Ledger.revise(edit self, take account: Account, after_return_of: PaymentId?) 
   after = balances_of(account, books)
   issued_before = @journal.entries.size
   occasion = Occasion { issued: account.as_of, after_return_of }
-  @journal.correct(postings_of(books), occasion, Change(account, @books, books))
+  @journal.correct(postings_of(books), occasion, Change(account, @books, books, is_advice))
   @account = account
   @books = books
   before = replace(edit @balances, after)

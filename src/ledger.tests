@@ -414,20 +414,25 @@ fn taken_off(ledger: Ledger, report: Report, id: InvoiceId, last_day: Date) -> L
   })
 }
 
-test "reasons agree with the entries, and name moved money once for an invoice's fees" (
-  arrears: Arrears,
-) {
-  set_time_limit(120s)
-  _ = play(arrears.story(), (ledger, report, _) => {
+fn audit_reasons(story: Story) {
+  var held = List<Payment>()
+  _ = play(story, (ledger, report, _) => {
+    is_advice = held.any(each => ledger.account.payments[each.id] != each)
+    held = ledger.account.payments.values()
     var named = Set<(InvoiceId, PaymentId)>()
     for entry in report.entries {
       if entry.item is :debt(:late_fee(id, date)) and entry.reason is some(:overdue(late)) {
         eve = day(date.day_of_year() - 1)
         paid = entered_by(ledger.journal.entries, id, eve).values().sum()
         expect late.unpaid == ledger.account.invoices[id].amount - paid
-        news = taken_off(ledger, report, id, eve)
-          .filter(each => each.was_returned or not named.has((id, each.payment)))
-        expect late.lost.size == news.size and news.all(each => late.lost.has(each))
+        taken = taken_off(ledger, report, id, eve)
+        news = taken.filter(each => each.was_returned or not named.has((id, each.payment)))
+        if is_advice and news.is_empty() and not taken.is_empty() {
+          expect late.lost.size == 1 and taken.has(late.lost[0])
+        } else {
+          expect late.lost.size == news.size and news.all(each => late.lost.has(each))
+        }
+
         for each in news { named.add((id, each.payment)) }
       }
 
@@ -438,6 +443,18 @@ test "reasons agree with the entries, and name moved money once for an invoice's
       }
     }
   })
+}
+
+test "reasons agree with the entries, and name moved money once for an invoice's fees" (
+  arrears: Arrears,
+) {
+  set_time_limit(120s)
+  audit_reasons(arrears.story())
+}
+
+test "after advice, each fee that lost money names some" (arrears: Arrears, wishes: [Wishes; 4]) {
+  set_time_limit(120s)
+  audit_reasons(arrears.advised(wishes))
 }
 
 // The last day on which a payment for the entry's invoice counts as in time.

@@ -27,14 +27,20 @@ data Loss { date: Date, money: LostMoney }
 pub type Change {
   account: read Account,
   books: read Books,
+  is_advice: Bool,
   progress: Map<DebtId, List<Progress>> = Map(),
   returned: Map<DebtId, List<Loss>> = Map(),
   moved: Map<DebtId, List<Loss>> = Map(),
   new_fees: Map<InvoiceId, List<Date>> = Map(),  // The late fees that need an entry.
 }
 
-pub fn Change.new(account: Account, before: Books, after: Books) -> Change {
-  var change = Change { account, books: after }
+pub fn Change.new(
+  account: Account,
+  before: Books,
+  after: Books,
+  is_advice: Bool = false,
+) -> Change {
+  var change = Change { account, books: after, is_advice }
   for each in after.applications {
     edit progress = change.progress.get_or_insert(each.debt, [])
     progress.push(Progress {
@@ -82,20 +88,28 @@ pub fn Change.reason_for(self, item: Item, is_reversal: Bool) -> Reason? {
 }
 
 // Every fee names the returned payment. Money that moved is only named by the first new fee after
-// it, or a fee that repeats would list the invoice's whole history each time.
+// it, or a fee that repeats would list the invoice's whole history each time. Advice returns
+// nothing, so there a fee with nothing new to name repeats the latest money that moved.
 fn Change.overdue(self, invoice: InvoiceId, fee_date: Date) -> Overdue {
   debt = @books.debts[:invoice(invoice)].debt
   last_day = fee_date.plus_days(-1) else panic("a late fee comes after a due date")
   fees = @new_fees[invoice]
   previous_fee = fees[..fees.partition_point(date => date < fee_date)].last()
+  var lost =
+    lost_by(@returned, invoice, last_day) + lost_by(@moved, invoice, last_day, since: previous_fee)
+  if @is_advice
+      and lost.is_empty()
+      and losses_by(@moved, invoice, last_day).last() is some(latest) {
+    lost.push(latest.money)
+  }
+
   terms = @account.terms.late_fee
   Overdue {
     due: debt.due,
     unpaid: debt.amount - @paid_by(invoice, last_day),
     flat: terms.flat,
     percent: terms.percent,
-    lost: lost_by(@returned, invoice, last_day)
-      + lost_by(@moved, invoice, last_day, since: previous_fee),
+    lost,
   }
 }
 
@@ -123,8 +137,12 @@ fn lost_by(
   last_day: Date,
   since: Date? = none,
 ) -> List<LostMoney> {
-  losses = by_debt.get(:invoice(invoice)) else return []
-  by_then = losses[..losses.partition_point(each => each.date <= last_day)]
+  by_then = losses_by(by_debt, invoice, last_day)
   first = by_then.partition_point(each => since is some(first_day) and each.date < first_day)
   by_then[first..].map(each => each.money)
+}
+
+fn losses_by(by_debt: Map<DebtId, List<Loss>>, invoice: InvoiceId, last_day: Date) -> [Loss] {
+  losses = by_debt.get(:invoice(invoice)) else return []
+  losses[..losses.partition_point(each => each.date <= last_day)]
 }

@@ -4,7 +4,7 @@ import ./journal { Entry }
 import ./ledger { Ledger, Report }
 import ./money { Positive }
 import ./reasons { LostMoney }
-import ./samples { advice, day, discounted, line, naming, notice, payment, redeposit }
+import ./samples { advice, day, discounted, invoice, line, naming, notice, payment, redeposit }
 import ./stories
 import ./terms { LateFee, Priority, Terms }
 
@@ -221,4 +221,24 @@ test "advice is refused whole, and the refusal says what's at fault" {
   expect ledger.remit([good, good], day(56)) fails :payment_listed_twice("Q")
   expect ledger.remit([good], day(30)) fails :already_posted_through(_)
   expect ledger == before
+}
+
+test "every late fee that advice brings names money that moved" {
+  var ledger = posted([q([])])
+  _ = ledger.post([], [], day(100))
+  report = ledger.remit([advice("Q", [line("B")])], day(100))
+  check = moved("Q", 1000)
+  expect named_by_fees(report) == [[check], [check], [check]]
+}
+
+test "advice for many installments doesn't list them all again for each fee" {
+  var ledger = Ledger.new(Terms { late_fee: LateFee { percent: 1, repeat_days: 1 } }, day(1))
+  checks = List.filled_by(50, i => naming(payment(PaymentId("Q{i}"), 31 + i, 10), [line("A")]))
+  _ = ledger.post([invoice("A", 1, 1000), invoice("B", 1, 1000)], checks, day(90))
+  report = ledger.remit(checks.map(each => advice(each.id, [line("B")])), day(90))
+
+  // Each of A's fees is now larger. B's are smaller, and lost nothing.
+  named = named_by_fees(report).filter(each => not each.is_empty())
+  expect named.size == 59
+  for at, each in named { expect each == [moved(checks[min(at, 49)].id, 10)] }
 }
