@@ -4,7 +4,7 @@ import io
 import json { Json }
 import system
 import time { Date }
-import ./account { Invoice, Payment, PaymentId, Problem, Return }
+import ./account { Advice, Invoice, Payment, PaymentId, Problem, Return }
 import ./ledger { Inconsistent, Ledger, Report }
 import ./money { TooLarge }
 import ./statement
@@ -15,7 +15,9 @@ type Command =
   // add invoices and payments, and charge late fees
   | post(ledger: cli.File, account: cli.File, Post)
   | unwind(ledger: cli.File, payment: Text, Unwind)  // unwind a returned payment
-  | show(ledger: cli.File)                           // print every entry and balance
+  // change which invoices payments are for
+  | remit(ledger: cli.File, advice: cli.File, Post)
+  | show(ledger: cli.File)  // print every entry and balance
 
 data Post {
   on: Date,  // post through this day
@@ -103,6 +105,18 @@ fn unwind(path: Path, notice: Return) -> Report {
   )
 }
 
+fn remit(ledger_path: Path, advice_path: Path, date: Date) -> Report {
+  advice = json.decode_strict<List<Advice>>(io.read(advice_path)) catch json.Error(e) {
+    fail BadFile { message: "the advice file is invalid: {e}" }
+  }
+
+  change_ledger(
+    ledger_path,
+    () => fail io.error(ledger_path, :missing),
+    (edit ledger) => ledger.remit(advice, date),
+  )
+}
+
 fn run(command: Command) -> Text {
   match command {
     :post(ledger, account, options) =>
@@ -116,6 +130,8 @@ fn run(command: Command) -> Text {
 
       statement.of_report(unwind(ledger.path(), notice))
     }
+    :remit(ledger, advice, options) =>
+      statement.of_report(remit(ledger.path(), advice.path(), checked_date(options.on)))
     :show(ledger) => statement.of_ledger(load(io.read(ledger.path())))
   }
 }

@@ -5,11 +5,13 @@ import server/scenarios {
 }
 
 const example: [u8] = embed "../example/account.json"
+const example_advice: [u8] = embed "../example/advice.json"
 
 // Runs a test's commands on a machine where the example is posted to the file `ledger`.
 fn with_ledger(scene: fn()) {
   scenarios.run(main, autostart: false, () => {
     write_file("account", example)
+    write_file("advice", example_advice)
     write_file("more", `{"payments": [{"id": "CHK-103", "received": "2025-02-20", "amount": 50}]}`)
     expect run_command("post ledger account --on 2025-01-31").exit_code == 0
     scene()
@@ -278,10 +280,59 @@ test "a remittance is saved, and an empty one adds nothing to the file" with sce
   })
 }
 
+test "advice is kept, and its lines are printed" with scenarios {
+  with_ledger(() => {
+    expect run_command("return ledger CHK-101 --on 2025-02-24").exit_code == 0
+    advised = run_command("remit ledger advice --on 2025-02-25")
+    row = "\nCHK-102  invoice INV-2          1470.00\n"
+    expect advised.exit_code == 0 and advised.stdout.contains(row)
+    expect advised.stdout.ends_with(": 1050.00 owed (was 1080.45), 0.00 unapplied (was 0.00).\n")
+    expect run_command("show ledger").stdout.contains(row)
+
+    saved = read_file("ledger")
+    expect not run_command("remit ledger advice --on 2025-02-25").stdout.contains("CHK-102")
+    expect not post_through("2025-02-25").contains("CHK-102")
+    expect read_file("ledger") == saved
+  })
+}
+
+fn expect_advice_fails(items: [Str], date: Str, exit_code: u8, message: Str) {
+  write_file("advice", "[{items.join(", ")}]")
+  expect_failure("remit ledger advice --on {date}", exit_code, message)
+}
+
+test "advice that's refused leaves the ledger as it was" with scenarios {
+  scenarios.run(main, autostart: false, () => {
+    good = `{"payment": "Q", "pays": [{"invoice": "B"}]}`
+    expect_advice_fails([good], "2025-02-25", 2, `"ledger": no such file or folder`)
+    write_checks([check_p(""), check_q("")])
+    _ = post_through("2025-01-31")
+
+    unknown = `{"payment": "P", "pays": [{"invoice": "Z"}]}`
+    expect_advice_fails(
+      [good, unknown],
+      "2025-02-25",
+      1,
+      "payment P names invoice Z, which isn't posted",
+    )
+    expect_advice_fails([`{"payment": "X", "pays": []}`], "2025-02-25", 1, "there's no payment X")
+    expect_advice_fails([good, good], "2025-02-25", 1, "payment Q is listed more than once")
+    expect_advice_fails([good], "2025-01-30", 1, "the ledger is already posted through 2025-01-31")
+    expect_advice_fails([good], "2205-02-25", 1, "2205-02-25 hasn't come yet")
+    expect_advice_fails(
+      [`{"payment": "Q"}`],
+      "2025-02-25",
+      2,
+      `the advice file is invalid: "[0].pays": is needed`,
+    )
+  })
+}
+
 table Concurrent | arguments: Str {
   first_return   | "return ledger CHK-101 --on 2025-02-24"
   other_return   | "return ledger CHK-102 --on 2025-02-24"
   post           | "post ledger more --on 2025-02-24"
+  remit          | "remit ledger advice --on 2025-02-24"
   show           | "show ledger"
 }
 
@@ -294,6 +345,12 @@ test "two commands at once act as if one ran after the other" (
 
 test "whatever fails, a return is saved whole or not at all" with scenarios {
   with_ledger(() => check_all_or_nothing("return ledger CHK-101 --on 2025-02-24", reads: [
+    "show ledger",
+  ]))
+}
+
+test "whatever fails, advice is saved whole or not at all" with scenarios {
+  with_ledger(() => check_all_or_nothing("remit ledger advice --on 2025-02-24", reads: [
     "show ledger",
   ]))
 }

@@ -1,5 +1,8 @@
 #!/usr/bin/env python3
-"""Returns the first of 50,000 payments, which moves every later one to another invoice."""
+"""Returns the first of 50,000 payments, which moves every later one to another invoice.
+
+Then advice for every payment moves them all back.
+"""
 import datetime
 import json
 import os
@@ -39,3 +42,10 @@ assert returned.endswith(f": {owed}.00 owed (was 0.00), 0.00 unapplied (was 0.00
 assert returned.count("reverses") == COUNT + 1
 
 assert run("show", "ledger.json").endswith(f": {owed}.00 owed, 0.00 unapplied.\n")
+
+with open("advice.json", "w") as file:
+    json.dump([{"payment": f"P{i}", "pays": [{"invoice": f"I{i}"}]} for i in range(COUNT)], file)
+
+# Only the first invoice is left unpaid, with its one late fee.
+advised = run("remit", "ledger.json", "advice.json", "--on", last_day)
+assert advised.endswith(f": 126.00 owed (was {owed}.00), 0.00 unapplied (was 0.00).\n")

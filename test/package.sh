@@ -8,7 +8,7 @@ cd user
 stet add "$library" acme/bounce
 
 cat > src/main.stet <<'END'
-import acme/bounce { Invoice, Ledger, Payment, Problem, Return, Terms }
+import acme/bounce { Advice, Invoice, Ledger, Payment, Problem, RemittanceLine, Return, Terms }
 import time { Date }
 
 fn main() {
@@ -21,6 +21,8 @@ fn main() {
   _ = ledger.return_payment(notice) catch Problem(problem) { Console.print("{problem}") }
   Console.print(bounce.ledger_text(Ledger.load(ledger.save())))
   Console.print("{ledger.journal.entries.size} entries, {ledger.account.returns.size} return")
+  advice = Advice { payment: "P", pays: [RemittanceLine { invoice: "A", amount: 50 }] }
+  Console.print("its line took {ledger.remit([advice], date).after.payments[0].pays[0].took}")
 }
 END
 
@@ -29,3 +31,4 @@ grep -F '225.00 owed (was 0.00)' out
 grep -F 'payment P was already returned on 2025-03-01' out
 grep -F '225.00 owed, 0.00 unapplied.' out
 grep -F '6 entries, 1 return' out
+grep -F 'its line took 0.00' out

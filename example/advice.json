@@ -1,0 +1,1 @@
+[{ "payment": "CHK-102", "pays": [{ "invoice": "INV-2" }] }]
