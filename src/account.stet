@@ -116,8 +116,28 @@ pub type Account {
   }
   claim every id, payment in @payments { payment.id == id and payment.received <= @as_of }
   claim every _, notice in @returns { notice.date <= @as_of }
+  claim every id, lines in @remittances {
+    @payments.get(id) is some(payment) and can_follow(payment, lines, @invoices)
+  }
   claim every method { follows(self, old self) }
   claim every method except [remit] { keeps_payments(self, old self) }
+
+pub spec fn named_cents(lines: [RemittanceLine]) -> Int {
+  lines.sum(line => line.amount?.units else 0)
+}
+
+// The lines name invoices that exist by the payment's day, once each, for no more than its amount.
+pub spec fn can_follow(
+  payment: Payment,
+  lines: [RemittanceLine],
+  invoices: Map<InvoiceId, Invoice>,
+) -> Bool {
+  lines.all_distinct(line => line.invoice)
+    and named_cents(lines) <= payment.amount.units
+    and every line in lines {
+      invoices.get(line.invoice) is some(invoice) and invoice.issued <= payment.received
+    }
+}
 
 // The terms are the same, the date is no earlier, and nothing that was known is lost. Nor is it
 // changed, unless it's a remittance.
@@ -258,12 +278,16 @@ fn repeats(payment: Payment, known: Payment) -> Bool {
 }
 
 fn Account.check_remittance(self, payment: Payment, lines: [RemittanceLine]) {
+  claim succeeds == can_follow(payment, lines, @invoices)
+
   if repeated_id(lines, line => line.invoice) is some(id) {
     fail Problem.named_twice(payment.id, id)
   }
 
   var left: Money = payment.amount
-  for line in lines {
+  for at, line in lines {
+    invariant left >= 0 and left.units == payment.amount.units - named_cents(lines[..at])
+
     invoice =
       @invoices.get(line.invoice) else fail Problem.unknown_invoice(payment.id, line.invoice)
     if invoice.issued > payment.received { fail Problem.named_in_advance(payment.id, invoice.id) }
@@ -328,13 +352,28 @@ internal fn Account.remit(edit self, advice: [Advice]) {
 
   var payments = copy @payments
   for each in advice {
+    invariant every id: PaymentId {
+      if @payments.get(id) is some(was) {
+        payments.get(id) is some(now) and same_but_for_lines(now, was)
+      } else {
+        not payments.has(id)
+      }
+    }
+
     edit payment = payments.get(each.payment) else fail Problem.unknown_payment(each.payment)
     payment.pays = each.pays
   }
 
   // Adding them all again checks the new lines, and passes them on to any redeposits.
   var revised = Account { terms: @terms, as_of: @as_of, invoices: @invoices, returns: @returns }
-  for _, payment in payments { revised.add_payment(payment) }
+  for _, payment in payments {
+    invariant every id: PaymentId {
+      revised.payments.get(id) == if _rest.has(id) { none } else { payments.get(id) }
+    }
+
+    revised.add_payment(payment)
+  }
+
   self = revised
 }
 

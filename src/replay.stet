@@ -66,9 +66,7 @@ pub fn replay(account: Account) -> Books {
     // It also means that a late fee sees what was owed at the end of the day before.
     if queues.events.peek()?.date != event.date {
       spec before = books
-      for id in queues.arrivals { serve_lines(edit books, id, account.lines_of(id)) }
-      queues.arrivals.clear()
-      apply_money(edit books, edit queues, proof_only(event.date))
+      close_day(edit books, edit queues, account, proof_only(event.date))
       proof later_money_keeps_fees_fair(before, books, account.terms.late_fee, event.date)
       proof if queues.events.peek() is some(next) {
         heap_root_is_minimum(queues.events.items(), happens_before)
@@ -147,7 +145,7 @@ fn debt_for(invoice: Invoice) -> Debt {
 }
 
 fn schedule(account: Account) -> Queues {
-  claim result.unspent.is_empty() and result.open_debts.is_empty()
+  claim result.unspent.is_empty() and result.open_debts.is_empty() and result.arrivals.is_empty()
   claim is_heap(result.events.items(), happens_before)
   claim every event in result.events.items() { is_foreseen(event, account) }
   claim every _, invoice in account.invoices { awaits(result, :debt_arises(:invoice(invoice.id))) }
@@ -261,18 +259,65 @@ fn sort_key(priority: Priority, id: DebtId, debt: Debt) -> Int {
   }
 }
 
+// The lines of today's payments are served before any other money moves.
+fn close_day(edit books: Books, edit queues: Queues, account: Account, today: ProofOnly<Date>) {
+  proved require is_drawn_from(books, account) and tracks_all(queues, books)
+  proved require is_partway_through(today, queues, books)
+
+  claim tracks_all(queues, books) and has_no_fee_despite_credit(books)
+  claim same_entries(books, old books)
+  claim adds_money_on(today, books, old books)
+  claim every each in books.applications { each.date <= today }
+  claim identical(queues.events, (old queues).events) and queues.arrivals.is_empty()
+  claim queues.unspent.is_empty() or queues.open_debts.is_empty()
+  claim meet_on(today, queues, books)
+
+  for id in queues.arrivals {
+    invariant only_moves_money_on(today, books, old books)
+
+    spec before = books
+    serve_lines(edit books, id, account.lines_of(id))
+    proof moves_more_money(old books, before, books, today)
+  }
+
+  queues.arrivals.clear()
+  proof moved_money_is_tracked(old books, books, queues, today)
+  spec served = books
+  apply_money(edit books, edit queues, today)
+  proof adds_more_money(old books, served, books, today)
+}
+
 // Lines with an amount go first, so that no other line can take their money.
 fn serve_lines(edit books: Books, payment: PaymentId, lines: [RemittanceLine]) {
+  proved require books.funds.has(payment)
+  proved require every line in lines { exists_for(books, payment, line) }
+
+  spec today = (old books).funds[payment].payment.received
+
+  claim only_moves_money_on(today, books, old books)
+
   for line in lines {
+    invariant only_moves_money_on(today, books, old books)
+
+    spec before = books
     if line.amount is not none { serve_line(edit books, payment, line) }
+    proof moves_more_money(old books, before, books, today)
   }
 
   for line in lines {
+    invariant only_moves_money_on(today, books, old books)
+
+    spec before = books
     if line.amount is none { serve_line(edit books, payment, line) }
+    proof moves_more_money(old books, before, books, today)
   }
 }
 
 fn serve_line(edit books: Books, payment: PaymentId, line: RemittanceLine) {
+  proved require exists_for(books, payment, line)
+
+  claim only_moves_money_on((old books).funds[payment].payment.received, books, old books)
+
   debt = DebtId.invoice(line.invoice)
   if books.can_apply(payment, debt) { books.apply(payment, debt, line) }
 }
@@ -288,7 +333,7 @@ fn apply_money(edit books: Books, edit queues: Queues, today: ProofOnly<Date>) {
   claim same_entries(books, old books)
   claim adds_money_on(today, books, old books)
   claim every each in books.applications { each.date <= today }
-  claim identical(queues.events, (old queues).events)
+  claim identical(queues.events, (old queues).events) and queues.arrivals == (old queues).arrivals
   claim queues.unspent.is_empty() or queues.open_debts.is_empty()
   claim meet_on(today, queues, books)
 

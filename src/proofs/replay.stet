@@ -55,6 +55,47 @@ spec fn is_partway_through(today: Date, queues: Queues, books: Books) -> Bool {
     and every each in books.applications { each.date < today }
     and has_no_late_fee_after(books, today)
     and meet_on(today, queues, books)
+    and every id in queues.arrivals { books.funds.get(id)?.payment.received == today }
+}
+
+// The line's invoice exists by the day that the payment arrives.
+spec fn exists_for(books: Books, payment: PaymentId, line: RemittanceLine) -> Bool {
+  books.funds.get(payment) is some(funds)
+    and books.debts.get(:invoice(line.invoice)) is some(standing)
+    and standing.debt.date <= funds.payment.received
+}
+
+// All that has happened since the earlier books is that money was applied today.
+spec fn only_moves_money_on(today: Date, books: Books, earlier: Books) -> Bool {
+  same_entries(books, earlier)
+    and adds_money_on(today, books, earlier)
+    and every each in books.applications { each.date == today or earlier.applications.has(each) }
+    and every day: Date {
+      if was_spent_before(earlier, day) { was_spent_before(books, day) }
+    }
+    and every id: PaymentId {
+      if earlier.funds.get(id)?.unapplied == 0 { books.funds.get(id) == earlier.funds.get(id) }
+    }
+    and every id: DebtId {
+      if earlier.debts.get(id)?.owed == 0 { books.debts.get(id) == earlier.debts.get(id) }
+    }
+}
+
+proof fn moves_more_money(first: Books, second: Books, third: Books, today: Date) {
+  require only_moves_money_on(today, second, first) and only_moves_money_on(today, third, second)
+
+  claim only_moves_money_on(today, third, first)
+
+  adds_more_money(first, second, third, today)
+}
+
+proof fn moved_money_is_tracked(earlier: Books, books: Books, queues: Queues, today: Date) {
+  require only_moves_money_on(today, books, earlier)
+  require tracks_all(queues, earlier) and meet_on(today, queues, earlier)
+  require has_no_fee_despite_credit(earlier)
+
+  claim tracks_all(queues, books) and meet_on(today, queues, books)
+  claim has_no_fee_despite_credit(books)
 }
 
 proof fn unpaid_invoice_draws_fair_fee(books: Books, terms: LateFee, id: InvoiceId, fee: Debt) {
