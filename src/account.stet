@@ -116,6 +116,15 @@ pub type Account {
   }
   claim every id, payment in @payments { payment.id == id and payment.received <= @as_of }
   claim every _, notice in @returns { notice.date <= @as_of }
+  // A payment's own remittance governs it. A redeposit with none follows the deposit that it names.
+  claim every id, payment in @payments {
+    if payment.pays.is_empty() and payment.redeposit_of is some(original) {
+      @payments.has(original) and @remittances.get(id) == @remittances.get(original)
+    } else {
+      (@remittances.get(id) else []) == payment.pays
+    }
+  }
+  claim every _, lines in @remittances { not lines.is_empty() }
   claim every id, lines in @remittances {
     @payments.get(id) is some(payment) and can_follow(payment, lines, @invoices)
   }
@@ -262,6 +271,8 @@ internal fn Account.add_payment(edit self, payment: Payment) {
 
 // A redeposit with no remittance of its own follows whichever governs the deposit that it names.
 fn Account.lines_to_follow(self, payment: Payment) -> List<RemittanceLine> {
+  require if payment.redeposit_of is some(original) { @payments.has(original) } else { true }
+
   if payment.pays.is_empty() and payment.redeposit_of is some(original) {
     @lines_of(original)
   } else {
@@ -346,12 +357,30 @@ fn Account.check_redeposits(self, first_new: Int) {
   }
 }
 
+// The later account has the same payments, and only the listed ones have new remittances.
+pub spec fn takes_advice(later: Account, earlier: Account, advice: [Advice]) -> Bool {
+  every each in advice { later.payments.get(each.payment)?.pays == each.pays }
+    and every id, payment in later.payments {
+      earlier.payments.get(id) is some(was)
+        and (payment == was or advice.any(each => each.payment == id))
+    }
+}
+
 // Replaces the remittance of each listed payment, as if the payment had arrived with the new one.
 internal fn Account.remit(edit self, advice: [Advice]) {
+  claim if succeeds { takes_advice(self, old self, advice) }
+  claim if succeeds { advice.all_distinct(each => each.payment) }
+  claim identical(self, Account { ..old self, payments: @payments, remittances: @remittances })
+
   if repeated_id(advice, each => each.payment) is some(id) { fail Problem.payment_listed_twice(id) }
 
   var payments = copy @payments
-  for each in advice {
+  for at, each in advice {
+    invariant every done in advice[..at] { payments.get(done.payment)?.pays == done.pays }
+    invariant every id: PaymentId {
+      payments.get(id) == @payments.get(id) or advice.any(listed => listed.payment == id)
+    }
+
     invariant every id: PaymentId {
       if @payments.get(id) is some(was) {
         payments.get(id) is some(now) and same_but_for_lines(now, was)

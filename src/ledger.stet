@@ -5,7 +5,7 @@ import json { Json }
 import time { Date }
 import ./account {
   Account, Advice, Invoice, InvoiceId, Payment, PaymentId, Problem, Return, check_listed_once,
-  follows, gains_invoices, gains_payments, keeps_payments,
+  follows, gains_invoices, gains_payments, keeps_payments, takes_advice,
 }
 import ./agreement { agrees_with, draws_return_fee, has_fair_return_fee }
 import ./balances { Balances, DebtBalance, PaymentBalance, are_true, balances_of }
@@ -141,6 +141,18 @@ pub fn Ledger.return_payment(edit self, notice: Return) -> Report fails Problem 
 // Replaces the remittance of each listed payment, and issues every entry up to the end of `date`.
 pub fn Ledger.remit(edit self, advice: [Advice], date: Date) -> Report fails Problem | TooLarge {
   claim if fails { identical(self, old self) } else { tells(result, old self, self) }
+
+  // The listed payments get just the lines that they're given, and nothing else on the account
+  // changes.
+  claim if succeeds {
+    @account.as_of == date and takes_advice(@account, old @account, advice)
+  }
+
+  claim identical(@account.invoices, old @account.invoices)
+  claim identical(@account.returns, old @account.returns)
+
+  // A payment that's listed twice is refused.
+  claim if succeeds { advice.all_distinct(each => each.payment) }
 
   var account = @account
   account.advance_to(date)
