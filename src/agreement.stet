@@ -1,7 +1,7 @@
 // What it means for the books to agree with an account. `replay` is proved to make such books.
 import time { Date }
-import ./account { Account, Invoice, InvoiceId, PaymentId }
-import ./books { Books, Debt, applied_before, was_spent_before }
+import ./account { Account, Invoice, InvoiceId, Payment, PaymentId, RemittanceLine }
+import ./books { Books, Debt, DebtId, applied_before, is_settled_by, was_spent_before }
 import ./money
 import ./terms { LateFee }
 
@@ -96,6 +96,42 @@ pub spec fn has_no_fee_despite_credit(books: Books) -> Bool {
   }
 }
 
+// The payment has gone to nothing but the invoices that these lines name.
+pub spec fn pays_only(books: Books, id: PaymentId, lines: [RemittanceLine]) -> Bool {
+  every each in books.applications {
+    each.payment != id or lines.any(line => each.debt == :invoice(line.invoice))
+  }
+}
+
+// The line's invoice was settled by the end of the payment's day. Or else the line took its amount,
+// or, if it has none, the whole payment is spent.
+pub spec fn is_served(books: Books, payment: Payment, line: RemittanceLine) -> Bool {
+  debt = DebtId.invoice(line.invoice)
+  if is_settled_by(books, debt, payment.received) { return true }
+  amount = line.amount else return books.funds.get(payment.id)?.unapplied == 0
+  books.served.get((payment.id, debt))?.took == amount
+}
+
+// Each line is served, and if one with no amount left its invoice open, no other debt got a cent.
+pub spec fn follows_lines(books: Books, payment: Payment, lines: [RemittanceLine]) -> Bool {
+  every line in lines {
+    is_served(books, payment, line)
+      and (line.amount is not none
+        or is_settled_by(books, :invoice(line.invoice), payment.received)
+        or pays_only(books, payment.id, lines))
+  }
+}
+
+pub spec fn follows_remittance(books: Books, account: Account, id: PaymentId) -> Bool {
+  opaque
+  payment = account.payments.get(id) else return true
+  account.returns.has(id) or follows_lines(books, payment, account.remittances.get(id) else [])
+}
+
+pub spec fn follows_remittances(books: Books, account: Account) -> Bool {
+  every id: PaymentId { follows_remittance(books, account, id) }
+}
+
 // This much is true all the way through a replay.
 pub spec fn is_drawn_from(books: Books, account: Account) -> Bool {
   has_good_payments(books, account)
@@ -107,5 +143,5 @@ pub spec fn is_drawn_from(books: Books, account: Account) -> Bool {
 }
 
 pub spec fn agrees_with(books: Books, account: Account) -> Bool {
-  is_drawn_from(books, account) and has_no_idle_money(books)
+  is_drawn_from(books, account) and has_no_idle_money(books) and follows_remittances(books, account)
 }

@@ -139,6 +139,28 @@ pub spec fn adds_money_on(today: Date, books: Books, earlier: Books) -> Bool {
     }
 }
 
+// The debt is settled, and took no money after this day.
+pub spec fn is_settled_by(books: Books, debt: DebtId, day: Date) -> Bool {
+  books.debts.get(debt)?.owed == 0
+    and every each in books.applications { each.debt != debt or each.date <= day }
+}
+
+// A spent payment, a settled debt and what a line took are all as they were.
+pub spec fn keeps_what_is_final(books: Books, earlier: Books) -> Bool {
+  every id: PaymentId {
+    if earlier.funds.get(id)?.unapplied == 0 { books.funds.get(id) == earlier.funds.get(id) }
+  }
+    and every id: DebtId {
+      if earlier.debts.get(id)?.owed == 0 { books.debts.get(id) == earlier.debts.get(id) }
+    }
+    and every pair, line in earlier.served { books.served.get(pair) == line }
+    and every each in books.applications {
+      earlier.applications.has(each)
+        or (earlier.funds.get(each.payment)?.unapplied != 0
+          and earlier.debts.get(each.debt)?.owed != 0)
+    }
+}
+
 proof fn applied_before_grows(applications: [Application], id: DebtId, date: Date, later: Date) {
   require date <= later
 
@@ -179,16 +201,30 @@ pub fn Books.apply(edit self, payment: PaymentId, debt: DebtId, line: Remittance
   require line is none or not @served.has((payment, debt))
 
   spec today = max((old @funds)[payment].payment.received, (old @debts)[debt].debt.date)
+  spec unspent = (old @funds)[payment].unapplied.units
 
   claim same_entries(self, old self)
   claim every id: PaymentId { id == payment or @funds.get(id) == (old @funds).get(id) }
   claim every id: DebtId { id == debt or @debts.get(id) == (old @debts).get(id) }
   claim adds_money_on(today, self, old self)
+  claim keeps_what_is_final(self, old self)
   claim every day: Date {
     if was_spent_before(old self, day) { was_spent_before(self, day) }
   }
 
   claim every each in @applications { each.date == today or (old @applications).has(each) }
+  claim every each in @applications {
+    (each.payment, each.debt) == (payment, debt) or (old @applications).has(each)
+  }
+
+  // It only stops when the debt is settled, the payment is spent or the line has its amount.
+  claim @debts[debt].owed == 0
+    or @funds[payment].unapplied == 0
+    or line?.amount?.units == unspent - @funds[payment].unapplied.units
+  claim if line?.amount is some(limit) { unspent - @funds[payment].unapplied.units <= limit.units }
+  claim if line is not none {
+    @served.get((payment, debt))?.took.units == unspent - @funds[payment].unapplied.units
+  }
 
   proof applied_before_grows(@applications, debt, today, today)
   edit funds = @funds[payment]

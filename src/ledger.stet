@@ -7,9 +7,13 @@ import ./account {
   Account, Advice, Invoice, InvoiceId, Payment, PaymentId, Problem, Return, check_listed_once,
   follows, gains_invoices, gains_payments, keeps_payments, takes_advice,
 }
-import ./agreement { agrees_with, draws_return_fee, has_fair_return_fee }
-import ./balances { Balances, DebtBalance, PaymentBalance, are_true, balances_of }
-import ./books { Application, Books, DebtId, applied_before, applied_by, applied_from, applied_to }
+import ./agreement {
+  agrees_with, draws_return_fee, follows_remittance, has_fair_return_fee, pays_only,
+}
+import ./balances { Balances, DebtBalance, LineBalance, PaymentBalance, are_true, balances_of }
+import ./books {
+  Application, Books, DebtId, applied_before, applied_by, applied_from, applied_to, is_settled_by,
+}
 import ./journal { Entry, Journal, Occasion, extends, net_cents, return_fee_entries, standing }
 import ./money { TooLarge }
 import ./postings { Item, posting_in, postings_of }

@@ -1,14 +1,19 @@
 // Works out the books from an account's whole history, one day at a time.
-part proofs/replay
+part proofs/replay, proofs/lines
 
 import time { Date }
-import ./account { Account, Invoice, InvoiceId, Payment, PaymentId, RemittanceLine }
+import ./account {
+  Account, Invoice, InvoiceId, Payment, PaymentId, RemittanceLine, can_follow, named_cents,
+}
 import ./agreement {
   agrees_with, draws_return_fee, has_fair_late_fees, has_fair_return_fee, has_fair_return_fees,
   has_good_payments, has_no_late_fee_after, is_debt_of, is_fair_late_fee, is_fee_of,
-  has_no_fee_despite_credit, is_drawn_from, has_no_idle_money,
+  has_no_fee_despite_credit, is_drawn_from, has_no_idle_money, follows_lines, follows_remittance,
+  follows_remittances, is_served, pays_only,
 }
-import ./books { Books, Debt, DebtId, Offer, adds_money_on, same_entries, was_spent_before }
+import ./books {
+  Books, Debt, DebtId, Offer, adds_money_on, same_entries, was_spent_before, keeps_what_is_final,
+}
 import ./money
 import ./terms { LateFee, Priority }
 
@@ -33,14 +38,19 @@ pub fn replay(account: Account) -> Books {
   var books = opening_books(account), queues = schedule(account)
   proof schedule_tracks_all(account, books, queues)
   proof leaves_no_idle_money(account, books, queues)
+  proof schedule_awaits_all_lines(account, books, queues)
+  proof leaves_no_line_unserved(account, books, queues)
   while queues.events.pop(happens_before) is some(event) and event.date <= account.as_of {
     invariant is_drawn_from(books, account)
     invariant tracks_all(queues, books)
     invariant has_event_by(queues, account.as_of) or has_no_idle_money(books)
+    invariant tracks_lines_but(none, queues, books, account)
+    invariant has_event_by(queues, account.as_of) or follows_remittances(books, account)
     invariant is_on_schedule(queues, books, account.terms.late_fee)
     invariant if queues.events.peek() is some(next) { is_partway_through(next.date, queues, books) }
 
     prove tracks_all_but(event.happening, queues, books)
+    prove tracks_lines_but(event.happening, queues, books, account)
     prove is_timely(event, books, account.terms.late_fee)
     prove is_on_schedule(queues, books, account.terms.late_fee)
     prove is_partway_through(event.date, queues, books)
@@ -53,12 +63,16 @@ pub fn replay(account: Account) -> Books {
         rank = rank_of(id, books.debts[id].debt, event.position, account.terms.pay_order)
         queues.open_debts.push(OpenDebt { id, rank }, is_paid_before)
       }
-      :late_fee_looms(id) =>
+      :late_fee_looms(id) => {
+        spec before = books
         assess_late_fee(edit books, edit queues, account.terms.late_fee, id, event)
+        proof remittances_stay_followed(before, books, account)
+      }
     }
 
     prove is_drawn_from(books, account)
     prove tracks_all(queues, books)
+    prove tracks_lines_but(none, queues, books, account)
     prove is_on_schedule(queues, books, account.terms.late_fee)
     prove is_partway_through(event.date, queues, books)
 
@@ -73,6 +87,7 @@ pub fn replay(account: Account) -> Books {
       }
 
       proof leaves_no_idle_money(account, books, queues)
+      proof leaves_no_line_unserved(account, books, queues)
     }
   }
 
@@ -208,6 +223,12 @@ fn assess_late_fee(
   claim if succeeds { is_partway_through(event.date, queues, books) }
   claim if succeeds { has_fair_late_fees(books, terms) }
   claim identical(books.funds, (old books).funds)
+  claim keeps_what_is_final(books, old books)
+  claim queues.arrivals == (old queues).arrivals
+  claim every id: PaymentId {
+    if awaits(old queues, :payment_arrives(id)) { awaits(queues, :payment_arrives(id)) }
+  }
+
   claim every id: DebtId {
     id is :late_fee(_, _) or books.debts.get(id) == (old books).debts.get(id)
   }
@@ -263,7 +284,9 @@ fn sort_key(priority: Priority, id: DebtId, debt: Debt) -> Int {
 fn close_day(edit books: Books, edit queues: Queues, account: Account, today: ProofOnly<Date>) {
   proved require is_drawn_from(books, account) and tracks_all(queues, books)
   proved require is_partway_through(today, queues, books)
+  proved require tracks_lines_but(none, queues, books, account)
 
+  claim tracks_lines_but(none, queues, books, account)
   claim tracks_all(queues, books) and has_no_fee_despite_credit(books)
   claim same_entries(books, old books)
   claim adds_money_on(today, books, old books)
@@ -272,54 +295,85 @@ fn close_day(edit books: Books, edit queues: Queues, account: Account, today: Pr
   claim queues.unspent.is_empty() or queues.open_debts.is_empty()
   claim meet_on(today, queues, books)
 
-  for id in queues.arrivals {
+  for at, id in queues.arrivals {
     invariant only_moves_money_on(today, books, old books)
+    invariant every done in queues.arrivals[..at] { follows_remittance(books, account, done) }
 
     spec before = books
     serve_lines(edit books, id, account.lines_of(id))
+    prove follows_remittance(books, account, id)
     proof moves_more_money(old books, before, books, today)
+    proof remittances_stay_followed(before, books, account)
   }
 
+  proof remittances_stay_followed(old books, books, account)
   queues.arrivals.clear()
   proof moved_money_is_tracked(old books, books, queues, today)
   spec served = books
   apply_money(edit books, edit queues, today)
   proof adds_more_money(old books, served, books, today)
+  proof remittances_stay_followed(served, books, account)
 }
 
 // Lines with an amount go first, so that no other line can take their money.
-fn serve_lines(edit books: Books, payment: PaymentId, lines: [RemittanceLine]) {
-  proved require books.funds.has(payment)
-  proved require every line in lines { exists_for(books, payment, line) }
+fn serve_lines(edit books: Books, id: PaymentId, lines: [RemittanceLine]) {
+  require books.funds.get(id) is some(funds) and funds.unapplied == funds.payment.amount
 
-  spec today = (old books).funds[payment].payment.received
+  spec payment = (old books).funds[id].payment
 
-  claim only_moves_money_on(today, books, old books)
+  proved require books.funds[id].payment.id == id
+  proved require named_cents(lines) <= books.funds[id].payment.amount.units
+  proved require every line in lines { exists_for(books, id, line) }
+  proved require every each in books.applications { each.date <= books.funds[id].payment.received }
 
-  for line in lines {
-    invariant only_moves_money_on(today, books, old books)
+  claim only_moves_money_on(payment.received, books, old books)
+  claim follows_lines(books, payment, lines)
+
+  proof untouched_payment_pays_nothing(books, id)
+  for at, line in lines {
+    invariant only_moves_money_on(payment.received, books, old books)
+      and pays_only(books, id, lines)
+    invariant books.funds[id].unapplied.units >= named_cents(lines[at..])
+    invariant every done in lines[..at] { done.amount is none or is_served(books, payment, done) }
 
     spec before = books
-    if line.amount is not none { serve_line(edit books, payment, line) }
-    proof moves_more_money(old books, before, books, today)
+    if line.amount is not none { serve_line(edit books, id, line) }
+    proof moves_more_money(old books, before, books, payment.received)
+    proof lines_stay_served(before, books, payment)
   }
 
-  for line in lines {
-    invariant only_moves_money_on(today, books, old books)
+  for at, line in lines {
+    invariant only_moves_money_on(payment.received, books, old books)
+      and pays_only(books, id, lines)
+    invariant every each in lines { each.amount is none or is_served(books, payment, each) }
+    invariant every done in lines[..at] { is_served(books, payment, done) }
 
     spec before = books
-    if line.amount is none { serve_line(edit books, payment, line) }
-    proof moves_more_money(old books, before, books, today)
+    if line.amount is none { serve_line(edit books, id, line) }
+    proof moves_more_money(old books, before, books, payment.received)
+    proof lines_stay_served(before, books, payment)
   }
 }
 
-fn serve_line(edit books: Books, payment: PaymentId, line: RemittanceLine) {
-  proved require exists_for(books, payment, line)
+fn serve_line(edit books: Books, id: PaymentId, line: RemittanceLine) {
+  proved require exists_for(books, id, line) and books.funds[id].payment.id == id
+  proved require every each in books.applications { each.date <= books.funds[id].payment.received }
+  proved require books.funds[id].unapplied.units >= (line.amount?.units else 0)
 
-  claim only_moves_money_on((old books).funds[payment].payment.received, books, old books)
+  spec funds = (old books).funds[id]
+
+  claim only_moves_money_on(funds.payment.received, books, old books)
+  claim is_served(books, funds.payment, line)
+  claim if line.amount is some(amount) {
+    books.funds[id].unapplied.units >= funds.unapplied.units - amount.units
+  }
+
+  claim every each in books.applications {
+    each.debt == :invoice(line.invoice) or (old books).applications.has(each)
+  }
 
   debt = DebtId.invoice(line.invoice)
-  if books.can_apply(payment, debt) { books.apply(payment, debt, line) }
+  if books.can_apply(id, debt) { books.apply(id, debt, line) }
 }
 
 // Applies the oldest money to the first debt in order, until the money or the debts run out.
@@ -332,6 +386,7 @@ fn apply_money(edit books: Books, edit queues: Queues, today: ProofOnly<Date>) {
   claim if has_no_fee_despite_credit(old books) { has_no_fee_despite_credit(books) }
   claim same_entries(books, old books)
   claim adds_money_on(today, books, old books)
+  claim keeps_what_is_final(books, old books)
   claim every each in books.applications { each.date <= today }
   claim identical(queues.events, (old queues).events) and queues.arrivals == (old queues).arrivals
   claim queues.unspent.is_empty() or queues.open_debts.is_empty()
@@ -344,6 +399,7 @@ fn apply_money(edit books: Books, edit queues: Queues, today: ProofOnly<Date>) {
     invariant tracks_all(queues, books)
     invariant identical(queues.events, (old queues).events)
     invariant adds_money_on(today, books, old books)
+    invariant keeps_what_is_final(books, old books)
     invariant every each in books.applications { each.date <= today }
 
     spec before = books
@@ -352,6 +408,7 @@ fn apply_money(edit books: Books, edit queues: Queues, today: ProofOnly<Date>) {
     // A line may have used up either of them since it was queued.
     if books.can_apply(payment, debt.id) { books.apply(payment, debt.id) }
     proof adds_more_money(old books, before, books, today)
+    proof stays_final(old books, before, books)
     is_spent = books.funds[payment].unapplied == 0
     is_settled = books.debts[debt.id].owed == 0
     if is_spent { _ = queues.unspent.pop_front() }

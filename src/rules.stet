@@ -1,4 +1,5 @@
-// Rules 1 to 6 of NOTES.md, for any ledger, in terms of the entries and balances a clerk reads.
+// Rules 1 to 6, 10 and 11 of NOTES.md, for any ledger, in terms of the entries and balances a clerk
+// reads.
 part of ledger
 
 // What the entries, less their reversals, apply from a payment.
@@ -124,4 +125,55 @@ pub proof fn charge_has_reason(ledger: Ledger, entry: Entry) {
 
   claim if is_fee and entry.reverses is none { entry.reason is not none }
   claim if entry.item is :discount(_) and entry.reverses is not none { entry.reason is not none }
+}
+
+// The money that had come by the end of this day, and any discount, cover the invoice.
+spec fn was_settled_by(ledger: Ledger, id: InvoiceId, day: Date) -> Bool {
+  paid = applied_by(ledger.books.applications, :invoice(id), day)
+  ledger.account.invoices.get(id)?.amount.units
+    == paid + net_cents(ledger.journal.entries, :discount(id))
+}
+
+// Rule 10. An invoice that a good payment names with an amount gets that amount from it, or is
+// settled by the end of the day that it arrived.
+pub proof fn named_amount_is_paid(ledger: Ledger, balance: PaymentBalance, line: LineBalance) {
+  require ledger.balances.payments.has(balance) and balance.returned is none
+  require balance.pays.has(line)
+
+  spec received = ledger.account.payments[balance.payment].received
+  spec given =
+    net_cents(ledger.journal.entries, :application(balance.payment, :invoice(line.invoice)))
+
+  claim if line.amount is some(amount) and not was_settled_by(ledger, line.invoice, received) {
+    line.took == amount and given >= amount.units
+  }
+
+  line_is_followed(ledger, balance, line)
+  prove standing(ledger.journal.entries, :application(balance.payment, :invoice(line.invoice)))
+    == posting_in(ledger.books, :application(balance.payment, :invoice(line.invoice)))
+}
+
+// Rule 11. Unless an invoice that a good payment names without an amount is settled by the end of
+// the day that it arrived, none of the payment is unapplied, or goes to a debt that it doesn't
+// name.
+pub proof fn named_invoice_comes_first(
+  ledger: Ledger,
+  balance: PaymentBalance,
+  line: LineBalance,
+  debt: DebtId,
+) {
+  require ledger.balances.payments.has(balance) and balance.returned is none
+  require balance.pays.has(line) and line.amount is none
+
+  spec received = ledger.account.payments[balance.payment].received
+  spec given = net_cents(ledger.journal.entries, :application(balance.payment, debt))
+
+  claim if not was_settled_by(ledger, line.invoice, received) {
+    balance.unapplied == 0
+      and (given == 0 or balance.pays.any(each => debt == :invoice(each.invoice)))
+  }
+
+  line_is_followed(ledger, balance, line)
+  prove standing(ledger.journal.entries, :application(balance.payment, debt))
+    == posting_in(ledger.books, :application(balance.payment, debt))
 }

@@ -73,12 +73,7 @@ spec fn only_moves_money_on(today: Date, books: Books, earlier: Books) -> Bool {
     and every day: Date {
       if was_spent_before(earlier, day) { was_spent_before(books, day) }
     }
-    and every id: PaymentId {
-      if earlier.funds.get(id)?.unapplied == 0 { books.funds.get(id) == earlier.funds.get(id) }
-    }
-    and every id: DebtId {
-      if earlier.debts.get(id)?.owed == 0 { books.debts.get(id) == earlier.debts.get(id) }
-    }
+    and keeps_what_is_final(books, earlier)
 }
 
 proof fn moves_more_money(first: Books, second: Books, third: Books, today: Date) {
@@ -87,6 +82,7 @@ proof fn moves_more_money(first: Books, second: Books, third: Books, today: Date
   claim only_moves_money_on(today, third, first)
 
   adds_more_money(first, second, third, today)
+  stays_final(first, second, third)
 }
 
 proof fn moved_money_is_tracked(earlier: Books, books: Books, queues: Queues, today: Date) {

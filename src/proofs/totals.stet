@@ -80,3 +80,35 @@ proof fn entered_to_is_applied(ledger: Ledger, debt: DebtId) {
   applications_match(ledger, items)
   prove entered_to(ledger.journal.entries, debt) == entered_among(ledger.journal.entries, items)
 }
+
+proof fn settled_invoice_is_covered(ledger: Ledger, id: InvoiceId, day: Date) {
+  require is_settled_by(ledger.books, :invoice(id), day)
+
+  claim was_settled_by(ledger, id, day)
+
+  prove standing(ledger.journal.entries, :discount(id)) == posting_in(ledger.books, :discount(id))
+  prove applied_by(ledger.books.applications, :invoice(id), day)
+    == applied_to(ledger.books.applications, :invoice(id))
+}
+
+// What the books say of a line in a good payment's balance.
+proof fn line_is_followed(ledger: Ledger, balance: PaymentBalance, line: LineBalance) {
+  require ledger.balances.payments.has(balance) and balance.returned is none
+  require balance.pays.has(line)
+
+  spec id = balance.payment
+  spec received = ledger.account.payments[id].received
+
+  claim was_settled_by(ledger, line.invoice, received)
+    or if line.amount is some(amount) {
+      ledger.books.served.get((id, DebtId.invoice(line.invoice)))?.took == amount
+    } else {
+      balance.unapplied == 0
+        and pays_only(ledger.books, id, ledger.account.remittances.get(id) else [])
+    }
+
+  prove follows_remittance(ledger.books, ledger.account, id)
+  if is_settled_by(ledger.books, :invoice(line.invoice), received) {
+    settled_invoice_is_covered(ledger, line.invoice, received)
+  }
+}
