@@ -37,7 +37,6 @@ pub fn replay(account: Account) -> Books {
 
   var books = opening_books(account), queues = schedule(account)
   proof schedule_tracks_all(account, books, queues)
-  proof leaves_no_idle_money(account, books, queues)
   proof schedule_awaits_all_lines(account, books, queues)
   proof leaves_no_line_unserved(account, books, queues)
   while queues.events.pop(happens_before) is some(event) and event.date <= account.as_of {
@@ -72,7 +71,6 @@ pub fn replay(account: Account) -> Books {
 
     prove is_drawn_from(books, account)
     prove tracks_all(queues, books)
-    prove tracks_lines_but(none, queues, books, account)
     prove is_on_schedule(queues, books, account.terms.late_fee)
     prove is_partway_through(event.date, queues, books)
 
@@ -87,6 +85,9 @@ pub fn replay(account: Account) -> Books {
       }
 
       proof leaves_no_idle_money(account, books, queues)
+
+      // If that was the last day, no payment is still on its way, so all the lines have been
+      // served.
       proof leaves_no_line_unserved(account, books, queues)
     }
   }

@@ -30,9 +30,6 @@ proof fn leaves_no_line_unserved(account: Account, books: Books, queues: Queues)
   claim has_event_by(queues, account.as_of) or follows_remittances(books, account)
 
   heap_root_is_minimum(queues.events.items(), happens_before)
-  prove every id: PaymentId {
-    if books.funds.get(id) is some(funds) { funds.payment.received <= account.as_of }
-  }
 }
 
 proof fn untouched_payment_pays_nothing(books: Books, id: PaymentId) {
@@ -64,8 +61,6 @@ proof fn lines_stay_followed(
   require keeps_what_is_final(books, earlier) and follows_lines(earlier, payment, lines)
 
   claim follows_lines(books, payment, lines)
-
-  lines_stay_served(earlier, books, payment)
 }
 
 proof fn remittances_stay_followed(earlier: Books, books: Books, account: Account) {

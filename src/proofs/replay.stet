@@ -82,7 +82,6 @@ proof fn moves_more_money(first: Books, second: Books, third: Books, today: Date
   claim only_moves_money_on(today, third, first)
 
   adds_more_money(first, second, third, today)
-  stays_final(first, second, third)
 }
 
 proof fn moved_money_is_tracked(earlier: Books, books: Books, queues: Queues, today: Date) {
@@ -178,8 +177,6 @@ proof fn schedule_tracks_all(account: Account, books: Books, queues: Queues) {
 
   prove every id: DebtId {
     if books.debts.has(id) { awaits(queues, :debt_arises(id)) }
-  } by {
-    cases id
   }
 }
 

@@ -85,10 +85,6 @@ proof fn settled_invoice_is_covered(ledger: Ledger, id: InvoiceId, day: Date) {
   require is_settled_by(ledger.books, :invoice(id), day)
 
   claim was_settled_by(ledger, id, day)
-
-  prove standing(ledger.journal.entries, :discount(id)) == posting_in(ledger.books, :discount(id))
-  prove applied_by(ledger.books.applications, :invoice(id), day)
-    == applied_to(ledger.books.applications, :invoice(id))
 }
 
 // What the books say of a line in a good payment's balance.
