@@ -57,7 +57,7 @@ spec fn is_true_of_payment(line: PaymentBalance, account: Account, books: Books)
 }
 
 spec fn has_true_lines(balance: PaymentBalance, account: Account, books: Books) -> Bool {
-  governing = account.lines_of(balance.payment)
+  governing = account.remittances.get(balance.payment) else []
   balance.pays.size == governing.size and every at, line in balance.pays {
     line.invoice == governing[at].invoice
       and line.amount == governing[at].amount

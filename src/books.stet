@@ -192,8 +192,7 @@ pub fn Books.can_apply(self, payment: PaymentId, debt: DebtId) -> Bool {
 }
 
 // Pays as much of the debt as the payment can, on the first day that both exist. Calls for one debt
-// have to come in order of date. If a `line` asks for this, it pays no more than that line's
-// amount.
+// have to come in order of date. For a `line`, it pays no more than that line's amount.
 pub fn Books.apply(edit self, payment: PaymentId, debt: DebtId, line: RemittanceLine? = none) {
   require @funds.has(payment) and @funds[payment].unapplied > 0
   require @debts.has(debt) and @debts[debt].owed > 0
