@@ -63,8 +63,8 @@
 - A charge's reason names the money that the same call took off its invoice, the returned payment
   first. If the call issues several late fees on one invoice, each names the returned payment, but a
   payment that now goes elsewhere is only named by the first of them that comes after it.
-- After advice, a new late fee that would name no money names the last that was taken off its invoice
-  from before the fee, if any was. A fee that only falls because money came to it names none.
+- After advice, a new late fee that would name no money names the last that was taken off its
+  invoice from before the fee, if any was. A fee that's just lowered by money that came names none.
 - Entries are issued on the ledger's date, which never goes back. A return with a later date moves
   it on, and any late fee that fell due meanwhile is issued with that return's entries.
 - An invoice or a payment may be posted late, and is corrected for in the same way as a return.

@@ -10,11 +10,13 @@ Build it with `stet build`, which writes tmp/main. Then:
 
     tmp/main post tmp/ledger.json example/account.json --on 2025-01-31
     tmp/main return tmp/ledger.json CHK-101 --on 2025-02-24 --reason "insufficient funds"
+    tmp/main remit tmp/ledger.json example/advice.json --on 2025-02-25
     tmp/main show tmp/ledger.json
 
 `post` makes the ledger if need be, adds the invoices and payments that are new to it, and issues
-entries through that day. `return` unwinds a payment, and `show` prints every entry and balance.
-All that this return prints is in [example/return.txt](example/return.txt). Here's one reason:
+entries through that day. `return` unwinds a payment, `remit` changes which invoices payments are
+for, and `show` prints every entry and balance. All that this return prints is in
+[example/return.txt](example/return.txt). Here's one reason:
 
     Entry 12 takes back the 30.00 discount on INV-2:
       Good money covered 470.00 of the 1470.00 needed by 2025-01-25.
@@ -34,7 +36,7 @@ percentages four. A `?` marks what may be left out.
 | `terms.late_fee?` | `flat?` plus `percent?` of what's unpaid `grace_days?` after the due date, and again every `repeat_days?` |
 | `terms.return_fee?` | The fee for a failed payment |
 | `invoices?` | Each has `id`, `issued`, `due`, `amount` and `discount?`, which is a `percent` and a `deadline` |
-| `payments?` | Each has `id`, `received`, `amount` and `redeposit_of?`, the id of a returned payment that it presents again |
+| `payments?` | Each has `id`, `received`, `amount`, `pays?`, its remittance, and `redeposit_of?`, the id of a returned payment that it presents again |
 
 A posting that lists an invoice id or a payment id more than once is refused, even if the details
 match or the ledger already has it. An invoice and a payment may share an id. A later posting may
@@ -46,6 +48,35 @@ of the posting date, as 0025 is for 2025. Only the years are compared. **A neare
 for 2025, is accepted**, since it can't be told from a real date. What a ledger already holds is
 never too old. To enter older history, post it first, through an earlier date, since a ledger's date
 never goes back.
+
+## Remittances
+A payment may say which invoices it's for. Each line of `pays` has an `invoice` and an `amount?`:
+
+    { "id": "CHK-103", "received": "2025-01-24", "amount": 2000.00,
+      "pays": [{ "invoice": "INV-1" }, { "invoice": "INV-2", "amount": 1470.00 }] }
+
+At the end of the day, the lines of that day's payments are served before any other money moves, and
+within a payment those with an amount go first. A line takes the least of its amount, what's left of
+the payment and what settles the invoice, allowing for a discount. It pays no fees. What the lines
+don't take is applied in the clerk's order. A redeposit with no `pays` follows the deposit that it
+names.
+
+**An invoice can't be named in advance.** It has to be in the ledger or the same posting, and issued
+no later than the day that the payment was received. A remittance is also refused if it names an
+invoice twice, or if its amounts add up to more than the payment.
+
+If advice comes late or was mistyped, `remit` replaces the remittance of each payment in a file like
+[example/advice.json](example/advice.json), as if it had arrived with the new one. `"pays": []`
+takes one away. A later posting may repeat a payment with its current remittance or with none, which
+changes nothing. Any other is refused, even the one that it was first posted with.
+
+`show` prints each payment's lines and what they took, and the other commands print them for each
+payment where that changed. A good payment's line that took 0.00 may mean that the invoice was paid
+twice:
+
+    Payment  Names          Amount    Took
+    CHK-101  invoice INV-1          980.00
+    CHK-104  invoice INV-1            0.00
 
 ## The library
 Add this folder to a project with `stet add DIR scope/bounce`, and then `import scope/bounce`.
@@ -60,18 +91,25 @@ Add this folder to a project with `stet add DIR scope/bounce`, and then `import 
     report = ledger.return_payment(Return { payment: "CHK-7", date: march(28) })
 
 A `Report` has the new `entries`, each charge with its `reason`, and the balances `before` and
-`after`, which here come to 228.00 owed. `bounce.report_text` turns it into text, and
-`ledger.save()` and `Ledger.load` keep a ledger as JSON. The library uses no files and no clock.
+`after`, which here come to 228.00 owed. `ledger.remit(advice, date)` gives one too.
+`bounce.report_text` turns it into text, and `ledger.save()` and `Ledger.load` keep a ledger as
+JSON. The library uses no files and no clock.
 
 Each call works out the books again from the whole history (src/replay.stet), and the journal issues
-the difference (src/journal.stet). A return among 500,000 invoices and as many payments took 7
-seconds and 3.4 GB.
+the difference (src/journal.stet). A return among 500,000 invoices and as many payments took 8
+seconds and 3.4 GB, and advice for all of those payments took 11 seconds and 4.7 GB.
 
 ## How far it's checked
 **Proved** of every `Ledger`, whether it's new, changed or loaded. [src/rules.stet](src/rules.stet)
-states rules 1 to 6 of NOTES.md, and the rest are claims on `Ledger` and the types that it holds.
+states rules 1 to 6, 10 and 11 of NOTES.md, and the rest are claims on `Ledger` and the types that
+it holds.
 - **Payments.** Each good payment's applied and unapplied cents add up to its amount, and a returned
   one pays for nothing. No debt is overpaid, and no money is left unapplied while anything is owed.
+- **Remittances.** An invoice that a good payment names with an amount gets that amount from it, or
+  is settled by the end of the day that it arrived. One that it names without an amount is settled
+  by then too, or else the whole payment went to invoices that it names. A payment is governed by
+  its own lines or, if it's a redeposit with none, by those of the deposit that it names. They name
+  invoices that were issued by its day, once each, for no more than its amount.
 - **Discounts.** A discount is given if, and only if, the good money applied to the invoice by its
   deadline covered the rest. It's the invoice's own percentage, to the nearest cent.
 - **Late fees.** None stands on an invoice that good money settled within its grace period, or for
@@ -85,9 +123,10 @@ states rules 1 to 6 of NOTES.md, and the rest are claims on `Ledger` and the typ
   date and amount. The entries that stand have just the books' dates and amounts. Every entry that
   charges a fee, or takes a discount back, has a reason.
 - **Balances.** There's one line for each debt and each payment. The entries add up to each line,
-  and the lines to the totals.
+  and the lines to the totals. A payment's balance lists just the lines that govern it.
 - **Calls.** `post` and `return_payment` add just what they're given to the account, and change
-  nothing that was posted before. The report has just the entries that the call added, and the
+  nothing that was posted before. `remit` gives each listed payment its new remittance, and changes
+  nothing else that was posted. The report has just the entries that the call added, and the
   balances before and after. A call that fails changes nothing.
 - **Postings.** One that's accepted lists no invoice id or payment id twice, and each line that's
   new to the ledger adds an invoice or a payment of its own. No such line's year is more than 20
@@ -95,15 +134,17 @@ states rules 1 to 6 of NOTES.md, and the rest are claims on `Ledger` and the typ
 
 **Where the proofs stop.** They cover the calls that return, and don't show that a valid call is
 accepted, that it ends, or that it doesn't panic. They take the clerk's word for what's a redeposit,
-and each payment id for different money. They'd allow any order of paying debts, a late fee that's
-left out, and a reason that says anything.
+and each payment id for different money. They'd allow any order of paying debts and serving lines
+that keeps the rules above, a late fee that's left out, and a reason that says anything.
 They end at the library's values, and don't cover the saved JSON, the printed text or the command.
 A loaded ledger keeps the rules above, but that it's the one that was saved is only tested.
 
 **Only tested:**
 - Which debt is paid first, and from which payment, and that every late fee that falls due is
-  charged. The books are compared with a plain model on generated accounts, and after each call of
-  generated stories. These mix invoices, payments, returns, redeposits and reloads in any order.
+  charged. So are the order in which lines are served, that they go before the day's other money,
+  and just what each takes. The books are compared with a plain model on generated accounts, and
+  after each call of generated stories. These mix invoices, payments, remittances, returns,
+  redeposits, advice and reloads in any order.
 - That the valid calls in those stories are accepted, and that a ledger which was saved and loaded
   goes on as if it hadn't been.
 - That what a ledger holds, however old, still loads and may be listed again or returned, and which
@@ -112,7 +153,7 @@ A loaded ledger keeps the rules above, but that it's the one that was saved is o
 - What each reason says, the day on which an entry is issued, and that an entry which is still right
   isn't reversed and issued again.
 - The order of the lines, which other inputs are refused, the printed text, two commands at once,
-  crashes during a return, and use from another project.
+  crashes during a return or advice, and use from another project.
 
 **Checked at run time:** the inputs, that totals fit in 64 bits of cents, and that a loaded ledger's
 entries follow from its invoices and payments and reverse no return fee. Loading also checks that
