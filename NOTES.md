@@ -1,12 +1,9 @@
 # Notes
 
 ## Open questions
-- A posting may repeat a redeposit that has no remittance of its own. May it give the lines that the
-  redeposit follows? For now that's refused, since it would look as if they had become its own, and
-  later advice for the first deposit would still move it.
-- A saved ledger may hold a redeposit for less than the deposit that it names. For now, amounts that
-  such a redeposit would follow but can't cover are refused, naming it, so that rule 10 holds.
-  Advice can give it a remittance of its own.
+- A return or advice can raise a late fee after it was waived, say from 10.30 to 25.00. Is the rise
+  forgiven too? For now it is: it's still the late fee of that day on that invoice, so rule 12 keeps
+  it from being owed, though the clerk only saw the smaller amount.
 
 ## Rules that must always hold
 1. No cent of a good payment is lost or used twice: its applied and unapplied cents add up to its
@@ -26,6 +23,8 @@
     the end of the day that it arrived, whichever other payments are returned.
 11. No cent of a payment goes to a debt that it doesn't name, or stays unapplied, while an invoice
     that it names without an amount is still open.
+12. A fee that's been waived is never owed again.
+13. No debt is forgiven but a fee that the clerk named.
 
 ## Other rules
 - Money is applied at the end of each day. First the lines of that day's payments are served, in the
@@ -43,7 +42,9 @@
   had arrived with it. Its date works as a posting's does. It's refused if it lists a payment twice,
   or an unknown one. Each item has to give `pays`, so that a slip can't erase a remittance.
 - A posting that repeats a payment may give no lines, which changes nothing, or just the payment's
-  own current ones, in their order.
+  own current ones, in their order. Lines that a redeposit only follows aren't its own.
+- A saved ledger may hold a redeposit for less than the deposit that it names. Amounts that it would
+  follow but can't cover are refused, naming it. Advice can give it a remittance of its own.
 - Where the clerk's order leaves a tie, the older debt goes first, then invoices, late fees and
   return fees in that order, then whichever invoice or payment was posted first.
 - A payment on the day of a deadline, or on the last day of grace, is in time.
@@ -58,6 +59,16 @@
 - Late fees reach back through the weeks before a return, as if the payment had never arrived.
 - A redeposit that fails escapes a second return fee only if it's marked with `redeposit_of`.
 - A return fee has the date of the return, so earlier payments go to it only if they had money left.
+- A waiver is one entry for the fee's whole amount, with the fee's date. The fee's own entry stands,
+  and its invoice goes on drawing later fees. The call's date works as a posting's does.
+- A waived fee takes no money. Any that had paid it is applied again as if the fee had never been
+  owed, which may earn a discount, or lower or remove later fees.
+- A waiver is for a payment's return fee, or for an invoice's late fee of one date, whatever that
+  comes to. If the fee is reversed, so is its waiver's entry, which leaves no credit. If the fee is
+  issued again, so is the waiver, with the clerk's first date and reason. Reversing a waiver's entry
+  isn't a charge, and gives no reason.
+- A waiver is refused if its entry doesn't exist before the call, doesn't charge a fee, has been
+  reversed, or is for a fee that's already waived. The first of these that applies is given.
 - An entry whose amount changes is reversed in full and issued again. One that stays the same keeps
   the reason that it was first given, even a flat fee for which a return changes what was unpaid.
 - A charge's reason names the money that the same call took off its invoice, the returned payment
@@ -71,17 +82,17 @@
   One that's dated after the posting date is refused, and so is an id that's reused for other
   details.
 - Only a remittance can be amended, and not the terms or anything else that's posted. So there's no
-  way to mend a mistyped payment, waive a fee or withdraw a return.
+  way to mend a mistyped payment, or to withdraw a return or a waiver.
 - An invoice is refused if it's due, or its discount ends, before it's issued, or if its discount
   leaves nothing to pay.
 - A return can't be dated before its payment, or a redeposit before the return that it follows.
 - A redeposit may name any returned deposit of its check. It's refused if its amount differs from
   the first one's, or if the one that was posted last hadn't been returned by its date. Beyond that
   it's taken on the clerk's word, and so is one that a saved ledger already holds.
-- A saved ledger is refused as damaged if a return fee was reversed, or if an entry has a reason or
-  a day of issue that it couldn't have been given.
+- A saved ledger is refused as damaged if a return fee was reversed, if a waiver has no entry, or if
+  an entry has a reason or a day of issue that it couldn't have been given.
 - The command refuses a date that hasn't yet begun anywhere on Earth.
-- The statement for a `post`, a `return` or a `remit` leaves out closed debts and payments that
-  didn't change. It gives a payment's lines only if they, or what they took, changed, and says so if
-  a payment no longer has any.
+- The statement for any command but `show` leaves out closed debts and payments that didn't change.
+  It gives a payment's lines only if they, or what they took, changed, and says so if a payment no
+  longer has any.
 - A returned payment's balance still gives its lines, each of which took 0.00.
