@@ -25,6 +25,7 @@ pub type PaymentId = account.PaymentId
 pub type RemittanceLine = account.RemittanceLine
 pub type Advice = account.Advice
 pub type Return = account.Return
+pub type Waiver = account.Waiver
 pub type Terms = terms.Terms
 pub type Priority = terms.Priority
 pub type LateFee = terms.LateFee

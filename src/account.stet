@@ -1,6 +1,7 @@
 // What the clerk supplies about one customer.
 import json { Json }
 import time { Date }
+import ./books { DebtId }
 import ./money { Money, Percent, Positive }
 import ./terms { Terms }
 
@@ -38,6 +39,9 @@ pub data Advice is Json { payment: PaymentId, pays: List<RemittanceLine> }
 
 // The bank's notice that it sent a payment back unpaid.
 pub data Return is Json { payment: PaymentId, date: Date, bank_reason: Text? = none }
+
+// The clerk's decision, on `date`, to forgive a fee. It holds whatever the fee later comes to.
+pub data Waiver is Json { fee: DebtId, date: Date, clerk_reason: Text? = none }
 
 // How far a new invoice's or payment's year may be below that of the posting date.
 const max_years_back = 20
@@ -108,6 +112,7 @@ pub type Account {
   pub readonly invoices: Map<InvoiceId, Invoice> = Map(),
   pub readonly payments: Map<PaymentId, Payment> = Map(),
   pub readonly returns: Map<PaymentId, Return> = Map(),
+  pub readonly waivers: Map<DebtId, Waiver> = Map(),
   // The lines that govern each payment that has any. A redeposit's may not be its own.
   pub readonly remittances: Map<PaymentId, List<RemittanceLine>> = Map(),
 }
@@ -116,6 +121,7 @@ pub type Account {
   }
   claim every id, payment in @payments { payment.id == id and payment.received <= @as_of }
   claim every _, notice in @returns { notice.date <= @as_of }
+  claim every fee, waiver in @waivers { waiver.fee == fee and fee is not :invoice(_) }
   // A payment's own remittance governs it. A redeposit with none follows the deposit that it names.
   claim every id, payment in @payments {
     if payment.pays.is_empty() and payment.redeposit_of is some(original) {
@@ -158,6 +164,7 @@ pub spec fn follows(later: Account, earlier: Account) -> Bool {
       later.payments.get(id) is some(held) and same_but_for_lines(held, payment)
     }
     and every id, notice in earlier.returns { later.returns.get(id) == notice }
+    and every fee, waiver in earlier.waivers { later.waivers.get(fee) == waiver }
 }
 
 // Each payment is just as it was, remittance and all.
@@ -394,7 +401,14 @@ internal fn Account.remit(edit self, advice: [Advice]) {
   }
 
   // Adding them all again checks the new lines, and passes them on to any redeposits.
-  var revised = Account { terms: @terms, as_of: @as_of, invoices: @invoices, returns: @returns }
+  var revised = Account {
+    terms: @terms,
+    as_of: @as_of,
+    invoices: @invoices,
+    returns: @returns,
+    waivers: @waivers,
+  }
+
   for _, payment in payments {
     invariant every id: PaymentId {
       revised.payments.get(id) == if _rest.has(id) { none } else { payments.get(id) }
@@ -418,4 +432,10 @@ internal fn Account.add_return(edit self, notice: Return) {
   if notice.date < payment.received { fail Problem.returned_before_received(id) }
   @returns[id] = notice
   @as_of = max(@as_of, notice.date)
+}
+
+internal fn Account.add_waiver(edit self, waiver: Waiver) {
+  proved require waiver.fee is not :invoice(_) and not @waivers.has(waiver.fee)
+
+  @waivers[waiver.fee] = waiver
 }

@@ -26,7 +26,13 @@ pub data ServedLine { took: Positive, position: Int }
 pub data Funds { payment: Payment, unapplied: NonNegative }
 
 // `last_change` is the date of the debt's latest application, or its own date until it has one.
-pub data Standing { debt: Debt, discount: NonNegative, owed: NonNegative, last_change: Date }
+pub data Standing {
+  debt: Debt,
+  discount: NonNegative,
+  waived: NonNegative,
+  owed: NonNegative,
+  last_change: Date,
+}
 
 pub spec fn applied_from(applications: [Application], payment: PaymentId) -> Int {
   applications.sum(each => if each.payment == payment { each.amount.units } else { 0 })
@@ -92,10 +98,18 @@ pub type Books {
     applied_from(@applications, id) + funds.unapplied.units == funds.payment.amount.units
   }
 
-  // No debt is overpaid, and what's owed on it is exactly what hasn't been paid or discounted.
+  // No debt is overpaid, and what's owed is exactly what hasn't been paid, discounted or waived.
   claim every id, standing in @debts {
-    applied_to(@applications, id) + standing.discount.units + standing.owed.units
+    applied_to(@applications, id)
+        + standing.discount.units
+        + standing.waived.units
+        + standing.owed.units
       == standing.debt.amount.units
+  }
+
+  // Only a fee is waived, and only in full.
+  claim every id, standing in @debts {
+    standing.waived == 0 or (id is not :invoice(_) and standing.waived == standing.debt.amount)
   }
 
   // A discount is given if, and only if, money covered the rest of the debt by its deadline.
@@ -176,10 +190,19 @@ pub fn Books.receive(edit self, payment: Payment) {
   @funds[payment.id] = Funds { payment, unapplied: payment.amount }
 }
 
-pub fn Books.charge(edit self, id: DebtId, debt: Debt) {
+// A waived fee is settled from the start, so no money ever goes to it.
+pub fn Books.charge(edit self, id: DebtId, debt: Debt, is_waived: Bool = false) {
   require not @debts.has(id)
+  require not (is_waived and id is :invoice(_))
 
-  @debts[id] = Standing { debt, discount: 0, owed: debt.amount, last_change: debt.date }
+  waived: NonNegative = if is_waived { debt.amount } else { 0 }
+  @debts[id] = Standing {
+    debt,
+    discount: 0,
+    waived,
+    owed: debt.amount - waived,
+    last_change: debt.date,
+  }
 }
 
 // What the payment's line for this invoice took.

@@ -34,7 +34,13 @@ pub data Rules {
 }
 
 // All that's known by the end of `today`. Invoices are named I0, I1 and so on, and payments P0, P1.
-pub data Facts { rules: Rules, today: Int, sales: List<Sale> = [], deposits: List<Deposit> = [] }
+pub data Facts {
+  rules: Rules,
+  today: Int,
+  sales: List<Sale> = [],
+  deposits: List<Deposit> = [],
+  forgiven: List<Text> = [],  // The fees that the clerk waived, as in "I0 late 12" or "P1 fee".
+}
 
 fn first_deposit(deposits: [Deposit], at: Int) -> Int {
   if deposits[at].again is some(earlier) { first_deposit(deposits, earlier) } else { at }
@@ -115,13 +121,14 @@ data Owing {
   sale: Sale? = none,
   paid: Int = 0,
   off: Int = 0,
+  waived: Int = 0,
 }
 
 data Cash { name: Text, left: Int }
 
 fn share(cents: Int, percent: Int) -> Int { (cents * percent + 50) / 100 }
 
-fn Owing.left(self) -> Int { @cents - @paid - @off }
+fn Owing.left(self) -> Int { @cents - @paid - @off - @waived }
 
 fn is_fee_day(rules: Rules, due: Int, today: Int) -> Bool {
   since = today - (due + rules.grace + 1)
@@ -158,6 +165,10 @@ fn new_debts(facts: Facts, debts: [Owing], today: Int) -> List<Owing> {
       due: today,
       cents: facts.rules.return_fee,
     })
+  }
+
+  for edit debt in found {
+    if facts.forgiven.has(debt.name) { debt.waived = debt.cents }
   }
 
   found.filter(debt => debt.cents > 0)
@@ -230,6 +241,7 @@ pub fn outcome(facts: Facts) -> List<Text> {
 
   for debt in debts {
     lines.push("{debt.name}: {debt.cents}, {debt.off} off, {debt.left()} owed")
+    if debt.waived > 0 { lines.push("{debt.name}: {debt.waived} waived") }
   }
 
   for cash in purse { lines.push("{cash.name}: {cash.left} unapplied") }

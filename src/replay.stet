@@ -3,7 +3,7 @@ part proofs/replay, proofs/lines
 
 import time { Date }
 import ./account {
-  Account, Invoice, InvoiceId, Payment, PaymentId, RemittanceLine, can_follow, named_cents,
+  Account, Invoice, InvoiceId, Payment, PaymentId, RemittanceLine, Waiver, can_follow, named_cents,
 }
 import ./agreement {
   agrees_with, draws_return_fee, has_fair_late_fees, has_fair_return_fee, has_fair_return_fees,
@@ -64,7 +64,7 @@ pub fn replay(account: Account) -> Books {
       }
       :late_fee_looms(id) => {
         spec before = books
-        assess_late_fee(edit books, edit queues, account.terms.late_fee, id, event)
+        assess_late_fee(edit books, edit queues, account.terms.late_fee, account.waivers, id, event)
         proof remittances_stay_followed(before, books, account)
       }
     }
@@ -120,7 +120,9 @@ fn opening_books(account: Account) -> Books {
     invariant every other: InvoiceId { not books.debts.has(:invoice(other)) }
 
     if not account.returns.has(id) { books.receive(payment) }
-    if return_fee_for(account, payment) is some(fee) { books.charge(:return_fee(id), fee) }
+    if return_fee_for(account, payment) is some(fee) {
+      books.charge(:return_fee(id), fee, is_waived: account.waivers.has(:return_fee(id)))
+    }
   }
 
   for id, invoice in account.invoices {
@@ -208,6 +210,7 @@ fn assess_late_fee(
   edit books: Books,
   edit queues: Queues,
   terms: LateFee,
+  waivers: Map<DebtId, Waiver>,
   invoice: InvoiceId,
   event: Event,
 ) {
@@ -241,7 +244,7 @@ fn assess_late_fee(
   debt = Debt { date: event.date, due: event.date, amount }
   proof unpaid_invoice_draws_fair_fee(books, terms, invoice, debt)
   spec before = books
-  books.charge(fee, debt)
+  books.charge(fee, debt, is_waived: waivers.has(fee))
   proof fair_fee_is_added(before, books, terms, invoice, debt)
   queues.add_event(event.date, event.position, :debt_arises(fee))
   if terms.next_date(event.date) is some(date) {
@@ -406,7 +409,7 @@ fn apply_money(edit books: Books, edit queues: Queues, today: ProofOnly<Date>) {
     spec before = books
     prove max(books.funds[payment].payment.received, books.debts[debt.id].debt.date) == today
 
-    // A line may have used up either of them since it was queued.
+    // A line may have used up either of them since it was queued, and a fee may be waived.
     if books.can_apply(payment, debt.id) { books.apply(payment, debt.id) }
     proof adds_more_money(old books, before, books, today)
     proof stays_final(old books, before, books)

@@ -137,10 +137,30 @@ test "a check that fails again when it's redeposited draws no second fee" {
   expect replay(account).debts.keys() == [:return_fee("P")]
 }
 
+test "a waived fee takes no money, and its invoice goes on drawing fees" {
+  terms = Terms {
+    pay_order: [:late_fees_first],
+    late_fee: LateFee { percent: 10, repeat_days: 60 },
+  }
+
+  var account = account_of(terms, [invoice("A", 1, 100)], [payment("P", 40, 60)])
+  expect flows(account) == ["P pays late fee on A 10.00", "P pays A 50.00"]
+
+  account.add_waiver(Waiver { fee: :late_fee("A", day(32)), date: day(100) })
+  expect flows(account) == ["P pays A 60.00"]
+  expect replay(account).debts.values().map(each => "{each.waived} waived, {each.owed} owed")
+    == ["0.00 waived, 40.00 owed", "10.00 waived, 0.00 owed", "0.00 waived, 4.00 owed"]
+}
+
 data Check { day: Day, cents: Cents, bounces_after: Wait?, wishes: Wishes }
 
 // These accounts are larger than a story's, and crowd into fewer days.
-test "the books match a plain model" (rules: Rules, sales: List<(Day, Deal)>, checks: List<Check>) {
+test "the books match a plain model" (
+  rules: Rules,
+  sales: List<(Day, Deal)>,
+  checks: List<Check>,
+  waives: List<Bool>,
+) {
   set_time_limit(120s)
   var facts = Facts {
     rules,
@@ -162,6 +182,16 @@ test "the books match a plain model" (rules: Rules, sales: List<(Day, Deal)>, ch
   for i, deposit in facts.deposits {
     account.add_payment(stories.payment_of(i, deposit))
     if deposit.returned_on is some(date) { account.add_return(stories.notice_of(i, date)) }
+  }
+
+  books = replay(account)
+  expect stories.lines_of(books) == model.outcome(facts)
+
+  // Waiving one fee may change a later one, or remove it.
+  for at, fee in books.debts.keys().filter(id => id is not :invoice(_)) {
+    if waives.get(at) != true { continue }
+    account.add_waiver(Waiver { fee, date: day(facts.today) })
+    facts.forgiven.push(stories.name_of(fee))
   }
 
   expect stories.lines_of(replay(account)) == model.outcome(facts)

@@ -239,8 +239,12 @@ pub fn lines_of(books: Books) -> List<Text> {
     "{name_of(id)}: {each.debt.amount.units}, {each.discount.units} off, {each.owed.units} owed"
   })
 
+  waivers = books.debts.filter_map((id, each) => {
+    if each.waived > 0 { "{name_of(id)}: {each.waived.units} waived" } else { none }
+  })
+
   funds = books.funds.map((id, each) => "{id}: {each.unapplied.units} unapplied")
   served =
     books.served.map(((id, debt), each) => "{id}'s line for {name_of(debt)} took {each.took.units}")
-  (applications + debts + funds + served).sorted()
+  (applications + debts + waivers + funds + served).sorted()
 }
