@@ -69,6 +69,10 @@ pub type Problem =
   | named_in_advance(payment: PaymentId, invoice: InvoiceId)
   | named_twice(payment: PaymentId, invoice: InvoiceId)
   | lines_exceed_payment(PaymentId)
+  | unknown_entry(Int)
+  | not_a_fee(Int)
+  | entry_reversed(Int)
+  | already_waived(Int)
 
 pub Problem is Shown {
   fn text(self) -> Text {
@@ -100,6 +104,10 @@ pub Problem is Shown {
         "payment {id} names invoice {invoice}, which was issued after it was received"
       :named_twice(id, invoice) => "payment {id} names invoice {invoice} more than once"
       :lines_exceed_payment(id) => "the lines of payment {id} add up to more than its amount"
+      :unknown_entry(number) => "there's no entry {number}"
+      :not_a_fee(number) => "entry {number} doesn't charge a fee"
+      :entry_reversed(number) => "entry {number} has been reversed"
+      :already_waived(number) => "the fee that entry {number} charges is already waived"
     }
   }
 }

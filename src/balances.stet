@@ -10,6 +10,7 @@ pub data DebtBalance {
   due: Date,
   amount: Money,
   discount: Money,
+  waived: Money = 0,  // The whole amount of a fee that the clerk waived.
   paid: Money,
   owed: Money,
   days_overdue: Int,
@@ -42,6 +43,7 @@ spec fn is_true_of_debt(line: DebtBalance, books: Books, as_of: Date) -> Bool {
   line.due == standing.debt.due
     and line.amount == standing.debt.amount
     and line.discount == standing.discount
+    and line.waived == standing.waived
     and line.paid.units == applied_to(books.applications, line.debt)
     and line.owed == standing.owed
     and line.days_overdue == if line.owed > 0 { max(days_past_due, 0) } else { 0 }
@@ -104,7 +106,8 @@ pub fn balances_of(account: Account, books: Books) -> Balances {
       due: debt.due,
       amount: debt.amount,
       discount: standing.discount,
-      paid: debt.amount - standing.discount - standing.owed,
+      waived: standing.waived,
+      paid: debt.amount - standing.discount - standing.waived - standing.owed,
       owed: standing.owed,
       days_overdue: if is_overdue { time.days_between(debt.due, account.as_of) } else { 0 },
     })

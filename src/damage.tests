@@ -58,6 +58,7 @@ fn damage_reason(edit reason: Reason, damage: Damage) {
       else => damage_lost(edit missed.lost, damage)
     }
     :returned(returned) => if damage is :wrong_date { returned.date = next_day(returned.date) }
+    :waived(waiver) => if damage is :wrong_date { waiver.date = next_day(waiver.date) }
   }
 }
 

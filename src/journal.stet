@@ -1,10 +1,11 @@
 // The entries that have been issued. They never change: a wrong one is reversed by a new entry.
 import json { Json }
 import time { Date }
-import ./account { PaymentId }
+import ./account { PaymentId, Problem }
+import ./books { DebtId }
 import ./money { Positive }
 import ./postings { Item, Posting, Postings }
-import ./reasons { Change, Reason, is_charge }
+import ./reasons { Change, Reason, needs_reason }
 
 pub data Entry is Json {
   number: Int,  // Counts from 1.
@@ -14,7 +15,7 @@ pub data Entry is Json {
   amount: Positive,
   reverses: Int? = none,  // The number of the entry that this one cancels in full.
   after_return_of: PaymentId? = none,
-  reason: Reason? = none,  // Every charge has one.
+  reason: Reason? = none,  // Every charge has one, and so does every waiver.
 }
 
 // When and why entries are being issued.
@@ -74,9 +75,9 @@ pub type Journal { pub readonly entries: List<Entry> = [], live: Map<Item, Live>
       }
   }
 
-  // Every charge has a reason.
+  // Every charge and every waiver has a reason.
   claim every entry in @entries {
-    (entry.reason is not none) == is_charge(entry.item, entry.reverses is not none)
+    (entry.reason is not none) == needs_reason(entry.item, entry.reverses is not none)
   }
 
   // A return fee is issued at most once, and is never reversed to be issued again.
@@ -108,7 +109,7 @@ internal fn Journal.restore(entries: [Entry]) -> Journal? {
   for entry in entries {
     is_reversal = entry.reverses is not none
     if journal.live.has(entry.item) != is_reversal { return none }
-    if (entry.reason is not none) != is_charge(entry.item, is_reversal) { return none }
+    if (entry.reason is not none) != needs_reason(entry.item, is_reversal) { return none }
     if is_reversal and entry.item is :debt(:return_fee(_)) { return none }
 
     occasion = Occasion { issued: entry.issued, after_return_of: entry.after_return_of }
@@ -127,6 +128,16 @@ internal fn Journal.restore(entries: [Entry]) -> Journal? {
   }
 
   journal
+}
+
+// The fee that an entry charges, as long as that entry stands.
+internal fn Journal.fee_charged_by(self, number: Int) -> DebtId {
+  if not (1 <= number <= @entries.size) { fail Problem.unknown_entry(number) }
+  entry = @entries[number - 1]
+  :debt(fee) = entry.item else fail Problem.not_a_fee(number)
+  if fee is :invoice(_) or entry.reverses is not none { fail Problem.not_a_fee(number) }
+  if @entries.any(each => each.reverses == number) { fail Problem.entry_reversed(number) }
+  fee
 }
 
 // Whether `correct` would have nothing to do.
@@ -180,7 +191,7 @@ fn Journal.reverse_unwanted(edit self, wanted: Postings, occasion: Occasion, cha
 }
 
 fn Journal.issue(edit self, item: Item, posting: Posting, occasion: Occasion, reason: Reason?) {
-  require (reason is not none) == is_charge(item, is_reversal: false)
+  require (reason is not none) == needs_reason(item, is_reversal: false)
   require not @live.has(item)
 
   claim @live.get(item)?.posting == posting
@@ -192,7 +203,7 @@ fn Journal.issue(edit self, item: Item, posting: Posting, occasion: Occasion, re
 }
 
 fn Journal.reverse(edit self, item: Item, occasion: Occasion, reason: Reason?) {
-  require (reason is not none) == is_charge(item, is_reversal: true)
+  require (reason is not none) == needs_reason(item, is_reversal: true)
   proved require item is not :debt(:return_fee(_))
 
   claim not @live.has(item)

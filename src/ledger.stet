@@ -4,8 +4,8 @@ part saving, rules, proofs/totals
 import json { Json }
 import time { Date }
 import ./account {
-  Account, Advice, Invoice, InvoiceId, Payment, PaymentId, Problem, Return, check_listed_once,
-  follows, gains_invoices, gains_payments, keeps_payments, takes_advice,
+  Account, Advice, Invoice, InvoiceId, Payment, PaymentId, Problem, Return, Waiver,
+  check_listed_once, follows, gains_invoices, gains_payments, keeps_payments, takes_advice,
 }
 import ./agreement {
   agrees_with, draws_return_fee, follows_remittance, has_fair_return_fee, pays_only,
@@ -162,6 +162,21 @@ pub fn Ledger.remit(edit self, advice: [Advice], date: Date) -> Report fails Pro
   account.advance_to(date)
   account.remit(advice)
   @revise(account, none, is_advice: true)
+}
+
+// Forgives the fee that entry number `entry` charges, for good, and issues every entry up to the
+// end of `date`. Any money that had paid the fee is applied again.
+pub fn Ledger.waive(edit self, entry: Int, date: Date, reason: Text? = none) -> Report
+    fails Problem | TooLarge {
+  claim if fails { identical(self, old self) } else { tells(result, old self, self) }
+
+  fee = @journal.fee_charged_by(entry)
+  if @account.waivers.has(fee) { fail Problem.already_waived(entry) }
+
+  var account = @account
+  account.advance_to(date)
+  account.add_waiver(Waiver { fee, date, clerk_reason: reason })
+  @revise(account, none)
 }
 
 // Everything that can fail comes before the first change.

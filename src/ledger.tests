@@ -230,7 +230,7 @@ fn audit(ledger: Ledger) {
 
   balance = net.map((item, cents) => match item {
     :debt(_) => cents
-    :receipt(_) | :discount(_) => -cents
+    :receipt(_) | :discount(_) | :waiver(_) => -cents
     :application(_, _) => 0
   })
 
@@ -389,6 +389,7 @@ test "the figures in each reason justify its charge" (story: Story) {
         :returned(returned) => {
           expect entry.item == :debt(:return_fee(returned.payment)) and entry.date == returned.date
         }
+        :waived(waiver) => { expect entry.item == :waiver(waiver.fee) }
       }
     }
   })
@@ -462,7 +463,7 @@ fn last_day_in_time(entry: Entry, terms: Terms) -> Date? {
   match try entry.reason {
     :overdue(late) => late.due.plus_days(terms.late_fee.grace_days)
     :missed_discount(missed) => missed.deadline
-    :returned(_) => none
+    :returned(_) | :waived(_) => none
   }
 }
 

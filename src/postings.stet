@@ -10,6 +10,7 @@ pub type Item =
   | receipt(PaymentId)
   | application(payment: PaymentId, debt: DebtId)
   | discount(InvoiceId)
+  | waiver(DebtId)
 
 pub data Posting { date: Date, amount: Positive }
 pub type Postings = Map<Item, Posting>
@@ -35,6 +36,11 @@ pub spec fn posting_in(books: Books, item: Item) -> Posting? {
       if standing.discount == 0 { return none }
       Posting { date: standing.debt.date, amount: standing.discount }
     }
+    :waiver(id) => {
+      standing = try books.debts.get(id)
+      if standing.waived == 0 { return none }
+      Posting { date: standing.debt.date, amount: standing.waived }
+    }
   }
 }
 
@@ -54,6 +60,7 @@ pub fn postings_of(books: Books) -> Postings {
   var all = List<(Item, Posting)>()
   for id, standing in books.debts {
     invariant every other: DebtId { _rest.has(other) or is_listed(books, all, :debt(other)) }
+    invariant every other: DebtId { _rest.has(other) or is_listed(books, all, :waiver(other)) }
     invariant every other: InvoiceId {
       _rest.has(:invoice(other)) or is_listed(books, all, :discount(other))
     }
@@ -63,6 +70,10 @@ pub fn postings_of(books: Books) -> Postings {
     all.push((:debt(id), Posting { date, amount: standing.debt.amount }))
     if id is :invoice(invoice) and standing.discount > 0 {
       all.push((:discount(invoice), Posting { date, amount: standing.discount }))
+    }
+
+    if standing.waived > 0 {
+      all.push((:waiver(id), Posting { date, amount: standing.waived }))
     }
   }
 

@@ -1,11 +1,16 @@
 // Why a customer is being charged: for a late fee, a return fee, or a discount that's taken back.
+// Or why a fee is forgiven.
 import time { Date }
-import ./account { Account, InvoiceId, PaymentId, Return }
+import ./account { Account, InvoiceId, PaymentId, Return, Waiver }
 import ./books { Books, DebtId }
 import ./money { Money, Percent }
 import ./postings { Item }
 
-pub type Reason = overdue(Overdue) | missed_discount(MissedDiscount) | returned(Return)
+pub type Reason =
+  | overdue(Overdue)
+  | missed_discount(MissedDiscount)
+  | returned(Return)
+  | waived(Waiver)
 
 // `unpaid` was still owed when the day of the fee began. The fee is `flat` plus `percent` of that.
 pub data Overdue { due: Date, unpaid: Money, flat: Money, percent: Percent, lost: List<LostMoney> }
@@ -68,21 +73,24 @@ pub fn Change.new(
   change
 }
 
-// Whether an entry raises what's owed, other than by an invoice or by the failed payment itself.
-pub table is_charge(item: Item, is_reversal: Bool) -> Bool {
+// Whether an entry raises what's owed, other than by an invoice or by the failed payment itself,
+// or else forgives a fee. A waiver is only reversed along with its fee, so that raises nothing.
+pub table needs_reason(item: Item, is_reversal: Bool) -> Bool {
   :debt(:late_fee(_, _)) | false => true
   :debt(:return_fee(_))  | false => true
   :discount(_)           | true  => true
+  :waiver(_)             | false => true
   _                      | _     => false
 }
 
 pub fn Change.reason_for(self, item: Item, is_reversal: Bool) -> Reason? {
-  claim (result is not none) == is_charge(item, is_reversal)
+  claim (result is not none) == needs_reason(item, is_reversal)
 
   match item {
     :debt(:late_fee(invoice, date)) if not is_reversal => :overdue(@overdue(invoice, date))
     :debt(:return_fee(payment)) if not is_reversal => :returned(@account.returns[payment])
     :discount(invoice) if is_reversal => :missed_discount(@missed_discount(invoice))
+    :waiver(fee) if not is_reversal => :waived(@account.waivers[fee])
     else => none
   }
 }

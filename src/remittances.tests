@@ -48,7 +48,7 @@ fn takings(ledger: Ledger, id: PaymentId) -> List<Text> {
 
 fn touches_q_or_b(entry: Entry) -> Bool {
   match entry.item {
-    :debt(debt) => stories.name_of(debt).starts_with("B")
+    :debt(debt) | :waiver(debt) => stories.name_of(debt).starts_with("B")
     :receipt(id) => id == "Q"
     :application(id, debt) => id == "Q" or debt == :invoice("B")
     :discount(id) => id == "B"

@@ -28,6 +28,9 @@ fn explains(reason: Reason, entry: Entry, account: Account) -> Bool {
       and account.invoices.get(id) is some(invoice)
       and explains_lost_discount(missed, entry, invoice, account)
     :returned(notice) => entry.item is :debt(:return_fee(id)) and account.returns.get(id) == notice
+    :waived(waiver) => entry.item == :waiver(waiver.fee)
+      and account.waivers.get(waiver.fee) == waiver
+      and waiver.date <= entry.issued
   }
 }
 

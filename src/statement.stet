@@ -64,6 +64,7 @@ fn item_name(item: Item) -> Text {
     :receipt(payment) => "payment {payment}"
     :application(payment, debt) => "{payment} applied to {debt_name(debt)}"
     :discount(invoice) => "discount on {invoice}"
+    :waiver(fee) => "waiver of {debt_name(fee)}"
   }
 }
 
@@ -79,7 +80,9 @@ fn reason_list(entries: [Entry]) -> Text {
   var text = ""
   for entry in entries {
     reason = entry.reason else continue
-    verb = if entry.reverses is none {
+    verb = if reason is :waived(_) {
+      "credits {entry.amount} as the"
+    } else if entry.reverses is none {
       "charges {entry.amount} as the"
     } else {
       "takes back the {entry.amount}"
@@ -104,6 +107,10 @@ fn sentences(reason: Reason) -> List<Text> {
     :returned(notice) => {
       detail = if notice.bank_reason is some(words) { " ({words})" } else { "" }
       ["The bank returned it unpaid on {notice.date}{detail}."]
+    }
+    :waived(waiver) => {
+      detail = if waiver.clerk_reason is some(words) { " ({words})" } else { "" }
+      ["The clerk waived it on {waiver.date}{detail}."]
     }
   }
 }
@@ -132,6 +139,7 @@ fn debt_table(debts: [DebtBalance], before: [DebtBalance]) -> Text {
 
     var notes = List<Text>()
     if each.owed > 0 and was is some(closed) and closed.owed == 0 { notes.push("reopened") }
+    if each.waived > 0 { notes.push("waived") }
     if each.days_overdue > 0 {
       notes.push("{each.days_overdue.with_noun("day", "days")} overdue")
     }

@@ -54,11 +54,12 @@ test "an empty ledger shows only its totals" {
   expect of_ledger(Ledger.new(Terms {}, day(1))) == "As of 2025-01-01: 0.00 owed, 0.00 unapplied.\n"
 }
 
-test "an id or a bank's words can't add a line or control the terminal" {
+test "an id, or a bank's or a clerk's words, can't add a line or control the terminal" {
   var ledger = Ledger.new(Terms { return_fee: 25 }, day(1))
   check = naming(payment("P\nforged", 1, 1), [line("A\nforged")])
   _ = ledger.post([invoice("A\nforged", 1, 1)], [check], day(1))
   _ = ledger.return_payment(Return { ..notice("P\nforged", 1), bank_reason: "\u{1b}[2J\nforged" })
+  _ = ledger.waive(ledger.journal.entries.size, day(1), "\u{1b}[2J\nforged")
   text = of_ledger(ledger)
   expect not text.contains("\nforged") and not text.contains("\u{1b}")
 }
@@ -117,4 +118,32 @@ test "a report shows only the payments whose lines, or what they took, changed" 
 test "a report says when a payment no longer has lines, even if no money moves" {
   var ledger = paid_twice()
   expect of_report(ledger.remit([advice("P", [])], day(5))).contains("\nP        no invoice\n")
+}
+
+test "a waiver's statement has its entry, the clerk's reason and the waived fee" {
+  var ledger = Ledger.new(Terms { late_fee: LateFee { flat: 5, repeat_days: 30 } }, day(1))
+  _ = ledger.post([invoice("A", 1, 100)], [], day(62))
+  expect of_report(ledger.waive(2, day(63), "first slip")) == """
+    Entry  Issued      Dated       Amount  For
+        4  2025-03-04  2025-02-01    5.00  waiver of late fee of 2025-02-01 on A
+
+    Entry 4 credits 5.00 as the waiver of late fee of 2025-02-01 on A:
+      The clerk waived it on 2025-03-04 (first slip).
+
+    Debt                         Due         Amount  Discount  Paid    Owed
+    invoice A                    2025-01-31  100.00      0.00  0.00  100.00  32 days overdue
+    late fee of 2025-02-01 on A  2025-02-01    5.00      0.00  0.00    0.00  waived
+    late fee of 2025-03-03 on A  2025-03-03    5.00      0.00  0.00    5.00  1 day overdue
+
+    As of 2025-03-04: 105.00 owed (was 110.00), 0.00 unapplied (was 0.00).
+
+    """
+
+  // The first fee is now closed, and doesn't change.
+  next = of_report(ledger.waive(3, day(63)))
+  expect next.contains("  The clerk waived it on 2025-03-04.\n") and not next.contains("2025-02-01")
+
+  // The reason is still shown once the fees are gone.
+  _ = ledger.post([], [payment("P", 2, 100)], day(63))
+  expect of_ledger(ledger).contains("(first slip)")
 }
