@@ -529,6 +529,10 @@ test "a ledger with extreme dates, amounts and ids loads as it was" (
     _ = ledger.return_payment(Return { payment: each.id, date, bank_reason }) catch _ { continue }
   }
 
+  for entry in copy ledger.journal.entries.last_items(3) {
+    _ = ledger.waive(entry.number, date, bank_reason) catch _ { continue }
+  }
+
   expect Ledger.load(ledger.save()) == ledger
 }
 
@@ -608,6 +612,45 @@ test "a ledger whose return fee was issued twice is refused, though its entries 
   count = saved.entries.size
   saved.entries.push(Entry { ..fee, number: count + 1, reverses: fee.number, reason: none })
   saved.entries.push(Entry { ..fee, number: count + 2 })
+  expect Ledger.load(json.encode(saved)) fails Inconsistent {}
+}
+
+// The return fee is waived. So is A's late fee, which a payment that's posted late then removes.
+fn with_waivers() -> Ledger {
+  var ledger = Ledger.new(Terms { late_fee: LateFee { flat: 5 }, return_fee: 25 }, day(1))
+  _ = ledger.post([invoice("A", 1, 100), invoice("B", 30, 100)], [payment("P", 2, 100)], day(40))
+  fees = ledger.return_payment(notice("P", 40)).entries.filter(entry => entry.item is :debt(_))
+  for fee in fees { _ = ledger.waive(fee.number, day(41), "bank's error") }
+  _ = ledger.post([], [payment("Q", 3, 100)], day(42))
+  ledger
+}
+
+test "a saved ledger keeps its waivers, even of a fee that has gone" {
+  ledger = with_waivers()
+  expect ledger.account.waivers.size == 2 and not ledger.books.debts.has(:late_fee("A", day(32)))
+  expect Ledger.load(ledger.save()) == ledger
+  expect not three_invoices().save().contains("waive")
+}
+
+test "a ledger whose waivers were tampered with is refused" {
+  var saved = json.decode_saved<Saved>(with_waivers().save())
+  at = each(0, 1)
+  waiver = saved.waivers[at]
+  match each(0..7) {
+    0 => _ = saved.waivers.remove(at)
+    1 => saved.waivers.push(waiver)
+    2 => saved.waivers.push(Waiver { ..waiver, fee: :invoice("B") })
+    3 => saved.waivers.push(Waiver { ..waiver, fee: :late_fee("B", day(61)) })
+    4 => saved.waivers.push(Waiver { ..waiver, fee: :return_fee("Q") })
+    5 => saved.waivers[at].clerk_reason = none
+    else => {
+      saved.waivers[at].date = day(40)
+      for edit entry in saved.entries {
+        if entry.reason == :waived(waiver) { entry.reason = :waived(saved.waivers[at]) }
+      }
+    }
+  }
+
   expect Ledger.load(json.encode(saved)) fails Inconsistent {}
 }
 

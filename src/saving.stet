@@ -7,10 +7,15 @@ data Saved {
   invoices: List<Invoice>,
   payments: List<Payment>,
   returns: List<Return>,
+  waivers: List<Waiver> = [],
   entries: List<Entry>,
 }
 
-Saved is Json { is_saved = true }
+// A ledger with no waiver is saved just as it was before there were any.
+Saved is Json {
+  is_saved = true
+  omits_defaults = true
+}
 
 // A saved ledger is well formed, but isn't one that this library could have written.
 pub data Inconsistent {}
@@ -22,6 +27,7 @@ pub fn Ledger.save(self) -> Text {
     invoices: @account.invoices.values(),
     payments: @account.payments.values(),
     returns: @account.returns.values(),
+    waivers: @account.waivers.values(),
     entries: @journal.entries,
   })
 }
@@ -48,6 +54,11 @@ fn restore_account(saved: Saved) -> Account {
   for payment in saved.payments {
     account.add_payment(payment)
     if notices.get(payment.id) is some(notice) { account.add_return(notice) }
+  }
+
+  for waiver in saved.waivers {
+    if waiver.fee is :invoice(_) or account.waivers.has(waiver.fee) { fail Inconsistent {} }
+    account.add_waiver(waiver)
   }
 
   if account.returns.size != saved.returns.size or account.as_of != saved.as_of {

@@ -7,6 +7,17 @@ import ./reasons { LostMoney, MissedDiscount, Overdue, Reason }
 pub fn could_be_issued(entries: [Entry], account: Account) -> Bool {
   entries.map(entry => entry.issued).is_sorted()
     and entries.all(entry => is_possible(entry, account))
+    and has_each_waiver(entries, account)
+}
+
+// A waiver gets an entry on the day that it's made. One without could forgive a fee that's to come.
+fn has_each_waiver(entries: [Entry], account: Account) -> Bool {
+  entered = Set.of(entries.filter_map(entry => {
+    :waived(waiver) = try entry.reason else return none
+    if waiver.date == entry.issued { waiver.fee } else { none }
+  }))
+
+  account.waivers.all((fee, _) => entered.has(fee))
 }
 
 fn is_possible(entry: Entry, account: Account) -> Bool {
