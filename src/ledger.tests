@@ -5,7 +5,7 @@ import ./money { Money, Rate, TooLarge }
 import ./reasons { LostMoney, MissedDiscount, Overdue, Reason }
 import ./samples { advice, day, discounted, invoice, line, notice, payment, redeposit }
 import ./statement
-import ./stories { Arrears, Check, Pause, Pick, Step, Story, Wishes }
+import ./stories { Arrears, Check, Choice, Pause, Pick, Step, Story, Wishes }
 import ./terms { LateFee }
 
 // P pays A in time for its discount, Q does the same for B, and R pays C.
@@ -225,7 +225,9 @@ fn audit(ledger: Ledger) {
       .sum()
     discount = if each.debt is :invoice(id) { net.get(:discount(id)) else 0 } else { 0 }
     expect paid == each.paid.units and discount == each.discount.units
-    expect net[:debt(each.debt)] == paid + discount + each.owed.units
+    waived = net.get(:waiver(each.debt)) else 0
+    expect waived == each.waived.units
+    expect net[:debt(each.debt)] == paid + discount + waived + each.owed.units
   }
 
   balance = net.map((item, cents) => match item {
@@ -260,6 +262,31 @@ fn audit_lines(ledger: Ledger) {
   }
 }
 
+// Checks that the entries forgive all of each fee that the clerk named, and nothing else.
+fn audit_waivers(ledger: Ledger, forgiven: [Text]) {
+  var unforgiven = Map<DebtId, Money>()
+  for entry in ledger.journal.entries {
+    amount = if entry.reverses is none { entry.amount } else { -entry.amount }
+    if entry.item is :debt(id) and forgiven.has(stories.name_of(id)) {
+      unforgiven.get_or_insert(id, 0) += amount
+    }
+
+    if entry.item is :waiver(id) {
+      expect forgiven.has(stories.name_of(id))
+      unforgiven.get_or_insert(id, 0) -= amount
+    }
+  }
+
+  expect unforgiven.all((_, amount) => amount == 0)
+}
+
+// The number of the latest entry for a fee that stands.
+fn entry_for(ledger: Ledger, fee: Str) -> Int {
+  ledger.journal.entries.last_where(
+    entry => entry.item is :debt(id) and stories.name_of(id) == fee
+  )?.number else panic("the fee was charged")
+}
+
 // Takes each step of the story, in the library and in the model's facts. Returns the reports.
 fn play(story: Story, after_each: fn(Ledger, Report, Facts)) -> List<Report> {
   var facts = Facts { rules: story.rules, today: stories.first_day }, reports = List<Report>()
@@ -276,6 +303,12 @@ fn play(story: Story, after_each: fn(Ledger, Report, Facts)) -> List<Report> {
       :remit(items) => ledger.remit(items, day(facts.today))
       :refuse_advice(items) => {
         expect ledger.remit(items, day(facts.today + 1)) fails Problem(_)
+        continue
+      }
+      :waive(fee) => ledger.waive(entry_for(ledger, fee), day(facts.today), fee)
+      :refuse_waiver(fee) => {
+        number = entry_for(ledger, fee)
+        expect ledger.waive(number, day(facts.today + 1)) fails :already_waived(number)
         continue
       }
       :reload => {
@@ -300,6 +333,7 @@ fn audit_each_call(story: Story) {
     balances = report.after
     audit(ledger)
     audit_lines(ledger)
+    audit_waivers(ledger, facts.forgiven)
     outcome = model.outcome(facts)
     expect stories.lines_of(ledger.books) == outcome
     for at, balance in balances.payments {
@@ -328,6 +362,38 @@ test "an account in arrears passes the audit and matches the model too" (arrears
 test "so does one that's given advice" (arrears: Arrears, wishes: [Wishes; 4]) {
   set_time_limit(120s)
   audit_each_call(arrears.advised(wishes))
+}
+
+test "so does one whose waived fees change" (arrears: Arrears, choices: [Choice; 3], late: Check) {
+  set_time_limit(120s)
+  audit_each_call(arrears.forgiven(choices, late))
+}
+
+test "a waiver never leaves the customer worse off on any debt" (arrears: Arrears, which: Choice) {
+  set_time_limit(120s)
+  var text = ""
+  _ = play(arrears.story(), (ledger, _, _) => { text = ledger.save() })
+  var ledger = Ledger.load(text)
+  fees = ledger.balances.debts.filter(each => each.debt is not :invoice(_) and each.waived == 0)
+  if fees.is_empty() { return }
+
+  fee = fees[which % fees.size]
+  report = ledger.waive(entry_for(ledger, stories.name_of(fee.debt)), ledger.account.as_of)
+  Report { entries, before, after } = take report
+  expect after.owed - after.unapplied <= before.owed - before.unapplied - fee.amount
+  for now in after.debts {
+    expect before.debts.any(was => {
+      was.debt == now.debt
+        and now.amount <= was.amount
+        and now.discount >= was.discount
+        and now.owed <= was.owed
+    })
+  }
+
+  expect entries.all(entry => entry.item != :debt(fee.debt))
+  if fee.paid == 0 {
+    expect entries.map(entry => entry.item) == [:waiver(fee.debt)]
+  }
 }
 
 test "a check draws one return fee, however often it's deposited and fails" (story: Story) {
@@ -370,8 +436,7 @@ test "a check is credited at most once, however it's redeposited" (
   })
 }
 
-test "the figures in each reason justify its charge" (story: Story) {
-  set_time_limit(120s)
+fn audit_figures(story: Story) {
   _ = play(story, (_, report, _) => {
     for entry in report.entries {
       reason = entry.reason else continue
@@ -389,10 +454,25 @@ test "the figures in each reason justify its charge" (story: Story) {
         :returned(returned) => {
           expect entry.item == :debt(:return_fee(returned.payment)) and entry.date == returned.date
         }
-        :waived(waiver) => { expect entry.item == :waiver(waiver.fee) }
+        :waived(waiver) => {
+          expect entry.item == :waiver(waiver.fee)
+          expect waiver.clerk_reason == stories.name_of(waiver.fee)
+        }
       }
     }
   })
+}
+
+test "the figures in each reason justify its charge" (story: Story) {
+  set_time_limit(120s)
+  audit_figures(story)
+}
+
+test "reasons hold up as waived fees change" (arrears: Arrears, choices: [Choice; 3], late: Check) {
+  set_time_limit(120s)
+  story = arrears.forgiven(choices, late)
+  audit_figures(story)
+  audit_reasons(story)
 }
 
 // What the entries, less their reversals, apply to the invoice from each payment by `last_day`.

@@ -247,3 +247,9 @@ pub fn outcome(facts: Facts) -> List<Text> {
   for cash in purse { lines.push("{cash.name}: {cash.left} unapplied") }
   lines.sorted()
 }
+
+// The names of the fees that stand today.
+pub fn fees(facts: Facts) -> List<Text> {
+  names = outcome(facts).filter(line => line.ends_with(" owed")).map(line => copy line.cut(':').0)
+  names.filter(name => name.contains(" late ") or name.ends_with(" fee"))
+}

@@ -22,6 +22,9 @@ pub type Pause = Int where 0 <= it <= 5
 // Counts back from the latest of the payments or invoices that a step could be about.
 pub type Pick = Int where 0 <= it <= 3
 
+// Any of the fees that stand, whether it's open, paid or already waived.
+pub type Choice = Int where 0 <= it <= 40
+
 // Advice about one of the latest payments. Unless it's `careless`, it's made valid first.
 pub data Letter { which: Pick, wishes: Wishes, careless: Bool }
 pub type Letters = List<Letter> where it.size <= 2
@@ -31,6 +34,7 @@ pub type Step =
   | bounce(which: Pick, after: Wait)  // `after` its deposit, which may be before or after today.
   | redeposit(which: Pick, after: Pause, mistyped: Cents?, wishes: Wishes)  // `after` its return.
   | advise(after: Pause, letters: Letters)
+  | waive(which: Choice, after: Pause)
   | reload
 
 pub type Steps = List<Step> where it.size <= 16
@@ -73,6 +77,16 @@ pub fn Arrears.advised(self, wishes: [Wishes; 4]) -> Story {
   story
 }
 
+// The same account, but first some fees are waived. Then a check that's posted late lowers or
+// removes them, until it bounces. The story ends with a reload.
+pub fn Arrears.forgiven(self, choices: [Choice; 3], late_check: Check) -> Story {
+  story = @story()
+  waivers = choices.map(which => Step.waive(which, 0))
+  upset: List<Step> = [:post(0, [], [late_check]), :bounce(0, 1)]
+  sequel = story.steps[5..].first_items(5)
+  Story { ..story, steps: story.steps[..5] + waivers + upset + sequel + [:reload] }
+}
+
 // Late enough that nothing can be dated before day 1.
 pub const first_day = 11
 
@@ -83,9 +97,11 @@ pub type Call =
   | return_payment(Return)
   | remit(List<Advice>)
   | refuse_advice(List<Advice>)
+  | waive(fee: Text)
+  | refuse_waiver(fee: Text)
   | reload
 
-// Adds a step to the facts. Returns none if there's no payment for it to be about.
+// Adds a step to the facts. Returns none if there's no payment or fee for it to be about.
 pub fn take_step(edit facts: Facts, step: Step) -> Call? {
   match step {
     :post(after, bills, checks) => {
@@ -125,6 +141,16 @@ pub fn take_step(edit facts: Facts, step: Step) -> Call? {
       facts.today += after
       for each in amendments { facts.deposits[each.deposit].asks = each.asks }
       :remit(amendments.map(advice_of))
+    }
+    :waive(which, after) => {
+      fees = model.fees(facts)
+      if fees.is_empty() { return none }
+      fee = fees[which % fees.size]
+      if facts.forgiven.has(fee) { return :refuse_waiver(fee) }
+
+      facts.today += after
+      facts.forgiven.push(fee)
+      :waive(fee)
     }
     :reload => :reload
   }
