@@ -17,7 +17,8 @@ type Command =
   | unwind(ledger: cli.File, payment: Text, Unwind)  // unwind a returned payment
   // change which invoices payments are for
   | remit(ledger: cli.File, advice: cli.File, Post)
-  | show(ledger: cli.File)  // print every entry and balance
+  | waive(ledger: cli.File, entry: Int, Waive)  // forgive the fee that an entry charges
+  | show(ledger: cli.File)                      // print every entry and balance
 
 data Post {
   on: Date,  // post through this day
@@ -28,9 +29,15 @@ data Unwind {
   reason: Text?,  // the bank's reason
 }
 
+data Waive {
+  on: Date,       // post through this day
+  reason: Text?,  // why the fee is forgiven
+}
+
 Command is cli.Cli { unwind as "return" }
 Post is cli.Cli { on as "--on DATE" }
 Unwind is cli.Cli { on as "--on DATE", reason as "--reason TEXT" }
+Waive is cli.Cli { on as "--on DATE", reason as "--reason TEXT" }
 
 // The file that `post` reads. Only a new ledger needs the terms.
 data AccountFile is Json {
@@ -117,6 +124,14 @@ fn remit(ledger_path: Path, advice_path: Path, date: Date) -> Report {
   )
 }
 
+fn waive(path: Path, entry: Int, date: Date, reason: Text?) -> Report {
+  change_ledger(
+    path,
+    () => fail io.error(path, :missing),
+    (edit ledger) => ledger.waive(entry, date, reason),
+  )
+}
+
 fn run(command: Command) -> Text {
   match command {
     :post(ledger, account, options) =>
@@ -132,6 +147,8 @@ fn run(command: Command) -> Text {
     }
     :remit(ledger, advice, options) =>
       statement.of_report(remit(ledger.path(), advice.path(), checked_date(options.on)))
+    :waive(ledger, entry, options) =>
+      statement.of_report(waive(ledger.path(), entry, checked_date(options.on), options.reason))
     :show(ledger) => statement.of_ledger(load(io.read(ledger.path())))
   }
 }

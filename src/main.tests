@@ -328,11 +328,78 @@ test "advice that's refused leaves the ledger as it was" with scenarios {
   })
 }
 
+// Entry 12 is then the late fee on A, and entry 13 is the return fee on P.
+fn return_named_check() {
+  write_checks([check_p(`{"invoice": "A"}`), check_q(`{"invoice": "B"}`)])
+  _ = post_through("2025-01-31")
+  expect run_command("return ledger P --on 2025-02-24").stdout.contains(": 1050.00 owed")
+}
+
+test "a waiver is kept, and shown with its reason" with scenarios {
+  scenarios.run(main, autostart: false, () => {
+    return_named_check()
+    waived = run_command(`waive ledger 13 --on 2025-02-25 --reason "bank's error"`)
+    expect waived.exit_code == 0
+    expect waived.stdout.ends_with(": 1025.00 owed (was 1050.00), 0.00 unapplied (was 0.00).\n")
+    for text in [waived.stdout, run_command("show ledger").stdout] {
+      expect text.contains(" 25.00  waiver of return fee on P\n\n")
+      expect text.contains("  The clerk waived it on 2025-02-25 (bank's error).\n")
+      expect text.lines().any(row => {
+        row.words().list().join(" ") == "return fee on P 2025-02-24 25.00 0.00 0.00 0.00 waived"
+      })
+    }
+  })
+}
+
+test "a waiver that's refused leaves the ledger as it was" with scenarios {
+  scenarios.run(main, autostart: false, () => {
+    expect_failure("waive ledger 13 --on 2025-02-25", 2, `"ledger": no such file or folder`)
+    return_named_check()
+    expect_failure("waive ledger 0 --on 2025-02-25", 1, "there's no entry 0")
+    expect_failure("waive ledger 99 --on 2025-02-25", 1, "there's no entry 99")
+    expect_failure("waive ledger 1 --on 2025-02-25", 1, "entry 1 doesn't charge a fee")
+    expect_failure("waive ledger 9 --on 2025-02-25", 1, "entry 9 doesn't charge a fee")
+    expect_failure(
+      "waive ledger 13 --on 2025-02-23",
+      1,
+      "the ledger is already posted through 2025-02-24",
+    )
+    expect_failure("waive ledger 13 --on 2205-02-25", 1, "2205-02-25 hasn't come yet")
+    expect run_command("waive ledger twelve --on 2025-02-25").exit_code == 2
+
+    expect run_command("waive ledger 13 --on 2025-02-25").exit_code == 0
+    expect_failure(
+      "waive ledger 13 --on 2025-02-25",
+      1,
+      "the fee that entry 13 charges is already waived",
+    )
+    expect_failure("waive ledger 14 --on 2025-02-25", 1, "entry 14 doesn't charge a fee")
+  })
+}
+
+// Entries 16 and 17 are then fees, and the example's advice would reverse the first.
+fn with_fees(scene: fn()) {
+  with_ledger(() => {
+    expect run_command("return ledger CHK-101 --on 2025-02-24").exit_code == 0
+    scene()
+  })
+}
+
+test "an entry that advice reversed can't be waived" with scenarios {
+  with_fees(() => {
+    expect run_command("remit ledger advice --on 2025-02-25").exit_code == 0
+    expect_failure("waive ledger 16 --on 2025-02-25", 1, "entry 16 has been reversed")
+    expect_failure("waive ledger 20 --on 2025-02-25", 1, "entry 20 doesn't charge a fee")
+    expect run_command("waive ledger 23 --on 2025-02-25").stdout.contains(": 1025.00 owed")
+  })
+}
+
 table Concurrent | arguments: Str {
   first_return   | "return ledger CHK-101 --on 2025-02-24"
   other_return   | "return ledger CHK-102 --on 2025-02-24"
   post           | "post ledger more --on 2025-02-24"
   remit          | "remit ledger advice --on 2025-02-24"
+  waive          | "waive ledger 16 --on 2025-02-24"
   show           | "show ledger"
 }
 
@@ -341,6 +408,11 @@ test "two commands at once act as if one ran after the other" (
   second: Concurrent,
 ) with scenarios {
   with_ledger(() => check_concurrent(first.arguments, second.arguments))
+}
+
+test "so do a waiver and any other command, when there's a fee to waive" (other: Concurrent)
+    with scenarios {
+  with_fees(() => check_concurrent(Concurrent.waive.arguments, other.arguments))
 }
 
 test "whatever fails, a return is saved whole or not at all" with scenarios {
@@ -353,6 +425,10 @@ test "whatever fails, advice is saved whole or not at all" with scenarios {
   with_ledger(() => check_all_or_nothing("remit ledger advice --on 2025-02-24", reads: [
     "show ledger",
   ]))
+}
+
+test "whatever fails, a waiver is saved whole or not at all" with scenarios {
+  with_fees(() => check_all_or_nothing("waive ledger 17 --on 2025-02-25", reads: ["show ledger"]))
 }
 
 test "a return is kept even if its output is lost" with scenarios {

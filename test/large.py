@@ -1,11 +1,12 @@
 #!/usr/bin/env python3
 """Returns the first of 50,000 payments, which moves every later one to another invoice.
 
-Then advice for every payment moves them all back.
+Then advice for every payment moves them all back, and the late fee that's left is waived.
 """
 import datetime
 import json
 import os
+import re
 import subprocess
 
 COUNT = 50_000
@@ -49,3 +50,7 @@ with open("advice.json", "w") as file:
 # Only the first invoice is left unpaid, with its one late fee.
 advised = run("remit", "ledger.json", "advice.json", "--on", last_day)
 assert advised.endswith(f": 126.00 owed (was {owed}.00), 0.00 unapplied (was 0.00).\n")
+
+fee = re.findall(r"^Entry (\d+) charges 1.00 as the late fee of \S+ on I0:$", advised, re.M)[0]
+waived = run("waive", "ledger.json", fee, "--on", last_day)
+assert waived.endswith(": 125.00 owed (was 126.00), 0.00 unapplied (was 0.00).\n")

@@ -23,6 +23,9 @@ fn main() {
   Console.print("{ledger.journal.entries.size} entries, {ledger.account.returns.size} return")
   advice = Advice { payment: "P", pays: [RemittanceLine { invoice: "A", amount: 50 }] }
   Console.print("its line took {ledger.remit([advice], date).after.payments[0].pays[0].took}")
+  debts = ledger.waive(6, date, "goodwill").after.debts
+  Console.print("{debts.filter(each => each.debt is :return_fee(_))[0].waived} waived")
+  _ = ledger.waive(6, date) catch :already_waived(entry) { Console.print("{entry} was waived") }
 }
 END
 
@@ -32,3 +35,5 @@ grep -F 'payment P was already returned on 2025-03-01' out
 grep -F '225.00 owed, 0.00 unapplied.' out
 grep -F '6 entries, 1 return' out
 grep -F 'its line took 0.00' out
+grep -F '25.00 waived' out
+grep -F '6 was waived' out

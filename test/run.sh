@@ -33,5 +33,8 @@ expect_text out '1080.45 owed'
 expect_exit 0 "$PROGRAM" remit ledger.json "$example/advice.json" --on 2025-02-25
 expect_text out '1050.00 owed'
 
+expect_exit 0 "$PROGRAM" waive ledger.json 17 --on 2025-02-25 --reason "bank's error"
+diff "$example/waive.txt" out
+
 expect_exit 2 "$PROGRAM" show missing
 expect_text err 'no such file or folder'
