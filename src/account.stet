@@ -144,6 +144,7 @@ pub type Account {
   }
   claim every method { follows(self, old self) }
   claim every method except [remit] { keeps_payments(self, old self) }
+  claim every method except [add_waiver] { identical(@waivers, old @waivers) }
 
 pub spec fn named_cents(lines: [RemittanceLine]) -> Int {
   lines.sum(line => line.amount?.units else 0)

@@ -1,6 +1,6 @@
 // What it means for the books to agree with an account. `replay` is proved to make such books.
 import time { Date }
-import ./account { Account, Invoice, InvoiceId, Payment, PaymentId, RemittanceLine }
+import ./account { Account, Invoice, InvoiceId, Payment, PaymentId, RemittanceLine, Waiver }
 import ./books { Books, Debt, DebtId, applied_before, is_settled_by, was_spent_before }
 import ./money
 import ./terms { LateFee }
@@ -132,6 +132,11 @@ pub spec fn follows_remittances(books: Books, account: Account) -> Bool {
   every id: PaymentId { follows_remittance(books, account, id) }
 }
 
+// The debts that are waived are just those that have a waiver.
+pub spec fn follows_waivers(books: Books, waivers: Map<DebtId, Waiver>) -> Bool {
+  every id, standing in books.debts { (standing.waived > 0) == waivers.has(id) }
+}
+
 // This much is true all the way through a replay.
 pub spec fn is_drawn_from(books: Books, account: Account) -> Bool {
   has_good_payments(books, account)
@@ -140,6 +145,7 @@ pub spec fn is_drawn_from(books: Books, account: Account) -> Bool {
     and has_fair_late_fees(books, account.terms.late_fee)
     and has_no_late_fee_after(books, account.as_of)
     and has_no_fee_despite_credit(books)
+    and follows_waivers(books, account.waivers)
 }
 
 pub spec fn agrees_with(books: Books, account: Account) -> Bool {

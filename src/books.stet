@@ -125,10 +125,11 @@ pub type Books {
     }
   }
 
-// Both books hold the same payments and debts, however much of each is left.
+// Both books hold the same payments, debts and waivers, however much of each is left.
 pub spec fn same_entries(a: Books, b: Books) -> Bool {
   every id: PaymentId { a.funds.get(id)?.payment == b.funds.get(id)?.payment }
     and every id: DebtId { a.debts.get(id)?.debt == b.debts.get(id)?.debt }
+    and every id: DebtId { a.debts.get(id)?.waived == b.debts.get(id)?.waived }
 }
 
 // All the money that came before this date had gone to debts before it too.

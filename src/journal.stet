@@ -130,8 +130,19 @@ internal fn Journal.restore(entries: [Entry]) -> Journal? {
   journal
 }
 
+// Entry `number` exists, charges a late fee or a return fee, and hasn't been reversed.
+pub spec fn is_standing_fee(entries: [Entry], number: Int) -> Bool {
+  entries.get(number - 1) is some(entry)
+    and entry.item is :debt(:late_fee(_, _)) | :debt(:return_fee(_))
+    and entry.reverses is none
+    and every other in entries { other.reverses != number }
+}
+
 // The fee that an entry charges, as long as that entry stands.
 internal fn Journal.fee_charged_by(self, number: Int) -> DebtId {
+  claim succeeds == is_standing_fee(@entries, number)
+  claim if succeeds { @entries[number - 1].item == :debt(result) }
+
   if not (1 <= number <= @entries.size) { fail Problem.unknown_entry(number) }
   entry = @entries[number - 1]
   :debt(fee) = entry.item else fail Problem.not_a_fee(number)

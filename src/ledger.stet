@@ -14,7 +14,9 @@ import ./balances { Balances, DebtBalance, LineBalance, PaymentBalance, are_true
 import ./books {
   Application, Books, DebtId, applied_before, applied_by, applied_from, applied_to, is_settled_by,
 }
-import ./journal { Entry, Journal, Occasion, extends, net_cents, return_fee_entries, standing }
+import ./journal {
+  Entry, Journal, Occasion, extends, is_standing_fee, net_cents, return_fee_entries, standing,
+}
 import ./money { TooLarge }
 import ./postings { Item, posting_in, postings_of }
 import ./reasons { Change }
@@ -48,6 +50,9 @@ pub type Ledger {
   claim every pub method { follows(@account, old @account) }
   claim every pub method except [remit] { keeps_payments(@account, old @account) }
 
+  // No other call waives a fee.
+  claim every pub method except [waive] { identical(@account.waivers, old @account.waivers) }
+
 // The report has just the entries that a call added, and the balances on either side of it.
 spec fn tells(report: Report, before: Ledger, after: Ledger) -> Bool {
   after.journal.entries == before.journal.entries + report.entries
@@ -56,6 +61,8 @@ spec fn tells(report: Report, before: Ledger, after: Ledger) -> Bool {
 }
 
 pub fn Ledger.new(terms: Terms, opened: Date) -> Ledger {
+  claim result.account.waivers.is_empty()
+
   Ledger {
     account: Account.new(terms, opened),
     books: Books.new(),
@@ -169,6 +176,23 @@ pub fn Ledger.remit(edit self, advice: [Advice], date: Date) -> Report fails Pro
 pub fn Ledger.waive(edit self, entry: Int, date: Date, reason: Text? = none) -> Report
     fails Problem | TooLarge {
   claim if fails { identical(self, old self) } else { tells(result, old self, self) }
+
+  // The account gains a waiver of the fee that the entry charges, and of nothing else.
+  claim if succeeds {
+    (old @journal.entries)[entry - 1].item is :debt(named)
+      and not (old @account.waivers).has(named)
+      and @account.waivers.get(named) == Waiver { fee: named, date, clerk_reason: reason }
+      and every other, _ in @account.waivers { other == named or (old @account.waivers).has(other) }
+  }
+
+  claim if succeeds {
+    is_standing_fee(old @journal.entries, entry) and @account.as_of == date
+  }
+
+  // Nothing else on the account changes.
+  claim identical(@account.invoices, old @account.invoices)
+  claim identical(@account.payments, old @account.payments)
+  claim identical(@account.returns, old @account.returns)
 
   fee = @journal.fee_charged_by(entry)
   if @account.waivers.has(fee) { fail Problem.already_waived(entry) }

@@ -9,7 +9,7 @@ import ./agreement {
   agrees_with, draws_return_fee, has_fair_late_fees, has_fair_return_fee, has_fair_return_fees,
   has_good_payments, has_no_late_fee_after, is_debt_of, is_fair_late_fee, is_fee_of,
   has_no_fee_despite_credit, is_drawn_from, has_no_idle_money, follows_lines, follows_remittance,
-  follows_remittances, is_served, pays_only,
+  follows_remittances, follows_waivers, is_served, pays_only,
 }
 import ./books {
   Books, Debt, DebtId, Offer, adds_money_on, same_entries, was_spent_before, keeps_what_is_final,
@@ -118,6 +118,7 @@ fn opening_books(account: Account) -> Books {
 
     invariant books.applications.is_empty() and has_no_late_fees(books)
     invariant every other: InvoiceId { not books.debts.has(:invoice(other)) }
+    invariant follows_waivers(books, account.waivers)
 
     if not account.returns.has(id) { books.receive(payment) }
     if return_fee_for(account, payment) is some(fee) {
@@ -128,6 +129,7 @@ fn opening_books(account: Account) -> Books {
   for id, invoice in account.invoices {
     invariant books.applications.is_empty() and has_no_late_fees(books)
     invariant has_good_payments(books, account) and has_fair_return_fees(books, account)
+    invariant follows_waivers(books, account.waivers)
     invariant every other, entered in account.invoices {
       _rest.has(other)
         or (books.debts.get(:invoice(other)) is some(standing)
@@ -222,6 +224,7 @@ fn assess_late_fee(
   proved require books.debts[:invoice(invoice)].debt.date < event.date
 
   claim has_no_fee_despite_credit(books)
+  claim if follows_waivers(old books, waivers) { follows_waivers(books, waivers) }
   claim if succeeds { tracks_all(queues, books) }
   claim if succeeds { is_on_schedule(queues, books, terms) }
   claim if succeeds { is_partway_through(event.date, queues, books) }

@@ -1,5 +1,5 @@
-// Rules 1 to 6, 10 and 11 of NOTES.md, for any ledger, in terms of the entries and balances a clerk
-// reads.
+// Rules 1 to 6 and 10 to 13 of NOTES.md, for any ledger, in terms of the entries and balances a
+// clerk reads.
 part of ledger
 
 // What the entries, less their reversals, apply from a payment.
@@ -41,10 +41,13 @@ pub proof fn debt_adds_up(ledger: Ledger, line: DebtBalance) {
   claim entered_to(entries, line.debt) == line.paid.units
   claim line.discount.units
     == if line.debt is :invoice(id) { net_cents(entries, :discount(id)) } else { 0 }
-  claim line.paid.units + line.discount.units + line.owed.units == line.amount.units
+  claim net_cents(entries, :waiver(line.debt)) == line.waived.units
+  claim line.paid.units + line.discount.units + line.waived.units + line.owed.units
+    == line.amount.units
   claim line.owed >= 0
 
   entered_to_is_applied(ledger, line.debt)
+  prove standing(entries, :waiver(line.debt)) == posting_in(ledger.books, :waiver(line.debt))
   match line.debt {
     :invoice(id) => {
       prove standing(entries, :discount(id)) == posting_in(ledger.books, :discount(id))
@@ -176,4 +179,36 @@ pub proof fn named_invoice_comes_first(
   line_is_followed(ledger, balance, line)
   prove standing(ledger.journal.entries, :application(balance.payment, debt))
     == posting_in(ledger.books, :application(balance.payment, debt))
+}
+
+// Rule 12. Whatever a waived fee comes to, a waiver with its date and amount stands beside it, and
+// no money goes to it. If the fee is gone, so is the credit. No call forgets a waiver.
+pub proof fn waived_fee_is_never_owed(ledger: Ledger, fee: DebtId) {
+  require ledger.account.waivers.has(fee)
+
+  spec entries = ledger.journal.entries
+
+  claim standing(entries, :waiver(fee)) == standing(entries, :debt(fee))
+  claim net_cents(entries, :waiver(fee)) == net_cents(entries, :debt(fee))
+  claim entered_to(entries, fee) == 0
+  claim every line in ledger.balances.debts {
+    if line.debt == fee {
+      line.waived == line.amount and line.owed == 0 and line.paid == 0 and line.discount == 0
+    }
+  }
+
+  entered_to_is_applied(ledger, fee)
+  prove standing(entries, :waiver(fee)) == posting_in(ledger.books, :waiver(fee))
+  prove standing(entries, :debt(fee)) == posting_in(ledger.books, :debt(fee))
+}
+
+// Rule 13. Nothing is credited as waived on an invoice, or on a fee that has no waiver. Only
+// `Ledger.waive` adds one, for the fee that the clerk names.
+pub proof fn only_named_fee_is_forgiven(ledger: Ledger, debt: DebtId) {
+  require debt is :invoice(_) or not ledger.account.waivers.has(debt)
+
+  claim net_cents(ledger.journal.entries, :waiver(debt)) == 0
+  claim every line in ledger.balances.debts { line.debt != debt or line.waived == 0 }
+
+  prove standing(ledger.journal.entries, :waiver(debt)) == posting_in(ledger.books, :waiver(debt))
 }
