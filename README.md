@@ -11,12 +11,13 @@ Build it with `stet build`, which writes tmp/main. Then:
     tmp/main post tmp/ledger.json example/account.json --on 2025-01-31
     tmp/main return tmp/ledger.json CHK-101 --on 2025-02-24 --reason "insufficient funds"
     tmp/main remit tmp/ledger.json example/advice.json --on 2025-02-25
+    tmp/main waive tmp/ledger.json 17 --on 2025-02-25 --reason "bank's error"
     tmp/main show tmp/ledger.json
 
 `post` makes the ledger if need be, adds the invoices and payments that are new to it, and issues
 entries through that day. `return` unwinds a payment, `remit` changes which invoices payments are
-for, and `show` prints every entry and balance. All that this return prints is in
-[example/return.txt](example/return.txt). Here's one reason:
+for, `waive` forgives a fee, and `show` prints every entry and balance. All that this return prints
+is in [example/return.txt](example/return.txt). Here's one reason:
 
     Entry 12 takes back the 30.00 discount on INV-2:
       Good money covered 470.00 of the 1470.00 needed by 2025-01-25.
@@ -78,6 +79,26 @@ twice:
     CHK-101  invoice INV-1          980.00
     CHK-104  invoice INV-1            0.00
 
+## Waivers
+`waive` takes the number of the entry that charged a late fee or a return fee, and issues entries
+through its day as `post` does. The fee's entry stands, and a new one with the fee's date credits
+all of it. The fee's balance is then marked `waived`, with nothing paid or owed. This is from
+[example/waive.txt](example/waive.txt):
+
+    Entry  Issued      Dated       Amount  For
+       24  2025-02-25  2025-02-24   25.00  waiver of return fee on CHK-101
+
+    Entry 24 credits 25.00 as the waiver of return fee on CHK-101:
+      The clerk waived it on 2025-02-25 (bank's error).
+
+**A waiver can't be taken back.** If a later correction lowers, raises or removes the fee, its
+waiver is corrected to match, and a fee that comes back is still waived. Money that had paid the fee
+is applied again, to other debts or as credit. Only that fee is waived, so an unpaid invoice goes on
+drawing its later fees.
+
+It's refused if the entry doesn't exist, doesn't charge a fee or has been reversed, or if the fee is
+already waived. For a fee that was reversed and issued again, name its latest entry.
+
 ## The library
 Add this folder to a project with `stet add DIR scope/bounce`, and then `import scope/bounce`.
 [bounce.stet](bounce.stet) lists what that gives you. Start at `Ledger`, in
@@ -91,9 +112,11 @@ Add this folder to a project with `stet add DIR scope/bounce`, and then `import 
     report = ledger.return_payment(Return { payment: "CHK-7", date: march(28) })
 
 A `Report` has the new `entries`, each charge with its `reason`, and the balances `before` and
-`after`, which here come to 228.00 owed. `ledger.remit(advice, date)` gives one too.
-`bounce.report_text` turns it into text, and `ledger.save()` and `Ledger.load` keep a ledger as
-JSON. The library uses no files and no clock.
+`after`, which here come to 228.00 owed. `ledger.remit(advice, date)` gives one too, and so does
+`ledger.waive(entry, date, reason)`, whose reason may be left out. Its four refusals are the
+`Problem` cases `unknown_entry`, `not_a_fee`, `entry_reversed` and `already_waived`, each with the
+entry's number. `bounce.report_text` turns a report into text, and `ledger.save()` and `Ledger.load`
+keep a ledger as JSON. The library uses no files and no clock.
 
 Each call works out the books again from the whole history (src/replay.stet), and the journal issues
 the difference (src/journal.stet). A return among 500,000 invoices and as many payments took 8
@@ -101,7 +124,7 @@ seconds and 3.4 GB, and advice for all of those payments took 11 seconds and 4.7
 
 ## How far it's checked
 **Proved** of every `Ledger`, whether it's new, changed or loaded. [src/rules.stet](src/rules.stet)
-states rules 1 to 6, 10 and 11 of NOTES.md, and the rest are claims on `Ledger` and the types that
+states rules 1 to 6 and 10 to 13 of NOTES.md, and the rest are claims on `Ledger` and the types that
 it holds.
 - **Payments.** Each good payment's applied and unapplied cents add up to its amount, and a returned
   one pays for nothing. No debt is overpaid, and no money is left unapplied while anything is owed.
@@ -119,6 +142,11 @@ it holds.
 - **Return fees.** Of all the entries ever issued, at most one is a payment's return fee. It's
   there, at the agreed amount and with the date of the return, if and only if the terms set a fee
   and the payment was returned and isn't marked as a redeposit. A second notice is refused.
+- **Waivers.** Whatever a waived fee comes to, a waiver with its date and amount stands beside it,
+  and nothing is paid or owed on it. If the fee is gone, so is the credit. Nothing is credited as
+  waived on an invoice, or on a fee that has no waiver. Only `waive` adds a waiver to a ledger, for
+  just the fee that its entry charges, and no call changes or forgets one. It's refused unless that
+  entry charges a fee, hasn't been reversed and isn't already waived.
 - **Entries.** No call changes or removes one. A reversal names an earlier entry with the same item,
   date and amount. The entries that stand have just the books' dates and amounts. Every entry that
   charges a fee, or takes a discount back, has a reason.
@@ -126,8 +154,9 @@ it holds.
   and the lines to the totals. A payment's balance lists just the lines that govern it.
 - **Calls.** `post` and `return_payment` add just what they're given to the account, and change
   nothing that was posted before. `remit` gives each listed payment its new remittance, and changes
-  nothing else that was posted. The report has just the entries that the call added, and the
-  balances before and after. A call that fails changes nothing.
+  nothing else that was posted. `waive` changes no invoice, payment or return. The report has just
+  the entries that the call added, and the balances before and after. A call that fails changes
+  nothing.
 - **Postings.** One that's accepted lists no invoice id or payment id twice, and each line that's
   new to the ledger adds an invoice or a payment of its own. No such line's year is more than 20
   below the posting date's, and nor is the year of a late fee on a new invoice.
@@ -144,17 +173,20 @@ A loaded ledger keeps the rules above, but that it's the one that was saved is o
   charged. So are the order in which lines are served, that they go before the day's other money,
   and just what each takes. The books are compared with a plain model on generated accounts, and
   after each call of generated stories. These mix invoices, payments, remittances, returns,
-  redeposits, advice and reloads in any order.
+  redeposits, advice, waivers and reloads in any order.
 - That the valid calls in those stories are accepted, and that a ledger which was saved and loaded
   goes on as if it hadn't been.
 - That what a ledger holds, however old, still loads and may be listed again or returned, and which
   id and date a refusal names.
 - That a redeposit is refused if it's for another amount, or would credit its check twice.
+- That a waiver leaves its fee's entry standing, is the only new entry if the fee was unpaid and the
+  date stays, and leaves the customer no worse off on any debt. Also which refusal it gives.
 - What each reason says, the day on which an entry is issued, and that an entry which is still right
   isn't reversed and issued again.
 - The order of the lines, which other inputs are refused, the printed text, two commands at once,
-  crashes during a return or advice, and use from another project.
+  crashes during a return, advice or a waiver, and use from another project.
 
 **Checked at run time:** the inputs, that totals fit in 64 bits of cents, and that a loaded ledger's
-entries follow from its invoices and payments and reverse no return fee. Loading also checks that
-each entry's reason and day of issue are possible, but can't tell whether they're the original ones.
+entries follow from its invoices, payments and waivers and reverse no return fee. Loading also
+checks that each waiver has an entry, and that each entry's reason and day of issue are possible,
+but can't tell whether they're the original ones.
