@@ -123,50 +123,52 @@ the difference (src/journal.stet). A return among 500,000 invoices and as many p
 seconds and 3.4 GB, and advice for all of those payments took 11 seconds and 4.7 GB.
 
 ## How far it's checked
-**Proved** of every `Ledger`, whether it's new, changed or loaded. [src/rules.stet](src/rules.stet)
-states rules 1 to 6 and 10 to 13 of NOTES.md, and the rest are claims on `Ledger` and the types that
-it holds.
+**Proved** of every `Ledger`, whether it's new, changed or loaded. The claims are in
+[src/rules.stet](src/rules.stet), and on `Ledger` and the types that it holds. A payment is *good*
+if it hasn't been returned, and an entry *stands* if it hasn't been reversed.
 - **Payments.** Each good payment's applied and unapplied cents add up to its amount, and a returned
   one pays for nothing. No debt is overpaid, and no money is left unapplied while anything is owed.
-- **Remittances.** An invoice that a good payment names with an amount gets that amount from it, or
-  is settled by the end of the day that it arrived. One that it names without an amount is settled
-  by then too, or else the whole payment went to invoices that it names. A payment is governed by
-  its own lines or, if it's a redeposit with none, by those of the deposit that it names. They name
-  invoices that were issued by its day, once each, for no more than its amount.
+- **Remittances.** If a good payment names an invoice, and that invoice is still open at the end of
+  the day that the payment arrived, then it got at least the amount that was named. If no amount was
+  named, the whole payment went to invoices that it names. A payment follows its own remittance, and
+  a redeposit with none follows the deposit that it names. A remittance only names invoices that
+  were issued by its payment's day, once each, and for no more than the payment in all.
 - **Discounts.** A discount is given if, and only if, the good money applied to the invoice by its
   deadline covered the rest. It's the invoice's own percentage, to the nearest cent.
 - **Late fees.** None stands on an invoice that good money settled within its grace period, or for
-  any day after it was settled, or while the customer had money unapplied from an earlier day. One
-  that stands is dated the day after the grace period, or a whole number of repeats later, and is
-  the agreed amount on what was then unpaid.
-- **Return fees.** Of all the entries ever issued, at most one is a payment's return fee. It's
-  there, at the agreed amount and with the date of the return, if and only if the terms set a fee
-  and the payment was returned and isn't marked as a redeposit. A second notice is refused.
-- **Waivers.** Whatever a waived fee comes to, a waiver with its date and amount stands beside it,
-  and nothing is paid or owed on it. If the fee is gone, so is the credit. Nothing is credited as
-  waived on an invoice, or on a fee that has no waiver. Only `waive` adds a waiver to a ledger, for
-  just the fee that its entry charges, and no call changes or forgets one. It's refused unless that
-  entry charges a fee, hasn't been reversed and isn't already waived.
-- **Entries.** No call changes or removes one. A reversal names an earlier entry with the same item,
-  date and amount. The entries that stand have just the books' dates and amounts. Every entry that
-  charges a fee, or takes a discount back, has a reason.
-- **Balances.** There's one line for each debt and each payment. The entries add up to each line,
-  and the lines to the totals. A payment's balance lists just the lines that govern it.
-- **Calls.** `post` and `return_payment` add just what they're given to the account, and change
-  nothing that was posted before. `remit` gives each listed payment its new remittance, and changes
-  nothing else that was posted. `waive` changes no invoice, payment or return. The report has just
-  the entries that the call added, and the balances before and after. A call that fails changes
-  nothing.
-- **Postings.** One that's accepted lists no invoice id or payment id twice, and each line that's
-  new to the ledger adds an invoice or a payment of its own. No such line's year is more than 20
-  below the posting date's, and nor is the year of a late fee on a new invoice.
+  any day after it was settled, or for a day when the customer had money unapplied from an earlier
+  one. A fee that stands is dated the day after the grace period, or a whole number of repeats
+  later, and is the agreed amount on what was then unpaid.
+- **Return fees.** If the terms set a fee, a returned payment draws it exactly once, dated the day
+  of the return. A good payment draws none, and nor does one that's marked as a redeposit. A payment
+  can't be returned twice.
+- **Waivers.** Nothing is paid or owed on a waived fee. Whatever the fee comes to, a waiver with its
+  date and amount stands beside it, and if the fee goes, so does that credit. Nothing else is
+  credited as waived. Only `waive` adds a waiver, for just the fee that the named entry charges, and
+  no call takes one back. It's refused unless that entry stands and charges a fee that isn't already
+  waived.
+- **Entries.** No call changes or removes one. A reversal names an earlier entry for the same thing,
+  with the same date and amount. The entries that stand match the current debts, good payments,
+  applied money, discounts and waivers, in date and amount. Every entry that charges a fee, or takes
+  a discount back, has a reason.
+- **Balances.** Each debt and each payment has one balance. Its entries add up to that balance, and
+  the balances add up to the totals. A payment's balance lists the remittance that it follows.
+- **Calls.** `post` and `return_payment` add just what they're given, and change nothing that was
+  posted before. `remit` replaces the listed payments' remittances, and nothing else that was
+  posted. `waive` changes no invoice, payment or return. The report has just the entries that the
+  call added, and the balances before and after. A call that fails changes nothing.
+- **Postings.** One that lists an invoice id or a payment id twice is refused. If a posting is
+  accepted, each new id in it adds an invoice or a payment. None of those, and no late fee on them,
+  has a year more than 20 below the posting date's.
 
-**Where the proofs stop.** They cover the calls that return, and don't show that a valid call is
-accepted, that it ends, or that it doesn't panic. They take the clerk's word for what's a redeposit,
-and each payment id for different money. They'd allow any order of paying debts and serving lines
-that keeps the rules above, a late fee that's left out, and a reason that says anything.
-They end at the library's values, and don't cover the saved JSON, the printed text or the command.
-A loaded ledger keeps the rules above, but that it's the one that was saved is only tested.
+**Where the proofs stop.**
+- The rules on discounts and late fees count the money that was applied to an invoice. Beyond the
+  rule on remittances, **that money goes to the right debt is only tested.**
+- They don't show that every late fee that's due is charged, or that what a reason says is true.
+- They take the clerk's word for which payments are redeposits, and that two ids mean two payments.
+- They don't show that a valid call is accepted, that it ends, or that it doesn't panic.
+- They don't cover the saved JSON, the printed text or the command. A ledger that loads keeps the
+  rules above, but that a saved ledger loads, and loads as it was, is only tested.
 
 **Only tested:**
 - Which debt is paid first, and from which payment, and that every late fee that falls due is
@@ -183,10 +185,10 @@ A loaded ledger keeps the rules above, but that it's the one that was saved is o
   date stays, and leaves the customer no worse off on any debt. Also which refusal it gives.
 - What each reason says, the day on which an entry is issued, and that an entry which is still right
   isn't reversed and issued again.
-- The order of the lines, which other inputs are refused, the printed text, two commands at once,
+- The order of the balances, which other inputs are refused, the printed text, two commands at once,
   crashes during a return, advice or a waiver, and use from another project.
 
-**Checked at run time:** the inputs, that totals fit in 64 bits of cents, and that a loaded ledger's
-entries follow from its invoices, payments and waivers and reverse no return fee. Loading also
-checks that each waiver has an entry, and that each entry's reason and day of issue are possible,
-but can't tell whether they're the original ones.
+**Checked at run time:** the inputs, and that totals fit in 64 bits of cents. Loading checks that
+the entries that stand follow from the ledger's invoices, payments, returns and waivers, that no
+return fee was reversed, and that each waiver has an entry. It can't tell whether a reversed entry,
+a reason or a day of issue is the original one, though it refuses some that are impossible.
