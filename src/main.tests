@@ -394,6 +394,75 @@ test "an entry that advice reversed can't be waived" with scenarios {
   })
 }
 
+const ordered_terms =
+  usual_terms.replace(`{"late_fee"`, `{"pay_order": ["oldest_first"], "late_fee"`)
+
+// Writes B and Q, with the one number that's `usual` written another way.
+fn write_b_and_q(usual: Str, written: Str) {
+  write_account([invoices_a_and_b[1]], [check_q("")], ordered_terms)
+  text = read_file("account") else panic("it was just written")
+  expect text.count(": {usual},") + text.count(": {usual}}") == 1
+  write_file(
+    "account",
+    text.replace(": {usual},", ": {written},").replace(": {usual}}", ": {written}}"),
+  )
+}
+
+const too_precise = "must have at most 2 digits after the point"
+
+test "an amount with a third digit after the point is refused, even if it's 0" with scenarios {
+  scenarios.run(main, autostart: false, () => {
+    slips: List<(Text, Text, Text)> = [
+      ("1470", "1.470", "payments[0].amount"),
+      ("1470", `"1.470"`, "payments[0].amount"),
+      ("1470", "1470.000", "payments[0].amount"),
+      ("1500", "1.500", "invoices[0].amount"),
+      ("10", "10.000", "terms.late_fee.flat"),
+      ("25", "25.000", "terms.return_fee"),
+    ]
+    for (usual, written, field) in slips {
+      write_b_and_q(usual, written)
+      expect_failure(
+        "post ledger account --on 2025-02-28",
+        2,
+        "the account file is invalid: \"{field}\": {too_precise}",
+      )
+      expect read_file("ledger") is none
+    }
+  })
+}
+
+test "an amount may have up to two digits after the point, and a percentage more" with scenarios {
+  (usual, written) = each(
+    ("1470", "1470"),
+    ("1470", "1470.0"),
+    ("1470", "1470.00"),
+    ("1470", `"1470.00"`),
+    ("2", "2.000"),
+  )
+  scenarios.run(main, autostart: false, () => {
+    write_b_and_q(usual, written)
+    expect post_through("2025-02-28").contains(": 0.00 owed")
+  })
+}
+
+test "advice can't have a third digit after the point, though a saved ledger can" with scenarios {
+  scenarios.run(main, autostart: false, () => {
+    write_b_and_q("1470", "1470")
+    _ = post_through("2025-01-31")
+    slip = `{"payment": "Q", "pays": [{"invoice": "B", "amount": 1.470}]}`
+    message = "the advice file is invalid: \"[0].pays[0].amount\": {too_precise}"
+    expect_advice_fails([slip], "2025-01-31", 2, message)
+    write_file("advice", "[{slip.replace("1.470", "1470.00")}]")
+    expect run_command("remit ledger advice --on 2025-01-31").exit_code == 0
+
+    shown = run_command("show ledger")
+    saved = read_file("ledger") else panic("the ledger was made")
+    write_file("ledger", saved.replace("1470.00", "1470.000"))
+    expect read_file("ledger") != saved and run_command("show ledger") == shown
+  })
+}
+
 table Concurrent | arguments: Str {
   first_return   | "return ledger CHK-101 --on 2025-02-24"
   other_return   | "return ledger CHK-102 --on 2025-02-24"
