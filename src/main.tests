@@ -463,6 +463,70 @@ test "advice can't have a third digit after the point, though a saved ledger can
   })
 }
 
+// A number in a JSON file, the steps that lead to it, and the name that an error gives it.
+data Figure { steps: List<Text>, field: Text, text: Text }
+
+fn figures_in(node: json.Node, steps: List<Text> = []) -> List<Figure> {
+  var found = List<Figure>()
+  match node.value() {
+    :number(text) => found.push(Figure { steps, field: node.error("").path, text })
+    :list(items) => for at, item in items.list() { found += figures_in(item, steps + ["{at}"]) }
+    :object(members) => for each in members {
+      found += figures_in(each.value, steps + ["{each.name}"])
+    }
+    else => {}
+  }
+
+  found
+}
+
+type Zeros = Int where 1 <= it <= 20
+
+// Adds zeros to each amount and percentage in turn. They're known by how they're encoded, with two
+// places or four, so a field that's added to a file later is tried too.
+fn try_zeros(arguments: Str, file: Str, encoded: Str, zeros: Zeros, is_quoted: Bool) {
+  write_file(file, encoded)
+  usual = run_command(arguments)
+  doc = json.parse(encoded)
+  for figure in figures_in(doc.root()) {
+    places = figure.text.cut('.').1 else continue
+    digits = figure.text + "0".repeat(zeros)
+    var tree = doc.tree()
+    written = json.parse(if is_quoted { json.quote(digits) } else { digits }).tree()
+    expect tree.put_at(figure.steps.map(step => step[..]), written)
+    write_file(file, tree.json())
+    if places.size == 2 {
+      expect_failure(arguments, 2, "the {file} file is invalid: \"{figure.field}\": {too_precise}")
+    } else {
+      expect run_command(arguments).stderr == usual.stderr
+    }
+  }
+}
+
+test "no amount anywhere in a file is taken with more than two places" (
+  drawn: AccountFile,
+  advice: List<Advice>,
+  zeros: Zeros,
+  is_quoted: Bool,
+) with scenarios {
+  set_time_limit(120s)
+  var account = drawn
+  account.invoices.truncate(2)
+  account.payments.truncate(2)
+  for edit each in account.payments { each.pays.truncate(2) }
+  items = advice.first_items(2).map(each => Advice { ..each, pays: each.pays.first_items(2) })
+  scenarios.run(main, autostart: false, () => {
+    try_zeros(
+      "post ledger account --on 2025-01-31",
+      "account",
+      json.encode(account),
+      zeros,
+      is_quoted,
+    )
+    try_zeros("remit ledger advice --on 2025-01-31", "advice", json.encode(items), zeros, is_quoted)
+  })
+}
+
 table Concurrent | arguments: Str {
   first_return   | "return ledger CHK-101 --on 2025-02-24"
   other_return   | "return ledger CHK-102 --on 2025-02-24"
