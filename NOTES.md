@@ -25,6 +25,8 @@
     that it names without an amount is still open.
 12. A fee that's been waived is never owed again.
 13. No debt is forgiven but a fee that the clerk named.
+14. No amount that's written with more than two decimal places is taken from an account or advice
+    file.
 
 ## Other rules
 - Money is applied at the end of each day. First the lines of that day's payments are served, in the
@@ -91,6 +93,9 @@
   it's taken on the clerk's word, and so is one that a saved ledger already holds.
 - A saved ledger is refused as damaged if a return fee was reversed, if a waiver has no entry, or if
   an entry has a reason or a day of issue that it couldn't have been given.
+- An amount's places are the digits after its point, whatever exponent follows. So `1.470e3` is
+  refused, and `1.47e3` and `1470e-3` are read. A percentage, or an amount in a saved ledger, may end
+  in any number of zeros.
 - The command refuses a date that hasn't yet begun anywhere on Earth.
 - The statement for any command but `show` leaves out closed debts and payments that didn't change.
   It gives a payment's lines only if they, or what they took, changed, and says so if a payment no

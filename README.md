@@ -27,8 +27,9 @@ It exits with 1 if a request is refused, 2 for a bad argument or file, and 3 if 
 but the output was lost.
 
 A ledger is for one customer. The account file is JSON, like
-[example/account.json](example/account.json). Amounts have at most two decimal places, and
-percentages four. A `?` marks what may be left out.
+[example/account.json](example/account.json). An amount, here or in advice, is refused if it's
+written with more than two digits after the point, even zeros, since `1.470` may mean 1,470.
+Percentages have at most four decimal places. A `?` marks what may be left out.
 
 | Field | What it holds |
 |-|-|

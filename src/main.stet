@@ -59,6 +59,42 @@ fn checked_date(date: Date) -> Date {
   date
 }
 
+// Reads an account or advice file.
+fn read_input<T: Json + Owned>(path: Path, kind: Str) -> T {
+  source = io.read(path)
+  {
+    input = json.decode_strict<T>(source)
+    check_places(json.parse(source).root())
+    input
+  } catch json.Error(e) {
+    fail BadFile { message: "the {kind} file is invalid: {e}" }
+  }
+}
+
+// Decoding takes 1.470 for 1.47, but it's how much of Europe writes 1,470.
+fn check_places(node: json.Node) fails json.Error {
+  for item in node.as_list() else json.no_items { check_places(item) }
+  for member in node.as_object() else json.no_members {
+    if member.name is "amount" | "flat" | "return_fee" and places_of(member.value) > 2 {
+      // The names would be hidden as private, but decoding has only let our own through.
+      error = member.value.error("must have at most 2 digits after the point")
+      fail error.with_logged_path(system.unquoted_line(error.path))
+    }
+
+    check_places(member.value)
+  }
+}
+
+const digits = ascii_set("0123456789")
+
+// How many digits are written after the point, in quotes or not.
+fn places_of(amount: json.Node) -> Int {
+  match amount.value() {
+    :number(written) | :text(written) => (written.cut('.').1 else "").skip(0, digits)
+    else => 0
+  }
+}
+
 fn load(saved: [u8]) -> Ledger {
   Ledger.load(saved) catch e {
     why = match e {
@@ -87,10 +123,7 @@ fn change_ledger<E>(
 }
 
 fn post(ledger_path: Path, account_path: Path, date: Date) -> Report {
-  file = json.decode_strict<AccountFile>(io.read(account_path)) catch json.Error(e) {
-    fail BadFile { message: "the account file is invalid: {e}" }
-  }
-
+  file = read_input<AccountFile>(account_path, "account")
   change_ledger(
     ledger_path,
     () => Ledger.new(file.terms else fail Refusal { message: "a new ledger needs terms" }, date),
@@ -113,10 +146,7 @@ fn unwind(path: Path, notice: Return) -> Report {
 }
 
 fn remit(ledger_path: Path, advice_path: Path, date: Date) -> Report {
-  advice = json.decode_strict<List<Advice>>(io.read(advice_path)) catch json.Error(e) {
-    fail BadFile { message: "the advice file is invalid: {e}" }
-  }
-
+  advice = read_input<List<Advice>>(advice_path, "advice")
   change_ledger(
     ledger_path,
     () => fail io.error(ledger_path, :missing),

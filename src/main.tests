@@ -416,6 +416,8 @@ test "an amount with a third digit after the point is refused, even if it's 0" w
       ("1470", "1.470", "payments[0].amount"),
       ("1470", `"1.470"`, "payments[0].amount"),
       ("1470", "1470.000", "payments[0].amount"),
+      ("1470", `"1\u002e470"`, "payments[0].amount"),
+      ("1470", "1.470e3", "payments[0].amount"),
       ("1500", "1.500", "invoices[0].amount"),
       ("10", "10.000", "terms.late_fee.flat"),
       ("25", "25.000", "terms.return_fee"),
@@ -438,7 +440,9 @@ test "an amount may have up to two digits after the point, and a percentage more
     ("1470", "1470.0"),
     ("1470", "1470.00"),
     ("1470", `"1470.00"`),
+    ("1470", "1.47e3"),
     ("2", "2.000"),
+    (`"Q"`, `"1.470"`),
   )
   scenarios.run(main, autostart: false, () => {
     write_b_and_q(usual, written)
