@@ -531,6 +531,58 @@ test "no amount anywhere in a file is taken with more than two places" (
   })
 }
 
+fn half_of_a(id: Str) -> Text {
+  "\{\"id\": {json.quote(id)}, \"received\": \"2025-01-20\", \"amount\": 500}"
+}
+
+test "a new id can't be empty, or have white space at either end" with scenarios {
+  scenarios.run(main, autostart: false, () => {
+    write_account([invoices_a_and_b[0]], [half_of_a("CHK-1")], ordered_terms)
+    expect post_through("2025-01-31").contains(": 500.00 owed")
+
+    for id in ["CHK-1 ", " CHK-1", "CHK-1\t", "CHK-1\u{a0}", " ", ""] {
+      fault = "id \"{id.replace("\t", `\t`)}\" is empty, or begins or ends with white space"
+      write_account([], [half_of_a(id)], ordered_terms)
+      expect_refusal("2025-01-31", "payment {fault}")
+      write_account([invoice_a.replace(`"A"`, json.quote(id))], [], ordered_terms)
+      expect_refusal("2025-01-31", "invoice {fault}")
+    }
+
+    write_account([], [half_of_a(each("CHK 1", "chk-1"))], ordered_terms)
+    expect post_through("2025-01-31").contains(": 0.00 owed")
+  })
+}
+
+// Saved before there was a rule for ids.
+const ledger_with_odd_ids =
+  `{"terms":{"pay_order":[],"late_fee":{"grace_days":0,"flat":0.00,"percent":0.0000},`
+    + `"return_fee":0.00},"as_of":"2025-01-31",`
+    + `"invoices":[{"id":"","issued":"2025-01-02","due":"2025-02-01","amount":100.00}],`
+    + `"payments":[{"id":"C ","received":"2025-01-20","amount":100.00}],"returns":[],`
+    + `"entries":[{"number":1,"issued":"2025-01-31","item":{"debt":{"invoice":""}},`
+    + `"date":"2025-01-02","amount":100.00},{"number":2,"issued":"2025-01-31",`
+    + `"item":{"receipt":"C "},"date":"2025-01-20","amount":100.00},{"number":3,`
+    + `"issued":"2025-01-31","item":{"application":["C ",{"invoice":""}]},`
+    + `"date":"2025-01-20","amount":100.00}]}`
+
+test "an id that a ledger already holds can be listed, named and returned" with scenarios {
+  scenarios.run(main, autostart: false, () => {
+    write_file("ledger", ledger_with_odd_ids)
+    shown = run_command("show ledger").stdout
+    expect shown.lines().count(row => row.contains("  2025-01-31  ")) == 3
+    expect shown.ends_with(": 0.00 owed, 0.00 unapplied.\n")
+
+    invoice = invoice_line("2025-01-02", "2025-02-01", 100).replace(`"A"`, `""`)
+    write_account([invoice], [payment_line("C ", "2025-01-20", 100)], terms: `{}`)
+    expect not post_through("2025-01-31").contains("Entry")
+
+    write_file("advice", `[{"payment": "C ", "pays": [{"invoice": ""}]}]`)
+    advised = run_command("remit ledger advice --on 2025-01-31")
+    expect advised.exit_code == 0 and not advised.stdout.contains("Entry")
+    expect run_command(`return ledger "C " --on 2025-02-03`).stdout.contains(": 100.00 owed")
+  })
+}
+
 table Concurrent | arguments: Str {
   first_return   | "return ledger CHK-101 --on 2025-02-24"
   other_return   | "return ledger CHK-102 --on 2025-02-24"
