@@ -3,6 +3,7 @@ part saving, rules, proofs/totals
 
 import json { Json }
 import time { Date }
+import unicode
 import ./account {
   Account, Advice, Invoice, InvoiceId, Payment, PaymentId, Problem, Return, Waiver,
   check_listed_once, follows, gains_invoices, gains_payments, keeps_payments, takes_advice,
@@ -50,6 +51,12 @@ pub type Ledger {
   claim every pub method { follows(@account, old @account) }
   claim every pub method except [remit] { keeps_payments(@account, old @account) }
 
+  // No call adds an id that's empty, or has white space at either end.
+  claim every pub method {
+    every id, _ in @account.invoices { (old @account.invoices).has(id) or is_tidy(Text(id)) }
+      and every id, _ in @account.payments { (old @account.payments).has(id) or is_tidy(Text(id)) }
+  }
+
   // No other call waives a fee.
   claim every pub method except [waive] { identical(@account.waivers, old @account.waivers) }
 
@@ -59,6 +66,9 @@ spec fn tells(report: Report, before: Ledger, after: Ledger) -> Bool {
     and report.before == before.balances
     and report.after == after.balances
 }
+
+// It prints as something, and can't be another id with white space around it.
+spec fn is_tidy(id: Str) -> Bool { not id.is_empty() and unicode.trim(id) == id }
 
 pub fn Ledger.new(terms: Terms, opened: Date) -> Ledger {
   claim result.account.waivers.is_empty()

@@ -120,6 +120,56 @@ test "a refusal names the new line that's too old, and its date" {
   expect ledger.post([], payments, day(1)) fails :payment_too_old("A", long_ago)
 }
 
+// All that Unicode calls White_Space, and some others that don't show but aren't that.
+const spaces =
+  "\t\n\u{b}\u{c}\r \u{85}\u{a0}\u{1680}\u{2000}\u{2001}\u{2002}\u{2003}\u{2004}\u{2005}"
+    + "\u{2006}\u{2007}\u{2008}\u{2009}\u{200a}\u{2028}\u{2029}\u{202f}\u{205f}\u{3000}"
+
+const unseen = "\u{1f}\u{ad}\u{180e}\u{200b}\u{2060}\u{feff}"
+
+test "a new id is refused just if it's empty, or has white space at either end" (drawn: Text) {
+  set_time_limit(120s)
+  for odd in (spaces + unseen).chars {
+    for id in [drawn, "{odd}{drawn}", "{drawn}{odd}", "{drawn}{odd}{drawn}"] {
+      invoices = [invoice("first", 1, 1), invoice(InvoiceId(id), 1, 1)]
+      payments = [payment("first", 1, 1), payment(PaymentId(id), 1, 1)]
+      var ledger = Ledger.new(Terms {}, day(1))
+      if id.is_empty() or spaces.chars.any(c => id.starts_with("{c}") or id.ends_with("{c}")) {
+        expect ledger.post(invoices, [], day(2)) fails Problem(_)
+        expect ledger.post([], payments, day(2)) fails Problem(_)
+        expect ledger == Ledger.new(Terms {}, day(1))
+      } else {
+        _ = ledger.post(invoices[1..], payments[1..], day(2))
+        expect ledger.account.invoices.keys() == [InvoiceId(id)]
+        expect ledger.account.payments.keys() == [PaymentId(id)]
+      }
+    }
+  }
+}
+
+// Loads a ledger whose invoice and payment have this id, and uses it in each way that there is.
+fn use_held_id(id: Text) -> Text {
+  var ledger = Ledger.new(Terms { late_fee: LateFee { flat: 5 }, return_fee: 25 }, day(1))
+  _ = ledger.post([invoice("held", 1, 100)], [payment("held", 2, 100)], day(2))
+  ledger = Ledger.load(ledger.save().replace(`"held"`, json.quote(id)))
+
+  (bill, check) = (InvoiceId(id), PaymentId(id))
+  _ = ledger.post([invoice(bill, 1, 100)], [payment(check, 2, 100)], day(3))
+  _ = ledger.remit([advice(check, [line(bill, 60)])], day(4))
+  fees = ledger.return_payment(notice(check, 40)).entries.filter(entry => entry.item is :debt(_))
+  for fee in fees { _ = ledger.waive(fee.number, day(40)) }
+  again = Payment { ..redeposit("again", 41, 100, check), pays: [line(bill)] }
+  expect ledger.post([], [again], day(41)).after.owed == 0
+  Ledger.load(ledger.save()).save()
+}
+
+test "an untidy id that a ledger holds works like any other" (drawn: Text, which: u8) {
+  odd = spaces.char_list()[Int(which) % spaces.char_count()]
+  for id in ["", "{odd}{drawn}", "{drawn}{odd}"] {
+    expect use_held_id(id) == use_held_id("held").replace(`"held"`, json.quote(id))
+  }
+}
+
 type Lines = List<Line> where it.size <= 4
 
 fn post_lines(edit ledger: Ledger, lines: [Line], date: Date) {
@@ -576,8 +626,8 @@ fn aimed_at(ledger: Ledger, take check: Payment) -> Payment {
 
 test "a ledger with extreme dates, amounts and ids loads as it was" (
   drawn: Terms,
-  invoices: List<Invoice>,
-  payments: List<Payment>,
+  bills: List<Invoice>,
+  checks: List<Payment>,
   date: Date,
   bank_reason: Text?,
 ) {
@@ -586,6 +636,10 @@ test "a ledger with extreme dates, amounts and ids loads as it was" (
   // These dates span millennia, over which a frequent fee would make millions of entries.
   var terms = drawn
   terms.late_fee.repeat_days = drawn.late_fee.repeat_days.map(days => max(days, 100_000))
+
+  // The brackets keep a line from being refused for its id.
+  invoices = bills.map(each => Invoice { ..each, id: InvoiceId("[{each.id}]") })
+  payments = checks.map(each => Payment { ..each, id: PaymentId("[{each.id}]") })
 
   // Each line is posted on its own day, so that none is too old.
   days = (invoices.map(each => each.issued) + payments.map(each => each.received)).filter(
