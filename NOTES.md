@@ -27,6 +27,7 @@
 13. No debt is forgiven but a fee that the clerk named.
 14. No amount that's written with more than two decimal places is taken from an account or advice
     file.
+15. No new id is blank, or has white space at either end.
 
 ## Other rules
 - Money is applied at the end of each day. First the lines of that day's payments are served, in the

@@ -45,6 +45,10 @@ match or the ledger already has it. An invoice and a payment may share an id. A 
 repeat what's already posted, once each, and that does nothing. So **separate payments need separate
 ids**, and so do invoices: a second `CASH` with the same date and amount is taken for the first.
 
+A new invoice or payment is refused if its id is empty, or begins or ends with what Unicode calls
+white space. An id that a ledger already holds can still be used in every way. **Other ids are
+compared exactly**, so `chk-1` isn't `CHK-1`, and a check that's posted as both counts twice.
+
 A new invoice or payment is refused if its year of issue or receipt is more than 20 below the year
 of the posting date, as 0025 is for 2025. Only the years are compared. **A nearer slip, such as 2024
 for 2025, is accepted**, since it can't be told from a real date. What a ledger already holds is
@@ -116,8 +120,9 @@ A `Report` has the new `entries`, each charge with its `reason`, and the balance
 `after`, which here come to 228.00 owed. `ledger.remit(advice, date)` gives one too, and so does
 `ledger.waive(entry, date, reason)`, whose reason may be left out. Its four refusals are the
 `Problem` cases `unknown_entry`, `not_a_fee`, `entry_reversed` and `already_waived`, each with the
-entry's number. `bounce.report_text` turns a report into text, and `ledger.save()` and `Ledger.load`
-keep a ledger as JSON. The library uses no files and no clock.
+entry's number. `post` refuses a new id that's empty, or has white space at either end, as
+`bad_invoice_id` or `bad_payment_id`. `bounce.report_text` turns a report into text, and
+`ledger.save()` and `Ledger.load` keep a ledger as JSON. The library uses no files and no clock.
 
 Each call works out the books again from the whole history (src/replay.stet), and the journal issues
 the difference (src/journal.stet). A return among 500,000 invoices and as many payments took 8
@@ -160,7 +165,8 @@ if it hasn't been returned, and an entry *stands* if it hasn't been reversed.
   call added, and the balances before and after. A call that fails changes nothing.
 - **Postings.** One that lists an invoice id or a payment id twice is refused. If a posting is
   accepted, each new id in it adds an invoice or a payment. None of those, and no late fee on them,
-  has a year more than 20 below the posting date's.
+  has a year more than 20 below the posting date's. No call adds an id that's empty, or has white
+  space at either end, though a ledger that's loaded may hold one.
 
 **Where the proofs stop.**
 - The rules on discounts and late fees count the money that was applied to an invoice. Beyond the

@@ -1,6 +1,7 @@
 // What the clerk supplies about one customer.
 import json { Json }
 import time { Date }
+import unicode
 import ./books { DebtId }
 import ./money { Money, Percent, Positive }
 import ./terms { Terms }
@@ -47,6 +48,8 @@ pub data Waiver is Json { fee: DebtId, date: Date, clerk_reason: Text? = none }
 const max_years_back = 20
 
 pub type Problem =
+  | bad_invoice_id(InvoiceId)
+  | bad_payment_id(PaymentId)
   | invoice_listed_twice(InvoiceId)
   | payment_listed_twice(PaymentId)
   | invoice_differs(InvoiceId)
@@ -77,6 +80,8 @@ pub type Problem =
 pub Problem is Shown {
   fn text(self) -> Text {
     match self {
+      :bad_invoice_id(id) => "invoice id \"{id}\" is empty, or begins or ends with white space"
+      :bad_payment_id(id) => "payment id \"{id}\" is empty, or begins or ends with white space"
       :invoice_listed_twice(id) => "invoice {id} is listed more than once"
       :payment_listed_twice(id) => "payment {id} is listed more than once"
       :invoice_differs(id) => "invoice {id} is already posted, with other details"
@@ -187,6 +192,28 @@ internal fn Account.advance_to(edit self, date: Date) {
   if date < @as_of { fail Problem.already_posted_through(@as_of) }
   @as_of = date
 }
+
+// An id with a stray space looks like another, so one check could count twice. An id that's already
+// held can't be amended, and has to stay usable.
+internal fn Account.check_ids(self, invoices: [Invoice], payments: [Payment]) {
+  claim succeeds
+    == (invoices.all(each => @invoices.has(each.id) or not is_bad_id(Text(each.id)))
+      and payments.all(each => @payments.has(each.id) or not is_bad_id(Text(each.id))))
+
+  for invoice in invoices {
+    if is_bad_id(Text(invoice.id)) and not @invoices.has(invoice.id) {
+      fail Problem.bad_invoice_id(invoice.id)
+    }
+  }
+
+  for payment in payments {
+    if is_bad_id(Text(payment.id)) and not @payments.has(payment.id) {
+      fail Problem.bad_payment_id(payment.id)
+    }
+  }
+}
+
+fn is_bad_id(id: Str) -> Bool { id.is_empty() or unicode.trim(id) != id }
 
 // A second line with the same id would be taken for the first, and its money would be lost.
 internal fn check_listed_once(invoices: [Invoice], payments: [Payment]) {

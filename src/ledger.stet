@@ -129,6 +129,7 @@ pub fn Ledger.post(edit self, invoices: [Invoice], payments: [Payment], date: Da
   account.advance_to(date)
 
   // Loading adds lines too, but mustn't make these checks: a saved ledger may not pass them.
+  account.check_ids(invoices, payments)
   check_listed_once(invoices, payments)
   account.check_ages(invoices, payments)
 

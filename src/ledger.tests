@@ -120,6 +120,14 @@ test "a refusal names the new line that's too old, and its date" {
   expect ledger.post([], payments, day(1)) fails :payment_too_old("A", long_ago)
 }
 
+test "an untidy id that's held for an invoice is still new for a payment, and the other way round" {
+  var ledger = Ledger.new(Terms {}, day(1))
+  _ = ledger.post([invoice("A_", 1, 1)], [payment("P_", 1, 1)], day(1))
+  ledger = Ledger.load(ledger.save().replace(`_"`, ` "`))
+  expect ledger.post([invoice("P ", 1, 1)], [], day(1)) fails :bad_invoice_id("P ")
+  expect ledger.post([], [payment("A ", 1, 1)], day(1)) fails :bad_payment_id("A ")
+}
+
 // All that Unicode calls White_Space, and some others that don't show but aren't that.
 const spaces =
   "\t\n\u{b}\u{c}\r \u{85}\u{a0}\u{1680}\u{2000}\u{2001}\u{2002}\u{2003}\u{2004}\u{2005}"
@@ -131,17 +139,18 @@ test "a new id is refused just if it's empty, or has white space at either end" 
   set_time_limit(120s)
   for odd in (spaces + unseen).chars {
     for id in [drawn, "{odd}{drawn}", "{drawn}{odd}", "{drawn}{odd}{drawn}"] {
-      invoices = [invoice("first", 1, 1), invoice(InvoiceId(id), 1, 1)]
-      payments = [payment("first", 1, 1), payment(PaymentId(id), 1, 1)]
+      (bill, check) = (InvoiceId(id), PaymentId(id))
+      invoices = [invoice("first", 1, 1), invoice(bill, 1, 1)]
+      payments = [payment("first", 1, 1), payment(check, 1, 1)]
       var ledger = Ledger.new(Terms {}, day(1))
       if id.is_empty() or spaces.chars.any(c => id.starts_with("{c}") or id.ends_with("{c}")) {
-        expect ledger.post(invoices, [], day(2)) fails Problem(_)
-        expect ledger.post([], payments, day(2)) fails Problem(_)
+        expect ledger.post(invoices, [], day(2)) fails :bad_invoice_id(bill)
+        expect ledger.post([], payments, day(2)) fails :bad_payment_id(check)
         expect ledger == Ledger.new(Terms {}, day(1))
       } else {
         _ = ledger.post(invoices[1..], payments[1..], day(2))
-        expect ledger.account.invoices.keys() == [InvoiceId(id)]
-        expect ledger.account.payments.keys() == [PaymentId(id)]
+        expect ledger.account.invoices.keys() == [bill]
+          and ledger.account.payments.keys() == [check]
       }
     }
   }

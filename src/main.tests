@@ -541,7 +541,7 @@ test "a new id can't be empty, or have white space at either end" with scenarios
     expect post_through("2025-01-31").contains(": 500.00 owed")
 
     for id in ["CHK-1 ", " CHK-1", "CHK-1\t", "CHK-1\u{a0}", " ", ""] {
-      fault = "id \"{id.replace("\t", `\t`)}\" is empty, or begins or ends with white space"
+      fault = "id \"{id}\" is empty, or begins or ends with white space"
       write_account([], [half_of_a(id)], ordered_terms)
       expect_refusal("2025-01-31", "payment {fault}")
       write_account([invoice_a.replace(`"A"`, json.quote(id))], [], ordered_terms)
