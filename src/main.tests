@@ -583,6 +583,31 @@ test "an id that a ledger already holds can be listed, named and returned" with 
   })
 }
 
+test "a posting says when it starts a ledger" with scenarios {
+  scenarios.run(main, autostart: false, () => {
+    write_account([invoices_a_and_b[1]], [], ordered_terms)
+    expect run_command("post ledger.json account --on 2025-01-14").stdout == ""
+    expect run_command("post ledger.json account --on 2025-01-20").stdout == """
+      Started a new ledger: ledger.json
+
+      Entry  Issued      Dated        Amount  For
+          1  2025-01-20  2025-01-15  1500.00  invoice B
+
+      Debt       Due          Amount  Discount  Paid     Owed
+      invoice B  2025-02-14  1500.00      0.00  0.00  1500.00
+
+      As of 2025-01-20: 1500.00 owed (was 0.00), 0.00 unapplied (was 0.00).
+
+      """
+
+    write_account([], [check_q("")], ordered_terms)
+    stray = run_command("post ledgr.json account --on 2025-01-31").stdout
+    expect stray.starts_with("Started a new ledger: ledgr.json\n\nEntry ")
+    meant = run_command("post ledger.json account --on 2025-01-31").stdout
+    expect meant.starts_with("Entry ") and meant.contains(": 0.00 owed")
+  })
+}
+
 table Concurrent | arguments: Str {
   first_return   | "return ledger CHK-101 --on 2025-02-24"
   other_return   | "return ledger CHK-102 --on 2025-02-24"
