@@ -629,6 +629,46 @@ test "so do a waiver and any other command, when there's a fee to waive" (other:
   with_fees(() => check_concurrent(Concurrent.waive.arguments, other.arguments))
 }
 
+table LedgerName | path: Str {
+  meant          | "ledger"
+  mistyped       | "ledgr"
+  dotted         | "./ledger"
+  spaced         | "my ledger"
+}
+
+table Request | arguments: Str {
+  post        | "post LEDGER account --on 2025-02-24"
+  post_early  | "post LEDGER account --on 2025-01-05"
+  post_more   | "post LEDGER more --on 2025-02-24"
+  unwind      | "return LEDGER CHK-101 --on 2025-02-24"
+  remit       | "remit LEDGER advice --on 2025-02-24"
+  waive       | "waive LEDGER 17 --on 2025-02-24"
+  show        | "show LEDGER"
+}
+
+test "a command says that it started a ledger just if it did" (steps: [(Request, LedgerName); 6])
+    with scenarios {
+  set_time_limit(120s)
+  with_ledger(() => {
+    for (request, name) in steps {
+      file = name.path.trim_prefix("./")
+      was_there = read_file(file) is not none
+      output = run_command(request.arguments.replace("LEDGER", "'{name.path}'")).stdout
+      if not was_there and read_file(file) is not none {
+        expect output.starts_with("Started a new ledger: {name.path}\n\nEntry ")
+      } else {
+        expect not output.contains("Started")
+      }
+    }
+  })
+}
+
+test "two postings that start one ledger at once act as if one ran after the other" with scenarios {
+  with_ledger(() => {
+    check_concurrent("post new account --on 2025-01-31", "post new account --on 2025-02-24")
+  })
+}
+
 test "whatever fails, a return is saved whole or not at all" with scenarios {
   with_ledger(() => check_all_or_nothing("return ledger CHK-101 --on 2025-02-24", reads: [
     "show ledger",
