@@ -98,6 +98,7 @@
   refused, and `1.47e3` and `1470e-3` are read. A percentage, or an amount in a saved ledger, may end
   in any number of zeros.
 - The command refuses a date that hasn't yet begun anywhere on Earth.
+- A control character in a new ledger's name is printed as U+FFFD, as one in an id or a reason is.
 - The statement for any command but `show` leaves out closed debts and payments that didn't change.
   It gives a payment's lines only if they, or what they took, changed, and says so if a payment no
   longer has any.

@@ -26,7 +26,11 @@ is in [example/return.txt](example/return.txt). Here's one reason:
 It exits with 1 if a request is refused, 2 for a bad argument or file, and 3 if the work was saved
 but the output was lost.
 
-A ledger is for one customer. The account file is JSON, like
+A ledger is for one customer, but **it doesn't know whose it is**, so another customer's file will
+post to it, and that can't be undone. When `post` starts a ledger, its output begins with
+`Started a new ledger:` and the name that you gave. If you didn't mean to, check the name.
+
+The account file is JSON, like
 [example/account.json](example/account.json). An amount, here or in advice, is refused if it's
 written with more than two digits after the point, even zeros, since `1.470` may mean 1,470.
 Percentages have at most four decimal places. A `?` marks what may be left out.

@@ -2,6 +2,7 @@
 import cli
 import io
 import json { Json }
+import printf
 import system
 import time { Date }
 import ./account { Advice, Invoice, Payment, PaymentId, Problem, Return }
@@ -107,25 +108,29 @@ fn load(saved: [u8]) -> Ledger {
 }
 
 // Every change is saved here, while other runs wait. `open` makes the ledger if there's no file.
+// Returns what to print, which says if the ledger is new, since its name may have been mistyped.
 fn change_ledger<E>(
-  path: Path,
+  file: cli.File,
   open: fn() -> Ledger fails E,
   change: fn(edit Ledger) -> Report fails E,
-) -> Report {
-  var report: Report? = none
-  io.update(path, contents => {
+) -> Text {
+  var report: Report? = none, is_new = false
+  io.update(file.path(), contents => {
+    is_new = contents is none
     var ledger = if contents is some(saved) { load(saved) } else { open() }
     report = change(edit ledger)
     ledger.save().into_bytes()
   })
 
-  report else panic("an update that succeeds has run its closure")
+  text = statement.of_report(report else panic("an update that succeeds has run its closure"))
+  if not is_new { return text }
+  "Started a new ledger: {printf.replace_control_chars(file.text())}\n\n{text}"
 }
 
-fn post(ledger_path: Path, account_path: Path, date: Date) -> Report {
+fn post(ledger_file: cli.File, account_path: Path, date: Date) -> Text {
   file = read_input<AccountFile>(account_path, "account")
   change_ledger(
-    ledger_path,
+    ledger_file,
     () => Ledger.new(file.terms else fail Refusal { message: "a new ledger needs terms" }, date),
     (edit ledger) => {
       if file.terms is some(terms) and terms != ledger.account.terms {
@@ -137,35 +142,34 @@ fn post(ledger_path: Path, account_path: Path, date: Date) -> Report {
   )
 }
 
-fn unwind(path: Path, notice: Return) -> Report {
+fn unwind(file: cli.File, notice: Return) -> Text {
   change_ledger(
-    path,
-    () => fail io.error(path, :missing),
+    file,
+    () => fail io.error(file.path(), :missing),
     (edit ledger) => ledger.return_payment(notice),
   )
 }
 
-fn remit(ledger_path: Path, advice_path: Path, date: Date) -> Report {
+fn remit(ledger_file: cli.File, advice_path: Path, date: Date) -> Text {
   advice = read_input<List<Advice>>(advice_path, "advice")
   change_ledger(
-    ledger_path,
-    () => fail io.error(ledger_path, :missing),
+    ledger_file,
+    () => fail io.error(ledger_file.path(), :missing),
     (edit ledger) => ledger.remit(advice, date),
   )
 }
 
-fn waive(path: Path, entry: Int, date: Date, reason: Text?) -> Report {
+fn waive(file: cli.File, entry: Int, date: Date, reason: Text?) -> Text {
   change_ledger(
-    path,
-    () => fail io.error(path, :missing),
+    file,
+    () => fail io.error(file.path(), :missing),
     (edit ledger) => ledger.waive(entry, date, reason),
   )
 }
 
 fn run(command: Command) -> Text {
   match command {
-    :post(ledger, account, options) =>
-      statement.of_report(post(ledger.path(), account.path(), checked_date(options.on)))
+    :post(ledger, account, options) => post(ledger, account.path(), checked_date(options.on))
     :unwind(ledger, payment, options) => {
       notice = Return {
         payment: PaymentId(payment),
@@ -173,12 +177,10 @@ fn run(command: Command) -> Text {
         bank_reason: options.reason,
       }
 
-      statement.of_report(unwind(ledger.path(), notice))
+      unwind(ledger, notice)
     }
-    :remit(ledger, advice, options) =>
-      statement.of_report(remit(ledger.path(), advice.path(), checked_date(options.on)))
-    :waive(ledger, entry, options) =>
-      statement.of_report(waive(ledger.path(), entry, checked_date(options.on), options.reason))
+    :remit(ledger, advice, options) => remit(ledger, advice.path(), checked_date(options.on))
+    :waive(ledger, entry, options) => waive(ledger, entry, checked_date(options.on), options.reason)
     :show(ledger) => statement.of_ledger(load(io.read(ledger.path())))
   }
 }

@@ -608,6 +608,15 @@ test "a posting says when it starts a ledger" with scenarios {
   })
 }
 
+test "a new ledger's name is printed as it was given, but can't add a line" with scenarios {
+  (name, printed) =
+    each(("././/new", "././/new"), ("Müller & Co", "Müller & Co"), ("a\nb", "a\u{fffd}b"))
+  with_ledger(() => {
+    posted = run_command("post '{name}' account --on 2025-01-31")
+    expect posted.stdout.starts_with("Started a new ledger: {printed}\n\n")
+  })
+}
+
 table Concurrent | arguments: Str {
   first_return   | "return ledger CHK-101 --on 2025-02-24"
   other_return   | "return ledger CHK-102 --on 2025-02-24"
