@@ -617,6 +617,48 @@ test "a new ledger's name is printed as it was given, but can't add a line" with
   })
 }
 
+// Posts A and P, and returns P. Entry 8 is then the return fee.
+fn return_p(reason: Str) -> Text {
+  write_account([invoices_a_and_b[0]], [check_p("")], ordered_terms)
+  _ = post_through("2025-01-31")
+  run_command("return ledger P --on 2025-02-03 --reason '{reason}'").stdout
+}
+
+fn has_row(text: Str, id: Str, ending: Str) -> Bool {
+  text.lines().any(row => row.starts_with("{id} ") and row.ends_with(ending))
+}
+
+test "a returned payment's row gives the bank's reason, fee or no fee" with scenarios {
+  scenarios.run(main, autostart: false, () => {
+    _ = return_p("insufficient funds")
+    again = `{"id": "P2", "received": "2025-02-04", "amount": 980, "redeposit_of": "P"}`
+    write_account([], [again], ordered_terms)
+    _ = post_through("2025-02-04")
+
+    returned = run_command(`return ledger P2 --on 2025-02-05 --reason "account closed"`).stdout
+    shown = run_command("show ledger").stdout
+    for text in [returned, shown] {
+      expect has_row(text, "P2", "returned 2025-02-05 (account closed)")
+      expect text.contains(": 1025.00 owed") and not text.contains("return fee on P2")
+    }
+
+    expect has_row(shown, "P", "returned 2025-02-03 (insufficient funds)")
+  })
+}
+
+test "a reason that's empty or all white space prints as if none was given" with scenarios {
+  scenarios.run(main, autostart: false, () => {
+    returned = return_p("")
+    expect has_row(returned, "P", "returned 2025-02-03")
+    expect returned.contains(
+      "Entry 8 charges 25.00 as the return fee on P:\n  The bank returned it unpaid on 2025-02-03.\n"
+    )
+    waived = run_command(`waive ledger 8 --on 2025-02-04 --reason " "`).stdout
+    expect waived.contains("\n  The clerk waived it on 2025-02-04.\n")
+    expect waived.contains(": 1000.00 owed")
+  })
+}
+
 table Concurrent | arguments: Str {
   first_return   | "return ledger CHK-101 --on 2025-02-24"
   other_return   | "return ledger CHK-102 --on 2025-02-24"
