@@ -26,6 +26,7 @@ pub data PaymentBalance {
   applied: Money = 0,
   unapplied: Money = 0,
   returned: Date? = none,
+  bank_reason: Text? = none,  // Why it was returned, just as that was given.
   pays: List<LineBalance> = [],  // The lines that govern it, as they were listed.
 }
 
@@ -53,6 +54,7 @@ spec fn is_true_of_payment(line: PaymentBalance, account: Account, books: Books)
   payment = account.payments.get(line.payment) else return false
   line.amount == payment.amount
     and line.returned == account.returns.get(line.payment)?.date
+    and line.bank_reason == account.returns.get(line.payment)?.bank_reason
     and line.applied.units == applied_from(books.applications, line.payment)
     and line.unapplied == (books.funds.get(line.payment)?.unapplied else 0)
     and has_true_lines(line, account, books)

@@ -3,7 +3,7 @@ import ./damage { Damage }
 import ./model { Cents, Facts, Line, Rules, Wait }
 import ./money { Money, Rate, TooLarge }
 import ./reasons { LostMoney, MissedDiscount, Overdue, Reason }
-import ./samples { advice, day, discounted, invoice, line, notice, payment, redeposit }
+import ./samples { advice, day, discounted, invoice, line, notice, payment, redeposit, spaces }
 import ./statement
 import ./stories { Arrears, Check, Choice, Pause, Pick, Step, Story, Wishes }
 import ./terms { LateFee }
@@ -128,11 +128,7 @@ test "an untidy id that's held for an invoice is still new for a payment, and th
   expect ledger.post([], [payment("A ", 1, 1)], day(1)) fails :bad_payment_id("A ")
 }
 
-// All that Unicode calls White_Space, and some others that don't show but aren't that.
-const spaces =
-  "\t\n\u{b}\u{c}\r \u{85}\u{a0}\u{1680}\u{2000}\u{2001}\u{2002}\u{2003}\u{2004}\u{2005}"
-    + "\u{2006}\u{2007}\u{2008}\u{2009}\u{200a}\u{2028}\u{2029}\u{202f}\u{205f}\u{3000}"
-
+// These don't show either, but Unicode doesn't call them white space.
 const unseen = "\u{1f}\u{ad}\u{180e}\u{200b}\u{2060}\u{feff}"
 
 test "a new id is refused just if it's empty, or has white space at either end" (drawn: Text) {

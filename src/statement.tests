@@ -1,5 +1,7 @@
 import ./account { Return }
-import ./samples { advice, day, discounted, invoice, line, naming, notice, payment }
+import ./samples {
+  advice, day, discounted, invoice, line, naming, notice, payment, redeposit, spaces,
+}
 import ./terms { LateFee, Terms }
 
 test "a return's statement has the corrections, the reasons and what's now owed" {
@@ -146,4 +148,31 @@ test "a waiver's statement has its entry, the clerk's reason and the waived fee"
   // The reason is still shown once the fees are gone.
   _ = ledger.post([], [payment("P", 2, 100)], day(63))
   expect of_ledger(ledger).contains("(first slip)")
+}
+
+// All that's printed as a check and its redeposit are returned, and any fee is waived.
+fn printed_with(reason: Text?, has_fee: Bool) -> List<Text> {
+  var ledger = Ledger.new(Terms { return_fee: if has_fee { 25 } else { 0 } }, day(1))
+  _ = ledger.post([], [payment("P", 1, 100)], day(1))
+  first = ledger.return_payment(Return { ..notice("P", 2), bank_reason: reason })
+  _ = ledger.post([], [redeposit("P2", 3, 100, "P")], day(3))
+  second = ledger.return_payment(Return { ..notice("P2", 4), bank_reason: reason })
+  if has_fee { _ = ledger.waive(3, day(5), reason) }
+  [of_report(first), of_report(second), of_ledger(Ledger.load(ledger.save()))]
+}
+
+test "the bank's words are printed for every return" (drawn: Text, has_fee: Bool) {
+  words = "{drawn.chars.filter(c => not c.is_unsafe_to_print()).map(c => "{c}").join("")}!"
+  [first, second, shown] = printed_with(words, has_fee)[..] else panic("there are three")
+  for text in [first, shown] { expect text.contains("  returned 2025-01-02 ({words})\n") }
+  for text in [second, shown] { expect text.contains("  returned 2025-01-04 ({words})\n") }
+}
+
+test "white space alone is no reason, wherever it would be printed" (
+  picks: List<u8>,
+  has_fee: Bool,
+) {
+  all = spaces.char_list()
+  blank = picks.map(at => "{all[Int(at) % all.size]}").join("")
+  expect printed_with(blank, has_fee) == printed_with(none, has_fee)
 }
