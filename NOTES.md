@@ -97,6 +97,7 @@
 - An amount's places are the digits after its point, whatever exponent follows. So `1.470e3` is
   refused, and `1.47e3` and `1470e-3` are read. A percentage, or an amount in a saved ledger, may end
   in any number of zeros.
+- A reason is saved, and given to the library's caller, just as it was written, even if it's blank.
 - The command refuses a date that hasn't yet begun anywhere on Earth.
 - A control character in a new ledger's name is printed as U+FFFD, as one in an id or a reason is.
 - The statement for any command but `show` leaves out closed debts and payments that didn't change.

@@ -23,6 +23,10 @@ is in [example/return.txt](example/return.txt). Here's one reason:
       Good money covered 470.00 of the 1470.00 needed by 2025-01-25.
       1000.00 of CHK-102 had reached it in time, but now goes elsewhere.
 
+A returned payment's balance gives the bank's reason, fee or no fee, as in
+`returned 2025-02-05 (account closed)`. A reason that's empty or all white space, for a return or a
+waiver, prints as if none was given.
+
 It exits with 1 if a request is refused, 2 for a bad argument or file, and 3 if the work was saved
 but the output was lost.
 
@@ -162,7 +166,8 @@ if it hasn't been returned, and an entry *stands* if it hasn't been reversed.
   applied money, discounts and waivers, in date and amount. Every entry that charges a fee, or takes
   a discount back, has a reason.
 - **Balances.** Each debt and each payment has one balance. Its entries add up to that balance, and
-  the balances add up to the totals. A payment's balance lists the remittance that it follows.
+  the balances add up to the totals. A payment's balance lists the remittance that it follows, and
+  has the date and the bank's reason if it was returned.
 - **Calls.** `post` and `return_payment` add just what they're given, and change nothing that was
   posted before. `remit` replaces the listed payments' remittances, and nothing else that was
   posted. `waive` changes no invoice, payment or return. The report has just the entries that the

@@ -28,6 +28,6 @@ late fee of 2025-02-20 on INV-2  2025-02-20    25.45      0.00     0.00    25.45
 return fee on CHK-101            2025-02-24    25.00      0.00     0.00    25.00
 
 Payment  Amount  Applied  Unapplied
-CHK-101  980.00     0.00       0.00  returned 2025-02-24
+CHK-101  980.00     0.00       0.00  returned 2025-02-24 (insufficient funds)
 
 As of 2025-02-24: 1080.45 owed (was 0.00), 0.00 unapplied (was 0.00).

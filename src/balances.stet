@@ -26,7 +26,7 @@ pub data PaymentBalance {
   applied: Money = 0,
   unapplied: Money = 0,
   returned: Date? = none,
-  bank_reason: Text? = none,  // Why it was returned, just as that was given.
+  bank_reason: Text? = none,     // Why it was returned, just as that was given.
   pays: List<LineBalance> = [],  // The lines that govern it, as they were listed.
 }
 
@@ -127,6 +127,7 @@ pub fn balances_of(account: Account, books: Books) -> Balances {
       payment: id,
       amount: payment.amount,
       returned: account.returns.get(id)?.date,
+      bank_reason: account.returns.get(id)?.bank_reason,
       pays: account.lines_of(id).map(line => LineBalance {
         invoice: line.invoice,
         amount: line.amount,

@@ -104,15 +104,16 @@ fn sentences(reason: Reason) -> List<Text> {
     :missed_discount(missed) => [
       "Good money covered {missed.paid} of the {missed.needed} needed by {missed.deadline}.",
     ] + missed.lost.map(lost => lost_sentence(lost, "in time"))
-    :returned(notice) => {
-      detail = if notice.bank_reason is some(words) { " ({words})" } else { "" }
-      ["The bank returned it unpaid on {notice.date}{detail}."]
-    }
-    :waived(waiver) => {
-      detail = if waiver.clerk_reason is some(words) { " ({words})" } else { "" }
-      ["The clerk waived it on {waiver.date}{detail}."]
-    }
+    :returned(notice) => [
+      "The bank returned it unpaid on {notice.date}{aside(notice.bank_reason)}.",
+    ]
+    :waived(waiver) => ["The clerk waived it on {waiver.date}{aside(waiver.clerk_reason)}."]
   }
+}
+
+// The bank's or the clerk's words, if they said anything.
+fn aside(reason: Text?) -> Text {
+  if reason is some(words) and not unicode.trim(words).is_empty() { " ({words})" } else { "" }
 }
 
 fn fee_formula(late: Overdue) -> Text {
@@ -171,7 +172,7 @@ fn payment_table(payments: [PaymentBalance], before: [PaymentBalance]) -> Text {
   rows = payments.filter_map(each => {
     if each.unapplied == 0 and earlier.get(each.payment) == each { return none }
 
-    note = if each.returned is some(date) { "returned {date}" } else { "" }
+    note = if each.returned is some(date) { "returned {date}{aside(each.bank_reason)}" } else { "" }
     row: List<Text> = [
       "{each.payment}",
       "{each.amount}",

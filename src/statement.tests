@@ -45,7 +45,7 @@ test "a return's statement has the corrections, the reasons and what's now owed"
     return fee on P              2025-02-04   25.00      0.00   0.00  25.00
 
     Payment  Amount  Applied  Unapplied
-    P         98.00     0.00       0.00  returned 2025-02-04
+    P         98.00     0.00       0.00  returned 2025-02-04 (no funds)
 
     As of 2025-02-04: 136.50 owed (was 0.00), 0.00 unapplied (was 0.00).
 
