@@ -659,6 +659,35 @@ test "a reason that's empty or all white space prints as if none was given" with
   })
 }
 
+const too_early = "is before 1970-01-01"
+
+test "a ledger can't be started in the year 0025" with scenarios {
+  scenarios.run(main, autostart: false, () => {
+    write_account([invoices_a_and_b[0].replace("2025", "0025")], [], ordered_terms)
+    expect_refusal("0025-01-06", "0025-01-06 {too_early}")
+    expect read_file("ledger") is none
+  })
+}
+
+test "the first day to post through is 1970-01-01" with scenarios {
+  scenarios.run(main, autostart: false, () => {
+    write_account([invoice_line("1969-12-31", "1969-12-31", 100)], [], terms: `{}`)
+    expect_refusal("1969-12-31", "1969-12-31 {too_early}")
+    expect post_through("1970-01-01").contains(": 100.00 owed")
+  })
+}
+
+test "the library can start a ledger in the year 0025, and the command can show it" with scenarios {
+  date = Date { year: 25, month: 1, day: 6 }
+  var early = Ledger.new(Terms {}, date)
+  _ = early.post([Invoice { id: "A", issued: date, due: date, amount: 100 }], [], date)
+  scenarios.run(main, autostart: false, () => {
+    write_file("ledger", early.save())
+    shown = run_command("show ledger").stdout
+    expect shown.ends_with("As of 0025-01-06: 100.00 owed, 0.00 unapplied.\n")
+  })
+}
+
 table Concurrent | arguments: Str {
   first_return   | "return ledger CHK-101 --on 2025-02-24"
   other_return   | "return ledger CHK-102 --on 2025-02-24"
