@@ -749,6 +749,36 @@ test "two postings that start one ledger at once act as if one ran after the oth
   })
 }
 
+type PastYear = Int where 0 <= it <= 2024
+
+test "no command acts on a day before 1970, and none refuses a later one as too early" (
+  year: PastYear,
+  drawn: Date,
+) with scenarios {
+  set_time_limit(120s)
+  date = Date { year, month: drawn.month, day: min(drawn.day, 28) }
+  scenarios.run(main, autostart: false, () => {
+    write_file("account", `{"terms": {}}`)
+    write_file("more", `{}`)
+    write_file("advice", "[]")
+
+    // The ledger is no later than that day, so it has no reason of its own to refuse.
+    if each(true, false) { write_file("ledger", Ledger.new(Terms {}, date).save()) }
+    for request in Request.all.filter(each => each.arguments.contains("--on")) {
+      arguments = "{request.arguments.cut_text("--on").0.replace("LEDGER", "ledger")}--on {date}"
+      if year < 1970 {
+        expect_failure(arguments, 1, "{date} {too_early}")
+      } else {
+        expect not run_command(arguments).stderr.contains(too_early)
+      }
+    }
+
+    if year >= 1970 {
+      expect run_command("show ledger").stdout.starts_with("As of {date}:")
+    }
+  })
+}
+
 test "whatever fails, a return is saved whole or not at all" with scenarios {
   with_ledger(() => check_all_or_nothing("return ledger CHK-101 --on 2025-02-24", reads: [
     "show ledger",
