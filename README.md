@@ -63,6 +63,9 @@ for 2025, is accepted**, since it can't be told from a real date. What a ledger 
 never too old. To enter older history, post it first, through an earlier date, since a ledger's date
 never goes back.
 
+The command refuses an `--on` before 1970-01-01, so it can't enter anything from before 1950. The
+library takes any date, and a saved ledger with an earlier one still loads.
+
 ## Remittances
 A payment may say which invoices it's for. Each line of `pays` has an `invoice` and an `amount?`:
 

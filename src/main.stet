@@ -53,8 +53,12 @@ data Refusal { message: Text }
 // A file isn't what it should be.
 data BadFile { message: Text }
 
+const earliest_date = Date { year: 1970, month: 1, day: 1 }
+
 // A mistyped year would charge late fees that aren't due, and a ledger's date can't be put back.
 fn checked_date(date: Date) -> Date {
+  if date < earliest_date { fail Refusal { message: "{date} is before {earliest_date}" } }
+
   // No time zone is more than 14 hours ahead of UTC.
   if date > time.date(Clock.now() + 14h) { fail Refusal { message: "{date} hasn't come yet" } }
   date
