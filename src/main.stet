@@ -8,6 +8,7 @@ import time { Date }
 import ./account { Advice, Invoice, Payment, PaymentId, Problem, Return }
 import ./ledger { Inconsistent, Ledger, Report }
 import ./money { TooLarge }
+import ./spelling
 import ./statement
 import ./terms { Terms }
 
@@ -64,39 +65,15 @@ fn checked_date(date: Date) -> Date {
   date
 }
 
-// Reads an account or advice file.
-fn read_input<T: Json + Owned>(path: Path, kind: Str) -> T {
+// Reads an account or advice file, whose amounts have to be written as `Spelling` says.
+fn read_input<T: Json + Owned, Spelling: Json + Owned>(path: Path, kind: Str) -> T {
   source = io.read(path)
   {
     input = json.decode_strict<T>(source)
-    check_places(json.parse(source).root())
+    _ = json.decode<Spelling>(source)
     input
   } catch json.Error(e) {
     fail BadFile { message: "the {kind} file is invalid: {e}" }
-  }
-}
-
-// Decoding takes 1.470 for 1.47, but it's how much of Europe writes 1,470.
-fn check_places(node: json.Node) fails json.Error {
-  for item in node.as_list() else json.no_items { check_places(item) }
-  for member in node.as_object() else json.no_members {
-    if member.name is "amount" | "flat" | "return_fee" and places_of(member.value) > 2 {
-      // The names would be hidden as private, but decoding has only let our own through.
-      error = member.value.error("must have at most 2 digits after the point")
-      fail error.with_logged_path(system.unquoted_line(error.path))
-    }
-
-    check_places(member.value)
-  }
-}
-
-const digits = ascii_set("0123456789")
-
-// How many digits are written after the point, in quotes or not.
-fn places_of(amount: json.Node) -> Int {
-  match amount.value() {
-    :number(written) | :text(written) => (written.cut('.').1 else "").skip(0, digits)
-    else => 0
   }
 }
 
@@ -132,7 +109,7 @@ fn change_ledger<E>(
 }
 
 fn post(ledger_file: cli.File, account_path: Path, date: Date) -> Text {
-  file = read_input<AccountFile>(account_path, "account")
+  file = read_input<AccountFile, spelling.AccountFile>(account_path, "account")
   change_ledger(
     ledger_file,
     () => Ledger.new(file.terms else fail Refusal { message: "a new ledger needs terms" }, date),
@@ -155,7 +132,7 @@ fn unwind(file: cli.File, notice: Return) -> Text {
 }
 
 fn remit(ledger_file: cli.File, advice_path: Path, date: Date) -> Text {
-  advice = read_input<List<Advice>>(advice_path, "advice")
+  advice = read_input<List<Advice>, List<spelling.Advice>>(advice_path, "advice")
   change_ledger(
     ledger_file,
     () => fail io.error(ledger_file.path(), :missing),

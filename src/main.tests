@@ -467,6 +467,17 @@ test "advice can't have a third digit after the point, though a saved ledger can
   })
 }
 
+test "terms, or a line's amount, may still be null" with scenarios {
+  scenarios.run(main, autostart: false, () => {
+    write_b_and_q("1470", "1470")
+    _ = post_through("2025-01-31")
+    write_file("advice", `[{"payment": "Q", "pays": [{"invoice": "B", "amount": null}]}]`)
+    expect run_command("remit ledger advice --on 2025-01-31").exit_code == 0
+    write_account([], [check_q(`{"invoice": "B", "amount": null}`)], terms: "null")
+    expect post_through("2025-01-31").contains(": 0.00 owed")
+  })
+}
+
 // A number in a JSON file, the steps that lead to it, and the name that an error gives it.
 data Figure { steps: List<Text>, field: Text, text: Text }
 
