@@ -1,9 +1,8 @@
 # Notes
 
 ## Open questions
-- A return or advice can raise a late fee after it was waived, say from 10.30 to 25.00. Is the rise
-  forgiven too? For now it is: it's still the late fee of that day on that invoice, so rule 12 keeps
-  it from being owed, though the clerk only saw the smaller amount.
+- Should a new id be refused for a character that doesn't show but isn't Unicode white space, such
+  as a zero-width space? For now it isn't, so `CHK-1` with one after it is another check.
 
 ## Rules that must always hold
 1. No cent of a good payment is lost or used twice: its applied and unapplied cents add up to its
@@ -95,8 +94,8 @@
 - A saved ledger is refused as damaged if a return fee was reversed, if a waiver has no entry, or if
   an entry has a reason or a day of issue that it couldn't have been given.
 - An amount's places are the digits after its point, whatever exponent follows. So `1.470e3` is
-  refused, and `1.47e3` and `1470e-3` are read. A percentage, or an amount in a saved ledger, may end
-  in any number of zeros.
+  refused, and `1.47e3` and `1470e-3` are read. A percentage, or an amount in a saved ledger, may
+  end in more zeros than it has places.
 - A reason is saved, and given to the library's caller, just as it was written, even if it's blank.
 - The command refuses a date that hasn't yet begun anywhere on Earth.
 - A control character in a new ledger's name is printed as U+FFFD, as one in an id or a reason is.

@@ -34,10 +34,10 @@ A ledger is for one customer, but **it doesn't know whose it is**, so another cu
 post to it, and that can't be undone. When `post` starts a ledger, its output begins with
 `Started a new ledger:` and the name that you gave. If you didn't mean to, check the name.
 
-The account file is JSON, like
-[example/account.json](example/account.json). An amount, here or in advice, is refused if it's
-written with more than two digits after the point, even zeros, since `1.470` may mean 1,470.
-Percentages have at most four decimal places. A `?` marks what may be left out.
+The account file is JSON, like [example/account.json](example/account.json). An amount, here or in
+advice, is refused if it's written with more than two digits after the point, even zeros, since
+`1.470` may mean 1,470. Percentages have at most four decimal places. A `?` marks what may be left
+out.
 
 | Field | What it holds |
 |-|-|
@@ -61,7 +61,8 @@ A new invoice or payment is refused if its year of issue or receipt is more than
 of the posting date, as 0025 is for 2025. Only the years are compared. **A nearer slip, such as 2024
 for 2025, is accepted**, since it can't be told from a real date. What a ledger already holds is
 never too old. To enter older history, post it first, through an earlier date, since a ledger's date
-never goes back.
+never goes back. **A due date or a deadline that's years too late is accepted**, such as 2052 for
+2025, and can't be amended.
 
 The command refuses an `--on` before 1970-01-01, so it can't enter anything from before 1950. The
 library takes any date, and a saved ledger with an earlier one still loads.
@@ -84,8 +85,9 @@ invoice twice, or if its amounts add up to more than the payment.
 
 If advice comes late or was mistyped, `remit` replaces the remittance of each payment in a file like
 [example/advice.json](example/advice.json), as if it had arrived with the new one. `"pays": []`
-takes one away. A later posting may repeat a payment with its current remittance or with none, which
-changes nothing. Any other is refused, even the one that it was first posted with.
+takes away a payment's own, but leaves a redeposit following the deposit that it names. A later
+posting may repeat a payment with its current remittance or with none, which changes nothing. Any
+other is refused, even the one that it was first posted with.
 
 `show` prints each payment's lines and what they took, and the other commands print them for each
 payment where that changed. A good payment's line that took 0.00 may mean that the invoice was paid
@@ -108,9 +110,10 @@ all of it. The fee's balance is then marked `waived`, with nothing paid or owed.
       The clerk waived it on 2025-02-25 (bank's error).
 
 **A waiver can't be taken back.** If a later correction lowers, raises or removes the fee, its
-waiver is corrected to match, and a fee that comes back is still waived. Money that had paid the fee
-is applied again, to other debts or as credit. Only that fee is waived, so an unpaid invoice goes on
-drawing its later fees.
+waiver is corrected to match. So a rise is forgiven too, and a fee that comes back is still waived.
+Money that had paid the fee is applied again, to other debts or as credit. Only that fee is waived,
+so an unpaid invoice goes on drawing its later fees. **A waiver doesn't pass to a fee on another
+invoice**, even if advice brings that fee in the waived one's place.
 
 It's refused if the entry doesn't exist, doesn't charge a fee or has been reversed, or if the fee is
 already waived. For a fee that was reversed and issued again, name its latest entry.
@@ -136,8 +139,8 @@ entry's number. `post` refuses a new id that's empty, or has white space at eith
 `ledger.save()` and `Ledger.load` keep a ledger as JSON. The library uses no files and no clock.
 
 Each call works out the books again from the whole history (src/replay.stet), and the journal issues
-the difference (src/journal.stet). A return among 500,000 invoices and as many payments took 8
-seconds and 3.4 GB, and advice for all of those payments took 11 seconds and 4.7 GB.
+the difference (src/journal.stet). A return among 500,000 invoices and as many payments took 10
+seconds and 3.7 GB, and advice for all of those payments took 13 seconds and 5.0 GB.
 
 ## How far it's checked
 **Proved** of every `Ledger`, whether it's new, changed or loaded. The claims are in
@@ -199,6 +202,10 @@ if it hasn't been returned, and an entry *stands* if it hasn't been reversed.
   goes on as if it hadn't been.
 - That what a ledger holds, however old, still loads and may be listed again or returned, and which
   id and date a refusal names.
+- That a new id is accepted if it's neither empty nor has white space at either end, and that any id
+  which a ledger holds can still be used.
+- That the command refuses an amount with a third digit after the point, or an `--on` before 1970,
+  and says when it starts a ledger.
 - That a redeposit is refused if it's for another amount, or would credit its check twice.
 - That a waiver leaves its fee's entry standing, is the only new entry if the fee was unpaid and the
   date stays, and leaves the customer no worse off on any debt. Also which refusal it gives.
