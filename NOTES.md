@@ -1,9 +1,5 @@
 # Notes
 
-## Open questions
-- Should a new id be refused for a character that doesn't show but isn't Unicode white space, such
-  as a zero-width space? For now it isn't, so `CHK-1` with one after it is another check.
-
 ## Rules that must always hold
 1. No cent of a good payment is lost or used twice: its applied and unapplied cents add up to its
    amount. A returned payment pays for nothing.

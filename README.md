@@ -55,7 +55,8 @@ ids**, and so do invoices: a second `CASH` with the same date and amount is take
 
 A new invoice or payment is refused if its id is empty, or begins or ends with what Unicode calls
 white space. An id that a ledger already holds can still be used in every way. **Other ids are
-compared exactly**, so `chk-1` isn't `CHK-1`, and a check that's posted as both counts twice.
+compared exactly**, so `chk-1` isn't `CHK-1`, and a check that's posted as both counts twice. A
+zero-width space isn't white space, so an id with one is another id, though it looks the same.
 
 A new invoice or payment is refused if its year of issue or receipt is more than 20 below the year
 of the posting date, as 0025 is for 2025. Only the years are compared. **A nearer slip, such as 2024
