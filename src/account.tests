@@ -1,4 +1,4 @@
-import ./samples { day, invoice, line, naming, notice, payment }
+import ./testing/samples { day, invoice, line, naming, notice, payment }
 
 test "an invoice that's added twice counts once, and its id can't be reused" {
   var account = Account.new(Terms {}, day(100))

@@ -1,4 +1,4 @@
-import ./samples { day, payment }
+import ./testing/samples { day, payment }
 
 fn books_with(debt: Debt, payments: [Payment]) -> Books {
   var books = Books.new()

@@ -1,6 +1,6 @@
 import ./account { Account }
 import ./books { Books }
-import ./samples { day }
+import ./testing/samples { day }
 import ./terms { Terms }
 
 // Receipts need no reasons, so the change that explains them can be empty.

@@ -1,11 +1,13 @@
 import ./account { RemittanceLine }
-import ./damage { Damage }
-import ./model { Cents, Facts, Line, Rules, Wait }
+import ./testing/damage { Damage }
+import ./testing/model { Cents, Facts, Line, Rules, Wait }
 import ./money { Money, Rate, TooLarge }
 import ./reasons { LostMoney, MissedDiscount, Overdue, Reason }
-import ./samples { advice, day, discounted, invoice, line, notice, payment, redeposit, spaces }
+import ./testing/samples {
+  advice, day, discounted, invoice, line, notice, payment, redeposit, spaces,
+}
 import ./statement
-import ./stories { Arrears, Check, Choice, Pause, Pick, Step, Story, Wishes }
+import ./testing/stories { Arrears, Check, Choice, Pause, Pick, Step, Story, Wishes }
 import ./terms { LateFee }
 
 // P pays A in time for its discount, Q does the same for B, and R pays C.

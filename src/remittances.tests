@@ -4,8 +4,10 @@ import ./journal { Entry }
 import ./ledger { Ledger, Report }
 import ./money { Positive }
 import ./reasons { LostMoney }
-import ./samples { advice, day, discounted, invoice, line, naming, notice, payment, redeposit }
-import ./stories
+import ./testing/samples {
+  advice, day, discounted, invoice, line, naming, notice, payment, redeposit,
+}
+import ./testing/stories
 import ./terms { LateFee, Priority, Terms }
 
 // A is for 1000.00 with 2% off by day 12, and B is for 1500.00 with 2% off by day 25.

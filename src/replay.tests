@@ -1,6 +1,6 @@
-import ./model { Cents, Day, Deal, Deposit, Facts, Rules, Sale, Wait }
-import ./stories { Wishes }
-import ./samples { day, discounted, invoice, notice, payment }
+import ./testing/model { Cents, Day, Deal, Deposit, Facts, Rules, Sale, Wait }
+import ./testing/stories { Wishes }
+import ./testing/samples { day, discounted, invoice, notice, payment }
 import ./terms { Terms }
 
 // An account as of day 100.

@@ -1,5 +1,5 @@
 import ./account { Return }
-import ./samples {
+import ./testing/samples {
   advice, day, discounted, invoice, line, naming, notice, payment, redeposit, spaces,
 }
 import ./terms { LateFee, Terms }

@@ -2,8 +2,8 @@
 import ./account { Waiver }
 import ./journal { Entry }
 import ./ledger { Ledger, Report }
-import ./samples { advice, day, discounted, line, naming, notice, payment }
-import ./stories
+import ./testing/samples { advice, day, discounted, line, naming, notice, payment }
+import ./testing/stories
 import ./terms { LateFee, Terms }
 
 // P pays A and Q pays B, and then P is returned. If they name those invoices, entry 12 is A's late

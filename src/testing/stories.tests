@@ -1,12 +1,12 @@
 // Generated stories of what a clerk does, and the translation between the model and the library.
-import ./account {
+import ../account {
   Advice, Discount, Invoice, InvoiceId, Payment, PaymentId, RemittanceLine, Return,
 }
-import ./books { Books, DebtId }
+import ../books { Books, DebtId }
 import ./model { Amendment, Ask, Cents, Deal, Deposit, Facts, Rules, Sale, Wait }
-import ./money { Money, Rate }
+import ../money { Money, Rate }
 import ./samples { day }
-import ./terms { LateFee, Terms }
+import ../terms { LateFee, Terms }
 
 pub data Bill { days_ago: Wait, deal: Deal }
 pub data Check { days_ago: Wait, cents: Cents, wishes: Wishes = [] }

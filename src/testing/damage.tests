@@ -1,8 +1,8 @@
 // Ways to make a saved entry impossible, while the entries still add up.
 import time { Date }
-import ./journal { Entry }
-import ./money { Money }
-import ./reasons { LostMoney, Reason }
+import ../journal { Entry }
+import ../money { Money }
+import ../reasons { LostMoney, Reason }
 import ./samples { day, notice }
 
 pub type Damage =

@@ -1,9 +1,9 @@
 // Short ways for tests to write their inputs.
 import time { Date }
-import ./account {
+import ../account {
   Advice, Discount, Invoice, InvoiceId, Payment, PaymentId, RemittanceLine, Return,
 }
-import ./money { Positive }
+import ../money { Positive }
 
 // Day 1 is 2025-01-01.
 pub fn day(number: Int) -> Date {

@@ -1,6 +1,6 @@
 // A slow, plain version of the rules, in whole cents and day numbers. It walks the calendar a day
 // at a time, and calls nothing of the library's.
-import ./terms { Priority }
+import ../terms { Priority }
 
 // The ranges are small so that dates and amounts often tie.
 pub type Day = Int where 1 <= it <= 15
