@@ -1,26 +1,18 @@
-// Payments that name their invoices, on one small account. Day 31 is 01-31, and day 55 is 02-24.
+// Payments that name their invoices, on the usual account. Day 31 is 01-31, and day 55 is 02-24.
 import ./account { Payment, PaymentId, RemittanceLine }
 import ./journal { Entry }
 import ./ledger { Ledger, Report }
 import ./money { Positive }
 import ./reasons { LostMoney }
 import ./testing/samples {
-  advice, day, discounted, invoice, line, naming, notice, payment, redeposit,
+  advice, check_p, check_q, day, invoice, line, naming, notice, payment, posted, redeposit,
 }
 import ./testing/stories
-import ./terms { LateFee, Priority, Terms }
+import ./terms { LateFee, Terms }
 
-// A is for 1000.00 with 2% off by day 12, and B is for 1500.00 with 2% off by day 25.
-fn posted(payments: [Payment], order: Priority = :oldest_first) -> Ledger {
-  late_fee = LateFee { grace_days: 5, flat: 10, percent: 1.5, repeat_days: 30 }
-  var ledger = Ledger.new(Terms { pay_order: [order], late_fee, return_fee: 25 }, day(31))
-  _ = ledger.post([discounted("A", 2, 1000), discounted("B", 15, 1500)], payments, day(31))
-  ledger
+fn check_s(amount: Positive, pays: [RemittanceLine]) -> Payment {
+  naming(payment("S", 24, amount), pays)
 }
-
-fn p(pays: [RemittanceLine]) -> Payment { naming(payment("P", 10, 980), pays) }
-fn q(pays: [RemittanceLine]) -> Payment { naming(payment("Q", 24, 1470), pays) }
-fn s(amount: Positive, pays: [RemittanceLine]) -> Payment { naming(payment("S", 24, amount), pays) }
 
 // The entries that apply money and haven't been reversed.
 fn flows(ledger: Ledger) -> List<Text> {
@@ -58,7 +50,7 @@ fn touches_q_or_b(entry: Entry) -> Bool {
 }
 
 test "a return doesn't drag a later check off the invoice that it names" {
-  var ledger = posted([p([line("A")]), q([line("B")])])
+  var ledger = posted([check_p([line("A")]), check_q([line("B")])])
   expect ledger.balances.owed == 0
   report = ledger.return_payment(notice("P", 55))
   expect not report.entries.any(touches_q_or_b)
@@ -72,32 +64,32 @@ test "a return doesn't drag a later check off the invoice that it names" {
 }
 
 test "a line with an amount goes first, and takes no more than settles its invoice" {
-  ledger = posted([s(2000, each([line("A"), line("B", 1470)], [line("B", 1500)]))])
+  ledger = posted([check_s(2000, each([line("A"), line("B", 1470)], [line("B", 1500)]))])
   expect flows(ledger) == ["S pays B 1470.00", "S pays A 530.00"]
   expect debts(ledger) == ["A: 0.00 off, 470.00 owed", "B: 30.00 off, 0.00 owed"]
 }
 
 test "lines without amounts go as listed" {
-  ledger = posted([s(2000, [line("A"), line("B")])])
+  ledger = posted([check_s(2000, [line("A"), line("B")])])
   expect flows(ledger) == ["S pays A 1000.00", "S pays B 1000.00"]
   expect debts(ledger) == ["A: 0.00 off, 0.00 owed", "B: 0.00 off, 500.00 owed"]
 }
 
 test "a line and ordinary money make one entry for an invoice" {
-  ledger = posted([s(1200, [line("A", 300), line("B", 100)])])
+  ledger = posted([check_s(1200, [line("A", 300), line("B", 100)])])
   expect flows(ledger) == ["S pays A 1000.00", "S pays B 200.00"]
   expect takings(ledger, "S") == ["A 300.00", "B 100.00"]
   expect ledger.balances.owed == 1300
 }
 
 test "a line and ordinary money can earn a discount together" {
-  ledger = posted([p([line("A", 500)])])
+  ledger = posted([check_p([line("A", 500)])])
   expect flows(ledger) == ["P pays A 980.00"] and takings(ledger, "P") == ["A 500.00"]
   expect debts(ledger) == ["A: 20.00 off, 0.00 owed", "B: 0.00 off, 1500.00 owed"]
 }
 
 test "a line is served before the money of a payment that was listed earlier" {
-  ledger = posted([payment("U", 24, 1470), q([line("B")])], :newest_first)
+  ledger = posted([payment("U", 24, 1470), check_q([line("B")])], :newest_first)
   expect flows(ledger) == ["Q pays B 1470.00", "U pays A 1000.00"]
   expect debts(ledger) == ["A: 0.00 off, 0.00 owed", "B: 30.00 off, 0.00 owed"]
   expect ledger.balances.payments[0].unapplied == 470
@@ -115,7 +107,7 @@ test "a line pays no fees, though its payment's other money may" {
 }
 
 test "a second check for one invoice is ordinary money, until the first is returned" {
-  var ledger = posted([p([line("A")]), naming(payment("V", 20, 980), [line("A")])])
+  var ledger = posted([check_p([line("A")]), naming(payment("V", 20, 980), [line("A")])])
   expect flows(ledger) == ["P pays A 980.00", "V pays B 980.00"]
   expect takings(ledger, "V") == ["A 0.00"] and ledger.balances.owed == 520
 
@@ -127,7 +119,7 @@ test "a second check for one invoice is ordinary money, until the first is retur
 
 // Q names B and is returned, and R presents it again with no remittance.
 fn redeposited() -> Ledger {
-  var ledger = posted([q([line("B")])])
+  var ledger = posted([check_q([line("B")])])
   _ = ledger.return_payment(notice("Q", 28))
   _ = ledger.post([], [redeposit("R", 30, 1470, "Q")], day(31))
   ledger
@@ -140,7 +132,7 @@ test "a redeposit with no remittance follows the deposit that it names" {
 }
 
 test "a check's third deposit follows the one that it names, whichever that is" {
-  var ledger = posted([q([line("B")])])
+  var ledger = posted([check_q([line("B")])])
   _ = ledger.return_payment(notice("Q", 26))
   _ = ledger.post([], [naming(redeposit("R", 27, 1470, "Q"), [line("B", 500)])], day(31))
   _ = ledger.return_payment(notice("R", 28))
@@ -169,7 +161,7 @@ fn moved(id: PaymentId, amount: Positive) -> LostMoney {
 }
 
 test "late advice corrects the books, and can be given again or taken back" {
-  var ledger = posted([p([]), q([])])
+  var ledger = posted([check_p(), check_q()])
   expect ledger.return_payment(notice("P", 55)).after.owed == 1080.45
 
   report = ledger.remit([advice("Q", [line("B")])], day(56))
@@ -190,9 +182,9 @@ test "late advice corrects the books, and can be given again or taken back" {
 
   advised = ledger
   expect ledger.remit([advice("Q", [line("B")])], day(56)).entries.is_empty()
-  expect ledger.post([], [q([])], day(56)).entries.is_empty()
-  expect ledger.post([], [q([line("B")])], day(56)).entries.is_empty()
-  expect ledger.post([], [q([line("A")])], day(56)) fails :payment_differs("Q")
+  expect ledger.post([], [check_q()], day(56)).entries.is_empty()
+  expect ledger.post([], [check_q([line("B")])], day(56)).entries.is_empty()
+  expect ledger.post([], [check_q([line("A")])], day(56)) fails :payment_differs("Q")
   expect ledger == advised
 
   expect ledger.remit([advice("Q", [])], day(56)).after.owed == 1080.45
@@ -210,7 +202,7 @@ test "advice for a returned payment moves its redeposit, until that has lines of
 }
 
 test "advice is refused whole, and the refusal says what's at fault" {
-  var ledger = posted([p([]), q([])])
+  var ledger = posted([check_p(), check_q()])
   before = ledger
   good = advice("Q", [line("B")])
   expect ledger.remit([good, advice("P", [line("Z")])], day(56)) fails :unknown_invoice("P", "Z")
@@ -226,7 +218,7 @@ test "advice is refused whole, and the refusal says what's at fault" {
 }
 
 test "every late fee that advice brings names money that moved" {
-  var ledger = posted([q([])])
+  var ledger = posted([check_q()])
   _ = ledger.post([], [], day(100))
   report = ledger.remit([advice("Q", [line("B")])], day(100))
   check = moved("Q", 1000)

@@ -14,13 +14,7 @@ fn account_of(terms: Terms, invoices: [Invoice], payments: [Payment]) -> Account
 // Each application in order, as in "P pays A 10.00".
 fn flows(account: Account) -> List<Text> {
   replay(account).applications.map(each => {
-    debt = match each.debt {
-      :invoice(id) => "{id}"
-      :late_fee(id, _) => "late fee on {id}"
-      :return_fee(id) => "return fee on {id}"
-    }
-
-    "{each.payment} pays {debt} {each.amount}"
+    "{each.payment} pays {stories.name_of(each.debt)} {each.amount}"
   })
 }
 
@@ -114,7 +108,7 @@ test "a date beyond the calendar never comes" {
 test "paying fees first can leave the invoice open" {
   terms = Terms { pay_order: [:late_fees_first], late_fee: LateFee { flat: 10 } }
   account = account_of(terms, [invoice("A", 1, 100)], [payment("P", 32, 100)])
-  expect flows(account) == ["P pays late fee on A 10.00", "P pays A 90.00"]
+  expect flows(account) == ["P pays A late 32 10.00", "P pays A 90.00"]
 }
 
 test "a returned payment pays nothing, and later money takes its place" {
@@ -126,7 +120,7 @@ test "a returned payment pays nothing, and later money takes its place" {
 
   // Q came before the return, so it can't go to the fee.
   account.add_return(notice("P", 10))
-  expect flows(account) == ["Q pays A 100.00", "R pays return fee on P 25.00", "R pays B 75.00"]
+  expect flows(account) == ["Q pays A 100.00", "R pays P fee 25.00", "R pays B 75.00"]
 }
 
 test "a check that fails again when it's redeposited draws no second fee" {
@@ -144,7 +138,7 @@ test "a waived fee takes no money, and its invoice goes on drawing fees" {
   }
 
   var account = account_of(terms, [invoice("A", 1, 100)], [payment("P", 40, 60)])
-  expect flows(account) == ["P pays late fee on A 10.00", "P pays A 50.00"]
+  expect flows(account) == ["P pays A late 32 10.00", "P pays A 50.00"]
 
   account.add_waiver(Waiver { fee: :late_fee("A", day(32)), date: day(100) })
   expect flows(account) == ["P pays A 60.00"]
@@ -202,10 +196,6 @@ test "debts of one date go invoice, late fee, return fee, unless the clerk says 
   payments = [payment("P", 2, 1), payment("Q", 32, 10)]
   var account = account_of(terms, [invoice("A", 1, 1), invoice("B", 32, 4)], payments)
   account.add_return(notice("P", 32))
-  expect flows(account) == [
-    "Q pays A 1.00",
-    "Q pays B 4.00",
-    "Q pays late fee on A 2.00",
-    "Q pays return fee on P 3.00",
-  ]
+  expect flows(account)
+    == ["Q pays A 1.00", "Q pays B 4.00", "Q pays A late 32 2.00", "Q pays P fee 3.00"]
 }

@@ -1,20 +1,17 @@
-// Fees that the clerk forgives, on one small account. Day 38 is 02-07, and day 55 is 02-24.
+// Fees that the clerk forgives, on the usual account. Day 38 is 02-07, and day 55 is 02-24.
 import ./account { Waiver }
 import ./journal { Entry }
 import ./ledger { Ledger, Report }
-import ./testing/samples { advice, day, discounted, line, naming, notice, payment }
+import ./testing/samples {
+  advice, check_p, check_q, day, discounted, line, notice, payment, posted,
+}
 import ./testing/stories
-import ./terms { LateFee, Terms }
 
 // P pays A and Q pays B, and then P is returned. If they name those invoices, entry 12 is A's late
 // fee and entry 13 is P's return fee, each for 25.00, and 1050.00 is owed.
 fn bounced(are_named: Bool = true) -> Ledger {
-  late_fee = LateFee { grace_days: 5, flat: 10, percent: 1.5, repeat_days: 30 }
-  var ledger = Ledger.new(Terms { pay_order: [:oldest_first], late_fee, return_fee: 25 }, day(31))
-  p = payment("P", 10, 980)
-  q = payment("Q", 24, 1470)
-  checks = if are_named { [naming(p, [line("A")]), naming(q, [line("B")])] } else { [p, q] }
-  _ = ledger.post([discounted("A", 2, 1000), discounted("B", 15, 1500)], checks, day(31))
+  named = [check_p([line("A")]), check_q([line("B")])]
+  var ledger = posted(if are_named { named } else { [check_p(), check_q()] })
   _ = ledger.return_payment(notice("P", 55))
   ledger
 }

@@ -1,9 +1,11 @@
-// Short ways for tests to write their inputs.
+// Short ways for tests to write their inputs, and the ledgers that worked examples start from.
 import time { Date }
 import ../account {
   Advice, Discount, Invoice, InvoiceId, Payment, PaymentId, RemittanceLine, Return,
 }
+import ../ledger { Ledger }
 import ../money { Positive }
+import ../terms { LateFee, Priority, Terms }
 
 // Day 1 is 2025-01-01.
 pub fn day(number: Int) -> Date {
@@ -40,6 +42,27 @@ pub fn redeposit(id: PaymentId, received: Int, amount: Positive, original: Payme
 }
 
 pub fn notice(id: PaymentId, date: Int) -> Return { Return { payment: id, date: day(date) } }
+
+// The usual account has these terms, the invoices A and B, and often the checks P and Q.
+pub const usual_terms = Terms {
+  pay_order: [:oldest_first],
+  late_fee: LateFee { grace_days: 5, flat: 10, percent: 1.5, repeat_days: 30 },
+  return_fee: 25,
+}
+
+pub const invoice_a = discounted("A", 2, 1000)
+pub const invoice_b = discounted("B", 15, 1500)
+
+// P is just enough for A, in time for its discount, and Q is the same for B.
+pub fn check_p(pays: [RemittanceLine] = []) -> Payment { naming(payment("P", 10, 980), pays) }
+pub fn check_q(pays: [RemittanceLine] = []) -> Payment { naming(payment("Q", 24, 1470), pays) }
+
+// The usual account with these payments, posted through day 31.
+pub fn posted(payments: [Payment], order: Priority = :oldest_first) -> Ledger {
+  var ledger = Ledger.new(Terms { ..usual_terms, pay_order: [order] }, day(31))
+  _ = ledger.post([invoice_a, invoice_b], payments, day(31))
+  ledger
+}
 
 // All that Unicode calls White_Space.
 pub const spaces =
