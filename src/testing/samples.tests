@@ -64,6 +64,15 @@ pub fn posted(payments: [Payment], order: Priority = :oldest_first) -> Ledger {
   ledger
 }
 
+// Another account: P pays A in time for its discount, Q does the same for B, and R pays C.
+pub fn three_invoices() -> Ledger {
+  var ledger = Ledger.new(Terms { late_fee: LateFee { percent: 1 }, return_fee: 25 }, day(1))
+  invoices = [discounted("A", 1, 100), discounted("B", 15, 100), invoice("C", 20, 100)]
+  payments = [payment("P", 10, 98), payment("Q", 24, 98), payment("R", 48, 100)]
+  _ = ledger.post(invoices, payments, day(55))
+  ledger
+}
+
 // All that Unicode calls White_Space.
 pub const spaces =
   "\t\n\u{b}\u{c}\r \u{85}\u{a0}\u{1680}\u{2000}\u{2001}\u{2002}\u{2003}\u{2004}\u{2005}"
