@@ -3,6 +3,11 @@ import server/scenarios {
   CommandResult, check_all_or_nothing, check_concurrent, read_file, run_command, start_command,
   write_file,
 }
+import ./account { InvoiceId }
+import ./terms { LateFee }
+import ./testing/samples {
+  check_p, check_q, date_of, invoice_a, invoice_b, line, naming, payment, redeposit, usual_terms,
+}
 
 const example: [u8] = embed "../example/account.json"
 const example_advice: [u8] = embed "../example/advice.json"
@@ -98,22 +103,15 @@ test "a file that's missing or isn't right is refused" with scenarios {
   })
 }
 
-const usual_terms =
-  `{"late_fee": {"grace_days": 5, "flat": 10, "percent": 1.5, "repeat_days": 30}, "return_fee": 25}`
-
-fn invoice_line(issued: Str, due: Str, amount: Int) -> Text {
-  "\{\"id\": \"A\", \"issued\": \"{issued}\", \"due\": \"{due}\", \"amount\": {amount}}"
+fn write_account(invoices: [Invoice], payments: [Payment], terms: Terms = usual_terms) {
+  write_file("account", json.encode(AccountFile { terms, invoices, payments }))
 }
 
-const invoice_a = invoice_line("2025-01-02", "2025-02-01", 1000)
-
-fn payment_line(id: Str, received: Str, amount: Int) -> Text {
-  "\{\"id\": \"{id}\", \"received\": \"{received}\", \"amount\": {amount}}"
-}
-
-fn write_account(invoices: [Str], payments: [Str], terms: Str = usual_terms) {
-  lines = "\"invoices\": [{invoices.join(", ")}], \"payments\": [{payments.join(", ")}]"
-  write_file("account", "\{\"terms\": {terms}, {lines}}")
+// Replaces a part of the file `account`, to write it in a way that the encoder wouldn't.
+fn edit_account(encoded: Str, written: Str) {
+  text = read_file("account") else panic("it was just written")
+  expect text.count(encoded) == 1
+  write_file("account", text.replace(encoded, written))
 }
 
 // Posts the file `account` to the file `ledger`, and returns the statement.
@@ -129,13 +127,13 @@ fn expect_refusal(date: Str, message: Str) {
 
 test "two payments need two ids" with scenarios {
   scenarios.run(main, autostart: false, () => {
-    cash = payment_line("CASH", "2025-01-20", 500)
-    write_account([invoice_a], [cash, payment_line("CASH", "2025-01-20", each(500, 501))])
+    cash = payment("CASH", 20, 500)
+    write_account([invoice_a], [cash, payment("CASH", 20, each(500, 501))])
     expect_refusal("2025-03-31", "payment CASH is listed more than once")
     expect read_file("ledger") is none
 
-    first = payment_line("CASH-1", "2025-01-20", 500)
-    write_account([invoice_a], [first, payment_line("CASH-2", "2025-01-20", 500)])
+    first = payment("CASH-1", 20, 500)
+    write_account([invoice_a], [first, payment("CASH-2", 20, 500)])
     posted = post_through("2025-03-31")
     expect not posted.contains("late fee")
     expect posted.ends_with(": 0.00 owed (was 0.00), 0.00 unapplied (was 0.00).\n")
@@ -151,7 +149,7 @@ test "an invoice that's listed twice is refused" with scenarios {
 
 test "what's already posted may be listed again, but only once" with scenarios {
   scenarios.run(main, autostart: false, () => {
-    cash = payment_line("CASH", "2025-01-20", 500)
+    cash = payment("CASH", 20, 500)
     write_account([invoice_a], [cash])
     expect post_through("2025-01-31").contains(": 500.00 owed")
     saved = read_file("ledger")
@@ -167,32 +165,44 @@ test "what's already posted may be listed again, but only once" with scenarios {
 
 test "an invoice and a payment may share an id" with scenarios {
   scenarios.run(main, autostart: false, () => {
-    write_account([invoice_a], [payment_line("A", "2025-01-20", 1000)])
+    write_account([invoice_a], [payment("A", 20, 1000)])
     expect post_through("2025-03-31").contains(": 0.00 owed")
   })
 }
 
 const too_old = "over 20 years before the posting date"
 
+const mistyped_a = Invoice {
+  id: "A",
+  issued: date_of("0025-01-02"),
+  due: date_of("0025-02-01"),
+  amount: 1000,
+}
+
+// An invoice for 100.00 that's due on the day that it's issued.
+fn due_at_once(date: Str) -> Invoice {
+  Invoice { id: "A", issued: date_of(date), due: date_of(date), amount: 100 }
+}
+
 test "a year that's typed as 0025 is refused" with scenarios {
   scenarios.run(main, autostart: false, () => {
-    write_account([invoice_line("0025-01-02", "0025-02-01", 1000)], [])
+    write_account([mistyped_a], [])
     expect_refusal("2025-01-31", "invoice A is issued on 0025-01-02, {too_old}")
-    write_account([invoice_a], [payment_line("P", "0025-03-20", 1000)])
+    write_account([invoice_a], [Payment { id: "P", received: date_of("0025-03-20"), amount: 1000 }])
     expect_refusal("2025-03-31", "payment P is received on 0025-03-20, {too_old}")
   })
 }
 
 test "an invoice may be from the start of the 20th year back" with scenarios {
   scenarios.run(main, autostart: false, () => {
-    write_account([invoice_line("2005-01-01", "2005-01-01", 100)], [], terms: `{}`)
+    write_account([due_at_once("2005-01-01")], [], Terms {})
     expect post_through("2025-12-31").contains(": 100.00 owed")
   })
 }
 
 test "an older invoice has to be posted through an earlier date" with scenarios {
   scenarios.run(main, autostart: false, () => {
-    write_account([invoice_line("2004-12-31", "2004-12-31", 100)], [], terms: `{}`)
+    write_account([due_at_once("2004-12-31")], [], Terms {})
     expect_refusal("2025-01-01", "invoice A is issued on 2004-12-31, {too_old}")
     expect post_through("2024-12-31").contains(": 100.00 owed")
   })
@@ -200,8 +210,9 @@ test "an older invoice has to be posted through an earlier date" with scenarios 
 
 test "what a ledger holds is never too old to list again or to return" with scenarios {
   scenarios.run(main, autostart: false, () => {
-    invoice = invoice_line("2000-01-10", "2000-01-10", 100)
-    write_account([invoice], [payment_line("P", "2000-01-10", 100)], terms: `{"return_fee": 25}`)
+    invoice = due_at_once("2000-01-10")
+    check = Payment { id: "P", received: invoice.issued, amount: 100 }
+    write_account([invoice], [check], Terms { return_fee: 25 })
     _ = post_through("2000-01-31")
     expect not post_through("2025-01-31").contains("Entry")
     expect run_command("return ledger P --on 2025-02-01").stdout.contains(": 125.00 owed")
@@ -223,44 +234,26 @@ test "a ledger that already holds a mistyped year loads, and may list it again" 
     expect shown.contains("1  2025-01-31  0025-01-02  1000.00  invoice A\n\n")
     expect shown.ends_with(": 1000.00 owed, 0.00 unapplied.\n")
 
-    write_account([invoice_line("0025-01-02", "0025-02-01", 1000)], [], terms: `{}`)
+    write_account([mistyped_a], [], Terms {})
     expect not post_through("2025-02-28").contains("Entry")
   })
 }
 
-const invoices_a_and_b: List<Text> = [
-  `{"id": "A", "issued": "2025-01-02", "due": "2025-02-01", "amount": 1000,`
-    + ` "discount": {"percent": 2, "deadline": "2025-01-12"}}`,
-  `{"id": "B", "issued": "2025-01-15", "due": "2025-02-14", "amount": 1500,`
-    + ` "discount": {"percent": 2, "deadline": "2025-01-25"}}`,
-]
-
-fn check_p(pays: Str) -> Text {
-  `{"id": "P", "received": "2025-01-10", "amount": 980, "pays": ` + "[{pays}]}"
-}
-
-fn check_q(pays: Str) -> Text {
-  `{"id": "Q", "received": "2025-01-24", "amount": 1470, "pays": ` + "[{pays}]}"
-}
-
-fn write_checks(checks: [Str]) {
-  write_account([invoices_a_and_b[0], invoices_a_and_b[1]], checks)
-}
-
 test "a posting with a wrong remittance is refused, and makes no ledger" with scenarios {
   scenarios.run(main, autostart: false, () => {
-    write_checks([check_q(`{"invoice": "Z"}`)])
+    write_account([invoice_a, invoice_b], [check_q([line("Z")])])
     expect_refusal("2025-01-31", "payment Q names invoice Z, which isn't posted")
-    write_checks([check_p(`{"invoice": "B"}`)])
+    write_account([invoice_a, invoice_b], [check_p([line("B")])])
     expect_refusal(
       "2025-01-31",
       "payment P names invoice B, which was issued after it was received",
     )
-    write_checks([check_q(`{"invoice": "B"}, {"invoice": "B"}`)])
+    write_account([invoice_a, invoice_b], [check_q([line("B"), line("B")])])
     expect_refusal("2025-01-31", "payment Q names invoice B more than once")
-    write_checks([check_q(`{"invoice": "A", "amount": 0.01}, {"invoice": "B", "amount": 1470.00}`)])
+    write_account([invoice_a, invoice_b], [check_q([line("A", 0.01), line("B", 1470)])])
     expect_refusal("2025-01-31", "the lines of payment Q add up to more than its amount")
-    write_checks([check_q(`{"invoice": "A", "amount": 0}`)])
+    write_account([invoice_a, invoice_b], [check_q([line("A", 7)])])
+    edit_account(`"amount":7.00`, `"amount":0`)
     expect_failure(
       "post ledger account --on 2025-01-31",
       2,
@@ -272,7 +265,8 @@ test "a posting with a wrong remittance is refused, and makes no ledger" with sc
 
 test "a remittance is saved, and an empty one adds nothing to the file" with scenarios {
   scenarios.run(main, autostart: false, () => {
-    write_checks([check_p(""), check_q(`{"invoice": "B"}`)])
+    write_account([invoice_a, invoice_b], [check_p(), check_q([line("B")])])
+    edit_account(`"amount":980.00`, `"amount":980.00,"pays":[]`)
     _ = post_through("2025-01-31")
     saved = read_file("ledger") else panic("the ledger was made")
     expect saved.contains(`{"id":"P","received":"2025-01-10","amount":980.00}`)
@@ -305,7 +299,7 @@ test "advice that's refused leaves the ledger as it was" with scenarios {
   scenarios.run(main, autostart: false, () => {
     good = `{"payment": "Q", "pays": [{"invoice": "B"}]}`
     expect_advice_fails([good], "2025-02-25", 2, `"ledger": no such file or folder`)
-    write_checks([check_p(""), check_q("")])
+    write_account([invoice_a, invoice_b], [check_p(), check_q()])
     _ = post_through("2025-01-31")
 
     unknown = `{"payment": "P", "pays": [{"invoice": "Z"}]}`
@@ -330,7 +324,7 @@ test "advice that's refused leaves the ledger as it was" with scenarios {
 
 // Entry 12 is then the late fee on A, and entry 13 is the return fee on P.
 fn return_named_check() {
-  write_checks([check_p(`{"invoice": "A"}`), check_q(`{"invoice": "B"}`)])
+  write_account([invoice_a, invoice_b], [check_p([line("A")]), check_q([line("B")])])
   _ = post_through("2025-01-31")
   expect run_command("return ledger P --on 2025-02-24").stdout.contains(": 1050.00 owed")
 }
@@ -394,36 +388,23 @@ test "an entry that advice reversed can't be waived" with scenarios {
   })
 }
 
-const ordered_terms =
-  usual_terms.replace(`{"late_fee"`, `{"pay_order": ["oldest_first"], "late_fee"`)
-
-// Writes B and Q, with the one number that's `usual` written another way.
-fn write_b_and_q(usual: Str, written: Str) {
-  write_account([invoices_a_and_b[1]], [check_q("")], ordered_terms)
-  text = read_file("account") else panic("it was just written")
-  expect text.count(": {usual},") + text.count(": {usual}}") == 1
-  write_file(
-    "account",
-    text.replace(": {usual},", ": {written},").replace(": {usual}}", ": {written}}"),
-  )
-}
-
 const too_precise = "must have at most 2 digits after the point"
 
 test "an amount with a third digit after the point is refused, even if it's 0" with scenarios {
   scenarios.run(main, autostart: false, () => {
     slips: List<(Text, Text, Text)> = [
-      ("1470", "1.470", "payments[0].amount"),
-      ("1470", `"1.470"`, "payments[0].amount"),
-      ("1470", "1470.000", "payments[0].amount"),
-      ("1470", `"1\u002e470"`, "payments[0].amount"),
-      ("1470", "1.470e3", "payments[0].amount"),
-      ("1500", "1.500", "invoices[0].amount"),
-      ("10", "10.000", "terms.late_fee.flat"),
-      ("25", "25.000", "terms.return_fee"),
+      ("1470.00", "1.470", "payments[0].amount"),
+      ("1470.00", `"1.470"`, "payments[0].amount"),
+      ("1470.00", "1470.000", "payments[0].amount"),
+      ("1470.00", `"1\u002e470"`, "payments[0].amount"),
+      ("1470.00", "1.470e3", "payments[0].amount"),
+      ("1500.00", "1.500", "invoices[0].amount"),
+      ("10.00", "10.000", "terms.late_fee.flat"),
+      ("25.00", "25.000", "terms.return_fee"),
     ]
-    for (usual, written, field) in slips {
-      write_b_and_q(usual, written)
+    for (encoded, written, field) in slips {
+      write_account([invoice_b], [check_q()])
+      edit_account(encoded, written)
       expect_failure(
         "post ledger account --on 2025-02-28",
         2,
@@ -435,24 +416,25 @@ test "an amount with a third digit after the point is refused, even if it's 0" w
 }
 
 test "an amount may have up to two digits after the point, and a percentage more" with scenarios {
-  (usual, written) = each(
-    ("1470", "1470"),
-    ("1470", "1470.0"),
-    ("1470", "1470.00"),
-    ("1470", `"1470.00"`),
-    ("1470", "1.47e3"),
-    ("2", "2.000"),
+  (encoded, written) = each(
+    ("1470.00", "1470"),
+    ("1470.00", "1470.0"),
+    ("1470.00", "1470.00"),
+    ("1470.00", `"1470.00"`),
+    ("1470.00", "1.47e3"),
+    ("2.0000", "2.000"),
     (`"Q"`, `"1.470"`),
   )
   scenarios.run(main, autostart: false, () => {
-    write_b_and_q(usual, written)
+    write_account([invoice_b], [check_q()])
+    edit_account(encoded, written)
     expect post_through("2025-02-28").contains(": 0.00 owed")
   })
 }
 
 test "advice can't have a third digit after the point, though a saved ledger can" with scenarios {
   scenarios.run(main, autostart: false, () => {
-    write_b_and_q("1470", "1470")
+    write_account([invoice_b], [check_q()])
     _ = post_through("2025-01-31")
     slip = `{"payment": "Q", "pays": [{"invoice": "B", "amount": 1.470}]}`
     message = "the advice file is invalid: \"[0].pays[0].amount\": {too_precise}"
@@ -467,13 +449,33 @@ test "advice can't have a third digit after the point, though a saved ledger can
   })
 }
 
-test "terms, or a line's amount, may still be null" with scenarios {
+// The other tests encode their samples, which wouldn't show a field that had changed its name.
+const handwritten_account = `{"terms": {"late_fee": {"flat": 10}, "return_fee": 25},`
+  + ` "invoices": [{"id": "A", "issued": "2025-01-02", "due": "2025-02-01", "amount": 1000}],`
+  + ` "payments": [{"id": "P2", "received": "2025-02-04", "amount": 980, "redeposit_of": "P",`
+  + ` "pays": [{"invoice": "A", "amount": 500}, {"invoice": "B"}]}]}`
+
+test "a file that's written by hand has defaults for what it leaves out" {
+  expect json.decode_strict<AccountFile>(handwritten_account) == AccountFile {
+    terms: Terms { late_fee: LateFee { flat: 10 }, return_fee: 25 },
+    invoices: [Invoice { ..invoice_a, discount: none }],
+    payments: [naming(redeposit("P2", 35, 980, "P"), [line("A", 500), line("B")])],
+  }
+
+  expect json.decode_strict<AccountFile>(`{"terms": {}}`) == AccountFile { terms: Terms {} }
+}
+
+test "terms, or a line's amount, may be null" with scenarios {
   scenarios.run(main, autostart: false, () => {
-    write_b_and_q("1470", "1470")
+    write_account([invoice_b], [check_q()])
     _ = post_through("2025-01-31")
     write_file("advice", `[{"payment": "Q", "pays": [{"invoice": "B", "amount": null}]}]`)
     expect run_command("remit ledger advice --on 2025-01-31").exit_code == 0
-    write_account([], [check_q(`{"invoice": "B", "amount": null}`)], terms: "null")
+    write_file(
+      "account",
+      `{"terms": null, "payments": [{"id": "Q", "received": "2025-01-24",`
+        + ` "amount": 1470, "pays": [{"invoice": "B", "amount": null}]}]}`,
+    )
     expect post_through("2025-01-31").contains(": 0.00 owed")
   })
 }
@@ -542,24 +544,20 @@ test "no amount anywhere in a file is taken with more than two places" (
   })
 }
 
-fn half_of_a(id: Str) -> Text {
-  "\{\"id\": {json.quote(id)}, \"received\": \"2025-01-20\", \"amount\": 500}"
-}
-
 test "a new id can't be empty, or have white space at either end" with scenarios {
   scenarios.run(main, autostart: false, () => {
-    write_account([invoices_a_and_b[0]], [half_of_a("CHK-1")], ordered_terms)
+    write_account([invoice_a], [payment("CHK-1", 20, 500)])
     expect post_through("2025-01-31").contains(": 500.00 owed")
 
     for id in ["CHK-1 ", " CHK-1", "CHK-1\t", "CHK-1\u{a0}", " ", ""] {
       fault = "id \"{id}\" is empty, or begins or ends with white space"
-      write_account([], [half_of_a(id)], ordered_terms)
+      write_account([], [payment(PaymentId(id), 20, 500)])
       expect_refusal("2025-01-31", "payment {fault}")
-      write_account([invoice_a.replace(`"A"`, json.quote(id))], [], ordered_terms)
+      write_account([Invoice { ..invoice_a, id: InvoiceId(id) }], [])
       expect_refusal("2025-01-31", "invoice {fault}")
     }
 
-    write_account([], [half_of_a(each("CHK 1", "chk-1"))], ordered_terms)
+    write_account([], [payment(PaymentId(each("CHK 1", "chk-1")), 20, 500)])
     expect post_through("2025-01-31").contains(": 0.00 owed")
   })
 }
@@ -583,8 +581,7 @@ test "an id that a ledger already holds can be listed, named and returned" with 
     expect shown.lines().count(row => row.contains("  2025-01-31  ")) == 3
     expect shown.ends_with(": 0.00 owed, 0.00 unapplied.\n")
 
-    invoice = invoice_line("2025-01-02", "2025-02-01", 100).replace(`"A"`, `""`)
-    write_account([invoice], [payment_line("C ", "2025-01-20", 100)], terms: `{}`)
+    write_account([samples.invoice("", 2, 100)], [payment("C ", 20, 100)], Terms {})
     expect not post_through("2025-01-31").contains("Entry")
 
     write_file("advice", `[{"payment": "C ", "pays": [{"invoice": ""}]}]`)
@@ -596,7 +593,7 @@ test "an id that a ledger already holds can be listed, named and returned" with 
 
 test "a posting says when it starts a ledger" with scenarios {
   scenarios.run(main, autostart: false, () => {
-    write_account([invoices_a_and_b[1]], [], ordered_terms)
+    write_account([invoice_b], [])
     expect run_command("post ledger.json account --on 2025-01-14").stdout == ""
     expect run_command("post ledger.json account --on 2025-01-20").stdout == """
       Started a new ledger: ledger.json
@@ -611,7 +608,7 @@ test "a posting says when it starts a ledger" with scenarios {
 
       """
 
-    write_account([], [check_q("")], ordered_terms)
+    write_account([], [check_q()])
     stray = run_command("post ledgr.json account --on 2025-01-31").stdout
     expect stray.starts_with("Started a new ledger: ledgr.json\n\nEntry ")
     meant = run_command("post ledger.json account --on 2025-01-31").stdout
@@ -630,7 +627,7 @@ test "a new ledger's name is printed as it was given, but can't add a line" with
 
 // Posts A and P, and returns P. Entry 8 is then the return fee.
 fn return_p(reason: Str) -> Text {
-  write_account([invoices_a_and_b[0]], [check_p("")], ordered_terms)
+  write_account([invoice_a], [check_p()])
   _ = post_through("2025-01-31")
   run_command("return ledger P --on 2025-02-03 --reason '{reason}'").stdout
 }
@@ -642,8 +639,7 @@ fn has_row(text: Str, id: Str, ending: Str) -> Bool {
 test "a returned payment's row gives the bank's reason, fee or no fee" with scenarios {
   scenarios.run(main, autostart: false, () => {
     _ = return_p("insufficient funds")
-    again = `{"id": "P2", "received": "2025-02-04", "amount": 980, "redeposit_of": "P"}`
-    write_account([], [again], ordered_terms)
+    write_account([], [redeposit("P2", 35, 980, "P")])
     _ = post_through("2025-02-04")
 
     returned = run_command(`return ledger P2 --on 2025-02-05 --reason "account closed"`).stdout
@@ -674,7 +670,7 @@ const too_early = "is before 1970-01-01"
 
 test "a ledger can't be started in the year 0025" with scenarios {
   scenarios.run(main, autostart: false, () => {
-    write_account([invoices_a_and_b[0].replace("2025", "0025")], [], ordered_terms)
+    write_account([mistyped_a], [])
     expect_refusal("0025-01-06", "0025-01-06 {too_early}")
     expect read_file("ledger") is none
   })
@@ -682,7 +678,7 @@ test "a ledger can't be started in the year 0025" with scenarios {
 
 test "the first day to post through is 1970-01-01" with scenarios {
   scenarios.run(main, autostart: false, () => {
-    write_account([invoice_line("1969-12-31", "1969-12-31", 100)], [], terms: `{}`)
+    write_account([due_at_once("1969-12-31")], [], Terms {})
     expect_refusal("1969-12-31", "1969-12-31 {too_early}")
     expect post_through("1970-01-01").contains(": 100.00 owed")
   })

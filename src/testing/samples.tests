@@ -12,6 +12,8 @@ pub fn day(number: Int) -> Date {
   Date { year: 2025, month: 1, day: 1 }.plus_days(number - 1) else panic("tests use nearby days")
 }
 
+pub fn date_of(text: Str) -> Date { Date.parse(text) else panic("tests use real dates") }
+
 // An invoice that's due 30 days after it's issued.
 pub fn invoice(id: InvoiceId, issued: Int, amount: Positive) -> Invoice {
   Invoice { id, issued: day(issued), due: day(issued + 30), amount }
