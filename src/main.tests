@@ -695,25 +695,34 @@ test "the library can start a ledger in the year 0025, and the command can show 
   })
 }
 
-table Concurrent | arguments: Str {
-  first_return   | "return ledger CHK-101 --on 2025-02-24"
-  other_return   | "return ledger CHK-102 --on 2025-02-24"
-  post           | "post ledger more --on 2025-02-24"
-  remit          | "remit ledger advice --on 2025-02-24"
-  waive          | "waive ledger 16 --on 2025-02-24"
-  show           | "show ledger"
+// Each command, with the files and the entries that `with_ledger` and `with_fees` provide.
+table Request      | is_raced: Bool | template: Str {
+  post             | false          | "post LEDGER account --on 2025-02-24"
+  post_early       | false          | "post LEDGER account --on 2025-01-05"
+  post_more        | true           | "post LEDGER more --on 2025-02-24"
+  return_first     | true           | "return LEDGER CHK-101 --on 2025-02-24"
+  return_second    | true           | "return LEDGER CHK-102 --on 2025-02-24"
+  remit            | true           | "remit LEDGER advice --on 2025-02-24"
+  waive_late_fee   | true           | "waive LEDGER 16 --on 2025-02-24"
+  waive_return_fee | false          | "waive LEDGER 17 --on 2025-02-24"
+  show             | true           | "show LEDGER"
 }
 
-test "two commands at once act as if one ran after the other" (
-  first: Concurrent,
-  second: Concurrent,
-) with scenarios {
-  with_ledger(() => check_concurrent(first.arguments, second.arguments))
+fn Request.arguments(self, ledger: Str = "ledger") -> Text {
+  @template.replace("LEDGER", "'{ledger}'")
 }
 
-test "so do a waiver and any other command, when there's a fee to waive" (other: Concurrent)
+// A race is slow to simulate, so requests that are much like another are left out.
+type Racer = Request where it.is_raced
+
+test "two commands at once act as if one ran after the other" (first: Racer, second: Racer)
     with scenarios {
-  with_fees(() => check_concurrent(Concurrent.waive.arguments, other.arguments))
+  with_ledger(() => check_concurrent(first.arguments(), second.arguments()))
+}
+
+test "a waiver and any other command at once act as if one ran after the other" (other: Racer)
+    with scenarios {
+  with_fees(() => check_concurrent(Request.waive_late_fee.arguments(), other.arguments()))
 }
 
 table LedgerName | path: Str {
@@ -723,16 +732,6 @@ table LedgerName | path: Str {
   spaced         | "my ledger"
 }
 
-table Request | arguments: Str {
-  post        | "post LEDGER account --on 2025-02-24"
-  post_early  | "post LEDGER account --on 2025-01-05"
-  post_more   | "post LEDGER more --on 2025-02-24"
-  unwind      | "return LEDGER CHK-101 --on 2025-02-24"
-  remit       | "remit LEDGER advice --on 2025-02-24"
-  waive       | "waive LEDGER 17 --on 2025-02-24"
-  show        | "show LEDGER"
-}
-
 test "a command says that it started a ledger just if it did" (steps: [(Request, LedgerName); 6])
     with scenarios {
   set_time_limit(120s)
@@ -740,7 +739,7 @@ test "a command says that it started a ledger just if it did" (steps: [(Request,
     for (request, name) in steps {
       file = name.path.trim_prefix("./")
       was_there = read_file(file) is not none
-      output = run_command(request.arguments.replace("LEDGER", "'{name.path}'")).stdout
+      output = run_command(request.arguments(name.path)).stdout
       if not was_there and read_file(file) is not none {
         expect output.starts_with("Started a new ledger: {name.path}\n\nEntry ")
       } else {
@@ -771,8 +770,8 @@ test "no command acts on a day before 1970, and none refuses a later one as too 
 
     // The ledger is no later than that day, so it has no reason of its own to refuse.
     if each(true, false) { write_file("ledger", Ledger.new(Terms {}, date).save()) }
-    for request in Request.all.filter(each => each.arguments.contains("--on")) {
-      arguments = "{request.arguments.cut_text("--on").0.replace("LEDGER", "ledger")}--on {date}"
+    for request in Request.all.filter(each => each.template.contains("--on")) {
+      arguments = "{request.arguments().cut_text("--on").0}--on {date}"
       if year < 1970 {
         expect_failure(arguments, 1, "{date} {too_early}")
       } else {
