@@ -1,4 +1,4 @@
-// These tests run the real main on a simulated machine.
+// Runs the real main on a simulated machine. The tests in command_tests/ share these helpers.
 import server/scenarios {
   CommandResult, check_all_or_nothing, check_concurrent, read_file, run_command, start_command,
   write_file,
@@ -6,15 +6,19 @@ import server/scenarios {
 import ./account { InvoiceId }
 import ./terms { LateFee }
 import ./testing/samples {
-  check_p, check_q, date_of, invoice_a, invoice_b, line, naming, payment, redeposit, usual_terms,
+  check_p, check_q, date_of, invoice, invoice_a, invoice_b, line, naming, payment, redeposit,
+  usual_terms,
 }
 
 const example: [u8] = embed "../example/account.json"
 const example_advice: [u8] = embed "../example/advice.json"
 
+// Runs a test's commands on a machine that has no files.
+pub fn on_new_machine(scene: fn()) { scenarios.run(main, autostart: false, scene) }
+
 // Runs a test's commands on a machine where the example is posted to the file `ledger`.
-fn with_ledger(scene: fn()) {
-  scenarios.run(main, autostart: false, () => {
+pub fn with_ledger(scene: fn()) {
+  on_new_machine(() => {
     write_file("account", example)
     write_file("advice", example_advice)
     write_file("more", `{"payments": [{"id": "CHK-103", "received": "2025-02-20", "amount": 50}]}`)
@@ -23,29 +27,63 @@ fn with_ledger(scene: fn()) {
   })
 }
 
+// Entries 16 and 17 are then fees, and the example's advice would reverse the first.
+pub fn with_fees(scene: fn()) {
+  with_ledger(() => {
+    expect run_command("return ledger CHK-101 --on 2025-02-24").exit_code == 0
+    scene()
+  })
+}
+
+pub fn write_account(invoices: [Invoice], payments: [Payment], terms: Terms = usual_terms) {
+  write_file("account", json.encode(AccountFile { terms, invoices, payments }))
+}
+
+// Replaces a part of the file `account`, to write it in a way that the encoder wouldn't.
+pub fn edit_account(encoded: Str, written: Str) {
+  text = read_file("account") else panic("it was just written")
+  expect text.count(encoded) == 1
+  write_file("account", text.replace(encoded, written))
+}
+
+// Posts the file `account` to the file `ledger`, and returns the statement.
+pub fn post_through(date: Str) -> Text {
+  posted = run_command("post ledger account --on {date}")
+  expect posted.exit_code == 0
+  posted.stdout
+}
+
 // The command prints only this message, and leaves the ledger alone.
-fn expect_failure(arguments: Str, exit_code: u8, message: Str) {
+pub fn expect_failure(arguments: Str, exit_code: u8, message: Str) {
   before = read_file("ledger")
   expect run_command(arguments) == CommandResult { exit_code, stderr: "bounce: {message}\n" }
   expect read_file("ledger") == before
 }
 
-test "a return is unwound once, and its entries are kept" with scenarios {
-  with_ledger(() => {
-    unwound = run_command("return ledger CHK-101 --on 2025-02-24 --reason NSF")
-    expect unwound.exit_code == 0 and unwound.stdout.contains("unpaid on 2025-02-24 (NSF).")
-    expect unwound.stdout.ends_with(
-      "As of 2025-02-24: 1080.45 owed (was 0.00), 0.00 unapplied (was 0.00).\n"
-    )
-    expect_failure(
-      "return ledger CHK-101 --on 2025-02-25",
-      1,
-      "payment CHK-101 was already returned on 2025-02-24",
-    )
-    shown = run_command("show ledger").stdout
-    expect shown.contains("980.00  payment CHK-101")
-      and shown.contains("reverses 3: payment CHK-101")
-  })
+pub fn expect_refusal(date: Str, message: Str) {
+  expect_failure("post ledger account --on {date}", 1, message)
+}
+
+pub fn expect_advice_fails(items: [Str], date: Str, exit_code: u8, message: Str) {
+  write_file("advice", "[{items.join(", ")}]")
+  expect_failure("remit ledger advice --on {date}", exit_code, message)
+}
+
+// Each command, with the files and the entries that `with_ledger` and `with_fees` provide.
+pub table Request  | is_raced: Bool | template: Str {
+  post             | false          | "post LEDGER account --on 2025-02-24"
+  post_early       | false          | "post LEDGER account --on 2025-01-05"
+  post_more        | true           | "post LEDGER more --on 2025-02-24"
+  return_first     | true           | "return LEDGER CHK-101 --on 2025-02-24"
+  return_second    | true           | "return LEDGER CHK-102 --on 2025-02-24"
+  remit            | true           | "remit LEDGER advice --on 2025-02-24"
+  waive_late_fee   | true           | "waive LEDGER 16 --on 2025-02-24"
+  waive_return_fee | false          | "waive LEDGER 17 --on 2025-02-24"
+  show             | true           | "show LEDGER"
+}
+
+pub fn Request.arguments(self, ledger: Str = "ledger") -> Text {
+  @template.replace("LEDGER", "'{ledger}'")
 }
 
 test "a request that can't be carried out changes nothing" with scenarios {
@@ -103,30 +141,8 @@ test "a file that's missing or isn't right is refused" with scenarios {
   })
 }
 
-fn write_account(invoices: [Invoice], payments: [Payment], terms: Terms = usual_terms) {
-  write_file("account", json.encode(AccountFile { terms, invoices, payments }))
-}
-
-// Replaces a part of the file `account`, to write it in a way that the encoder wouldn't.
-fn edit_account(encoded: Str, written: Str) {
-  text = read_file("account") else panic("it was just written")
-  expect text.count(encoded) == 1
-  write_file("account", text.replace(encoded, written))
-}
-
-// Posts the file `account` to the file `ledger`, and returns the statement.
-fn post_through(date: Str) -> Text {
-  posted = run_command("post ledger account --on {date}")
-  expect posted.exit_code == 0
-  posted.stdout
-}
-
-fn expect_refusal(date: Str, message: Str) {
-  expect_failure("post ledger account --on {date}", 1, message)
-}
-
 test "two payments need two ids" with scenarios {
-  scenarios.run(main, autostart: false, () => {
+  on_new_machine(() => {
     cash = payment("CASH", 20, 500)
     write_account([invoice_a], [cash, payment("CASH", 20, each(500, 501))])
     expect_refusal("2025-03-31", "payment CASH is listed more than once")
@@ -141,14 +157,14 @@ test "two payments need two ids" with scenarios {
 }
 
 test "an invoice that's listed twice is refused" with scenarios {
-  scenarios.run(main, autostart: false, () => {
+  on_new_machine(() => {
     write_account([invoice_a, invoice_a], [])
     expect_refusal("2025-01-31", "invoice A is listed more than once")
   })
 }
 
 test "what's already posted may be listed again, but only once" with scenarios {
-  scenarios.run(main, autostart: false, () => {
+  on_new_machine(() => {
     cash = payment("CASH", 20, 500)
     write_account([invoice_a], [cash])
     expect post_through("2025-01-31").contains(": 500.00 owed")
@@ -164,7 +180,7 @@ test "what's already posted may be listed again, but only once" with scenarios {
 }
 
 test "an invoice and a payment may share an id" with scenarios {
-  scenarios.run(main, autostart: false, () => {
+  on_new_machine(() => {
     write_account([invoice_a], [payment("A", 20, 1000)])
     expect post_through("2025-03-31").contains(": 0.00 owed")
   })
@@ -185,7 +201,7 @@ fn due_at_once(date: Str) -> Invoice {
 }
 
 test "a year that's typed as 0025 is refused" with scenarios {
-  scenarios.run(main, autostart: false, () => {
+  on_new_machine(() => {
     write_account([mistyped_a], [])
     expect_refusal("2025-01-31", "invoice A is issued on 0025-01-02, {too_old}")
     write_account([invoice_a], [Payment { id: "P", received: date_of("0025-03-20"), amount: 1000 }])
@@ -194,14 +210,14 @@ test "a year that's typed as 0025 is refused" with scenarios {
 }
 
 test "an invoice may be from the start of the 20th year back" with scenarios {
-  scenarios.run(main, autostart: false, () => {
+  on_new_machine(() => {
     write_account([due_at_once("2005-01-01")], [], Terms {})
     expect post_through("2025-12-31").contains(": 100.00 owed")
   })
 }
 
 test "an older invoice has to be posted through an earlier date" with scenarios {
-  scenarios.run(main, autostart: false, () => {
+  on_new_machine(() => {
     write_account([due_at_once("2004-12-31")], [], Terms {})
     expect_refusal("2025-01-01", "invoice A is issued on 2004-12-31, {too_old}")
     expect post_through("2024-12-31").contains(": 100.00 owed")
@@ -209,7 +225,7 @@ test "an older invoice has to be posted through an earlier date" with scenarios 
 }
 
 test "what a ledger holds is never too old to list again or to return" with scenarios {
-  scenarios.run(main, autostart: false, () => {
+  on_new_machine(() => {
     invoice = due_at_once("2000-01-10")
     check = Payment { id: "P", received: invoice.issued, amount: 100 }
     write_account([invoice], [check], Terms { return_fee: 25 })
@@ -228,7 +244,7 @@ const ledger_with_year_25 =
     + `"item":{"debt":{"invoice":"A"}},"date":"0025-01-02","amount":1000.00}]}`
 
 test "a ledger that already holds a mistyped year loads, and may list it again" with scenarios {
-  scenarios.run(main, autostart: false, () => {
+  on_new_machine(() => {
     write_file("ledger", ledger_with_year_25)
     shown = run_command("show ledger").stdout
     expect shown.contains("1  2025-01-31  0025-01-02  1000.00  invoice A\n\n")
@@ -239,159 +255,10 @@ test "a ledger that already holds a mistyped year loads, and may list it again" 
   })
 }
 
-test "a posting with a wrong remittance is refused, and makes no ledger" with scenarios {
-  scenarios.run(main, autostart: false, () => {
-    write_account([invoice_a, invoice_b], [check_q([line("Z")])])
-    expect_refusal("2025-01-31", "payment Q names invoice Z, which isn't posted")
-    write_account([invoice_a, invoice_b], [check_p([line("B")])])
-    expect_refusal(
-      "2025-01-31",
-      "payment P names invoice B, which was issued after it was received",
-    )
-    write_account([invoice_a, invoice_b], [check_q([line("B"), line("B")])])
-    expect_refusal("2025-01-31", "payment Q names invoice B more than once")
-    write_account([invoice_a, invoice_b], [check_q([line("A", 0.01), line("B", 1470)])])
-    expect_refusal("2025-01-31", "the lines of payment Q add up to more than its amount")
-    write_account([invoice_a, invoice_b], [check_q([line("A", 7)])])
-    edit_account(`"amount":7.00`, `"amount":0`)
-    expect_failure(
-      "post ledger account --on 2025-01-31",
-      2,
-      `the account file is invalid: "payments[0].pays[0].amount": must be more than 0`,
-    )
-    expect read_file("ledger") is none
-  })
-}
-
-test "a remittance is saved, and an empty one adds nothing to the file" with scenarios {
-  scenarios.run(main, autostart: false, () => {
-    write_account([invoice_a, invoice_b], [check_p(), check_q([line("B")])])
-    edit_account(`"amount":980.00`, `"amount":980.00,"pays":[]`)
-    _ = post_through("2025-01-31")
-    saved = read_file("ledger") else panic("the ledger was made")
-    expect saved.contains(`{"id":"P","received":"2025-01-10","amount":980.00}`)
-    expect saved.contains(`"amount":1470.00,"pays":[{"invoice":"B"}]}`)
-  })
-}
-
-test "advice is kept, and its lines are printed" with scenarios {
-  with_ledger(() => {
-    expect run_command("return ledger CHK-101 --on 2025-02-24").exit_code == 0
-    advised = run_command("remit ledger advice --on 2025-02-25")
-    row = "\nCHK-102  invoice INV-2          1470.00\n"
-    expect advised.exit_code == 0 and advised.stdout.contains(row)
-    expect advised.stdout.ends_with(": 1050.00 owed (was 1080.45), 0.00 unapplied (was 0.00).\n")
-    expect run_command("show ledger").stdout.contains(row)
-
-    saved = read_file("ledger")
-    expect not run_command("remit ledger advice --on 2025-02-25").stdout.contains("CHK-102")
-    expect not post_through("2025-02-25").contains("CHK-102")
-    expect read_file("ledger") == saved
-  })
-}
-
-fn expect_advice_fails(items: [Str], date: Str, exit_code: u8, message: Str) {
-  write_file("advice", "[{items.join(", ")}]")
-  expect_failure("remit ledger advice --on {date}", exit_code, message)
-}
-
-test "advice that's refused leaves the ledger as it was" with scenarios {
-  scenarios.run(main, autostart: false, () => {
-    good = `{"payment": "Q", "pays": [{"invoice": "B"}]}`
-    expect_advice_fails([good], "2025-02-25", 2, `"ledger": no such file or folder`)
-    write_account([invoice_a, invoice_b], [check_p(), check_q()])
-    _ = post_through("2025-01-31")
-
-    unknown = `{"payment": "P", "pays": [{"invoice": "Z"}]}`
-    expect_advice_fails(
-      [good, unknown],
-      "2025-02-25",
-      1,
-      "payment P names invoice Z, which isn't posted",
-    )
-    expect_advice_fails([`{"payment": "X", "pays": []}`], "2025-02-25", 1, "there's no payment X")
-    expect_advice_fails([good, good], "2025-02-25", 1, "payment Q is listed more than once")
-    expect_advice_fails([good], "2025-01-30", 1, "the ledger is already posted through 2025-01-31")
-    expect_advice_fails([good], "2205-02-25", 1, "2205-02-25 hasn't come yet")
-    expect_advice_fails(
-      [`{"payment": "Q"}`],
-      "2025-02-25",
-      2,
-      `the advice file is invalid: "[0].pays": is needed`,
-    )
-  })
-}
-
-// Entry 12 is then the late fee on A, and entry 13 is the return fee on P.
-fn return_named_check() {
-  write_account([invoice_a, invoice_b], [check_p([line("A")]), check_q([line("B")])])
-  _ = post_through("2025-01-31")
-  expect run_command("return ledger P --on 2025-02-24").stdout.contains(": 1050.00 owed")
-}
-
-test "a waiver is kept, and shown with its reason" with scenarios {
-  scenarios.run(main, autostart: false, () => {
-    return_named_check()
-    waived = run_command(`waive ledger 13 --on 2025-02-25 --reason "bank's error"`)
-    expect waived.exit_code == 0
-    expect waived.stdout.ends_with(": 1025.00 owed (was 1050.00), 0.00 unapplied (was 0.00).\n")
-    for text in [waived.stdout, run_command("show ledger").stdout] {
-      expect text.contains(" 25.00  waiver of return fee on P\n\n")
-      expect text.contains("  The clerk waived it on 2025-02-25 (bank's error).\n")
-      expect text.lines().any(row => {
-        row.words().list().join(" ") == "return fee on P 2025-02-24 25.00 0.00 0.00 0.00 waived"
-      })
-    }
-  })
-}
-
-test "a waiver that's refused leaves the ledger as it was" with scenarios {
-  scenarios.run(main, autostart: false, () => {
-    expect_failure("waive ledger 13 --on 2025-02-25", 2, `"ledger": no such file or folder`)
-    return_named_check()
-    expect_failure("waive ledger 0 --on 2025-02-25", 1, "there's no entry 0")
-    expect_failure("waive ledger 99 --on 2025-02-25", 1, "there's no entry 99")
-    expect_failure("waive ledger 1 --on 2025-02-25", 1, "entry 1 doesn't charge a fee")
-    expect_failure("waive ledger 9 --on 2025-02-25", 1, "entry 9 doesn't charge a fee")
-    expect_failure(
-      "waive ledger 13 --on 2025-02-23",
-      1,
-      "the ledger is already posted through 2025-02-24",
-    )
-    expect_failure("waive ledger 13 --on 2205-02-25", 1, "2205-02-25 hasn't come yet")
-    expect run_command("waive ledger twelve --on 2025-02-25").exit_code == 2
-
-    expect run_command("waive ledger 13 --on 2025-02-25").exit_code == 0
-    expect_failure(
-      "waive ledger 13 --on 2025-02-25",
-      1,
-      "the fee that entry 13 charges is already waived",
-    )
-    expect_failure("waive ledger 14 --on 2025-02-25", 1, "entry 14 doesn't charge a fee")
-  })
-}
-
-// Entries 16 and 17 are then fees, and the example's advice would reverse the first.
-fn with_fees(scene: fn()) {
-  with_ledger(() => {
-    expect run_command("return ledger CHK-101 --on 2025-02-24").exit_code == 0
-    scene()
-  })
-}
-
-test "an entry that advice reversed can't be waived" with scenarios {
-  with_fees(() => {
-    expect run_command("remit ledger advice --on 2025-02-25").exit_code == 0
-    expect_failure("waive ledger 16 --on 2025-02-25", 1, "entry 16 has been reversed")
-    expect_failure("waive ledger 20 --on 2025-02-25", 1, "entry 20 doesn't charge a fee")
-    expect run_command("waive ledger 23 --on 2025-02-25").stdout.contains(": 1025.00 owed")
-  })
-}
-
 const too_precise = "must have at most 2 digits after the point"
 
 test "an amount with a third digit after the point is refused, even if it's 0" with scenarios {
-  scenarios.run(main, autostart: false, () => {
+  on_new_machine(() => {
     slips: List<(Text, Text, Text)> = [
       ("1470.00", "1.470", "payments[0].amount"),
       ("1470.00", `"1.470"`, "payments[0].amount"),
@@ -425,7 +292,7 @@ test "an amount may have up to two digits after the point, and a percentage more
     ("2.0000", "2.000"),
     (`"Q"`, `"1.470"`),
   )
-  scenarios.run(main, autostart: false, () => {
+  on_new_machine(() => {
     write_account([invoice_b], [check_q()])
     edit_account(encoded, written)
     expect post_through("2025-02-28").contains(": 0.00 owed")
@@ -433,7 +300,7 @@ test "an amount may have up to two digits after the point, and a percentage more
 }
 
 test "advice can't have a third digit after the point, though a saved ledger can" with scenarios {
-  scenarios.run(main, autostart: false, () => {
+  on_new_machine(() => {
     write_account([invoice_b], [check_q()])
     _ = post_through("2025-01-31")
     slip = `{"payment": "Q", "pays": [{"invoice": "B", "amount": 1.470}]}`
@@ -466,7 +333,7 @@ test "a file that's written by hand has defaults for what it leaves out" {
 }
 
 test "terms, or a line's amount, may be null" with scenarios {
-  scenarios.run(main, autostart: false, () => {
+  on_new_machine(() => {
     write_account([invoice_b], [check_q()])
     _ = post_through("2025-01-31")
     write_file("advice", `[{"payment": "Q", "pays": [{"invoice": "B", "amount": null}]}]`)
@@ -532,7 +399,7 @@ test "no amount anywhere in a file is taken with more than two places" (
   account.payments.truncate(2)
   for edit each in account.payments { each.pays.truncate(2) }
   items = advice.first_items(2).map(each => Advice { ..each, pays: each.pays.first_items(2) })
-  scenarios.run(main, autostart: false, () => {
+  on_new_machine(() => {
     try_zeros(
       "post ledger account --on 2025-01-31",
       "account",
@@ -545,7 +412,7 @@ test "no amount anywhere in a file is taken with more than two places" (
 }
 
 test "a new id can't be empty, or have white space at either end" with scenarios {
-  scenarios.run(main, autostart: false, () => {
+  on_new_machine(() => {
     write_account([invoice_a], [payment("CHK-1", 20, 500)])
     expect post_through("2025-01-31").contains(": 500.00 owed")
 
@@ -575,13 +442,13 @@ const ledger_with_odd_ids =
     + `"date":"2025-01-20","amount":100.00}]}`
 
 test "an id that a ledger already holds can be listed, named and returned" with scenarios {
-  scenarios.run(main, autostart: false, () => {
+  on_new_machine(() => {
     write_file("ledger", ledger_with_odd_ids)
     shown = run_command("show ledger").stdout
     expect shown.lines().count(row => row.contains("  2025-01-31  ")) == 3
     expect shown.ends_with(": 0.00 owed, 0.00 unapplied.\n")
 
-    write_account([samples.invoice("", 2, 100)], [payment("C ", 20, 100)], Terms {})
+    write_account([invoice("", 2, 100)], [payment("C ", 20, 100)], Terms {})
     expect not post_through("2025-01-31").contains("Entry")
 
     write_file("advice", `[{"payment": "C ", "pays": [{"invoice": ""}]}]`)
@@ -592,7 +459,7 @@ test "an id that a ledger already holds can be listed, named and returned" with 
 }
 
 test "a posting says when it starts a ledger" with scenarios {
-  scenarios.run(main, autostart: false, () => {
+  on_new_machine(() => {
     write_account([invoice_b], [])
     expect run_command("post ledger.json account --on 2025-01-14").stdout == ""
     expect run_command("post ledger.json account --on 2025-01-20").stdout == """
@@ -625,51 +492,10 @@ test "a new ledger's name is printed as it was given, but can't add a line" with
   })
 }
 
-// Posts A and P, and returns P. Entry 8 is then the return fee.
-fn return_p(reason: Str) -> Text {
-  write_account([invoice_a], [check_p()])
-  _ = post_through("2025-01-31")
-  run_command("return ledger P --on 2025-02-03 --reason '{reason}'").stdout
-}
-
-fn has_row(text: Str, id: Str, ending: Str) -> Bool {
-  text.lines().any(row => row.starts_with("{id} ") and row.ends_with(ending))
-}
-
-test "a returned payment's row gives the bank's reason, fee or no fee" with scenarios {
-  scenarios.run(main, autostart: false, () => {
-    _ = return_p("insufficient funds")
-    write_account([], [redeposit("P2", 35, 980, "P")])
-    _ = post_through("2025-02-04")
-
-    returned = run_command(`return ledger P2 --on 2025-02-05 --reason "account closed"`).stdout
-    shown = run_command("show ledger").stdout
-    for text in [returned, shown] {
-      expect has_row(text, "P2", "returned 2025-02-05 (account closed)")
-      expect text.contains(": 1025.00 owed") and not text.contains("return fee on P2")
-    }
-
-    expect has_row(shown, "P", "returned 2025-02-03 (insufficient funds)")
-  })
-}
-
-test "a reason that's empty or all white space prints as if none was given" with scenarios {
-  scenarios.run(main, autostart: false, () => {
-    returned = return_p("")
-    expect has_row(returned, "P", "returned 2025-02-03")
-    expect returned.contains(
-      "Entry 8 charges 25.00 as the return fee on P:\n  The bank returned it unpaid on 2025-02-03.\n"
-    )
-    waived = run_command(`waive ledger 8 --on 2025-02-04 --reason " "`).stdout
-    expect waived.contains("\n  The clerk waived it on 2025-02-04.\n")
-    expect waived.contains(": 1000.00 owed")
-  })
-}
-
 const too_early = "is before 1970-01-01"
 
 test "a ledger can't be started in the year 0025" with scenarios {
-  scenarios.run(main, autostart: false, () => {
+  on_new_machine(() => {
     write_account([mistyped_a], [])
     expect_refusal("0025-01-06", "0025-01-06 {too_early}")
     expect read_file("ledger") is none
@@ -677,7 +503,7 @@ test "a ledger can't be started in the year 0025" with scenarios {
 }
 
 test "the first day to post through is 1970-01-01" with scenarios {
-  scenarios.run(main, autostart: false, () => {
+  on_new_machine(() => {
     write_account([due_at_once("1969-12-31")], [], Terms {})
     expect_refusal("1969-12-31", "1969-12-31 {too_early}")
     expect post_through("1970-01-01").contains(": 100.00 owed")
@@ -688,28 +514,11 @@ test "the library can start a ledger in the year 0025, and the command can show 
   date = Date { year: 25, month: 1, day: 6 }
   var early = Ledger.new(Terms {}, date)
   _ = early.post([Invoice { id: "A", issued: date, due: date, amount: 100 }], [], date)
-  scenarios.run(main, autostart: false, () => {
+  on_new_machine(() => {
     write_file("ledger", early.save())
     shown = run_command("show ledger").stdout
     expect shown.ends_with("As of 0025-01-06: 100.00 owed, 0.00 unapplied.\n")
   })
-}
-
-// Each command, with the files and the entries that `with_ledger` and `with_fees` provide.
-table Request      | is_raced: Bool | template: Str {
-  post             | false          | "post LEDGER account --on 2025-02-24"
-  post_early       | false          | "post LEDGER account --on 2025-01-05"
-  post_more        | true           | "post LEDGER more --on 2025-02-24"
-  return_first     | true           | "return LEDGER CHK-101 --on 2025-02-24"
-  return_second    | true           | "return LEDGER CHK-102 --on 2025-02-24"
-  remit            | true           | "remit LEDGER advice --on 2025-02-24"
-  waive_late_fee   | true           | "waive LEDGER 16 --on 2025-02-24"
-  waive_return_fee | false          | "waive LEDGER 17 --on 2025-02-24"
-  show             | true           | "show LEDGER"
-}
-
-fn Request.arguments(self, ledger: Str = "ledger") -> Text {
-  @template.replace("LEDGER", "'{ledger}'")
 }
 
 // A race is slow to simulate, so requests that are much like another are left out.
@@ -763,7 +572,7 @@ test "no command acts on a day before 1970, and none refuses a later one as too 
 ) with scenarios {
   set_time_limit(120s)
   date = Date { year, month: drawn.month, day: min(drawn.day, 28) }
-  scenarios.run(main, autostart: false, () => {
+  on_new_machine(() => {
     write_file("account", `{"terms": {}}`)
     write_file("more", `{}`)
     write_file("advice", "[]")
