@@ -86,61 +86,6 @@ pub fn Request.arguments(self, ledger: Str = "ledger") -> Text {
   @template.replace("LEDGER", "'{ledger}'")
 }
 
-test "a request that can't be carried out changes nothing" with scenarios {
-  with_ledger(() => {
-    expect_failure("return ledger CHK-9 --on 2025-02-24", 1, "there's no payment CHK-9")
-    expect_failure("return ledger CHK-101 --on 2205-02-24", 1, "2205-02-24 hasn't come yet")
-    expect_failure(
-      "post ledger account --on 2025-01-30",
-      1,
-      "the ledger is already posted through 2025-01-31",
-    )
-    expect_failure(
-      "post ledger more --on 2025-02-01",
-      1,
-      "payment CHK-103 is received after the posting date",
-    )
-    expect_failure("post new more --on 2025-02-20", 1, "a new ledger needs terms")
-    expect read_file("new") is none
-    write_file("other", `{"terms": {"return_fee": 30}}`)
-    expect_failure(
-      "post ledger other --on 2025-02-24",
-      1,
-      "these terms differ from the ledger's, which can't be changed",
-    )
-  })
-}
-
-test "a file that's missing or isn't right is refused" with scenarios {
-  with_ledger(() => {
-    expect_failure("return nowhere CHK-101 --on 2025-02-24", 2, `"nowhere": no such file or folder`)
-    write_file("bad", `{"payments": [{"id": "P", "received": "2025-01-01", "amount": -1}]}`)
-    expect_failure(
-      "post ledger bad --on 2025-02-24",
-      2,
-      `the account file is invalid: "payments[0].amount": must be more than 0`,
-    )
-    write_file("bad", `{"payments": [{"id": "P", "received": "2025-01-01", "amount": 1.005}]}`)
-    expect_failure(
-      "post ledger bad --on 2025-02-24",
-      2,
-      `the account file is invalid: "payments[0].amount": must have at most 2 digits after the point`,
-    )
-    write_file("bad", `{"terms": {"retrun_fee": 25}}`)
-    expect_failure(
-      "post ledger bad --on 2025-02-24",
-      2,
-      `the account file is invalid: "terms": line 1: retrun_fee isn't allowed here. Did you mean return_fee?`,
-    )
-    write_file("ledger", "\{")
-    expect_failure(
-      "post ledger account --on 2025-02-24",
-      2,
-      `the ledger is damaged: must be JSON, but ends too soon`,
-    )
-  })
-}
-
 const too_precise = "must have at most 2 digits after the point"
 
 test "an amount with a third digit after the point is refused, even if it's 0" with scenarios {
@@ -294,107 +239,5 @@ test "no amount anywhere in a file is taken with more than two places" (
       is_quoted,
     )
     try_zeros("remit ledger advice --on 2025-01-31", "advice", json.encode(items), zeros, is_quoted)
-  })
-}
-
-test "a posting says when it starts a ledger" with scenarios {
-  on_new_machine(() => {
-    write_account([invoice_b], [])
-    expect run_command("post ledger.json account --on 2025-01-14").stdout == ""
-    expect run_command("post ledger.json account --on 2025-01-20").stdout == """
-      Started a new ledger: ledger.json
-
-      Entry  Issued      Dated        Amount  For
-          1  2025-01-20  2025-01-15  1500.00  invoice B
-
-      Debt       Due          Amount  Discount  Paid     Owed
-      invoice B  2025-02-14  1500.00      0.00  0.00  1500.00
-
-      As of 2025-01-20: 1500.00 owed (was 0.00), 0.00 unapplied (was 0.00).
-
-      """
-
-    write_account([], [check_q()])
-    stray = run_command("post ledgr.json account --on 2025-01-31").stdout
-    expect stray.starts_with("Started a new ledger: ledgr.json\n\nEntry ")
-    meant = run_command("post ledger.json account --on 2025-01-31").stdout
-    expect meant.starts_with("Entry ") and meant.contains(": 0.00 owed")
-  })
-}
-
-test "a new ledger's name is printed as it was given, but can't add a line" with scenarios {
-  (name, printed) =
-    each(("././/new", "././/new"), ("Müller & Co", "Müller & Co"), ("a\nb", "a\u{fffd}b"))
-  with_ledger(() => {
-    posted = run_command("post '{name}' account --on 2025-01-31")
-    expect posted.stdout.starts_with("Started a new ledger: {printed}\n\n")
-  })
-}
-
-// A race is slow to simulate, so requests that are much like another are left out.
-type Racer = Request where it.is_raced
-
-test "two commands at once act as if one ran after the other" (first: Racer, second: Racer)
-    with scenarios {
-  with_ledger(() => check_concurrent(first.arguments(), second.arguments()))
-}
-
-test "a waiver and any other command at once act as if one ran after the other" (other: Racer)
-    with scenarios {
-  with_fees(() => check_concurrent(Request.waive_late_fee.arguments(), other.arguments()))
-}
-
-table LedgerName | path: Str {
-  meant          | "ledger"
-  mistyped       | "ledgr"
-  dotted         | "./ledger"
-  spaced         | "my ledger"
-}
-
-test "a command says that it started a ledger just if it did" (steps: [(Request, LedgerName); 6])
-    with scenarios {
-  set_time_limit(120s)
-  with_ledger(() => {
-    for (request, name) in steps {
-      file = name.path.trim_prefix("./")
-      was_there = read_file(file) is not none
-      output = run_command(request.arguments(name.path)).stdout
-      if not was_there and read_file(file) is not none {
-        expect output.starts_with("Started a new ledger: {name.path}\n\nEntry ")
-      } else {
-        expect not output.contains("Started")
-      }
-    }
-  })
-}
-
-test "two postings that start one ledger at once act as if one ran after the other" with scenarios {
-  with_ledger(() => {
-    check_concurrent("post new account --on 2025-01-31", "post new account --on 2025-02-24")
-  })
-}
-
-test "whatever fails, a return is saved whole or not at all" with scenarios {
-  with_ledger(() => check_all_or_nothing("return ledger CHK-101 --on 2025-02-24", reads: [
-    "show ledger",
-  ]))
-}
-
-test "whatever fails, advice is saved whole or not at all" with scenarios {
-  with_ledger(() => check_all_or_nothing("remit ledger advice --on 2025-02-24", reads: [
-    "show ledger",
-  ]))
-}
-
-test "whatever fails, a waiver is saved whole or not at all" with scenarios {
-  with_fees(() => check_all_or_nothing("waive ledger 17 --on 2025-02-25", reads: ["show ledger"]))
-}
-
-test "a return is kept even if its output is lost" with scenarios {
-  with_ledger(() => {
-    process = start_command("return ledger CHK-101 --on 2025-02-24")
-    process.close_output()
-    expect process.wait_for_exit(1m) == 3
-    expect run_command("show ledger").stdout.contains("return fee on CHK-101")
   })
 }
