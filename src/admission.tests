@@ -141,3 +141,10 @@ test "another check can't pass for a redeposit, and so escape its return fee" {
   other = redeposit("X", 56, 9999, "P")
   expect ledger.post([], [other], day(56)) fails :redeposit_differs("X", "P")
 }
+
+test "a wrong redeposit is only named if the rest of its posting is right" {
+  var ledger = three_invoices()
+  _ = ledger.return_payment(notice("P", 55))
+  payments = [redeposit("X", 56, 9999, "P"), payment("Y", 57, 1)]
+  expect ledger.post([], payments, day(56)) fails :payment_in_future("Y")
+}

@@ -1,14 +1,7 @@
 // Runs the real main on a simulated machine. The tests in command_tests/ share these helpers.
-import server/scenarios {
-  CommandResult, check_all_or_nothing, check_concurrent, read_file, run_command, start_command,
-  write_file,
-}
-import ./account { InvoiceId }
+import server/scenarios { CommandResult, read_file, run_command, write_file }
 import ./terms { LateFee }
-import ./testing/samples {
-  check_p, check_q, date_of, invoice, invoice_a, invoice_b, line, naming, payment, redeposit,
-  usual_terms,
-}
+import ./testing/samples { check_q, invoice_a, invoice_b, line, naming, redeposit, usual_terms }
 
 const example: [u8] = embed "../example/account.json"
 const example_advice: [u8] = embed "../example/advice.json"
@@ -51,6 +44,14 @@ pub fn post_through(date: Str) -> Text {
   posted = run_command("post ledger account --on {date}")
   expect posted.exit_code == 0
   posted.stdout
+}
+
+// Gives the advice for the file `ledger`, and returns the statement.
+pub fn remit_on(date: Str, advice: Advice) -> Text {
+  write_file("advice", json.encode([advice]))
+  advised = run_command("remit ledger advice --on {date}")
+  expect advised.exit_code == 0
+  advised.stdout
 }
 
 // The command prints only this message, and leaves the ledger alone.

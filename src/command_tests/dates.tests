@@ -1,7 +1,7 @@
-// Invoices and payments that are too old, and an `--on` that's too early.
+// Mistyped years, in invoices, in payments and in `--on`.
 import time { Date }
 import server/scenarios { read_file, run_command, write_file }
-import ../account { Invoice, Payment }
+import ../account { Discount, Invoice, Payment }
 import ../ledger { Ledger }
 import ../main {
   Request, expect_failure, expect_refusal, on_new_machine, post_through, write_account,
@@ -76,6 +76,17 @@ test "a ledger that already holds a mistyped year loads, and may list it again" 
 
     write_account([mistyped_a], [], Terms {})
     expect not post_through("2025-02-28").contains("Entry")
+  })
+}
+
+test "a due date and a deadline that are years too late are accepted" with scenarios {
+  discount = Discount { percent: 2, deadline: date_of("2052-01-12") }
+  mistyped = Invoice { ..invoice_a, due: date_of("2052-02-01"), discount }
+  on_new_machine(() => {
+    write_account([mistyped], [Payment { id: "P", received: date_of("2025-06-30"), amount: 980 }])
+    posted = post_through("2025-06-30")
+    expect posted.contains(" 20.00  discount on A\n") and not posted.contains("late fee")
+    expect posted.contains(": 0.00 owed")
   })
 }
 

@@ -68,6 +68,15 @@ test "a new id can't be empty, or have white space at either end" with scenarios
   })
 }
 
+test "an id with a zero-width space after it is another id" with scenarios {
+  on_new_machine(() => {
+    write_account([invoice_a], [payment("CHK-1", 20, 500)])
+    expect post_through("2025-01-31").contains(": 500.00 owed")
+    write_account([], [payment("CHK-1\u{200b}", 20, 500)])
+    expect post_through("2025-01-31").contains(": 0.00 owed")
+  })
+}
+
 // Saved before there was a rule for ids.
 const ledger_with_odd_ids =
   `{"terms":{"pay_order":[],"late_fee":{"grace_days":0,"flat":0.00,"percent":0.0000},`

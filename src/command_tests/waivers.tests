@@ -1,7 +1,7 @@
 // The command `waive`.
 import server/scenarios { run_command }
-import ../main { expect_failure, on_new_machine, post_through, with_fees, write_account }
-import ../testing/samples { check_p, check_q, invoice_a, invoice_b, line }
+import ../main { expect_failure, on_new_machine, post_through, remit_on, with_fees, write_account }
+import ../testing/samples { advice, check_p, check_q, invoice_a, invoice_b, line }
 
 // Entry 12 is then the late fee on A, and entry 13 is the return fee on P.
 fn return_named_check() {
@@ -58,5 +58,27 @@ test "an entry that advice reversed can't be waived" with scenarios {
     expect_failure("waive ledger 16 --on 2025-02-25", 1, "entry 16 has been reversed")
     expect_failure("waive ledger 20 --on 2025-02-25", 1, "entry 20 doesn't charge a fee")
     expect run_command("waive ledger 23 --on 2025-02-25").stdout.contains(": 1025.00 owed")
+  })
+}
+
+test "a waiver stays with its own fee, as advice moves a fee between invoices" with scenarios {
+  on_new_machine(() => {
+    write_account([invoice_a, invoice_b], [check_p(), check_q()])
+    _ = post_through("2025-01-31")
+    expect run_command("return ledger P --on 2025-02-24").exit_code == 0
+    expect run_command("waive ledger 16 --on 2025-02-24").stdout.contains(": 1055.00 owed")
+
+    moved = remit_on("2025-02-25", advice("Q", [line("B")]))
+    expect moved.contains("-25.45  reverses 16: late fee of 2025-02-20 on B\n")
+    expect moved.contains("-25.45  reverses 18: waiver of late fee of 2025-02-20 on B\n")
+    expect moved.contains("charges 25.00 as the late fee of 2025-02-07 on A:\n")
+    expect moved.contains(": 1050.00 owed") and not moved.contains("credits")
+
+    back = remit_on("2025-02-25", advice("Q", []))
+    expect back.contains("charges 25.45 as the late fee of 2025-02-20 on B:\n")
+    expect back.contains(
+      "waiver of late fee of 2025-02-20 on B:\n  The clerk waived it on 2025-02-24.\n"
+    )
+    expect back.contains(": 1055.00 owed")
   })
 }
