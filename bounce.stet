@@ -5,6 +5,7 @@ pub module
 import ./src/account
 import ./src/balances
 import ./src/books
+import ./src/inputs
 import ./src/journal
 import ./src/ledger
 import ./src/money
@@ -17,15 +18,15 @@ pub type Ledger = ledger.Ledger
 
 // What the clerk supplies.
 pub type Account = account.Account
-pub type Invoice = account.Invoice
-pub type InvoiceId = account.InvoiceId
-pub type Discount = account.Discount
-pub type Payment = account.Payment
-pub type PaymentId = account.PaymentId
-pub type RemittanceLine = account.RemittanceLine
-pub type Advice = account.Advice
-pub type Return = account.Return
-pub type Waiver = account.Waiver
+pub type Invoice = inputs.Invoice
+pub type InvoiceId = inputs.InvoiceId
+pub type Discount = inputs.Discount
+pub type Payment = inputs.Payment
+pub type PaymentId = inputs.PaymentId
+pub type RemittanceLine = inputs.RemittanceLine
+pub type Advice = inputs.Advice
+pub type Return = inputs.Return
+pub type Waiver = inputs.Waiver
 pub type Terms = terms.Terms
 pub type Priority = terms.Priority
 pub type LateFee = terms.LateFee

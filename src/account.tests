@@ -1,3 +1,4 @@
+import ./inputs { Discount }
 import ./testing/samples { day, invoice, line, naming, notice, payment }
 
 test "an invoice that's added twice counts once, and its id can't be reused" {

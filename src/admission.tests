@@ -1,7 +1,8 @@
 // Which postings a ledger refuses, and what it lets pass because it already holds it.
 import json
 import time { Date }
-import ./account { Invoice, InvoiceId, Payment, PaymentId, Problem }
+import ./account { Problem }
+import ./inputs { Invoice, InvoiceId, Payment, PaymentId }
 import ./ledger { Ledger }
 import ./money { Money }
 import ./terms { LateFee, Terms }

@@ -1,7 +1,8 @@
 // What it means for the books to agree with an account. `replay` is proved to make such books.
 import time { Date }
-import ./account { Account, Invoice, InvoiceId, Payment, PaymentId, RemittanceLine, Waiver }
+import ./account { Account }
 import ./books { Books, Debt, DebtId, applied_before, is_settled_by, was_spent_before }
+import ./inputs { Invoice, InvoiceId, Payment, PaymentId, RemittanceLine, Waiver }
 import ./money
 import ./terms { LateFee }
 

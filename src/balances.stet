@@ -1,8 +1,9 @@
 // Where each debt and payment stands, as the clerk would want to read it.
 import time { Date }
-import ./account { Account, InvoiceId, PaymentId }
+import ./account { Account }
 import ./agreement { agrees_with }
 import ./books { Books, DebtId, applied_from, applied_to }
+import ./inputs { InvoiceId, PaymentId }
 import ./money { Money, NonNegative, Positive }
 
 pub data DebtBalance {

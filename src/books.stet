@@ -1,7 +1,7 @@
 // Where each cent of each good payment went. This is the only module that moves money, so the rules
 // about money are claims on Books.
 import time { Date }
-import ./account { InvoiceId, Payment, PaymentId, RemittanceLine }
+import ./inputs { InvoiceId, Payment, PaymentId, RemittanceLine }
 import ./money { Money, NonNegative, Positive }
 
 // An invoice draws at most one late fee on any date, and a payment at most one return fee.

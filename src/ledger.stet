@@ -5,8 +5,8 @@ import json { Json }
 import time { Date }
 import unicode
 import ./account {
-  Account, Advice, Invoice, InvoiceId, Payment, PaymentId, Problem, Return, Waiver,
-  check_listed_once, follows, gains_invoices, gains_payments, keeps_payments, takes_advice,
+  Account, Problem, check_listed_once, follows, gains_invoices, gains_payments, keeps_payments,
+  takes_advice,
 }
 import ./agreement {
   agrees_with, draws_return_fee, follows_remittance, has_fair_return_fee, pays_only,
@@ -15,6 +15,7 @@ import ./balances { Balances, DebtBalance, LineBalance, PaymentBalance, are_true
 import ./books {
   Application, Books, DebtId, applied_before, applied_by, applied_from, applied_to, is_settled_by,
 }
+import ./inputs { Advice, Invoice, InvoiceId, Payment, PaymentId, Return, Waiver }
 import ./journal {
   Entry, Journal, Occasion, extends, is_standing_fee, net_cents, return_fee_entries, standing,
 }

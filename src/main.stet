@@ -5,7 +5,8 @@ import json { Json }
 import printf
 import system
 import time { Date }
-import ./account { Advice, Invoice, Payment, PaymentId, Problem, Return }
+import ./account { Problem }
+import ./inputs { Advice, Invoice, Payment, PaymentId, Return }
 import ./ledger { Inconsistent, Ledger, Report }
 import ./money { TooLarge }
 import ./spelling

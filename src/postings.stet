@@ -1,7 +1,7 @@
 // What the journal should say, given the books.
 import time { Date }
-import ./account { InvoiceId, PaymentId }
 import ./books { Books, DebtId }
+import ./inputs { InvoiceId, PaymentId }
 import ./money { Positive }
 
 // What an entry is about. At most one entry stands for each item.

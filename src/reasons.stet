@@ -1,8 +1,9 @@
 // Why a customer is being charged: for a late fee, a return fee, or a discount that's taken back.
 // Or why a fee is forgiven.
 import time { Date }
-import ./account { Account, InvoiceId, PaymentId, Return, Waiver }
+import ./account { Account }
 import ./books { Books, DebtId }
+import ./inputs { InvoiceId, PaymentId, Return, Waiver }
 import ./money { Money, Percent }
 import ./postings { Item }
 

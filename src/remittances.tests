@@ -1,14 +1,14 @@
 // Payments that name their invoices, on the usual account. Day 31 is 01-31, and day 55 is 02-24.
-import ./account { Payment, PaymentId, RemittanceLine }
+import ./inputs { Payment, PaymentId, RemittanceLine }
 import ./journal { Entry }
 import ./ledger { Ledger, Report }
 import ./money { Positive }
 import ./reasons { LostMoney }
+import ./terms { LateFee, Terms }
 import ./testing/samples {
   advice, check_p, check_q, day, invoice, line, naming, notice, payment, posted, redeposit,
 }
 import ./testing/stories
-import ./terms { LateFee, Terms }
 
 fn check_s(amount: Positive, pays: [RemittanceLine]) -> Payment {
   naming(payment("S", 24, amount), pays)

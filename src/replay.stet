@@ -2,9 +2,7 @@
 part proofs/replay, proofs/lines
 
 import time { Date }
-import ./account {
-  Account, Invoice, InvoiceId, Payment, PaymentId, RemittanceLine, Waiver, can_follow, named_cents,
-}
+import ./account { Account, can_follow, named_cents }
 import ./agreement {
   agrees_with, draws_return_fee, has_fair_late_fees, has_fair_return_fee, has_fair_return_fees,
   has_good_payments, has_no_late_fee_after, is_debt_of, is_fair_late_fee, is_fee_of,
@@ -14,6 +12,7 @@ import ./agreement {
 import ./books {
   Books, Debt, DebtId, Offer, adds_money_on, same_entries, was_spent_before, keeps_what_is_final,
 }
+import ./inputs { Invoice, InvoiceId, Payment, PaymentId, RemittanceLine, Waiver }
 import ./money
 import ./terms { LateFee, Priority }
 

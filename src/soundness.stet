@@ -1,6 +1,7 @@
 // Checks the parts of saved entries that the books can't confirm: when and why each was issued.
 // Those tell of books that have since changed, so this can only ask whether they're possible.
-import ./account { Account, Invoice }
+import ./account { Account }
+import ./inputs { Invoice }
 import ./journal { Entry }
 import ./reasons { LostMoney, MissedDiscount, Overdue, Reason }
 

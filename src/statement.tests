@@ -1,8 +1,8 @@
-import ./account { Return }
+import ./inputs { Return }
+import ./terms { LateFee, Terms }
 import ./testing/samples {
   advice, day, discounted, invoice, line, naming, notice, payment, redeposit, spaces,
 }
-import ./terms { LateFee, Terms }
 
 test "a return's statement has the corrections, the reasons and what's now owed" {
   var ledger =

@@ -1,5 +1,5 @@
 // Fees that the clerk forgives, on the usual account. Day 38 is 02-07, and day 55 is 02-24.
-import ./account { Waiver }
+import ./inputs { Waiver }
 import ./journal { Entry }
 import ./ledger { Ledger, Report }
 import ./testing/samples {

@@ -1,7 +1,7 @@
 // Mistyped years, in invoices, in payments and in `--on`.
 import time { Date }
 import server/scenarios { read_file, run_command, write_file }
-import ../account { Discount, Invoice, Payment }
+import ../inputs { Discount, Invoice, Payment }
 import ../ledger { Ledger }
 import ../main {
   Request, expect_failure, expect_refusal, on_new_machine, post_through, write_account,

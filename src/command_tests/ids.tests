@@ -1,6 +1,6 @@
 // Which ids a posting may list.
 import server/scenarios { read_file, run_command, write_file }
-import ../account { Invoice, InvoiceId, PaymentId }
+import ../inputs { Invoice, InvoiceId, PaymentId }
 import ../main { expect_refusal, on_new_machine, post_through, write_account }
 import ../terms { Terms }
 import ../testing/samples { invoice, invoice_a, payment }

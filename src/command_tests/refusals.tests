@@ -1,6 +1,6 @@
 // What a command says, and exits with, when it can't do as it's asked.
 import server/scenarios { read_file, write_file }
-import ../account { Invoice, Payment }
+import ../inputs { Invoice, Payment }
 import ../main {
   expect_advice_fails, expect_failure, expect_refusal, on_new_machine, post_through, with_ledger,
   write_account,

@@ -1,8 +1,8 @@
 // Checks a story's entries and reasons by adding them up again, apart from the library's own sums.
 import time { Date }
-import ../account { InvoiceId, Payment, PaymentId, RemittanceLine }
 import ../balances { Balances }
 import ../books { DebtId }
+import ../inputs { InvoiceId, Payment, PaymentId, RemittanceLine }
 import ../journal { Entry }
 import ../ledger { Ledger, Report }
 import ../money { Money }

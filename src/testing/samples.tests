@@ -1,6 +1,6 @@
 // Short ways for tests to write their inputs, and the ledgers that worked examples start from.
 import time { Date }
-import ../account {
+import ../inputs {
   Advice, Discount, Invoice, InvoiceId, Payment, PaymentId, RemittanceLine, Return,
 }
 import ../ledger { Ledger }

@@ -1,12 +1,12 @@
 // Generated stories of what a clerk does, and the translation between the model and the library.
-import ../account {
+import ../books { Books, DebtId }
+import ../inputs {
   Advice, Discount, Invoice, InvoiceId, Payment, PaymentId, RemittanceLine, Return,
 }
-import ../books { Books, DebtId }
-import ./model { Amendment, Ask, Cents, Deal, Deposit, Facts, Rules, Sale, Wait }
 import ../money { Money, Rate }
-import ./samples { day }
 import ../terms { LateFee, Terms }
+import ./model { Amendment, Ask, Cents, Deal, Deposit, Facts, Rules, Sale, Wait }
+import ./samples { day }
 
 pub data Bill { days_ago: Wait, deal: Deal }
 pub data Check { days_ago: Wait, cents: Cents, wishes: Wishes = [] }
