@@ -10,6 +10,7 @@ import ./src/journal
 import ./src/ledger
 import ./src/money
 import ./src/postings
+import ./src/problems
 import ./src/reasons
 import ./src/statement
 import ./src/terms
@@ -56,7 +57,7 @@ pub type Rate = money.Rate
 pub type Percent = money.Percent
 
 // Failures.
-pub type Problem = account.Problem
+pub type Problem = problems.Problem
 pub type TooLarge = money.TooLarge
 pub type Inconsistent = ledger.Inconsistent
 

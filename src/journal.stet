@@ -1,11 +1,11 @@
 // The entries that have been issued. They never change: a wrong one is reversed by a new entry.
 import json { Json }
 import time { Date }
-import ./account { Problem }
 import ./books { DebtId }
 import ./inputs { PaymentId }
 import ./money { Positive }
 import ./postings { Item, Posting, Postings }
+import ./problems { Problem }
 import ./reasons { Change, Reason, needs_reason }
 
 pub data Entry is Json {

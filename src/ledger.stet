@@ -5,8 +5,7 @@ import json { Json }
 import time { Date }
 import unicode
 import ./account {
-  Account, Problem, check_listed_once, follows, gains_invoices, gains_payments, keeps_payments,
-  takes_advice,
+  Account, check_listed_once, follows, gains_invoices, gains_payments, keeps_payments, takes_advice,
 }
 import ./agreement {
   agrees_with, draws_return_fee, follows_remittance, has_fair_return_fee, pays_only,
@@ -21,6 +20,7 @@ import ./journal {
 }
 import ./money { TooLarge }
 import ./postings { Item, posting_in, postings_of }
+import ./problems { Problem }
 import ./reasons { Change }
 import ./replay { replay }
 import ./soundness

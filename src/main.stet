@@ -5,10 +5,10 @@ import json { Json }
 import printf
 import system
 import time { Date }
-import ./account { Problem }
 import ./inputs { Advice, Invoice, Payment, PaymentId, Return }
 import ./ledger { Inconsistent, Ledger, Report }
 import ./money { TooLarge }
+import ./problems { Problem }
 import ./spelling
 import ./statement
 import ./terms { Terms }

@@ -1,6 +1,6 @@
 // Plays a generated story in the library and in the model, side by side.
-import ../account { Problem }
 import ../ledger { Ledger, Report }
+import ../problems { Problem }
 import ./model { Facts }
 import ./samples { day }
 import ./stories { Story }
