@@ -1,14 +1,11 @@
-// All that's known about one customer.
+// All that's known about one customer. The checks here bind every ledger, even one that's loaded,
+// so a stricter one could lock a clerk out. A rule for new postings goes in admission.stet.
 import time { Date }
-import unicode
 import ./books { DebtId }
 import ./inputs { Advice, Invoice, InvoiceId, Payment, PaymentId, RemittanceLine, Return, Waiver }
 import ./money { Money }
 import ./problems { Problem }
 import ./terms { Terms }
-
-// How far a new invoice's or payment's year may be below that of the posting date.
-internal const max_years_back = 20
 
 // Everything that's known up to the end of the day `as_of`.
 // Invoices and payments are kept in the order in which they were added, which breaks ties.
@@ -84,71 +81,6 @@ internal fn Account.new(terms: Terms, as_of: Date) -> Account { Account { terms,
 internal fn Account.advance_to(edit self, date: Date) {
   if date < @as_of { fail Problem.already_posted_through(@as_of) }
   @as_of = date
-}
-
-// An id with a stray space looks like another, so one check could count twice. An id that's already
-// held can't be amended, and has to stay usable.
-internal fn Account.check_ids(self, invoices: [Invoice], payments: [Payment]) {
-  claim succeeds
-    == (invoices.all(each => @invoices.has(each.id) or not is_bad_id(Text(each.id)))
-      and payments.all(each => @payments.has(each.id) or not is_bad_id(Text(each.id))))
-
-  for invoice in invoices {
-    if is_bad_id(Text(invoice.id)) and not @invoices.has(invoice.id) {
-      fail Problem.bad_invoice_id(invoice.id)
-    }
-  }
-
-  for payment in payments {
-    if is_bad_id(Text(payment.id)) and not @payments.has(payment.id) {
-      fail Problem.bad_payment_id(payment.id)
-    }
-  }
-}
-
-fn is_bad_id(id: Str) -> Bool { id.is_empty() or unicode.trim(id) != id }
-
-// A second line with the same id would be taken for the first, and its money would be lost.
-internal fn check_listed_once(invoices: [Invoice], payments: [Payment]) {
-  claim succeeds
-    == (invoices.all_distinct(each => each.id) and payments.all_distinct(each => each.id))
-
-  if repeated_id(invoices, each => each.id) is some(id) { fail Problem.invoice_listed_twice(id) }
-  if repeated_id(payments, each => each.id) is some(id) { fail Problem.payment_listed_twice(id) }
-}
-
-fn repeated_id<Line, Id: Key + Copy + Owned>(lines: [Line], id_of: pure fn(Line) -> Id) -> Id? {
-  claim (result is none) == lines.all_distinct(id_of)
-
-  var seen = Set<Id>()
-  for at, line in lines {
-    invariant every id: Id { seen.has(id) == lines[..at].any(each => id_of(each) == id) }
-
-    id = id_of(line)
-    if not seen.add(id) { return id }
-  }
-
-  none
-}
-
-// A mistyped year would be charged for, and can't be amended. What's already held is never too old.
-internal fn Account.check_ages(self, invoices: [Invoice], payments: [Payment]) {
-  claim succeeds
-    == (invoices.all(each => @invoices.has(each.id) or @as_of.year - each.issued.year <= 20)
-      and payments.all(each => @payments.has(each.id) or @as_of.year - each.received.year <= 20))
-
-  earliest_year = @as_of.year - max_years_back
-  for invoice in invoices {
-    if invoice.issued.year < earliest_year and not @invoices.has(invoice.id) {
-      fail Problem.invoice_too_old(invoice.id, invoice.issued)
-    }
-  }
-
-  for payment in payments {
-    if payment.received.year < earliest_year and not @payments.has(payment.id) {
-      fail Problem.payment_too_old(payment.id, payment.received)
-    }
-  }
 }
 
 // Adding the same invoice again does nothing. Another with the same id is refused.
@@ -266,31 +198,7 @@ internal fn Account.add_payments(edit self, payments: [Payment]) {
     @payments.size - old @payments.size == payments.count(each => not (old @payments).has(each.id))
   }
 
-  first_new = @payments.size
   for payment in payments { @add_payment(payment) }
-  @check_redeposits(first_new)
-}
-
-// A check keeps its amount, and is back from its latest deposit before it goes again. Payments
-// before `first_new` aren't judged, since a saved ledger may hold a wrong one and can't be amended.
-fn Account.check_redeposits(self, first_new: Int) {
-  var first_deposits = Map<PaymentId, PaymentId>(), latest_by_first = Map<PaymentId, PaymentId>()
-  for position, payment in @payments.values() {
-    original = payment.redeposit_of else continue
-    first = first_deposits.get(original) else original
-    previous = latest_by_first.get(first) else first
-    first_deposits[payment.id] = first
-    latest_by_first[first] = payment.id
-    if position < first_new { continue }
-
-    if payment.amount != @payments[first].amount {
-      fail Problem.redeposit_differs(payment.id, first)
-    }
-
-    if not @was_returned_by(previous, payment.received) {
-      fail Problem.already_redeposited(payment.id, previous)
-    }
-  }
 }
 
 // The later account has the same payments, and only the listed ones have new remittances.
@@ -367,4 +275,19 @@ internal fn Account.add_waiver(edit self, waiver: Waiver) {
   proved require waiver.fee is not :invoice(_) and not @waivers.has(waiver.fee)
 
   @waivers[waiver.fee] = waiver
+}
+
+// The first id that's listed a second time.
+internal fn repeated_id<T, Id: Key + Copy + Owned>(listed: [T], id_of: pure fn(T) -> Id) -> Id? {
+  claim (result is none) == listed.all_distinct(id_of)
+
+  var seen = Set<Id>()
+  for at, next in listed {
+    invariant every id: Id { seen.has(id) == listed[..at].any(each => id_of(each) == id) }
+
+    id = id_of(next)
+    if not seen.add(id) { return id }
+  }
+
+  none
 }

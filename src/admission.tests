@@ -1,10 +1,8 @@
 // Which postings a ledger refuses, and what it lets pass because it already holds it.
 import json
-import time { Date }
-import ./inputs { Invoice, InvoiceId, Payment, PaymentId }
+import ./inputs { InvoiceId }
 import ./ledger { Ledger }
 import ./money { Money }
-import ./problems { Problem }
 import ./terms { LateFee, Terms }
 import ./testing/model { Line }
 import ./testing/samples {

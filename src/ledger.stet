@@ -4,9 +4,8 @@ part saving, rules, proofs/totals
 import json { Json }
 import time { Date }
 import unicode
-import ./account {
-  Account, check_listed_once, follows, gains_invoices, gains_payments, keeps_payments, takes_advice,
-}
+import ./account { Account, follows, gains_invoices, gains_payments, keeps_payments, takes_advice }
+import ./admission { admit }
 import ./agreement {
   agrees_with, draws_return_fee, follows_remittance, has_fair_return_fee, pays_only,
 }
@@ -126,16 +125,7 @@ pub fn Ledger.post(edit self, invoices: [Invoice], payments: [Payment], date: Da
     }
   }
 
-  var account = @account
-  account.advance_to(date)
-
-  // Loading adds lines too, but mustn't make these checks: a saved ledger may not pass them.
-  account.check_ids(invoices, payments)
-  check_listed_once(invoices, payments)
-  account.check_ages(invoices, payments)
-
-  account.add_invoices(invoices)
-  account.add_payments(payments)
+  account = admit(@account, invoices, payments, date)
   @revise(account, none)
 }
 

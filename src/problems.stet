@@ -1,6 +1,6 @@
 // Each reason for which the library refuses a call, and its wording.
 import time { Date }
-import ./account { max_years_back }
+import ./admission { max_years_back }
 import ./inputs { InvoiceId, PaymentId }
 
 pub type Problem =
