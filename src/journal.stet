@@ -19,8 +19,8 @@ pub data Entry is Json {
   reason: Reason? = none,  // Every charge has one, and so does every waiver.
 }
 
-// When and why entries are being issued.
-pub data Occasion { issued: Date, after_return_of: PaymentId? = none }
+// The fields that all of one call's entries share.
+data Stamp { issued: Date, after_return_of: PaymentId? }
 
 // An entry that hasn't been reversed.
 data Live { number: Int, posting: Posting }
@@ -113,14 +113,14 @@ internal fn Journal.restore(entries: [Entry]) -> Journal? {
     if (entry.reason is not none) != needs_reason(entry.item, is_reversal) { return none }
     if is_reversal and entry.item is :debt(:return_fee(_)) { return none }
 
-    occasion = Occasion { issued: entry.issued, after_return_of: entry.after_return_of }
+    stamp = Stamp { issued: entry.issued, after_return_of: entry.after_return_of }
     if is_reversal {
-      journal.reverse(entry.item, occasion, entry.reason)
+      journal.reverse(entry.item, stamp, entry.reason)
     } else {
       journal.issue(
         entry.item,
         Posting { date: entry.date, amount: entry.amount },
-        occasion,
+        stamp,
         entry.reason,
       )
     }
@@ -164,7 +164,7 @@ internal fn Journal.is_up_to_date(self, wanted: Postings) -> Bool {
 }
 
 // Reverses each live entry that isn't wanted, and then issues what's missing.
-internal fn Journal.correct(edit self, wanted: Postings, occasion: Occasion, change: Change) {
+internal fn Journal.correct(edit self, wanted: Postings, change: Change) {
   proved require keeps_return_fees(@entries, wanted)
 
   claim every item: Item { standing(@entries, item) == wanted.get(item) }
@@ -172,18 +172,19 @@ internal fn Journal.correct(edit self, wanted: Postings, occasion: Occasion, cha
     net_cents(@entries, item) == (wanted.get(item)?.amount.units else 0)
   }
 
-  @reverse_unwanted(wanted, occasion, change)
+  stamp = stamp_for(change)
+  @reverse_unwanted(wanted, stamp, change)
   for item, posting in wanted {
     invariant every other, live in @live { wanted.get(other) == live.posting }
     invariant every other, _ in wanted { _rest.has(other) or @live.has(other) }
 
     if not @live.has(item) {
-      @issue(item, posting, occasion, change.reason_for(item, is_reversal: false))
+      @issue(item, posting, stamp, change.reason_for(item, is_reversal: false))
     }
   }
 }
 
-fn Journal.reverse_unwanted(edit self, wanted: Postings, occasion: Occasion, change: Change) {
+fn Journal.reverse_unwanted(edit self, wanted: Postings, stamp: Stamp, change: Change) {
   proved require keeps_return_fees(@entries, wanted)
 
   claim every item, live in @live { wanted.get(item) == live.posting }
@@ -197,24 +198,24 @@ fn Journal.reverse_unwanted(edit self, wanted: Postings, occasion: Occasion, cha
     }
 
     if wanted.get(item) != @live[item].posting {
-      @reverse(item, occasion, change.reason_for(item, is_reversal: true))
+      @reverse(item, stamp, change.reason_for(item, is_reversal: true))
     }
   }
 }
 
-fn Journal.issue(edit self, item: Item, posting: Posting, occasion: Occasion, reason: Reason?) {
+fn Journal.issue(edit self, item: Item, posting: Posting, stamp: Stamp, reason: Reason?) {
   require (reason is not none) == needs_reason(item, is_reversal: false)
   require not @live.has(item)
 
   claim @live.get(item)?.posting == posting
   claim every other: Item { other == item or @live.get(other) == (old @live).get(other) }
 
-  entry = Entry { ..next_entry(@entries, item, posting, occasion), reason }
+  entry = Entry { ..next_entry(@entries, item, posting, stamp), reason }
   @live[item] = Live { number: entry.number, posting }
   @entries.push(entry)
 }
 
-fn Journal.reverse(edit self, item: Item, occasion: Occasion, reason: Reason?) {
+fn Journal.reverse(edit self, item: Item, stamp: Stamp, reason: Reason?) {
   require (reason is not none) == needs_reason(item, is_reversal: true)
   proved require item is not :debt(:return_fee(_))
 
@@ -223,19 +224,24 @@ fn Journal.reverse(edit self, item: Item, occasion: Occasion, reason: Reason?) {
 
   live = @live.swap_remove(item) else panic("only a live entry is reversed")
   @entries.push(Entry {
-    ..next_entry(@entries, item, live.posting, occasion),
+    ..next_entry(@entries, item, live.posting, stamp),
     reverses: live.number,
     reason,
   })
 }
 
-fn next_entry(entries: [Entry], item: Item, posting: Posting, occasion: Occasion) -> Entry {
+fn stamp_for(change: Change) -> Stamp {
+  after_return_of = if change.occasion is :return_of(payment) { payment } else { none }
+  Stamp { issued: change.account.as_of, after_return_of }
+}
+
+fn next_entry(entries: [Entry], item: Item, posting: Posting, stamp: Stamp) -> Entry {
   Entry {
     number: entries.size + 1,
-    issued: occasion.issued,
+    issued: stamp.issued,
     item,
     date: posting.date,
     amount: posting.amount,
-    after_return_of: occasion.after_return_of,
+    after_return_of: stamp.after_return_of,
   }
 }

@@ -7,7 +7,7 @@ import ./terms { Terms }
 fn Journal.correct_receipts(edit self, wanted: Postings) {
   account = Account.new(Terms {}, day(2))
   books = Books.new()
-  @correct(wanted, Occasion { issued: day(2) }, Change(account, books, books))
+  @correct(wanted, Change(:posting, account, books, books))
 }
 
 fn receipts(amounts: [(PaymentId, Positive)]) -> Postings {

@@ -15,12 +15,12 @@ import ./books {
 }
 import ./inputs { Advice, Invoice, InvoiceId, Payment, PaymentId, Return, Waiver }
 import ./journal {
-  Entry, Journal, Occasion, extends, is_standing_fee, net_cents, return_fee_entries, standing,
+  Entry, Journal, extends, is_standing_fee, net_cents, return_fee_entries, standing,
 }
 import ./money { TooLarge }
 import ./postings { Item, posting_in, postings_of }
 import ./problems { Problem }
-import ./reasons { Change }
+import ./reasons { Change, Occasion }
 import ./replay { replay }
 import ./soundness
 import ./terms { Terms }
@@ -126,7 +126,7 @@ pub fn Ledger.post(edit self, invoices: [Invoice], payments: [Payment], date: Da
   }
 
   account = admit(@account, invoices, payments, date)
-  @revise(account, none)
+  @revise(account, :posting)
 }
 
 // Removes a failed payment, reapplies the others, and issues the corrections.
@@ -148,7 +148,7 @@ pub fn Ledger.return_payment(edit self, notice: Return) -> Report fails Problem 
 
   var account = @account
   account.add_return(notice)
-  @revise(account, notice.payment)
+  @revise(account, :return_of(notice.payment))
 }
 
 // Replaces the remittance of each listed payment, and issues every entry up to the end of `date`.
@@ -170,7 +170,7 @@ pub fn Ledger.remit(edit self, advice: [Advice], date: Date) -> Report fails Pro
   var account = @account
   account.advance_to(date)
   account.remit(advice)
-  @revise(account, none, is_advice: true)
+  @revise(account, :advice)
 }
 
 // Forgives the fee that entry number `entry` charges, for good, and issues every entry up to the
@@ -202,16 +202,11 @@ pub fn Ledger.waive(edit self, entry: Int, date: Date, reason: Text? = none) -> 
   var account = @account
   account.advance_to(date)
   account.add_waiver(Waiver { fee, date, clerk_reason: reason })
-  @revise(account, none)
+  @revise(account, :waiver)
 }
 
 // Everything that can fail comes before the first change.
-fn Ledger.revise(
-  edit self,
-  take account: Account,
-  after_return_of: PaymentId?,
-  is_advice: Bool = false,
-) -> Report {
+fn Ledger.revise(edit self, take account: Account, occasion: Occasion) -> Report {
   proved require follows(account, @account)
 
   claim if fails { identical(self, old self) } else { identical(@account, old account) }
@@ -220,8 +215,7 @@ fn Ledger.revise(
   books = replay(account)
   after = balances_of(account, books)
   issued_before = @journal.entries.size
-  occasion = Occasion { issued: account.as_of, after_return_of }
-  @journal.correct(postings_of(books), occasion, Change(account, @books, books, is_advice))
+  @journal.correct(postings_of(books), Change(occasion, account, @books, books))
   @account = account
   @books = books
   before = replace(edit @balances, after)

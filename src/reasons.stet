@@ -29,24 +29,22 @@ data Progress { date: Date, total: Money }
 // `date` is when the money had been applied.
 data Loss { date: Date, money: LostMoney }
 
+// Why entries are being issued.
+pub type Occasion = posting | return_of(PaymentId) | advice | waiver
+
 // What a change did to each debt. Every list is in order of date, as the books' own are.
 pub type Change {
-  account: read Account,
+  pub readonly occasion: Occasion,
+  pub readonly account: read Account,
   books: read Books,
-  is_advice: Bool,
   progress: Map<DebtId, List<Progress>> = Map(),
   returned: Map<DebtId, List<Loss>> = Map(),
   moved: Map<DebtId, List<Loss>> = Map(),
   new_fees: Map<InvoiceId, List<Date>> = Map(),  // The late fees that need an entry.
 }
 
-pub fn Change.new(
-  account: Account,
-  before: Books,
-  after: Books,
-  is_advice: Bool = false,
-) -> Change {
-  var change = Change { account, books: after, is_advice }
+pub fn Change.new(occasion: Occasion, account: Account, before: Books, after: Books) -> Change {
+  var change = Change { occasion, account, books: after }
   for each in after.applications {
     edit progress = change.progress.get_or_insert(each.debt, [])
     progress.push(Progress {
@@ -106,7 +104,7 @@ fn Change.overdue(self, invoice: InvoiceId, fee_date: Date) -> Overdue {
   previous_fee = fees[..fees.partition_point(date => date < fee_date)].last()
   var lost =
     lost_by(@returned, invoice, last_day) + lost_by(@moved, invoice, last_day, since: previous_fee)
-  if @is_advice
+  if @occasion is :advice
       and lost.is_empty()
       and losses_by(@moved, invoice, last_day).last() is some(latest) {
     lost.push(latest.money)
