@@ -94,40 +94,43 @@ pub fn Change.reason_for(self, item: Item, is_reversal: Bool) -> Reason? {
   }
 }
 
-// Every fee names the returned payment. Money that moved is only named by the first new fee after
-// it, or a fee that repeats would list the invoice's whole history each time. Advice returns
-// nothing, so there a fee with nothing new to name repeats the latest money that moved.
+// Every fee names the returned payment, but only some of the money that moved.
 fn Change.overdue(self, invoice: InvoiceId, fee_date: Date) -> Overdue {
   debt = @books.debts[:invoice(invoice)].debt
   last_day = fee_date.plus_days(-1) else panic("a late fee comes after a due date")
-  fees = @new_fees[invoice]
-  previous_fee = fees[..fees.partition_point(date => date < fee_date)].last()
-  var lost =
-    lost_by(@returned, invoice, last_day) + lost_by(@moved, invoice, last_day, since: previous_fee)
-  if @occasion is :advice
-      and lost.is_empty()
-      and losses_by(@moved, invoice, last_day).last() is some(latest) {
-    lost.push(latest.money)
-  }
-
+  returned = losses_through(@returned, invoice, last_day)
+  moved = @moves_to_name(losses_through(@moved, invoice, last_day), invoice, fee_date)
   terms = @account.terms.late_fee
   Overdue {
     due: debt.due,
     unpaid: debt.amount - @paid_by(invoice, last_day),
     flat: terms.flat,
     percent: terms.percent,
-    lost,
+    lost: money_of(returned) + money_of(moved),
   }
+}
+
+// Of the money that had come before a fee and has now moved, what that fee's reason names. Each is
+// only named by the first new fee after it, or a fee that repeats would list the invoice's whole
+// history each time. Advice returns no payment to name, so there a fee with nothing new repeats the
+// latest.
+fn Change.moves_to_name(self, moved: [Loss], invoice: InvoiceId, fee_date: Date) -> [Loss] {
+  fees = @new_fees[invoice]
+  previous_fee = fees[..fees.partition_point(date => date < fee_date)].last() else return moved
+  unnamed = moved[moved.partition_point(each => each.date < previous_fee)..]
+  if unnamed.is_empty() and @occasion is :advice { moved.last_items(1) } else { unnamed }
 }
 
 fn Change.missed_discount(self, invoice: InvoiceId) -> MissedDiscount {
   debt = @books.debts[:invoice(invoice)].debt
   offer = debt.offer else panic("a discount was given, so it was offered")
+  returned = losses_through(@returned, invoice, offer.deadline)
+  moved = losses_through(@moved, invoice, offer.deadline)
   MissedDiscount {
     deadline: offer.deadline,
     needed: debt.amount - offer.amount,
     paid: @paid_by(invoice, offer.deadline),
-    lost: lost_by(@returned, invoice, offer.deadline) + lost_by(@moved, invoice, offer.deadline),
+    lost: money_of(returned) + money_of(moved),
   }
 }
 
@@ -137,19 +140,10 @@ fn Change.paid_by(self, invoice: InvoiceId, last_day: Date) -> Money {
   progress[..progress.partition_point(each => each.date <= last_day)].last()?.total else 0
 }
 
-// What the invoice lost of the money that was applied to it from `since` through `last_day`.
-fn lost_by(
-  by_debt: Map<DebtId, List<Loss>>,
-  invoice: InvoiceId,
-  last_day: Date,
-  since: Date? = none,
-) -> List<LostMoney> {
-  by_then = losses_by(by_debt, invoice, last_day)
-  first = by_then.partition_point(each => since is some(first_day) and each.date < first_day)
-  by_then[first..].map(each => each.money)
-}
-
-fn losses_by(by_debt: Map<DebtId, List<Loss>>, invoice: InvoiceId, last_day: Date) -> [Loss] {
+// What the invoice lost of the money that had been applied to it by the end of `last_day`.
+fn losses_through(by_debt: Map<DebtId, List<Loss>>, invoice: InvoiceId, last_day: Date) -> [Loss] {
   losses = by_debt.get(:invoice(invoice)) else return []
   losses[..losses.partition_point(each => each.date <= last_day)]
 }
+
+fn money_of(losses: [Loss]) -> List<LostMoney> { losses.map(each => each.money) }
