@@ -6,10 +6,10 @@ import ./src/account
 import ./src/balances
 import ./src/books
 import ./src/inputs
+import ./src/items
 import ./src/journal
 import ./src/ledger
 import ./src/money
-import ./src/postings
 import ./src/problems
 import ./src/reasons
 import ./src/statement
@@ -38,7 +38,7 @@ pub type RepeatDays = terms.RepeatDays
 pub type Report = ledger.Report
 pub type Journal = journal.Journal
 pub type Entry = journal.Entry
-pub type Item = postings.Item
+pub type Item = items.Item
 pub type DebtId = books.DebtId
 pub type Reason = reasons.Reason
 pub type Overdue = reasons.Overdue

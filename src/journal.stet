@@ -3,8 +3,8 @@ import json { Json }
 import time { Date }
 import ./books { DebtId }
 import ./inputs { PaymentId }
+import ./items { Item, DatedAmount, DatedAmounts }
 import ./money { Positive }
-import ./postings { Item, Posting, Postings }
 import ./problems { Problem }
 import ./reasons { Change, Reason, needs_reason }
 
@@ -23,7 +23,7 @@ pub data Entry is Json {
 data Stamp { issued: Date, after_return_of: PaymentId? }
 
 // An entry that hasn't been reversed.
-data Live { number: Int, posting: Posting }
+data Live { number: Int, dated: DatedAmount }
 
 pub spec fn Entry.signed_cents(self) -> Int {
   if @reverses is none { @amount.units } else { -@amount.units }
@@ -40,25 +40,25 @@ pub spec fn return_fee_entries(entries: [Entry], id: PaymentId) -> Int {
 }
 
 // The date and amount of an item's latest entry, unless that's a reversal.
-pub spec fn standing(entries: [Entry], item: Item) -> Posting? {
+pub spec fn standing(entries: [Entry], item: Item) -> DatedAmount? {
   entry = try entries.last()
   if entry.item != item { return standing(entries[..entries.size - 1], item) }
-  if entry.reverses is none { Posting { date: entry.date, amount: entry.amount } } else { none }
+  if entry.reverses is none { DatedAmount { date: entry.date, amount: entry.amount } } else { none }
 }
 
-// Entry `number` posts just this for the item, and isn't a reversal.
-spec fn posts(entries: [Entry], number: Int, item: Item, posting: Posting) -> Bool {
+// Entry `number` records just this for the item, and isn't a reversal.
+spec fn records(entries: [Entry], number: Int, item: Item, dated: DatedAmount) -> Bool {
   entries.get(number - 1) is some(entry)
     and entry.reverses is none
     and entry.item == item
-    and entry.date == posting.date
-    and entry.amount == posting.amount
+    and entry.date == dated.date
+    and entry.amount == dated.amount
 }
 
 pub type Journal { pub readonly entries: List<Entry> = [], live: Map<Item, Live> = Map() }
   // `live` says no more than the entries do.
-  claim every item: Item { @live.get(item)?.posting == standing(@entries, item) }
-  claim every item, live in @live { posts(@entries, live.number, item, live.posting) }
+  claim every item: Item { @live.get(item)?.dated == standing(@entries, item) }
+  claim every item, live in @live { records(@entries, live.number, item, live.dated) }
 
   // Once reversals are taken off, all that's left for an item is its one live entry, if any.
   claim every item: Item {
@@ -69,7 +69,7 @@ pub type Journal { pub readonly entries: List<Entry> = [], live: Map<Item, Live>
   claim every at, entry in @entries {
     entry.number == at + 1
       and if entry.reverses is some(number) {
-        number <= at and posts(@entries, number, entry.item, Posting {
+        number <= at and records(@entries, number, entry.item, DatedAmount {
           date: entry.date,
           amount: entry.amount,
         })
@@ -94,7 +94,7 @@ pub spec fn extends(entries: [Entry], earlier: [Entry]) -> Bool {
 }
 
 // Every return fee that has been issued is still wanted, just as it is.
-spec fn keeps_return_fees(entries: [Entry], wanted: Postings) -> Bool {
+spec fn keeps_return_fees(entries: [Entry], wanted: DatedAmounts) -> Bool {
   every id: PaymentId {
     if standing(entries, :debt(:return_fee(id))) is some(fee) {
       wanted.get(:debt(:return_fee(id))) == fee
@@ -119,7 +119,7 @@ internal fn Journal.restore(entries: [Entry]) -> Journal? {
     } else {
       journal.issue(
         entry.item,
-        Posting { date: entry.date, amount: entry.amount },
+        DatedAmount { date: entry.date, amount: entry.amount },
         stamp,
         entry.reason,
       )
@@ -153,18 +153,18 @@ internal fn Journal.fee_charged_by(self, number: Int) -> DebtId {
 }
 
 // Whether `correct` would have nothing to do.
-internal fn Journal.is_up_to_date(self, wanted: Postings) -> Bool {
+internal fn Journal.is_up_to_date(self, wanted: DatedAmounts) -> Bool {
   claim if result {
     every item: Item { standing(@entries, item) == wanted.get(item) }
   }
 
-  if not @live.all((item, live) => wanted.get(item) == live.posting) { return false }
+  if not @live.all((item, live) => wanted.get(item) == live.dated) { return false }
   proof pigeonhole(@live.keys(), item => item, wanted.keys())
   @live.size == wanted.size
 }
 
 // Reverses each live entry that isn't wanted, and then issues what's missing.
-internal fn Journal.correct(edit self, wanted: Postings, change: Change) {
+internal fn Journal.correct(edit self, wanted: DatedAmounts, change: Change) {
   proved require keeps_return_fees(@entries, wanted)
 
   claim every item: Item { standing(@entries, item) == wanted.get(item) }
@@ -174,44 +174,44 @@ internal fn Journal.correct(edit self, wanted: Postings, change: Change) {
 
   stamp = stamp_for(change)
   @reverse_unwanted(wanted, stamp, change)
-  for item, posting in wanted {
-    invariant every other, live in @live { wanted.get(other) == live.posting }
+  for item, dated in wanted {
+    invariant every other, live in @live { wanted.get(other) == live.dated }
     invariant every other, _ in wanted { _rest.has(other) or @live.has(other) }
 
     if not @live.has(item) {
-      @issue(item, posting, stamp, change.reason_for(item, is_reversal: false))
+      @issue(item, dated, stamp, change.reason_for(item, is_reversal: false))
     }
   }
 }
 
-fn Journal.reverse_unwanted(edit self, wanted: Postings, stamp: Stamp, change: Change) {
+fn Journal.reverse_unwanted(edit self, wanted: DatedAmounts, stamp: Stamp, change: Change) {
   proved require keeps_return_fees(@entries, wanted)
 
-  claim every item, live in @live { wanted.get(item) == live.posting }
+  claim every item, live in @live { wanted.get(item) == live.dated }
 
   // These are in the order in which they were issued.
   items = @live.keys().sorted_by(item => @live[item].number)
   for at, item in items {
     invariant keeps_return_fees(@entries, wanted)
     invariant every other, live in @live {
-      items[at..].has(other) or wanted.get(other) == live.posting
+      items[at..].has(other) or wanted.get(other) == live.dated
     }
 
-    if wanted.get(item) != @live[item].posting {
+    if wanted.get(item) != @live[item].dated {
       @reverse(item, stamp, change.reason_for(item, is_reversal: true))
     }
   }
 }
 
-fn Journal.issue(edit self, item: Item, posting: Posting, stamp: Stamp, reason: Reason?) {
+fn Journal.issue(edit self, item: Item, dated: DatedAmount, stamp: Stamp, reason: Reason?) {
   require (reason is not none) == needs_reason(item, is_reversal: false)
   require not @live.has(item)
 
-  claim @live.get(item)?.posting == posting
+  claim @live.get(item)?.dated == dated
   claim every other: Item { other == item or @live.get(other) == (old @live).get(other) }
 
-  entry = Entry { ..next_entry(@entries, item, posting, stamp), reason }
-  @live[item] = Live { number: entry.number, posting }
+  entry = Entry { ..next_entry(@entries, item, dated, stamp), reason }
+  @live[item] = Live { number: entry.number, dated }
   @entries.push(entry)
 }
 
@@ -224,7 +224,7 @@ fn Journal.reverse(edit self, item: Item, stamp: Stamp, reason: Reason?) {
 
   live = @live.swap_remove(item) else panic("only a live entry is reversed")
   @entries.push(Entry {
-    ..next_entry(@entries, item, live.posting, stamp),
+    ..next_entry(@entries, item, live.dated, stamp),
     reverses: live.number,
     reason,
   })
@@ -235,13 +235,13 @@ fn stamp_for(change: Change) -> Stamp {
   Stamp { issued: change.account.as_of, after_return_of }
 }
 
-fn next_entry(entries: [Entry], item: Item, posting: Posting, stamp: Stamp) -> Entry {
+fn next_entry(entries: [Entry], item: Item, dated: DatedAmount, stamp: Stamp) -> Entry {
   Entry {
     number: entries.size + 1,
     issued: stamp.issued,
     item,
-    date: posting.date,
-    amount: posting.amount,
+    date: dated.date,
+    amount: dated.amount,
     after_return_of: stamp.after_return_of,
   }
 }

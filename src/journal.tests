@@ -4,14 +4,14 @@ import ./testing/samples { day }
 import ./terms { Terms }
 
 // Receipts need no reasons, so the change that explains them can be empty.
-fn Journal.correct_receipts(edit self, wanted: Postings) {
+fn Journal.correct_receipts(edit self, wanted: DatedAmounts) {
   account = Account.new(Terms {}, day(2))
   books = Books.new()
   @correct(wanted, Change(:posting, account, books, books))
 }
 
-fn receipts(amounts: [(PaymentId, Positive)]) -> Postings {
-  Map.of(amounts, ((id, amount)) => (Item.receipt(id), Posting { date: day(1), amount }))
+fn receipts(amounts: [(PaymentId, Positive)]) -> DatedAmounts {
+  Map.of(amounts, ((id, amount)) => (Item.receipt(id), DatedAmount { date: day(1), amount }))
 }
 
 test "only what changed is reversed and issued again" {

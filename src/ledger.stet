@@ -14,11 +14,11 @@ import ./books {
   Application, Books, DebtId, applied_before, applied_by, applied_from, applied_to, is_settled_by,
 }
 import ./inputs { Advice, Invoice, InvoiceId, Payment, PaymentId, Return, Waiver }
+import ./items { Item, dated_amount_in, dated_amounts_of }
 import ./journal {
   Entry, Journal, extends, is_standing_fee, net_cents, return_fee_entries, standing,
 }
 import ./money { TooLarge }
-import ./postings { Item, posting_in, postings_of }
 import ./problems { Problem }
 import ./reasons { Change, Occasion }
 import ./replay { replay }
@@ -38,7 +38,9 @@ pub type Ledger {
   claim agrees_with(@books, @account)
 
   // The entries that stand are just what the books have, with the same dates and amounts.
-  claim every item: Item { standing(@journal.entries, item) == posting_in(@books, item) }
+  claim every item: Item {
+    standing(@journal.entries, item) == dated_amount_in(@books, item)
+  }
 
   // The balances are those of the books.
   claim are_true(@balances, @account, @books)
@@ -215,7 +217,7 @@ fn Ledger.revise(edit self, take account: Account, occasion: Occasion) -> Report
   books = replay(account)
   after = balances_of(account, books)
   issued_before = @journal.entries.size
-  @journal.correct(postings_of(books), Change(occasion, account, @books, books))
+  @journal.correct(dated_amounts_of(books), Change(occasion, account, @books, books))
   @account = account
   @books = books
   before = replace(edit @balances, after)

@@ -4,8 +4,8 @@ import time { Date }
 import ./account { Account }
 import ./books { Books, DebtId }
 import ./inputs { InvoiceId, PaymentId, Return, Waiver }
+import ./items { Item }
 import ./money { Money, Percent }
-import ./postings { Item }
 
 pub type Reason =
   | overdue(Overdue)

@@ -47,10 +47,10 @@ pub proof fn debt_adds_up(ledger: Ledger, line: DebtBalance) {
   claim line.owed >= 0
 
   entered_to_is_applied(ledger, line.debt)
-  prove standing(entries, :waiver(line.debt)) == posting_in(ledger.books, :waiver(line.debt))
+  prove standing(entries, :waiver(line.debt)) == dated_amount_in(ledger.books, :waiver(line.debt))
   match line.debt {
     :invoice(id) => {
-      prove standing(entries, :discount(id)) == posting_in(ledger.books, :discount(id))
+      prove standing(entries, :discount(id)) == dated_amount_in(ledger.books, :discount(id))
     }
     :late_fee(id, date) => {
       prove ledger.books.debts[:late_fee(id, date)].debt.offer is none
@@ -74,7 +74,8 @@ pub proof fn discount_is_earned(ledger: Ledger, id: InvoiceId, cents_off: Int) {
     given == if in_time + cents_off >= invoice.amount.units { cents_off } else { 0 }
   }
 
-  prove standing(ledger.journal.entries, :discount(id)) == posting_in(ledger.books, :discount(id))
+  prove standing(ledger.journal.entries, :discount(id))
+    == dated_amount_in(ledger.books, :discount(id))
   prove given == ledger.books.debts[:invoice(id)].discount.units
 }
 
@@ -112,9 +113,9 @@ pub proof fn settled_invoice_has_no_late_fee(
     net_cents(entries, :debt(:late_fee(id, fee_date))) == 0
   }
 
-  prove standing(entries, :discount(id)) == posting_in(ledger.books, :discount(id))
+  prove standing(entries, :discount(id)) == dated_amount_in(ledger.books, :discount(id))
   prove standing(entries, :debt(:late_fee(id, fee_date)))
-    == posting_in(ledger.books, :debt(:late_fee(id, fee_date)))
+    == dated_amount_in(ledger.books, :debt(:late_fee(id, fee_date)))
   prove if paid_on < fee_date {
     paid <= applied_before(ledger.books.applications, :invoice(id), fee_date)
   }
@@ -153,7 +154,7 @@ pub proof fn named_amount_is_paid(ledger: Ledger, balance: PaymentBalance, line:
 
   line_is_followed(ledger, balance, line)
   prove standing(ledger.journal.entries, :application(balance.payment, :invoice(line.invoice)))
-    == posting_in(ledger.books, :application(balance.payment, :invoice(line.invoice)))
+    == dated_amount_in(ledger.books, :application(balance.payment, :invoice(line.invoice)))
 }
 
 // Rule 11. Unless an invoice that a good payment names without an amount is settled by the end of
@@ -178,7 +179,7 @@ pub proof fn named_invoice_comes_first(
 
   line_is_followed(ledger, balance, line)
   prove standing(ledger.journal.entries, :application(balance.payment, debt))
-    == posting_in(ledger.books, :application(balance.payment, debt))
+    == dated_amount_in(ledger.books, :application(balance.payment, debt))
 }
 
 // Rule 12. Whatever a waived fee comes to, a waiver with its date and amount stands beside it, and
@@ -198,8 +199,8 @@ pub proof fn waived_fee_is_never_owed(ledger: Ledger, fee: DebtId) {
   }
 
   entered_to_is_applied(ledger, fee)
-  prove standing(entries, :waiver(fee)) == posting_in(ledger.books, :waiver(fee))
-  prove standing(entries, :debt(fee)) == posting_in(ledger.books, :debt(fee))
+  prove standing(entries, :waiver(fee)) == dated_amount_in(ledger.books, :waiver(fee))
+  prove standing(entries, :debt(fee)) == dated_amount_in(ledger.books, :debt(fee))
 }
 
 // Rule 13. Nothing is credited as waived on an invoice, or on a fee that has no waiver. Only

@@ -40,7 +40,7 @@ pub fn Ledger.load(text: [u8]) -> Ledger fails json.Error | Inconsistent | TooLa
   journal = Journal.restore(saved.entries) else fail Inconsistent {}
   if not soundness.could_be_issued(saved.entries, account) { fail Inconsistent {} }
   books = replay(account)
-  if not journal.is_up_to_date(postings_of(books)) { fail Inconsistent {} }
+  if not journal.is_up_to_date(dated_amounts_of(books)) { fail Inconsistent {} }
   balances = balances_of(account, books)
   Ledger { account, books, journal, balances }
 }

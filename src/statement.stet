@@ -3,9 +3,9 @@ import printf
 import unicode
 import ./balances { Balances, DebtBalance, PaymentBalance }
 import ./books { DebtId }
+import ./items { Item }
 import ./journal { Entry }
 import ./ledger { Ledger, Report }
-import ./postings { Item }
 import ./reasons { LostMoney, Overdue, Reason }
 
 // Leaves out the debts and payments that are closed and didn't change.

@@ -3,10 +3,10 @@ import time { Date }
 import ../balances { Balances }
 import ../books { DebtId }
 import ../inputs { InvoiceId, Payment, PaymentId, RemittanceLine }
+import ../items { Item }
 import ../journal { Entry }
 import ../ledger { Ledger, Report }
 import ../money { Money }
-import ../postings { Item }
 import ../reasons { LostMoney }
 import ./model
 import ./player { play }

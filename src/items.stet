@@ -1,4 +1,4 @@
-// What the journal should say, given the books.
+// The items that the journal should have entries for, given the books.
 import time { Date }
 import ./books { Books, DebtId }
 import ./inputs { InvoiceId, PaymentId }
@@ -12,52 +12,52 @@ pub type Item =
   | discount(InvoiceId)
   | waiver(DebtId)
 
-pub data Posting { date: Date, amount: Positive }
-pub type Postings = Map<Item, Posting>
+pub data DatedAmount { date: Date, amount: Positive }
+pub type DatedAmounts = Map<Item, DatedAmount>
 
 // The date and amount that the books give for an item, if they have it.
-pub spec fn posting_in(books: Books, item: Item) -> Posting? {
+pub spec fn dated_amount_in(books: Books, item: Item) -> DatedAmount? {
   match item {
     :debt(id) => {
       debt = (try books.debts.get(id)).debt
-      Posting { date: debt.date, amount: debt.amount }
+      DatedAmount { date: debt.date, amount: debt.amount }
     }
     :receipt(id) => {
       payment = (try books.funds.get(id)).payment
-      Posting { date: payment.received, amount: payment.amount }
+      DatedAmount { date: payment.received, amount: payment.amount }
     }
     :application(payment, debt) => {
       each =
         try books.applications.first_where(each => each.payment == payment and each.debt == debt)
-      Posting { date: each.date, amount: each.amount }
+      DatedAmount { date: each.date, amount: each.amount }
     }
     :discount(id) => {
       standing = try books.debts.get(:invoice(id))
       if standing.discount == 0 { return none }
-      Posting { date: standing.debt.date, amount: standing.discount }
+      DatedAmount { date: standing.debt.date, amount: standing.discount }
     }
     :waiver(id) => {
       standing = try books.debts.get(id)
       if standing.waived == 0 { return none }
-      Posting { date: standing.debt.date, amount: standing.waived }
+      DatedAmount { date: standing.debt.date, amount: standing.waived }
     }
   }
 }
 
-spec fn are_in(books: Books, pairs: [(Item, Posting)]) -> Bool {
-  every pair in pairs { posting_in(books, pair.0) == pair.1 }
+spec fn are_in(books: Books, pairs: [(Item, DatedAmount)]) -> Bool {
+  every pair in pairs { dated_amount_in(books, pair.0) == pair.1 }
 }
 
 // The item is among the pairs, if the books have it.
-spec fn is_listed(books: Books, pairs: [(Item, Posting)], item: Item) -> Bool {
-  posting_in(books, item) is none or pairs.any(pair => pair.0 == item)
+spec fn is_listed(books: Books, pairs: [(Item, DatedAmount)], item: Item) -> Bool {
+  dated_amount_in(books, item) is none or pairs.any(pair => pair.0 == item)
 }
 
 // In order of date.
-pub fn postings_of(books: Books) -> Postings {
-  claim every item: Item { result.get(item) == posting_in(books, item) }
+pub fn dated_amounts_of(books: Books) -> DatedAmounts {
+  claim every item: Item { result.get(item) == dated_amount_in(books, item) }
 
-  var all = List<(Item, Posting)>()
+  var all = List<(Item, DatedAmount)>()
   for id, standing in books.debts {
     invariant every other: DebtId { _rest.has(other) or is_listed(books, all, :debt(other)) }
     invariant every other: DebtId { _rest.has(other) or is_listed(books, all, :waiver(other)) }
@@ -67,13 +67,13 @@ pub fn postings_of(books: Books) -> Postings {
 
     // A discount has its invoice's date, so that it needs no correction if other money earns it.
     date = standing.debt.date
-    all.push((:debt(id), Posting { date, amount: standing.debt.amount }))
+    all.push((:debt(id), DatedAmount { date, amount: standing.debt.amount }))
     if id is :invoice(invoice) and standing.discount > 0 {
-      all.push((:discount(invoice), Posting { date, amount: standing.discount }))
+      all.push((:discount(invoice), DatedAmount { date, amount: standing.discount }))
     }
 
     if standing.waived > 0 {
-      all.push((:waiver(id), Posting { date, amount: standing.waived }))
+      all.push((:waiver(id), DatedAmount { date, amount: standing.waived }))
     }
   }
 
@@ -84,7 +84,9 @@ pub fn postings_of(books: Books) -> Postings {
 
     invariant every other: PaymentId { _rest.has(other) or is_listed(books, all, :receipt(other)) }
 
-    all.push((:receipt(id), Posting { date: funds.payment.received, amount: funds.payment.amount }))
+    all.push(
+      (:receipt(id), DatedAmount { date: funds.payment.received, amount: funds.payment.amount })
+    )
   }
 
   for at, each in books.applications {
@@ -95,11 +97,11 @@ pub fn postings_of(books: Books) -> Postings {
     }
 
     all.push(
-      (:application(each.payment, each.debt), Posting { date: each.date, amount: each.amount })
+      (:application(each.payment, each.debt), DatedAmount { date: each.date, amount: each.amount })
     )
   }
 
   prove every item: Item { is_listed(books, all, item) }
-  all.sort_by(((_, posting)) => posting.date)
+  all.sort_by(((_, dated)) => dated.date)
   Map.of_pairs(all)
 }
