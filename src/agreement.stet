@@ -28,7 +28,7 @@ pub spec fn is_debt_of(debt: Debt, invoice: Invoice) -> Bool {
 spec fn has_invoices(books: Books, account: Account) -> Bool {
   every id: InvoiceId {
     if account.invoices.get(id) is some(invoice) {
-      books.debts.get(:invoice(id)) is some(standing) and is_debt_of(standing.debt, invoice)
+      books.debts.get(:invoice(id)) is some(state) and is_debt_of(state.debt, invoice)
     } else {
       not books.debts.has(:invoice(id))
     }
@@ -87,7 +87,7 @@ pub spec fn has_no_late_fee_after(books: Books, last_day: Date) -> Bool {
 // No money is left unapplied while anything is owed.
 pub spec fn has_no_idle_money(books: Books) -> Bool {
   every _, funds in books.funds { funds.unapplied == 0 }
-    or every _, standing in books.debts { standing.owed == 0 }
+    or every _, state in books.debts { state.owed == 0 }
 }
 
 // A customer is never charged a late fee while the books are holding money of theirs.
@@ -135,7 +135,7 @@ pub spec fn follows_remittances(books: Books, account: Account) -> Bool {
 
 // The debts that are waived are just those that have a waiver.
 pub spec fn follows_waivers(books: Books, waivers: Map<DebtId, Waiver>) -> Bool {
-  every id, standing in books.debts { (standing.waived > 0) == waivers.has(id) }
+  every id, state in books.debts { (state.waived > 0) == waivers.has(id) }
 }
 
 // This much is true all the way through a replay.

@@ -40,14 +40,14 @@ pub data Balances {
 }
 
 spec fn is_true_of_debt(line: DebtBalance, books: Books, as_of: Date) -> Bool {
-  standing = books.debts.get(line.debt) else return false
-  days_past_due = as_of.day_number() - standing.debt.due.day_number()
-  line.due == standing.debt.due
-    and line.amount == standing.debt.amount
-    and line.discount == standing.discount
-    and line.waived == standing.waived
+  state = books.debts.get(line.debt) else return false
+  days_past_due = as_of.day_number() - state.debt.due.day_number()
+  line.due == state.debt.due
+    and line.amount == state.debt.amount
+    and line.discount == state.discount
+    and line.waived == state.waived
     and line.paid.units == applied_to(books.applications, line.debt)
-    and line.owed == standing.owed
+    and line.owed == state.owed
     and line.days_overdue == if line.owed > 0 { max(days_past_due, 0) } else { 0 }
 }
 
@@ -95,23 +95,23 @@ pub fn balances_of(account: Account, books: Books) -> Balances {
   claim if succeeds { are_true(result, account, books) }
 
   var balances = Balances { as_of: account.as_of }
-  for id, standing in books.debts {
+  for id, state in books.debts {
     invariant has_true_debts(balances, books)
     invariant every other, _ in books.debts {
       balances.debts.count(line => line.debt == other) == if _rest.has(other) { 0 } else { 1 }
     }
 
-    debt = standing.debt
-    is_overdue = standing.owed > 0 and debt.due < account.as_of
-    balances.owed = money.add(balances.owed, standing.owed)
+    debt = state.debt
+    is_overdue = state.owed > 0 and debt.due < account.as_of
+    balances.owed = money.add(balances.owed, state.owed)
     balances.debts.push(DebtBalance {
       debt: id,
       due: debt.due,
       amount: debt.amount,
-      discount: standing.discount,
-      waived: standing.waived,
-      paid: debt.amount - standing.discount - standing.waived - standing.owed,
-      owed: standing.owed,
+      discount: state.discount,
+      waived: state.waived,
+      paid: debt.amount - state.discount - state.waived - state.owed,
+      owed: state.owed,
       days_overdue: if is_overdue { time.days_between(debt.due, account.as_of) } else { 0 },
     })
   }

@@ -26,7 +26,7 @@ pub data ServedLine { took: Positive, position: Int }
 pub data Funds { payment: Payment, unapplied: NonNegative }
 
 // `last_change` is the date of the debt's latest application, or its own date until it has one.
-pub data Standing {
+pub data DebtState {
   debt: Debt,
   discount: NonNegative,
   waived: NonNegative,
@@ -66,7 +66,7 @@ pub spec fn discount_earned(applications: [Application], id: DebtId, debt: Debt)
 
 pub type Books {
   pub readonly funds: Map<PaymentId, Funds> = Map(),
-  pub readonly debts: Map<DebtId, Standing> = Map(),
+  pub readonly debts: Map<DebtId, DebtState> = Map(),
   pub readonly applications: List<Application> = [],
   pub readonly served: Map<(PaymentId, DebtId), ServedLine> = Map(),
 }
@@ -99,34 +99,31 @@ pub type Books {
   }
 
   // No debt is overpaid, and what's owed is exactly what hasn't been paid, discounted or waived.
-  claim every id, standing in @debts {
-    applied_to(@applications, id)
-        + standing.discount.units
-        + standing.waived.units
-        + standing.owed.units
-      == standing.debt.amount.units
+  claim every id, state in @debts {
+    applied_to(@applications, id) + state.discount.units + state.waived.units + state.owed.units
+      == state.debt.amount.units
   }
 
   // Only a fee is waived, and only in full.
-  claim every id, standing in @debts {
-    standing.waived == 0 or (id is not :invoice(_) and standing.waived == standing.debt.amount)
+  claim every id, state in @debts {
+    state.waived == 0 or (id is not :invoice(_) and state.waived == state.debt.amount)
   }
 
   // A discount is given if, and only if, money covered the rest of the debt by its deadline.
-  claim every id, standing in @debts {
-    standing.discount.units == discount_earned(@applications, id, standing.debt)
+  claim every id, state in @debts {
+    state.discount.units == discount_earned(@applications, id, state.debt)
   }
 
   // These two facts let `apply` keep that rule without searching the applications.
-  claim every _, standing in @debts { standing.discount == 0 or standing.owed == 0 }
-  claim every id, standing in @debts {
-    if standing.debt.offer is some(offer) and standing.last_change <= offer.deadline {
+  claim every _, state in @debts { state.discount == 0 or state.owed == 0 }
+  claim every id, state in @debts {
+    if state.debt.offer is some(offer) and state.last_change <= offer.deadline {
       applied_by(@applications, id, offer.deadline) == applied_to(@applications, id)
     }
   }
 
-// Both books hold the same payments, debts and waivers, however much of each is left.
-pub spec fn same_entries(a: Books, b: Books) -> Bool {
+// Both books hold the same payments and debts, and waive the same, however much of each is left.
+pub spec fn same_payments_and_debts(a: Books, b: Books) -> Bool {
   every id: PaymentId { a.funds.get(id)?.payment == b.funds.get(id)?.payment }
     and every id: DebtId { a.debts.get(id)?.debt == b.debts.get(id)?.debt }
     and every id: DebtId { a.debts.get(id)?.waived == b.debts.get(id)?.waived }
@@ -197,7 +194,7 @@ pub fn Books.charge(edit self, id: DebtId, debt: Debt, is_waived: Bool = false) 
   require not (is_waived and id is :invoice(_))
 
   waived: NonNegative = if is_waived { debt.amount } else { 0 }
-  @debts[id] = Standing {
+  @debts[id] = DebtState {
     debt,
     discount: 0,
     waived,
@@ -226,7 +223,7 @@ pub fn Books.apply(edit self, payment: PaymentId, debt: DebtId, line: Remittance
   spec today = max((old @funds)[payment].payment.received, (old @debts)[debt].debt.date)
   spec unspent = (old @funds)[payment].unapplied.units
 
-  claim same_entries(self, old self)
+  claim same_payments_and_debts(self, old self)
   claim every id: PaymentId { id == payment or @funds.get(id) == (old @funds).get(id) }
   claim every id: DebtId { id == debt or @debts.get(id) == (old @debts).get(id) }
   claim adds_money_on(today, self, old self)
@@ -251,20 +248,20 @@ pub fn Books.apply(edit self, payment: PaymentId, debt: DebtId, line: Remittance
 
   proof applied_before_grows(@applications, debt, today, today)
   edit funds = @funds[payment]
-  edit standing = @debts[debt]
-  date = max(funds.payment.received, standing.debt.date)
+  edit state = @debts[debt]
+  date = max(funds.payment.received, state.debt.date)
   available = if line?.amount is some(limit) {
     min(limit, funds.unapplied)
   } else {
     funds.unapplied
   }
 
-  discount = discount_for(standing, available, date)
-  amount = min(available, standing.owed - discount)
+  discount = discount_for(state, available, date)
+  amount = min(available, state.owed - discount)
   funds.unapplied -= amount
-  standing.owed -= amount + discount
-  standing.discount = discount
-  standing.last_change = date
+  state.owed -= amount + discount
+  state.discount = discount
+  state.last_change = date
 
   // What one payment puts on one debt, by both routes, is one application.
   if @served.get((payment, debt)) is some(earlier) {
@@ -280,11 +277,7 @@ pub fn Books.apply(edit self, payment: PaymentId, debt: DebtId, line: Remittance
 }
 
 // A discount is all or nothing, so paying part of a debt early earns none of it.
-fn discount_for(standing: Standing, available: Money, date: Date) -> NonNegative {
-  offer = standing.debt.offer else return 0
-  if date <= offer.deadline and available >= standing.owed - offer.amount {
-    offer.amount
-  } else {
-    0
-  }
+fn discount_for(state: DebtState, available: Money, date: Date) -> NonNegative {
+  offer = state.debt.offer else return 0
+  if date <= offer.deadline and available >= state.owed - offer.amount { offer.amount } else { 0 }
 }

@@ -32,14 +32,14 @@ pub spec fn dated_amount_in(books: Books, item: Item) -> DatedAmount? {
       DatedAmount { date: each.date, amount: each.amount }
     }
     :discount(id) => {
-      standing = try books.debts.get(:invoice(id))
-      if standing.discount == 0 { return none }
-      DatedAmount { date: standing.debt.date, amount: standing.discount }
+      state = try books.debts.get(:invoice(id))
+      if state.discount == 0 { return none }
+      DatedAmount { date: state.debt.date, amount: state.discount }
     }
     :waiver(id) => {
-      standing = try books.debts.get(id)
-      if standing.waived == 0 { return none }
-      DatedAmount { date: standing.debt.date, amount: standing.waived }
+      state = try books.debts.get(id)
+      if state.waived == 0 { return none }
+      DatedAmount { date: state.debt.date, amount: state.waived }
     }
   }
 }
@@ -58,7 +58,7 @@ pub fn dated_amounts_of(books: Books) -> DatedAmounts {
   claim every item: Item { result.get(item) == dated_amount_in(books, item) }
 
   var all = List<(Item, DatedAmount)>()
-  for id, standing in books.debts {
+  for id, state in books.debts {
     invariant every other: DebtId { _rest.has(other) or is_listed(books, all, :debt(other)) }
     invariant every other: DebtId { _rest.has(other) or is_listed(books, all, :waiver(other)) }
     invariant every other: InvoiceId {
@@ -66,14 +66,14 @@ pub fn dated_amounts_of(books: Books) -> DatedAmounts {
     }
 
     // A discount has its invoice's date, so that it needs no correction if other money earns it.
-    date = standing.debt.date
-    all.push((:debt(id), DatedAmount { date, amount: standing.debt.amount }))
-    if id is :invoice(invoice) and standing.discount > 0 {
-      all.push((:discount(invoice), DatedAmount { date, amount: standing.discount }))
+    date = state.debt.date
+    all.push((:debt(id), DatedAmount { date, amount: state.debt.amount }))
+    if id is :invoice(invoice) and state.discount > 0 {
+      all.push((:discount(invoice), DatedAmount { date, amount: state.discount }))
     }
 
-    if standing.waived > 0 {
-      all.push((:waiver(id), DatedAmount { date, amount: standing.waived }))
+    if state.waived > 0 {
+      all.push((:waiver(id), DatedAmount { date, amount: state.waived }))
     }
   }
 

@@ -23,7 +23,7 @@ pub data Entry is Json {
 data Stamp { issued: Date, after_return_of: PaymentId? }
 
 // An entry that hasn't been reversed.
-data Live { number: Int, dated: DatedAmount }
+data StandingEntry { number: Int, dated: DatedAmount }
 
 pub spec fn Entry.signed_cents(self) -> Int {
   if @reverses is none { @amount.units } else { -@amount.units }
@@ -55,12 +55,15 @@ spec fn records(entries: [Entry], number: Int, item: Item, dated: DatedAmount) -
     and entry.amount == dated.amount
 }
 
-pub type Journal { pub readonly entries: List<Entry> = [], live: Map<Item, Live> = Map() }
-  // `live` says no more than the entries do.
-  claim every item: Item { @live.get(item)?.dated == standing(@entries, item) }
-  claim every item, live in @live { records(@entries, live.number, item, live.dated) }
+pub type Journal {
+  pub readonly entries: List<Entry> = [],
+  standing: Map<Item, StandingEntry> = Map(),
+}
+  // The map `standing` says no more than the entries do.
+  claim every item: Item { @standing.get(item)?.dated == standing(@entries, item) }
+  claim every item, entry in @standing { records(@entries, entry.number, item, entry.dated) }
 
-  // Once reversals are taken off, all that's left for an item is its one live entry, if any.
+  // Once reversals are taken off, all that's left for an item is its one standing entry, if any.
   claim every item: Item {
     net_cents(@entries, item) == (standing(@entries, item)?.amount.units else 0)
   }
@@ -83,7 +86,7 @@ pub type Journal { pub readonly entries: List<Entry> = [], live: Map<Item, Live>
 
   // A return fee is issued at most once, and is never reversed to be issued again.
   claim every id: PaymentId {
-    return_fee_entries(@entries, id) == if @live.has(:debt(:return_fee(id))) { 1 } else { 0 }
+    return_fee_entries(@entries, id) == if @standing.has(:debt(:return_fee(id))) { 1 } else { 0 }
   }
 
   // An issued entry is never changed or removed.
@@ -109,7 +112,7 @@ internal fn Journal.restore(entries: [Entry]) -> Journal? {
   var journal = Journal.new()
   for entry in entries {
     is_reversal = entry.reverses is not none
-    if journal.live.has(entry.item) != is_reversal { return none }
+    if journal.standing.has(entry.item) != is_reversal { return none }
     if (entry.reason is not none) != needs_reason(entry.item, is_reversal) { return none }
     if is_reversal and entry.item is :debt(:return_fee(_)) { return none }
 
@@ -158,12 +161,12 @@ internal fn Journal.is_up_to_date(self, wanted: DatedAmounts) -> Bool {
     every item: Item { standing(@entries, item) == wanted.get(item) }
   }
 
-  if not @live.all((item, live) => wanted.get(item) == live.dated) { return false }
-  proof pigeonhole(@live.keys(), item => item, wanted.keys())
-  @live.size == wanted.size
+  if not @standing.all((item, entry) => wanted.get(item) == entry.dated) { return false }
+  proof pigeonhole(@standing.keys(), item => item, wanted.keys())
+  @standing.size == wanted.size
 }
 
-// Reverses each live entry that isn't wanted, and then issues what's missing.
+// Reverses each standing entry that isn't wanted, and then issues what's missing.
 internal fn Journal.correct(edit self, wanted: DatedAmounts, change: Change) {
   proved require keeps_return_fees(@entries, wanted)
 
@@ -175,10 +178,10 @@ internal fn Journal.correct(edit self, wanted: DatedAmounts, change: Change) {
   stamp = stamp_for(change)
   @reverse_unwanted(wanted, stamp, change)
   for item, dated in wanted {
-    invariant every other, live in @live { wanted.get(other) == live.dated }
-    invariant every other, _ in wanted { _rest.has(other) or @live.has(other) }
+    invariant every other, entry in @standing { wanted.get(other) == entry.dated }
+    invariant every other, _ in wanted { _rest.has(other) or @standing.has(other) }
 
-    if not @live.has(item) {
+    if not @standing.has(item) {
       @issue(item, dated, stamp, change.reason_for(item, is_reversal: false))
     }
   }
@@ -187,17 +190,17 @@ internal fn Journal.correct(edit self, wanted: DatedAmounts, change: Change) {
 fn Journal.reverse_unwanted(edit self, wanted: DatedAmounts, stamp: Stamp, change: Change) {
   proved require keeps_return_fees(@entries, wanted)
 
-  claim every item, live in @live { wanted.get(item) == live.dated }
+  claim every item, entry in @standing { wanted.get(item) == entry.dated }
 
   // These are in the order in which they were issued.
-  items = @live.keys().sorted_by(item => @live[item].number)
+  items = @standing.keys().sorted_by(item => @standing[item].number)
   for at, item in items {
     invariant keeps_return_fees(@entries, wanted)
-    invariant every other, live in @live {
-      items[at..].has(other) or wanted.get(other) == live.dated
+    invariant every other, entry in @standing {
+      items[at..].has(other) or wanted.get(other) == entry.dated
     }
 
-    if wanted.get(item) != @live[item].dated {
+    if wanted.get(item) != @standing[item].dated {
       @reverse(item, stamp, change.reason_for(item, is_reversal: true))
     }
   }
@@ -205,13 +208,15 @@ fn Journal.reverse_unwanted(edit self, wanted: DatedAmounts, stamp: Stamp, chang
 
 fn Journal.issue(edit self, item: Item, dated: DatedAmount, stamp: Stamp, reason: Reason?) {
   require (reason is not none) == needs_reason(item, is_reversal: false)
-  require not @live.has(item)
+  require not @standing.has(item)
 
-  claim @live.get(item)?.dated == dated
-  claim every other: Item { other == item or @live.get(other) == (old @live).get(other) }
+  claim @standing.get(item)?.dated == dated
+  claim every other: Item {
+    other == item or @standing.get(other) == (old @standing).get(other)
+  }
 
   entry = Entry { ..next_entry(@entries, item, dated, stamp), reason }
-  @live[item] = Live { number: entry.number, dated }
+  @standing[item] = StandingEntry { number: entry.number, dated }
   @entries.push(entry)
 }
 
@@ -219,13 +224,15 @@ fn Journal.reverse(edit self, item: Item, stamp: Stamp, reason: Reason?) {
   require (reason is not none) == needs_reason(item, is_reversal: true)
   proved require item is not :debt(:return_fee(_))
 
-  claim not @live.has(item)
-  claim every other: Item { other == item or @live.get(other) == (old @live).get(other) }
+  claim not @standing.has(item)
+  claim every other: Item {
+    other == item or @standing.get(other) == (old @standing).get(other)
+  }
 
-  live = @live.swap_remove(item) else panic("only a live entry is reversed")
+  original = @standing.swap_remove(item) else panic("only a standing entry is reversed")
   @entries.push(Entry {
-    ..next_entry(@entries, item, live.dated, stamp),
-    reverses: live.number,
+    ..next_entry(@entries, item, original.dated, stamp),
+    reverses: original.number,
     reason,
   })
 }

@@ -63,8 +63,8 @@ pub fn Change.new(occasion: Occasion, account: Account, before: Books, after: Bo
     losses.get_or_insert(was.debt, []).push(Loss { date: was.date, money: lost })
   }
 
-  for id, standing in after.debts {
-    if id is :late_fee(invoice, date) and before.debts.get(id)?.debt != standing.debt {
+  for id, state in after.debts {
+    if id is :late_fee(invoice, date) and before.debts.get(id)?.debt != state.debt {
       change.new_fees.get_or_insert(invoice, []).push(date)
     }
   }

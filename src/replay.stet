@@ -10,7 +10,8 @@ import ./agreement {
   follows_remittances, follows_waivers, is_served, pays_only,
 }
 import ./books {
-  Books, Debt, DebtId, Offer, adds_money_on, same_entries, was_spent_before, keeps_what_is_final,
+  Books, Debt, DebtId, Offer, adds_money_on, same_payments_and_debts, was_spent_before,
+  keeps_what_is_final,
 }
 import ./inputs { Invoice, InvoiceId, Payment, PaymentId, RemittanceLine, Waiver }
 import ./money
@@ -131,8 +132,7 @@ fn opening_books(account: Account) -> Books {
     invariant follows_waivers(books, account.waivers)
     invariant every other, entered in account.invoices {
       _rest.has(other)
-        or (books.debts.get(:invoice(other)) is some(standing)
-          and is_debt_of(standing.debt, entered))
+        or (books.debts.get(:invoice(other)) is some(state) and is_debt_of(state.debt, entered))
     }
 
     invariant every other: InvoiceId {
@@ -294,7 +294,7 @@ fn close_day(edit books: Books, edit queues: Queues, account: Account, today: Pr
 
   claim tracks_lines_but(none, queues, books, account)
   claim tracks_all(queues, books) and has_no_fee_despite_credit(books)
-  claim same_entries(books, old books)
+  claim same_payments_and_debts(books, old books)
   claim adds_money_on(today, books, old books)
   claim every each in books.applications { each.date <= today }
   claim identical(queues.events, (old queues).events) and queues.arrivals.is_empty()
@@ -390,7 +390,7 @@ fn apply_money(edit books: Books, edit queues: Queues, today: ProofOnly<Date>) {
 
   claim tracks_all(queues, books)
   claim if has_no_fee_despite_credit(old books) { has_no_fee_despite_credit(books) }
-  claim same_entries(books, old books)
+  claim same_payments_and_debts(books, old books)
   claim adds_money_on(today, books, old books)
   claim keeps_what_is_final(books, old books)
   claim every each in books.applications { each.date <= today }
@@ -399,7 +399,7 @@ fn apply_money(edit books: Books, edit queues: Queues, today: ProofOnly<Date>) {
   claim meet_on(today, queues, books)
 
   while queues.unspent.first() is some(payment) and queues.open_debts.peek() is some(debt) {
-    invariant same_entries(books, old books)
+    invariant same_payments_and_debts(books, old books)
     invariant meet_on(today, queues, books)
     invariant if has_no_fee_despite_credit(old books) { has_no_fee_despite_credit(books) }
     invariant tracks_all(queues, books)

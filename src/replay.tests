@@ -59,8 +59,8 @@ expect flows(account_of(Terms {}, [], [])).is_empty()
 // The discount and what's still owed on an invoice for 100.00, with 2% off until day 11.
 fn discount_and_owed(payments: [Payment]) -> Text {
   books = replay(account_of(Terms {}, [discounted("A", 1, 100)], payments))
-  standing = books.debts[:invoice("A")]
-  "{standing.discount} off, {standing.owed} owed"
+  state = books.debts[:invoice("A")]
+  "{state.discount} off, {state.owed} owed"
 }
 
 test "a discount takes the whole of the rest, by the end of its last day" {
@@ -80,9 +80,9 @@ test "money that came before the invoice earns its discount, and keeps the diffe
 // The late fees on an invoice for 100.00 that's due on day 31, by the day that each is charged.
 fn late_fees(late_fee: LateFee, payments: [Payment]) -> List<Text> {
   books = replay(account_of(Terms { late_fee }, [invoice("A", 1, 100)], payments))
-  books.debts.filter_map((id, standing) => {
+  books.debts.filter_map((id, state) => {
     :late_fee(_, date) = id else return none
-    "day {date.day_of_year()}: {standing.debt.amount}"
+    "day {date.day_of_year()}: {state.debt.amount}"
   })
 }
 

@@ -61,13 +61,13 @@ spec fn is_partway_through(today: Date, queues: Queues, books: Books) -> Bool {
 // The line's invoice exists by the day that the payment arrives.
 spec fn exists_for(books: Books, payment: PaymentId, line: RemittanceLine) -> Bool {
   books.funds.get(payment) is some(funds)
-    and books.debts.get(:invoice(line.invoice)) is some(standing)
-    and standing.debt.date <= funds.payment.received
+    and books.debts.get(:invoice(line.invoice)) is some(state)
+    and state.debt.date <= funds.payment.received
 }
 
 // All that has happened since the earlier books is that money was applied today.
 spec fn only_moves_money_on(today: Date, books: Books, earlier: Books) -> Bool {
-  same_entries(books, earlier)
+  same_payments_and_debts(books, earlier)
     and adds_money_on(today, books, earlier)
     and every each in books.applications { each.date == today or earlier.applications.has(each) }
     and every day: Date {
@@ -119,7 +119,7 @@ proof fn fair_fee_is_added(earlier: Books, books: Books, terms: LateFee, id: Inv
 }
 
 proof fn adds_more_money(first: Books, second: Books, third: Books, today: Date) {
-  require same_entries(second, first) and same_entries(third, second)
+  require same_payments_and_debts(second, first) and same_payments_and_debts(third, second)
   require adds_money_on(today, second, first) and adds_money_on(today, third, second)
 
   claim adds_money_on(today, third, first)
@@ -127,7 +127,7 @@ proof fn adds_more_money(first: Books, second: Books, third: Books, today: Date)
 
 proof fn later_money_keeps_fees_fair(earlier: Books, books: Books, terms: LateFee, today: Date) {
   require has_fair_late_fees(earlier, terms) and has_no_late_fee_after(earlier, today)
-  require same_entries(books, earlier) and adds_money_on(today, books, earlier)
+  require same_payments_and_debts(books, earlier) and adds_money_on(today, books, earlier)
 
   claim has_fair_late_fees(books, terms)
 }
@@ -151,7 +151,7 @@ spec fn tracks_all_but(in_hand: Happening?, queues: Queues, books: Books) -> Boo
     }
   }
     and every id: DebtId {
-      if books.debts.get(id) is some(standing) and standing.owed > 0 {
+      if books.debts.get(id) is some(state) and state.owed > 0 {
         queues.open_debts.items().any(open => open.id == id)
           or awaits(queues, :debt_arises(id))
           or in_hand == Happening.debt_arises(id)
@@ -194,7 +194,7 @@ proof fn leaves_no_idle_money(account: Account, books: Books, queues: Queues) {
   }
 
   prove every id: DebtId {
-    if books.debts.get(id) is some(standing) { standing.debt.date <= account.as_of }
+    if books.debts.get(id) is some(state) { state.debt.date <= account.as_of }
   } by {
     cases id
   }
@@ -210,7 +210,7 @@ proof fn open_debt_took_all_money(
 ) {
   require is_on_schedule(queues, books, terms) and is_partway_through(today, queues, books)
   require tracks_all(queues, books)
-  require books.debts.get(id) is some(standing) and standing.owed > 0 and standing.debt.date < today
+  require books.debts.get(id) is some(state) and state.owed > 0 and state.debt.date < today
 
   claim was_spent_before(books, today)
 
