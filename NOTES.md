@@ -11,7 +11,7 @@
 5. Nobody pays more on a debt than they owe, or is charged a late fee on an invoice that good money
    settled in time.
 6. Every new charge says why it was made.
-7. No line of an accepted posting is dropped in favor of another line of that posting.
+7. No invoice or payment of an accepted posting is dropped in favor of another in that posting.
 8. A refused posting changes nothing, not even the ledger's date.
 9. A ledger that once loaded still loads, with the same entries and balances.
 10. An invoice that a good payment names with an amount gets that amount from it, or is settled by

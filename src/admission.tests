@@ -4,12 +4,12 @@ import ./inputs { InvoiceId }
 import ./ledger { Ledger }
 import ./money { Money }
 import ./terms { LateFee, Terms }
-import ./testing/model { Line }
+import ./testing/model { Document }
 import ./testing/samples {
   advice, day, invoice, line, notice, payment, redeposit, spaces, three_invoices,
 }
 
-test "a refusal names the id that's listed twice, wherever its lines are" {
+test "a refusal names the id that's listed twice, wherever it comes in the list" {
   var ledger = three_invoices()
   invoices = [invoice("D", 1, 1), invoice("E", 1, 1), invoice("F", 1, 1), invoice("E", 2, 1)]
   payments = [payment("S", 1, 1), payment("T", 1, 1), payment("U", 1, 1), payment("T", 2, 1)]
@@ -17,14 +17,14 @@ test "a refusal names the id that's listed twice, wherever its lines are" {
   expect ledger.post([], payments, day(56)) fails :payment_listed_twice("T")
 }
 
-test "a refusal names the new line that's too old, and its date" {
+test "a refusal names the new invoice or payment that's too old, and its date" {
   long_ago = Date { year: 2004, month: 12, day: 31 }
   old_invoice = Invoice { ..invoice("A", 1, 1), issued: long_ago }
   old_payment = Payment { ..payment("P", 1, 1), received: long_ago }
   var ledger = Ledger.new(Terms {}, long_ago)
   _ = ledger.post([old_invoice], [old_payment], long_ago)
 
-  // Each has an id that the ledger only holds for the other kind of line.
+  // Each has an id that the ledger only holds for the other kind.
   invoices = [old_invoice, Invoice { ..old_invoice, id: "P" }]
   payments = [old_payment, Payment { ..old_payment, id: "A" }]
   expect ledger.post(invoices, [], day(1)) fails :invoice_too_old("P", long_ago)
@@ -86,41 +86,43 @@ test "an untidy id that a ledger holds works like any other" (drawn: Text, which
   }
 }
 
-type Lines = List<Line> where it.size <= 4
+type Documents = List<Document> where it.size <= 4
 
-fn post_lines(edit ledger: Ledger, lines: [Line], date: Date) {
+fn post_documents(edit ledger: Ledger, listed: [Document], date: Date) {
   var invoices = List<Invoice>(), payments = List<Payment>()
-  for line in lines {
-    amount = Money.units(line.cents)
-    dated = Date { year: line.year, month: 6, day: 15 }
-    if line.is_invoice {
-      invoices.push(Invoice { id: InvoiceId(line.name.name), issued: dated, due: day(1), amount })
+  for each in listed {
+    amount = Money.units(each.cents)
+    dated = Date { year: each.year, month: 6, day: 15 }
+    if each.is_invoice {
+      invoices.push(Invoice { id: InvoiceId(each.name.name), issued: dated, due: day(1), amount })
     } else {
-      payments.push(Payment { id: PaymentId(line.name.name), received: dated, amount })
+      payments.push(Payment { id: PaymentId(each.name.name), received: dated, amount })
     }
   }
 
   _ = ledger.post(invoices, payments, date)
 }
 
-test "a posting is refused whole, or else each new line counts" (postings: [Lines; 8]) {
-  var ledger = Ledger.new(Terms {}, Date { year: 2020, month: 1, day: 1 }), held = List<Line>()
-  for at, lines in postings {
-    // Each March and September, while the lines go from all being recent enough to all too old.
+test "a posting is refused whole, or else each new invoice and payment counts" (
+  postings: [Documents; 8],
+) {
+  var ledger = Ledger.new(Terms {}, Date { year: 2020, month: 1, day: 1 }), held = List<Document>()
+  for at, listed in postings {
+    // Each March and September, while the documents go from all being recent enough to all too old.
     date = Date { year: 2020 + (at + 1) / 2, month: if at % 2 == 0 { 9 } else { 3 }, day: 1 }
-    if model.can_post(held, lines, date.year) {
-      post_lines(edit ledger, lines, date)
-      held.append(lines.filter(line => not held.has(line)))
+    if model.can_post(held, listed, date.year) {
+      post_documents(edit ledger, listed, date)
+      held.append(listed.filter(each => not held.has(each)))
     } else {
       before = ledger
-      expect post_lines(edit ledger, lines, date) fails Problem(_)
+      expect post_documents(edit ledger, listed, date) fails Problem(_)
       expect ledger == before
     }
 
     billed = ledger.balances.debts.sum(each => each.amount.units)
     received = ledger.balances.payments.sum(each => each.amount.units)
-    expect billed == held.filter(line => line.is_invoice).sum(line => line.cents)
-    expect received == held.filter(line => not line.is_invoice).sum(line => line.cents)
+    expect billed == held.filter(each => each.is_invoice).sum(each => each.cents)
+    expect received == held.filter(each => not each.is_invoice).sum(each => each.cents)
   }
 }
 

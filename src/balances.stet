@@ -39,26 +39,26 @@ pub data Balances {
   unapplied: NonNegative = 0,
 }
 
-spec fn is_true_of_debt(line: DebtBalance, books: Books, as_of: Date) -> Bool {
-  state = books.debts.get(line.debt) else return false
+spec fn is_true_of_debt(balance: DebtBalance, books: Books, as_of: Date) -> Bool {
+  state = books.debts.get(balance.debt) else return false
   days_past_due = as_of.day_number() - state.debt.due.day_number()
-  line.due == state.debt.due
-    and line.amount == state.debt.amount
-    and line.discount == state.discount
-    and line.waived == state.waived
-    and line.paid.units == applied_to(books.applications, line.debt)
-    and line.owed == state.owed
-    and line.days_overdue == if line.owed > 0 { max(days_past_due, 0) } else { 0 }
+  balance.due == state.debt.due
+    and balance.amount == state.debt.amount
+    and balance.discount == state.discount
+    and balance.waived == state.waived
+    and balance.paid.units == applied_to(books.applications, balance.debt)
+    and balance.owed == state.owed
+    and balance.days_overdue == if balance.owed > 0 { max(days_past_due, 0) } else { 0 }
 }
 
-spec fn is_true_of_payment(line: PaymentBalance, account: Account, books: Books) -> Bool {
-  payment = account.payments.get(line.payment) else return false
-  line.amount == payment.amount
-    and line.returned == account.returns.get(line.payment)?.date
-    and line.bank_reason == account.returns.get(line.payment)?.bank_reason
-    and line.applied.units == applied_from(books.applications, line.payment)
-    and line.unapplied == (books.funds.get(line.payment)?.unapplied else 0)
-    and has_true_lines(line, account, books)
+spec fn is_true_of_payment(balance: PaymentBalance, account: Account, books: Books) -> Bool {
+  payment = account.payments.get(balance.payment) else return false
+  balance.amount == payment.amount
+    and balance.returned == account.returns.get(balance.payment)?.date
+    and balance.bank_reason == account.returns.get(balance.payment)?.bank_reason
+    and balance.applied.units == applied_from(books.applications, balance.payment)
+    and balance.unapplied == (books.funds.get(balance.payment)?.unapplied else 0)
+    and has_true_lines(balance, account, books)
 }
 
 spec fn has_true_lines(balance: PaymentBalance, account: Account, books: Books) -> Bool {
@@ -71,22 +71,22 @@ spec fn has_true_lines(balance: PaymentBalance, account: Account, books: Books) 
 }
 
 spec fn has_true_debts(balances: Balances, books: Books) -> Bool {
-  every line in balances.debts { is_true_of_debt(line, books, balances.as_of) }
-    and balances.owed.units == balances.debts.sum(line => line.owed.units)
+  every each in balances.debts { is_true_of_debt(each, books, balances.as_of) }
+    and balances.owed.units == balances.debts.sum(each => each.owed.units)
 }
 
 spec fn has_true_payments(balances: Balances, account: Account, books: Books) -> Bool {
-  every line in balances.payments { is_true_of_payment(line, account, books) }
-    and balances.unapplied.units == balances.payments.sum(line => line.unapplied.units)
+  every each in balances.payments { is_true_of_payment(each, account, books) }
+    and balances.unapplied.units == balances.payments.sum(each => each.unapplied.units)
 }
 
-// There's one line for each debt and each payment, it's true, and the totals add up the lines.
+// Each debt and each payment has one balance, it's true, and the balances add up to the totals.
 pub spec fn are_true(balances: Balances, account: Account, books: Books) -> Bool {
   balances.as_of == account.as_of
     and has_true_debts(balances, books)
     and has_true_payments(balances, account, books)
-    and every id, _ in books.debts { balances.debts.count(line => line.debt == id) == 1 }
-    and every id, _ in account.payments { balances.payments.count(line => line.payment == id) == 1 }
+    and every id, _ in books.debts { balances.debts.count(each => each.debt == id) == 1 }
+    and every id, _ in account.payments { balances.payments.count(each => each.payment == id) == 1 }
 }
 
 pub fn balances_of(account: Account, books: Books) -> Balances {
@@ -98,7 +98,7 @@ pub fn balances_of(account: Account, books: Books) -> Balances {
   for id, state in books.debts {
     invariant has_true_debts(balances, books)
     invariant every other, _ in books.debts {
-      balances.debts.count(line => line.debt == other) == if _rest.has(other) { 0 } else { 1 }
+      balances.debts.count(each => each.debt == other) == if _rest.has(other) { 0 } else { 1 }
     }
 
     debt = state.debt
@@ -121,7 +121,7 @@ pub fn balances_of(account: Account, books: Books) -> Balances {
   for id, payment in account.payments {
     invariant has_true_payments(balances, account, books)
     invariant every other, _ in account.payments {
-      balances.payments.count(line => line.payment == other) == if _rest.has(other) { 0 } else { 1 }
+      balances.payments.count(each => each.payment == other) == if _rest.has(other) { 0 } else { 1 }
     }
 
     var balance = PaymentBalance {

@@ -140,10 +140,10 @@ fn last_day_in_time(entry: Entry, terms: Terms) -> Date? {
 test "a statement only says that a payment came in time if it did" (story: Story) {
   set_time_limit(120s)
   _ = play(story, (ledger, report, _) => {
-    no_lines = Balances { as_of: ledger.account.as_of }
+    empty = Balances { as_of: ledger.account.as_of }
     for entry in report.entries {
       last_day = last_day_in_time(entry, ledger.account.terms) else continue
-      text = statement.of_report(Report { entries: [entry], before: no_lines, after: no_lines })
+      text = statement.of_report(Report { entries: [entry], before: empty, after: empty })
       for id, each in ledger.account.payments {
         if text.contains(" of {id} had reached it in time") { expect each.received <= last_day }
       }

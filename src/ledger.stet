@@ -96,7 +96,7 @@ pub fn Ledger.post(edit self, invoices: [Invoice], payments: [Payment], date: Da
       and gains_payments(@account, old @account, payments)
   }
 
-  // No line is dropped in favor of another: each new one adds an invoice or a payment of its own.
+  // Nothing that's listed is dropped in favor of another: each new id adds an invoice or a payment.
   claim if succeeds {
     @account.invoices.size - old @account.invoices.size
       == invoices.count(each => not (old @account.invoices).has(each.id))

@@ -179,7 +179,7 @@ test "the books match a plain model" (
   }
 
   books = replay(account)
-  expect stories.lines_of(books) == model.outcome(facts)
+  expect stories.rows_of(books) == model.outcome(facts)
 
   // Waiving one fee may change a later one, or remove it.
   for at, fee in books.debts.keys().filter(id => id is not :invoice(_)) {
@@ -188,7 +188,7 @@ test "the books match a plain model" (
     facts.forgiven.push(stories.name_of(fee))
   }
 
-  expect stories.lines_of(replay(account)) == model.outcome(facts)
+  expect stories.rows_of(replay(account)) == model.outcome(facts)
 }
 
 test "debts of one date go invoice, late fee, return fee, unless the clerk says otherwise" {

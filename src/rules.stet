@@ -17,38 +17,39 @@ pub spec fn entered_to(entries: [Entry], debt: DebtId) -> Int {
 }
 
 // Rules 1 and 3. No cent of a good payment is lost or used twice, and a returned one pays nothing.
-pub proof fn payment_adds_up(ledger: Ledger, line: PaymentBalance) {
-  require ledger.balances.payments.has(line)
+pub proof fn payment_adds_up(ledger: Ledger, balance: PaymentBalance) {
+  require ledger.balances.payments.has(balance)
 
   spec entries = ledger.journal.entries
-  spec good_cents = if line.returned is none { line.amount.units } else { 0 }
+  spec good_cents = if balance.returned is none { balance.amount.units } else { 0 }
 
-  claim net_cents(entries, :receipt(line.payment)) == good_cents
-  claim entered_from(entries, line.payment) == line.applied.units
-  claim line.applied.units + line.unapplied.units == good_cents
-  claim line.applied >= 0 and line.unapplied >= 0
+  claim net_cents(entries, :receipt(balance.payment)) == good_cents
+  claim entered_from(entries, balance.payment) == balance.applied.units
+  claim balance.applied.units + balance.unapplied.units == good_cents
+  claim balance.applied >= 0 and balance.unapplied >= 0
 
-  entered_from_is_applied(ledger, line.payment)
+  entered_from_is_applied(ledger, balance.payment)
 }
 
 // Rules 3 and 5. A debt's entries add up to its balance, and it's never overpaid.
-pub proof fn debt_adds_up(ledger: Ledger, line: DebtBalance) {
-  require ledger.balances.debts.has(line)
+pub proof fn debt_adds_up(ledger: Ledger, balance: DebtBalance) {
+  require ledger.balances.debts.has(balance)
 
   spec entries = ledger.journal.entries
 
-  claim net_cents(entries, :debt(line.debt)) == line.amount.units
-  claim entered_to(entries, line.debt) == line.paid.units
-  claim line.discount.units
-    == if line.debt is :invoice(id) { net_cents(entries, :discount(id)) } else { 0 }
-  claim net_cents(entries, :waiver(line.debt)) == line.waived.units
-  claim line.paid.units + line.discount.units + line.waived.units + line.owed.units
-    == line.amount.units
-  claim line.owed >= 0
+  claim net_cents(entries, :debt(balance.debt)) == balance.amount.units
+  claim entered_to(entries, balance.debt) == balance.paid.units
+  claim balance.discount.units
+    == if balance.debt is :invoice(id) { net_cents(entries, :discount(id)) } else { 0 }
+  claim net_cents(entries, :waiver(balance.debt)) == balance.waived.units
+  claim balance.paid.units + balance.discount.units + balance.waived.units + balance.owed.units
+    == balance.amount.units
+  claim balance.owed >= 0
 
-  entered_to_is_applied(ledger, line.debt)
-  prove standing(entries, :waiver(line.debt)) == dated_amount_in(ledger.books, :waiver(line.debt))
-  match line.debt {
+  entered_to_is_applied(ledger, balance.debt)
+  prove standing(entries, :waiver(balance.debt))
+    == dated_amount_in(ledger.books, :waiver(balance.debt))
+  match balance.debt {
     :invoice(id) => {
       prove standing(entries, :discount(id)) == dated_amount_in(ledger.books, :discount(id))
     }
@@ -192,9 +193,12 @@ pub proof fn waived_fee_is_never_owed(ledger: Ledger, fee: DebtId) {
   claim standing(entries, :waiver(fee)) == standing(entries, :debt(fee))
   claim net_cents(entries, :waiver(fee)) == net_cents(entries, :debt(fee))
   claim entered_to(entries, fee) == 0
-  claim every line in ledger.balances.debts {
-    if line.debt == fee {
-      line.waived == line.amount and line.owed == 0 and line.paid == 0 and line.discount == 0
+  claim every balance in ledger.balances.debts {
+    if balance.debt == fee {
+      balance.waived == balance.amount
+        and balance.owed == 0
+        and balance.paid == 0
+        and balance.discount == 0
     }
   }
 
@@ -209,5 +213,5 @@ pub proof fn only_named_fee_is_forgiven(ledger: Ledger, debt: DebtId) {
   require debt is :invoice(_) or not ledger.account.waivers.has(debt)
 
   claim net_cents(ledger.journal.entries, :waiver(debt)) == 0
-  claim every line in ledger.balances.debts { line.debt != debt or line.waived == 0 }
+  claim every balance in ledger.balances.debts { balance.debt != debt or balance.waived == 0 }
 }

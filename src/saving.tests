@@ -32,11 +32,11 @@ test "a ledger with extreme dates, amounts and ids loads as it was" (
   var terms = drawn
   terms.late_fee.repeat_days = drawn.late_fee.repeat_days.map(days => max(days, 100_000))
 
-  // The brackets keep a line from being refused for its id.
+  // The brackets keep an id from being refused as untidy.
   invoices = bills.map(each => Invoice { ..each, id: InvoiceId("[{each.id}]") })
   payments = checks.map(each => Payment { ..each, id: PaymentId("[{each.id}]") })
 
-  // Each line is posted on its own day, so that none is too old.
+  // Each is posted on its own day, so that none is too old.
   days = (invoices.map(each => each.issued) + payments.map(each => each.received)).filter(
     each => each <= date
   )
@@ -105,7 +105,7 @@ test "a wrong redeposit that a ledger holds can't follow amounts that it doesn't
   expect ledger.remit([in_full, advice("P2", [line("A")])], day(56)) succeeds
 }
 
-test "a saved ledger that lists a line twice loads, since only a posting is refused for that" {
+test "a saved ledger that lists an id twice loads, since only a posting is refused for that" {
   ledger = three_invoices()
   var saved = json.decode_saved<Saved>(ledger.save())
   saved.invoices.push(saved.invoices[0])

@@ -25,7 +25,7 @@ pub fn audit_each_call(story: Story) {
     audit_lines(ledger)
     audit_waivers(ledger, facts.forgiven)
     outcome = model.outcome(facts)
-    expect stories.lines_of(ledger.books) == outcome
+    expect stories.rows_of(ledger.books) == outcome
     for at, balance in balances.payments {
       lines =
         balance.pays.map(each => RemittanceLine { invoice: each.invoice, amount: each.amount })

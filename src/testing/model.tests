@@ -94,17 +94,17 @@ pub type FewCents = Int where 1 <= it <= 2
 pub type EarlyYear = Int where 2000 <= it <= 2003
 
 // An invoice or a payment in a posting, for which only the id and the details matter.
-pub data Line { is_invoice: Bool, name: Name, cents: FewCents, year: EarlyYear }
+pub data Document { is_invoice: Bool, name: Name, cents: FewCents, year: EarlyYear }
 
-fn share_id(a: Line, b: Line) -> Bool { a.is_invoice == b.is_invoice and a.name == b.name }
+fn share_id(a: Document, b: Document) -> Bool { a.is_invoice == b.is_invoice and a.name == b.name }
 
-// A posting lists each id once, and may repeat what the ledger holds but not change it. A new line
+// A posting lists each id once, and may repeat what the ledger holds but not change it. What's new
 // can be from up to 20 years before the posting's.
-pub fn can_post(held: [Line], lines: [Line], year: Int) -> Bool {
-  for line in lines {
-    if lines.count(other => share_id(line, other)) > 1 { return false }
-    if held.has(line) { continue }
-    if held.any(other => share_id(line, other)) or year - line.year > 20 { return false }
+pub fn can_post(held: [Document], listed: [Document], year: Int) -> Bool {
+  for each in listed {
+    if listed.count(other => share_id(each, other)) > 1 { return false }
+    if held.has(each) { continue }
+    if held.any(other => share_id(each, other)) or year - each.year > 20 { return false }
   }
 
   true
@@ -206,9 +206,9 @@ fn pay(edit cash: Cash, edit debt: Owing, today: Int, limit: Int? = none) -> Int
   cents
 }
 
-// A line for each application, debt, good payment and line that took money as of today, sorted.
+// A row for each application, debt, good payment and line that took money as of today, sorted.
 pub fn outcome(facts: Facts) -> List<Text> {
-  var debts = List<Owing>(), purse = List<Cash>(), lines = List<Text>()
+  var debts = List<Owing>(), purse = List<Cash>(), rows = List<Text>()
   for today in 1..=facts.today {
     debts.append(new_debts(facts, debts, today))
     var paid = Map<Text, Int>()
@@ -221,7 +221,7 @@ pub fn outcome(facts: Facts) -> List<Text> {
         cents = pay(edit cash, edit debt, today, ask.cents)
         if cents == 0 { continue }
         paid["{cash.name} pays {debt.name}"] = cents
-        lines.push("{cash.name}'s line for {debt.name} took {cents}")
+        rows.push("{cash.name}'s line for {debt.name} took {cents}")
       }
 
       purse.push(cash)
@@ -236,20 +236,20 @@ pub fn outcome(facts: Facts) -> List<Text> {
       }
     }
 
-    for flow, cents in paid { lines.push("{flow} {cents} on {today}") }
+    for flow, cents in paid { rows.push("{flow} {cents} on {today}") }
   }
 
   for debt in debts {
-    lines.push("{debt.name}: {debt.cents}, {debt.off} off, {debt.left()} owed")
-    if debt.waived > 0 { lines.push("{debt.name}: {debt.waived} waived") }
+    rows.push("{debt.name}: {debt.cents}, {debt.off} off, {debt.left()} owed")
+    if debt.waived > 0 { rows.push("{debt.name}: {debt.waived} waived") }
   }
 
-  for cash in purse { lines.push("{cash.name}: {cash.left} unapplied") }
-  lines.sorted()
+  for cash in purse { rows.push("{cash.name}: {cash.left} unapplied") }
+  rows.sorted()
 }
 
 // The names of the fees that stand today.
 pub fn fees(facts: Facts) -> List<Text> {
-  names = outcome(facts).filter(line => line.ends_with(" owed")).map(line => copy line.cut(':').0)
+  names = outcome(facts).filter(row => row.ends_with(" owed")).map(row => copy row.cut(':').0)
   names.filter(name => name.contains(" late ") or name.ends_with(" fee"))
 }

@@ -256,7 +256,7 @@ pub fn name_of(debt: DebtId) -> Text {
   }
 }
 
-pub fn lines_of(books: Books) -> List<Text> {
+pub fn rows_of(books: Books) -> List<Text> {
   applications = books.applications.map(each => {
     "{each.payment} pays {name_of(each.debt)} {each.amount.units} on {each.date.day_of_year()}"
   })
