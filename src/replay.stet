@@ -1,5 +1,5 @@
 // Works out the books from an account's whole history, one day at a time.
-part proofs/replay, proofs/lines
+part proofs/replay, proofs/late_fees, proofs/idle_money, proofs/lines
 
 import time { Date }
 import ./account { Account, can_follow, named_cents }

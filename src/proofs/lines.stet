@@ -2,6 +2,13 @@
 // that.
 part of replay
 
+// The line's invoice exists by the day that the payment arrives.
+spec fn exists_for(books: Books, payment: PaymentId, line: RemittanceLine) -> Bool {
+  books.funds.get(payment) is some(funds)
+    and books.debts.get(:invoice(line.invoice)) is some(state)
+    and state.debt.date <= funds.payment.received
+}
+
 // Each payment's lines have been served, or else it came today, is on its way or is in hand.
 spec fn tracks_lines_but(
   in_hand: Happening?,
