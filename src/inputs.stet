@@ -1,4 +1,5 @@
 // What the clerk supplies about one customer, besides the terms.
+// A new amount in any of these has to be listed in clerk_files.stet too, or 1.470 is read as 1.47.
 import json { Json }
 import time { Date }
 import ./books { DebtId }

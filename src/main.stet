@@ -1,17 +1,16 @@
 // The `bounce` command, which keeps one customer's ledger in a file.
 import cli
 import io
-import json { Json }
+import json
 import printf
 import system
 import time { Date }
-import ./inputs { Advice, Invoice, Payment, PaymentId, Return }
+import ./clerk_files { BadFile }
+import ./inputs { PaymentId, Return }
 import ./ledger { Inconsistent, Ledger, Report }
 import ./money { TooLarge }
 import ./problems { Problem }
-import ./spelling
 import ./statement
-import ./terms { Terms }
 
 // Keeps a customer's ledger, and unwinds a payment that the bank returns.
 type Command =
@@ -42,18 +41,8 @@ Post is cli.Cli { on as "--on DATE" }
 Unwind is cli.Cli { on as "--on DATE", reason as "--reason TEXT" }
 Waive is cli.Cli { on as "--on DATE", reason as "--reason TEXT" }
 
-// The file that `post` reads. Only a new ledger needs the terms.
-data AccountFile is Json {
-  terms: Terms? = none,
-  invoices: List<Invoice> = [],
-  payments: List<Payment> = [],
-}
-
 // The request is well formed, but can't be carried out.
 data Refusal { message: Text }
-
-// A file isn't what it should be.
-data BadFile { message: Text }
 
 const earliest_date = Date { year: 1970, month: 1, day: 1 }
 
@@ -64,18 +53,6 @@ fn checked_date(date: Date) -> Date {
   // No time zone is more than 14 hours ahead of UTC.
   if date > time.date(Clock.now() + 14h) { fail Refusal { message: "{date} hasn't come yet" } }
   date
-}
-
-// Reads an account or advice file, whose amounts have to be written as `Spelling` says.
-fn read_input<T: Json + Owned, Spelling: Json + Owned>(path: Path, kind: Str) -> T {
-  source = io.read(path)
-  {
-    input = json.decode_strict<T>(source)
-    _ = json.decode<Spelling>(source)
-    input
-  } catch json.Error(e) {
-    fail BadFile { message: "the {kind} file is invalid: {e}" }
-  }
 }
 
 fn load(saved: [u8]) -> Ledger {
@@ -110,7 +87,7 @@ fn change_ledger<E>(
 }
 
 fn post(ledger_file: cli.File, account_path: Path, date: Date) -> Text {
-  file = read_input<AccountFile, spelling.AccountFile>(account_path, "account")
+  file = clerk_files.read_account(account_path)
   change_ledger(
     ledger_file,
     () => Ledger.new(file.terms else fail Refusal { message: "a new ledger needs terms" }, date),
@@ -133,7 +110,7 @@ fn unwind(file: cli.File, notice: Return) -> Text {
 }
 
 fn remit(ledger_file: cli.File, advice_path: Path, date: Date) -> Text {
-  advice = read_input<List<Advice>, List<spelling.Advice>>(advice_path, "advice")
+  advice = clerk_files.read_advice(advice_path)
   change_ledger(
     ledger_file,
     () => fail io.error(ledger_file.path(), :missing),

@@ -1,4 +1,5 @@
 // The terms that apply to a customer's whole account.
+// A new amount in these has to be listed in clerk_files.stet too, or 1.470 is read as 1.47.
 import json { Json }
 import time { Date }
 import ./money { NonNegative, Percent, Positive }
