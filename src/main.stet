@@ -5,7 +5,7 @@ import json
 import printf
 import system
 import time { Date }
-import ./clerk_files { BadFile }
+import ./clerk_files { AccountFile, BadFile }
 import ./inputs { PaymentId, Return }
 import ./ledger { Inconsistent, Ledger, Report }
 import ./money { TooLarge }
@@ -18,7 +18,7 @@ type Command =
   | post(ledger: cli.File, account: cli.File, Post)
   | unwind(ledger: cli.File, payment: Text, Unwind)  // unwind a returned payment
   // change which invoices payments are for
-  | remit(ledger: cli.File, advice: cli.File, Post)
+  | remit(ledger: cli.File, advice: cli.File, Remit)
   | waive(ledger: cli.File, entry: Int, Waive)  // forgive the fee that an entry charges
   | show(ledger: cli.File)                      // print every entry and balance
 
@@ -31,6 +31,10 @@ data Unwind {
   reason: Text?,  // the bank's reason
 }
 
+data Remit {
+  on: Date,  // post through this day
+}
+
 data Waive {
   on: Date,       // post through this day
   reason: Text?,  // why the fee is forgiven
@@ -39,6 +43,7 @@ data Waive {
 Command is cli.Cli { unwind as "return" }
 Post is cli.Cli { on as "--on DATE" }
 Unwind is cli.Cli { on as "--on DATE", reason as "--reason TEXT" }
+Remit is cli.Cli { on as "--on DATE" }
 Waive is cli.Cli { on as "--on DATE", reason as "--reason TEXT" }
 
 // The request is well formed, but can't be carried out.
@@ -66,81 +71,74 @@ fn load(saved: [u8]) -> Ledger {
   }
 }
 
-// Every change is saved here, while other runs wait. `open` makes the ledger if there's no file.
-// Returns what to print, which says if the ledger is new, since its name may have been mistyped.
-fn change_ledger<E>(
-  file: cli.File,
-  open: fn() -> Ledger fails E,
+// Every change is saved here, while other runs wait. `open` is given the file's contents, or none
+// if it's missing.
+fn update_ledger<E>(
+  path: Path,
+  open: fn([u8]?) -> Ledger fails E,
   change: fn(edit Ledger) -> Report fails E,
 ) -> Text {
-  var report: Report? = none, is_new = false
-  io.update(file.path(), contents => {
-    is_new = contents is none
-    var ledger = if contents is some(saved) { load(saved) } else { open() }
+  var report: Report? = none
+  io.update(path, contents => {
+    var ledger = open(contents)
     report = change(edit ledger)
     ledger.save().into_bytes()
   })
 
-  text = statement.of_report(report else panic("an update that succeeds has run its closure"))
+  statement.of_report(report else panic("an update that succeeds has run its closure"))
+}
+
+// Changes a ledger that has to exist already, and returns the statement.
+fn change_ledger<E>(file: cli.File, change: fn(edit Ledger) -> Report fails E) -> Text {
+  path = file.path()
+  update_ledger(path, contents => load(contents else fail io.error(path, :missing)), change)
+}
+
+// Only this command may start a ledger. It says if it did, since the name may have been mistyped.
+fn post(file: cli.File, account: AccountFile, date: Date) -> Text {
+  var is_new = false
+  text = update_ledger(
+    file.path(),
+    contents => {
+      is_new = contents is none
+      if contents is some(saved) { return load(saved) }
+      Ledger.new(account.terms else fail Refusal { message: "a new ledger needs terms" }, date)
+    },
+    (edit ledger) => {
+      if account.terms is some(terms) and terms != ledger.account.terms {
+        fail Refusal { message: "these terms differ from the ledger's, which can't be changed" }
+      }
+
+      ledger.post(account.invoices, account.payments, date)
+    },
+  )
+
   if not is_new { return text }
   "Started a new ledger: {printf.replace_control_chars(file.text())}\n\n{text}"
 }
 
-fn post(ledger_file: cli.File, account_path: Path, date: Date) -> Text {
-  file = clerk_files.read_account(account_path)
-  change_ledger(
-    ledger_file,
-    () => Ledger.new(file.terms else fail Refusal { message: "a new ledger needs terms" }, date),
-    (edit ledger) => {
-      if file.terms is some(terms) and terms != ledger.account.terms {
-        fail Refusal { message: "these terms differ from the ledger's, which can't be changed" }
-      }
-
-      ledger.post(file.invoices, file.payments, date)
-    },
-  )
-}
-
-fn unwind(file: cli.File, notice: Return) -> Text {
-  change_ledger(
-    file,
-    () => fail io.error(file.path(), :missing),
-    (edit ledger) => ledger.return_payment(notice),
-  )
-}
-
-fn remit(ledger_file: cli.File, advice_path: Path, date: Date) -> Text {
-  advice = clerk_files.read_advice(advice_path)
-  change_ledger(
-    ledger_file,
-    () => fail io.error(ledger_file.path(), :missing),
-    (edit ledger) => ledger.remit(advice, date),
-  )
-}
-
-fn waive(file: cli.File, entry: Int, date: Date, reason: Text?) -> Text {
-  change_ledger(
-    file,
-    () => fail io.error(file.path(), :missing),
-    (edit ledger) => ledger.waive(entry, date, reason),
-  )
-}
-
+// The date is checked first, then the clerk's file, and then the ledger.
 fn run(command: Command) -> Text {
   match command {
-    :post(ledger, account, options) => post(ledger, account.path(), checked_date(options.on))
-    :unwind(ledger, payment, options) => {
-      notice = Return {
-        payment: PaymentId(payment),
-        date: checked_date(options.on),
-        bank_reason: options.reason,
-      }
-
-      unwind(ledger, notice)
+    :post(file, account_file, options) => {
+      date = checked_date(options.on)
+      post(file, clerk_files.read_account(account_file.path()), date)
     }
-    :remit(ledger, advice, options) => remit(ledger, advice.path(), checked_date(options.on))
-    :waive(ledger, entry, options) => waive(ledger, entry, checked_date(options.on), options.reason)
-    :show(ledger) => statement.of_ledger(load(io.read(ledger.path())))
+    :unwind(file, payment, options) => {
+      date = checked_date(options.on)
+      notice = Return { payment: PaymentId(payment), date, bank_reason: options.reason }
+      change_ledger(file, (edit ledger) => ledger.return_payment(notice))
+    }
+    :remit(file, advice_file, options) => {
+      date = checked_date(options.on)
+      advice = clerk_files.read_advice(advice_file.path())
+      change_ledger(file, (edit ledger) => ledger.remit(advice, date))
+    }
+    :waive(file, entry, options) => {
+      date = checked_date(options.on)
+      change_ledger(file, (edit ledger) => ledger.waive(entry, date, options.reason))
+    }
+    :show(file) => statement.of_ledger(load(io.read(file.path())))
   }
 }
 

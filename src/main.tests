@@ -1,6 +1,5 @@
 // Runs the real main on a simulated machine. The tests in command_tests/ share these helpers.
 import server/scenarios { CommandResult, read_file, run_command, write_file }
-import ./clerk_files { AccountFile }
 import ./inputs { Advice, Invoice, Payment }
 import ./terms { Terms }
 import ./testing/samples { usual_terms }
