@@ -1,34 +1,100 @@
 # When a Payment Bounces
 
-A library that unwinds a customer's payment when the bank sends it back, and a small command,
-`bounce`, that drives it. It removes the failed payment and reapplies the others, which may now miss
-discounts or leave newer invoices overdue. It gives the correcting entries, the revised balances and
-the reason for each new charge.
+Weeks after a customer's check was applied, the bank can send it back unpaid. The invoices that it
+paid are then open again, and the customer's later payments may have to go to them, which can lose
+discounts and leave newer invoices overdue.
 
-## The command
-Build it with `stet build`, which writes tmp/main. Then:
+This program works all of that out for a receivables clerk. It removes the failed payment, reapplies
+the others, and gives the correcting entries, the revised balances and the reason for each new
+charge. A clerk runs it as a small command, `bounce`, and a programmer can use it as
+[a library](#the-library).
 
-    tmp/main post tmp/ledger.json example/account.json --on 2025-01-31
-    tmp/main return tmp/ledger.json CHK-101 --on 2025-02-24 --reason "insufficient funds"
-    tmp/main remit tmp/ledger.json example/advice.json --on 2025-02-25
-    tmp/main waive tmp/ledger.json 17 --on 2025-02-25 --reason "bank's error"
-    tmp/main show tmp/ledger.json
+## One returned check, step by step
+**First, describe the customer's account.** In [example/account.json](example/account.json), the
+customer paid two invoices, each with a check that came in time for a 2% discount. The dates are in
+2025.
 
-`post` makes the ledger if need be, adds the invoices and payments that are new to it, and issues
-entries through that day. `return` unwinds a payment, `remit` changes which invoices payments are
-for, `waive` forgives a fee, and `show` prints every entry and balance. All that this return prints
-is in [example/return.txt](example/return.txt). Here's one reason:
+| Invoice | Amount | Due | 2% off if paid by | Paid by |
+|-|-|-|-|-|
+| INV-1 | 1,000.00 | February 1 | January 12 | CHK-101, for 980.00 on January 10 |
+| INV-2 | 1,500.00 | February 14 | January 25 | CHK-102, for 1,470.00 on January 24 |
 
-    Entry 12 takes back the 30.00 discount on INV-2:
-      Good money covered 470.00 of the 1470.00 needed by 2025-01-25.
-      1000.00 of CHK-102 had reached it in time, but now goes elsewhere.
+The file also has the terms. Money goes to fees first, and then to the oldest invoice. After 5 days'
+grace, an unpaid invoice draws a late fee of 10.00 plus 1.5%, and another every 30 days. A returned
+check draws a fee of 25.00.
 
-A returned payment's balance gives the bank's reason, fee or no fee, as in
-`returned 2025-02-05 (account closed)`. A reason that's empty or all white space, for a return or a
-waiver, prints as if none was given.
+**Next, post the account to a ledger,** which is the file where the command keeps one customer's
+entries. Run these from the top of this project. They build the command as tmp/main, remove the
+ledger from any earlier try of this example, and post everything through January 31.
 
-It exits with 1 if a request is refused, 2 for a bad argument or file, and 3 if the work was saved
-but the output was lost.
+```sh
+stet build
+rm -f tmp/example-ledger.json
+tmp/main post tmp/example-ledger.json example/account.json --on 2025-01-31
+```
+
+That prints eight entries, and ends by saying that nothing is owed:
+
+```text
+As of 2025-01-31: 0.00 owed (was 0.00), 0.00 unapplied (was 0.00).
+```
+
+**Then record the return.** On February 24, the bank sends back the first check.
+
+```sh
+tmp/main return tmp/example-ledger.json CHK-101 --on 2025-02-24 --reason "insufficient funds"
+```
+
+The books are worked out as if CHK-101 had never arrived. So CHK-102 now pays the older invoice,
+INV-1, too late for its discount, and only has 470.00 left for INV-2. That invoice loses its
+discount too, and draws a late fee for a day that has already passed. No old entry is changed, and
+new ones make the corrections:
+
+```text
+Entry  Issued      Dated         Amount  For
+    9  2025-02-24  2025-01-02    -20.00  reverses 2: discount on INV-1
+   10  2025-02-24  2025-01-10   -980.00  reverses 3: payment CHK-101
+   11  2025-02-24  2025-01-10   -980.00  reverses 4: CHK-101 applied to invoice INV-1
+   12  2025-02-24  2025-01-15    -30.00  reverses 6: discount on INV-2
+   13  2025-02-24  2025-01-24  -1470.00  reverses 8: CHK-102 applied to invoice INV-2
+   14  2025-02-24  2025-01-24   1000.00  CHK-102 applied to invoice INV-1
+   15  2025-02-24  2025-01-24    470.00  CHK-102 applied to invoice INV-2
+   16  2025-02-24  2025-02-20     25.45  late fee of 2025-02-20 on INV-2
+   17  2025-02-24  2025-02-24     25.00  return fee on CHK-101
+```
+
+Each new charge comes with a reason that you can give to the customer, such as this one:
+
+```text
+Entry 12 takes back the 30.00 discount on INV-2:
+  Good money covered 470.00 of the 1470.00 needed by 2025-01-25.
+  1000.00 of CHK-102 had reached it in time, but now goes elsewhere.
+```
+
+The revised balances come last. The customer now owes 1,030.00 on INV-2, and the two fees:
+
+```text
+As of 2025-02-24: 1080.45 owed (was 0.00), 0.00 unapplied (was 0.00).
+```
+
+The whole output is in [example/return.txt](example/return.txt).
+
+## The commands
+| Command | What it does |
+|-|-|
+| `post LEDGER ACCOUNT --on DATE` | It starts the ledger if need be, and adds the invoices and payments that are new to it. |
+| `return LEDGER PAYMENT --on DATE` | It unwinds a payment that the bank returned on that day. |
+| `remit LEDGER ADVICE --on DATE` | It changes which invoices payments are for. |
+| `waive LEDGER ENTRY --on DATE` | It forgives the fee that an entry charges. |
+| `show LEDGER` | It prints every entry and balance. |
+
+`post`, `remit` and `waive` also issue every entry that falls due through their day, and `return`
+and `waive` take a `--reason`. A returned payment's balance gives the bank's reason, fee or no fee,
+as in `returned 2025-02-05 (account closed)`. A reason that's empty or all white space prints as if
+none was given.
+
+The command exits with 1 if a request is refused, 2 for a bad argument or file, and 3 if the work
+was saved but the output was lost.
 
 A ledger is for one customer, but **it doesn't know whose it is**, so another customer's file will
 post to it, and that can't be undone. When `post` starts a ledger, its output begins with
@@ -90,6 +156,18 @@ takes away a payment's own, but leaves a redeposit following the deposit that it
 posting may repeat a payment with its current remittance or with none, which changes nothing. Any
 other is refused, even the one that it was first posted with.
 
+To go on with the example, suppose that the customer says that CHK-102 was for INV-2:
+
+```sh
+tmp/main remit tmp/example-ledger.json example/advice.json --on 2025-02-25
+```
+
+INV-2 gets its discount back, and INV-1 is the one that's late:
+
+```text
+As of 2025-02-25: 1050.00 owed (was 1080.45), 0.00 unapplied (was 0.00).
+```
+
 `show` prints each payment's lines and what they took, and the other commands print them for each
 payment where that changed. A good payment's line that took 0.00 may mean that the invoice was paid
 twice:
@@ -101,14 +179,22 @@ twice:
 ## Waivers
 `waive` takes the number of the entry that charged a late fee or a return fee, and issues entries
 through its day as `post` does. The fee's entry stands, and a new one with the fee's date credits
-all of it. The fee's balance is then marked `waived`, with nothing paid or owed. This is from
-[example/waive.txt](example/waive.txt):
+all of it. The fee's balance is then marked `waived`, with nothing paid or owed. In the example, entry 17
+charged the return fee:
 
-    Entry  Issued      Dated       Amount  For
-       24  2025-02-25  2025-02-24   25.00  waiver of return fee on CHK-101
+```sh
+tmp/main waive tmp/example-ledger.json 17 --on 2025-02-25 --reason "bank's error"
+```
 
-    Entry 24 credits 25.00 as the waiver of return fee on CHK-101:
-      The clerk waived it on 2025-02-25 (bank's error).
+All that this prints is in [example/waive.txt](example/waive.txt), which begins:
+
+```text
+Entry  Issued      Dated       Amount  For
+   24  2025-02-25  2025-02-24   25.00  waiver of return fee on CHK-101
+
+Entry 24 credits 25.00 as the waiver of return fee on CHK-101:
+  The clerk waived it on 2025-02-25 (bank's error).
+```
 
 **A waiver can't be taken back.** If a later correction lowers, raises or removes the fee, its
 waiver is corrected to match. So a rise is forgiven too, and a fee that comes back is still waived.
