@@ -9,6 +9,9 @@ the others, and gives the correcting entries, the revised balances and the reaso
 charge. A clerk runs it as a small command, `bounce`, and a programmer can use it as
 [a library](#the-library).
 
+A mistake in a ledger often can't be mended, so read [the limits and warnings](#limits-and-warnings)
+before you use it on a real account.
+
 ## One returned check, step by step
 **First, describe the customer's account.** In [example/account.json](example/account.json), the
 customer paid two invoices, each with a check that came in time for a 2% discount. The dates are in
@@ -96,14 +99,9 @@ none was given.
 The command exits with 1 if a request is refused, 2 for a bad argument or file, and 3 if the work
 was saved but the output was lost.
 
-A ledger is for one customer, but **it doesn't know whose it is**, so another customer's file will
-post to it, and that can't be undone. When `post` starts a ledger, its output begins with
-`Started a new ledger:` and the name that you gave. If you didn't mean to, check the name.
-
-The account file is JSON, like [example/account.json](example/account.json). An amount, here or in
-advice, is refused if it's written with more than two digits after the point, even zeros, since
-`1.470` may mean 1,470. Percentages have at most four decimal places. A `?` marks what may be left
-out.
+## The account file
+The account file is JSON, like [example/account.json](example/account.json). A `?` marks what may be
+left out. A later posting may repeat what's already posted, once each, and that does nothing.
 
 | Field | What it holds |
 |-|-|
@@ -114,26 +112,6 @@ out.
 | `invoices?` | Each has `id`, `issued`, `due`, `amount` and `discount?`, which is a `percent` and a `deadline` |
 | `payments?` | Each has `id`, `received`, `amount`, `pays?`, its remittance, and `redeposit_of?`, the id of a returned payment that it presents again |
 
-A posting that lists an invoice id or a payment id more than once is refused, even if the details
-match or the ledger already has it. An invoice and a payment may share an id. A later posting may
-repeat what's already posted, once each, and that does nothing. So **separate payments need separate
-ids**, and so do invoices: a second `CASH` with the same date and amount is taken for the first.
-
-A new invoice or payment is refused if its id is empty, or begins or ends with what Unicode calls
-white space. An id that a ledger already holds can still be used in every way. **Other ids are
-compared exactly**, so `chk-1` isn't `CHK-1`, and a check that's posted as both counts twice. A
-zero-width space isn't white space, so an id with one is another id, though it looks the same.
-
-A new invoice or payment is refused if its year of issue or receipt is more than 20 below the year
-of the posting date, as 0025 is for 2025. Only the years are compared. **A nearer slip, such as 2024
-for 2025, is accepted**, since it can't be told from a real date. What a ledger already holds is
-never too old. To enter older history, post it first, through an earlier date, since a ledger's date
-never goes back. **A due date or a deadline that's years too late is accepted**, such as 2052 for
-2025, and can't be amended.
-
-The command refuses an `--on` before 1970-01-01, so it can't enter anything from before 1950. The
-library takes any date, and a saved ledger with an earlier one still loads.
-
 ## Remittances
 A payment may say which invoices it's for. Each line of `pays` has an `invoice` and an `amount?`:
 
@@ -143,18 +121,12 @@ A payment may say which invoices it's for. Each line of `pays` has an `invoice` 
 At the end of the day, the lines of that day's payments are served before any other money moves, and
 within a payment those with an amount go first. A line takes the least of its amount, what's left of
 the payment and what settles the invoice, allowing for a discount. It pays no fees. What the lines
-don't take is applied in the clerk's order. A redeposit with no `pays` follows the deposit that it
-names.
-
-**An invoice can't be named in advance.** It has to be in the ledger or the same posting, and issued
-no later than the day that the payment was received. A remittance is also refused if it names an
-invoice twice, or if its amounts add up to more than the payment.
+don't take is applied in the clerk's order. A redeposit with no `pays` follows whichever
+remittance now governs the deposit that it names.
 
 If advice comes late or was mistyped, `remit` replaces the remittance of each payment in a file like
-[example/advice.json](example/advice.json), as if it had arrived with the new one. `"pays": []`
-takes away a payment's own, but leaves a redeposit following the deposit that it names. A later
-posting may repeat a payment with its current remittance or with none, which changes nothing. Any
-other is refused, even the one that it was first posted with.
+[example/advice.json](example/advice.json), as if it had arrived with the new one. Advice with
+`"pays": []` takes a payment's own remittance away.
 
 To go on with the example, suppose that the customer says that CHK-102 was for INV-2:
 
@@ -196,14 +168,80 @@ Entry 24 credits 25.00 as the waiver of return fee on CHK-101:
   The clerk waived it on 2025-02-25 (bank's error).
 ```
 
-**A waiver can't be taken back.** If a later correction lowers, raises or removes the fee, its
-waiver is corrected to match. So a rise is forgiven too, and a fee that comes back is still waived.
-Money that had paid the fee is applied again, to other debts or as credit. Only that fee is waived,
-so an unpaid invoice goes on drawing its later fees. **A waiver doesn't pass to a fee on another
-invoice**, even if advice brings that fee in the waived one's place.
+Money that had paid the fee is applied again, to other debts or as credit, which may earn a
+discount, or lower or remove later fees.
 
-It's refused if the entry doesn't exist, doesn't charge a fee or has been reversed, or if the fee is
-already waived. For a fee that was reversed and issued again, name its latest entry.
+A waiver is refused if the entry doesn't exist, doesn't charge a fee or has been reversed, or if the
+fee is already waived. For a fee that was reversed and issued again, name its latest entry.
+
+## Limits and warnings
+### What can't be undone
+- **Only a remittance can be amended.** There's no way to change the terms, to mend a mistyped
+  invoice or payment, or to take back a return or a waiver. A ledger's date never goes back.
+- **A ledger doesn't know whose it is.** It's for one customer, but another customer's file will
+  post to it, and that can't be undone.
+- **A mistyped ledger name starts a new ledger,** if the account file has terms. The output then
+  begins with `Started a new ledger:` and the name that you gave. If you didn't mean to start one,
+  check the name.
+- **Don't edit a saved ledger.** Loading refuses much damage, but it can't tell whether a reversed
+  entry, a reason or a day of issue is the original one. Nor does it notice a change to terms that
+  no entry depends on yet.
+
+### Charges that a customer may not expect
+- **Waiving the return fee doesn't undo a bank's error.** If a check is wrongly returned and then
+  redeposited after a discount's deadline, that discount stays lost. It can't be waived, and it
+  draws late fees like any unpaid amount. Under the example's terms, a lost 20.00 draws 10.30 every
+  30 days.
+- **One cent draws the whole flat fee, every time.** There's no least balance for a late fee. Under
+  the example's terms, an invoice that's 0.01 short draws 10.00 every 30 days.
+- **A redeposit that isn't marked draws a second return fee** if it fails too. Post it with
+  `redeposit_of`, since that mark can't be added later.
+- **An invoice that's posted late can cost the customer.** It takes money that had already gone to
+  other invoices, if the clerk's order puts it first. Those invoices can then lose their discounts
+  and draw late fees, though nothing bounced. The reasons only say that the money "now goes
+  elsewhere".
+
+### Ids
+- **Separate payments need separate ids,** and so do invoices. A second `CASH` with the same date
+  and amount, in a later posting, is taken for the first. An invoice and a payment may share an id.
+- A posting that lists an invoice id or a payment id more than once is refused, even if the details
+  match or the ledger already has it.
+- A new invoice or payment is refused if its id is empty, or begins or ends with what Unicode calls
+  white space. An id that a ledger already holds can still be used in every way.
+- **Other ids are compared exactly,** so `chk-1` isn't `CHK-1`, and a check that's posted as both
+  counts twice. A zero-width space isn't white space, so an id with one is another id, though it
+  looks the same.
+
+### Dates and amounts
+- A new invoice or payment is refused if its year of issue or receipt is more than 20 below the year
+  of the posting date, as 0025 is for 2025. Only the years are compared, and what a ledger already
+  holds is never too old. To enter older history, post it first, through an earlier date.
+- **A nearer slip, such as 2024 for 2025, is accepted,** since it can't be told from a real date.
+- **A due date or a deadline that's years too late is accepted,** such as 2052 for 2025, and can't
+  be amended.
+- The command refuses an `--on` that hasn't yet begun anywhere on Earth, or that's before
+  1970-01-01. So it can't enter anything from before 1950. The library takes any date, and a saved
+  ledger with an earlier one still loads.
+- An amount in an account or advice file is refused if it's written with more than two digits after
+  the point, even zeros, since `1.470` may mean 1,470. A percentage has at most four decimal places.
+- A call is refused if a fee or a total wouldn't fit in 64 bits of cents.
+
+### Remittances and waivers
+- **An invoice can't be named in advance.** It has to be in the ledger or the same posting, and
+  issued no later than the day that the payment was received. A remittance is also refused if it
+  names an invoice twice, or if its amounts add up to more than the payment.
+- Advice with `"pays": []` leaves a redeposit following the deposit that it names.
+- A later posting may repeat a payment with its current remittance or with none, which changes
+  nothing. Any other is refused, even the one that it was first posted with.
+- **A waiver follows its fee.** If a later correction lowers, raises or removes the fee, its waiver
+  is corrected to match. So a rise is forgiven too, and a fee that comes back is still waived.
+- **Only that fee is waived.** An unpaid invoice goes on drawing its later fees. A waiver doesn't
+  pass to a fee on another invoice, even if advice brings that fee in the waived one's place.
+
+### Size
+Each call goes through the whole history, so it takes longer as a ledger grows. A return among
+500,000 invoices and as many payments took 8 seconds and 3.7 GB, and advice for all of those
+payments took 11 seconds and 5.0 GB.
 
 ## The library
 Add this folder to a project with `stet add DIR scope/bounce`, and then `import scope/bounce`.
@@ -226,8 +264,7 @@ entry's number. `post` refuses a new id that's empty, or has white space at eith
 `ledger.save()` and `Ledger.load` keep a ledger as JSON. The library uses no files and no clock.
 
 Each call works out the books again from the whole history (src/replay.stet), and the journal issues
-the difference (src/journal.stet). A return among 500,000 invoices and as many payments took 10
-seconds and 3.7 GB, and advice for all of those payments took 13 seconds and 5.0 GB.
+the difference (src/journal.stet).
 
 ## How far it's checked
 **Proved** of every `Ledger`, whether it's new, changed or loaded. The claims are in
