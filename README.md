@@ -266,79 +266,69 @@ entry's number. `post` refuses a new id that's empty, or has white space at eith
 Each call works out the books again from the whole history (src/replay.stet), and the journal issues
 the difference (src/journal.stet).
 
-## How far it's checked
-**Proved** of every `Ledger`, whether it's new, changed or loaded. The claims are in
-[src/rules.stet](src/rules.stet), and on `Ledger` and the types that it holds. A payment is *good*
-if it hasn't been returned, and an entry *stands* if it hasn't been reversed.
-- **Payments.** Each good payment's applied and unapplied cents add up to its amount, and a returned
-  one pays for nothing. No debt is overpaid, and no money is left unapplied while anything is owed.
-- **Remittances.** If a good payment names an invoice, and that invoice is still open at the end of
-  the day that the payment arrived, then it got at least the amount that was named. If no amount was
-  named, the whole payment went to invoices that it names. A payment follows its own remittance, and
-  a redeposit with none follows the deposit that it names. A remittance only names invoices that
-  were issued by its payment's day, once each, and for no more than the payment in all.
-- **Discounts.** A discount is given if, and only if, the good money applied to the invoice by its
-  deadline covered the rest. It's the invoice's own percentage, to the nearest cent.
-- **Late fees.** None stands on an invoice that good money settled within its grace period, or for
-  any day after it was settled, or for a day when the customer had money unapplied from an earlier
-  one. A fee that stands is dated the day after the grace period, or a whole number of repeats
-  later, and is the agreed amount on what was then unpaid.
-- **Return fees.** If the terms set a fee, a returned payment draws it exactly once, dated the day
-  of the return. A good payment draws none, and nor does one that's marked as a redeposit. A payment
-  can't be returned twice.
-- **Waivers.** Nothing is paid or owed on a waived fee. Whatever the fee comes to, a waiver with its
-  date and amount stands beside it, and if the fee goes, so does that credit. Nothing else is
-  credited as waived. Only `waive` adds a waiver, for just the fee that the named entry charges, and
-  no call takes one back. It's refused unless that entry stands and charges a fee that isn't already
-  waived.
-- **Entries.** No call changes or removes one. A reversal names an earlier entry for the same thing,
-  with the same date and amount. The entries that stand match the current debts, good payments,
-  applied money, discounts and waivers, in date and amount. Every entry that charges a fee, or takes
-  a discount back, has a reason.
-- **Balances.** Each debt and each payment has one balance. Its entries add up to that balance, and
-  the balances add up to the totals. A payment's balance lists the remittance that it follows, and
-  has the date and the bank's reason if it was returned.
-- **Calls.** `post` and `return_payment` add just what they're given, and change nothing that was
-  posted before. `remit` replaces the listed payments' remittances, and nothing else that was
-  posted. `waive` changes no invoice, payment or return. The report has just the entries that the
-  call added, and the balances before and after. A call that fails changes nothing.
-- **Postings.** One that lists an invoice id or a payment id twice is refused. If a posting is
-  accepted, each new id in it adds an invoice or a payment. None of those, and no late fee on them,
-  has a year more than 20 below the posting date's. No call adds an id that's empty, or has white
-  space at either end, though a ledger that's loaded may hold one.
+## What's proved, and what's only tested
+**The short answer.** These four rules are proved for every ledger that the library makes or loads:
+- Each good payment's applied and unapplied cents add up to its amount.
+- A discount stands only if the good money applied to its invoice covered the rest by the deadline.
+- An issued entry is never changed, and the entries add up to the balances.
+- A returned payment draws at most one return fee.
 
-**Where the proofs stop.**
+It's only tested that money goes to the right debt, that every late fee that's due is charged, and
+that a reason is true. The command, the printed text and the saved file are only tested too.
+
+A payment is *good* if it hasn't been returned, and an entry *stands* if it hasn't been reversed.
+
+### What else is proved
+The claims are in [src/rules.stet](src/rules.stet), and on `Ledger` and the types that it holds.
+- **Payments.** A returned payment pays for nothing. No debt is overpaid, and no money is left
+  unapplied while anything is owed.
+- **Remittances.** If a good payment names an invoice that's still open at the end of the day that
+  the payment arrived, then that invoice got at least the amount that was named. If no amount was
+  named, the whole payment went to invoices that it names.
+- **Discounts.** A discount that was earned is always given. It's the invoice's own percentage, to
+  the nearest cent.
+- **Late fees.** None stands on an invoice that good money settled within its grace period, or for a
+  day after it was settled, or for a day when the customer had money unapplied from an earlier one.
+  A fee that stands has a date that the terms allow, and is the agreed amount on what was unpaid.
+- **Return fees.** If the terms set a fee, a returned payment draws it, dated the day of the return,
+  unless it's marked as a redeposit. A good payment draws none. No payment can be returned twice.
+- **Waivers.** Nothing is paid or owed on a waived fee, whatever it comes to, and nothing else is
+  credited as waived. Only `waive` adds a waiver, for the fee that the named entry charges, and no
+  call takes one back.
+- **Entries.** A reversal matches an earlier entry, and the entries that stand match the current
+  books. Every entry that charges a fee, or takes a discount back, has a reason.
+- **Calls.** A call that fails changes nothing. One that succeeds adds only the invoices, payments,
+  return or waiver that it was given, or replaces the remittances that it lists. Its report has just
+  the entries that it added, and the balances before and after.
+- **Postings.** One that's accepted lists no invoice id or payment id twice, and each new id in it
+  adds an invoice or a payment. None of those has an id that's empty or has white space at either
+  end, or is issued or received in a year more than 20 below the posting date's. A ledger that's
+  loaded may still hold such an id or date.
+
+### Where the proofs stop
 - The rules on discounts and late fees count the money that was applied to an invoice. Beyond the
-  rule on remittances, **that money goes to the right debt is only tested.**
-- They don't show that every late fee that's due is charged, or that what a reason says is true.
+  rule on remittances, they don't show that it was the right invoice.
 - They take the clerk's word for which payments are redeposits, and that two ids mean two payments.
 - They don't show that a valid call is accepted, that it ends, or that it doesn't panic.
-- They don't cover the saved JSON, the printed text or the command. A ledger that loads keeps the
-  rules above, but that a saved ledger loads, and loads as it was, is only tested.
+- They don't show that a saved ledger loads, or loads as it was.
 
-**Only tested:**
-- Which debt is paid first, and from which payment, and that every late fee that falls due is
-  charged. So are the order in which lines are served, that they go before the day's other money,
-  and just what each takes. The books are compared with a plain model on generated accounts, and
-  after each call of generated stories. These mix invoices, payments, remittances, returns,
-  redeposits, advice, waivers and reloads in any order.
-- That the valid calls in those stories are accepted, and that a ledger which was saved and loaded
-  goes on as if it hadn't been.
-- That what a ledger holds, however old, still loads and may be listed again or returned, and which
-  id and date a refusal names.
-- That a new id is accepted if it's neither empty nor has white space at either end, and that any id
-  which a ledger holds can still be used.
-- That the command refuses an amount with a third digit after the point, or an `--on` before 1970,
-  and says when it starts a ledger.
-- That a redeposit is refused if it's for another amount, or would credit its check twice.
-- That a waiver leaves its fee's entry standing, is the only new entry if the fee was unpaid and the
-  date stays, and leaves the customer no worse off on any debt. Also which refusal it gives.
-- What each reason says, the day on which an entry is issued, and that an entry which is still right
-  isn't reversed and issued again.
-- The order of the balances, which other inputs are refused, the printed text, two commands at once,
-  crashes during a return, advice or a waiver, and use from another project.
+### What's only tested
+- **Where money goes, and which late fees fall due.** The books are compared with a separate, plain
+  model on generated accounts, and after each call of generated stories. These mix invoices,
+  payments, remittances, returns, redeposits, advice, waivers and reloads in any order.
+- **What a call issues.** Tests check what each reason says, the day on which an entry is issued,
+  and that an entry which is still right isn't issued again. They check that a waiver leaves its
+  fee's entry standing, and leaves the customer no worse off on any debt.
+- **Which calls are accepted, and what a refusal says.** That includes refusing a redeposit that's
+  for another amount or would credit its check twice, and still accepting an old date or an untidy
+  id that a ledger already holds.
+- **Saving.** Tests check that a ledger which was saved and loaded goes on as if it hadn't been, and
+  that a damaged one is refused.
+- **The command.** Tests cover its printed text, its checks of amounts and `--on`, and its notice of
+  a new ledger. They also run two commands at once, crash a return, advice or a waiver, and use the
+  library from another project.
 
-**Checked at run time:** the inputs, and that totals fit in 64 bits of cents. Loading checks that
-the entries that stand follow from the ledger's invoices, payments, returns and waivers, that no
-return fee was reversed, and that each waiver has an entry. It can't tell whether a reversed entry,
-a reason or a day of issue is the original one, though it refuses some that are impossible.
+### What's checked as it runs
+Each call checks its inputs, and that its totals fit. Loading checks that the entries that stand
+follow from the ledger's invoices, payments, returns and waivers, that no return fee was reversed,
+and that each waiver has an entry. It also refuses some reasons and days of issue as impossible.
