@@ -17,7 +17,7 @@ before you use it on a real account.
 customer paid two invoices, each with a check that came in time for a 2% discount. The dates are in
 2025.
 
-| Invoice | Amount | Due | 2% off if paid by | Paid by |
+| Invoice | Amount | Due | 2% off if paid by | Check |
 |-|-|-|-|-|
 | INV-1 | 1,000.00 | February 1 | January 12 | CHK-101, for 980.00 on January 10 |
 | INV-2 | 1,500.00 | February 14 | January 25 | CHK-102, for 1,470.00 on January 24 |
@@ -149,10 +149,9 @@ twice:
     CHK-104  invoice INV-1            0.00
 
 ## Waivers
-`waive` takes the number of the entry that charged a late fee or a return fee, and issues entries
-through its day as `post` does. The fee's entry stands, and a new one with the fee's date credits
-all of it. The fee's balance is then marked `waived`, with nothing paid or owed. In the example, entry 17
-charged the return fee:
+`waive` takes the number of the entry that charged a late fee or a return fee. The fee's entry
+stands, and a new one with the fee's date credits all of it. The fee's balance is then marked
+`waived`, with nothing paid or owed. In the example, entry 17 charged the return fee:
 
 ```sh
 tmp/main waive tmp/example-ledger.json 17 --on 2025-02-25 --reason "bank's error"
@@ -180,7 +179,7 @@ fee is already waived. For a fee that was reversed and issued again, name its la
   invoice or payment, or to take back a return or a waiver. A ledger's date never goes back.
 - **A ledger doesn't know whose it is.** It's for one customer, but another customer's file will
   post to it, and that can't be undone.
-- **A mistyped ledger name starts a new ledger,** if the account file has terms. The output then
+- **Posting to a mistyped name starts a new ledger,** if the account file has terms. The output then
   begins with `Started a new ledger:` and the name that you gave. If you didn't mean to start one,
   check the name.
 - **Don't edit a saved ledger.** Loading refuses much damage, but it can't tell whether a reversed
@@ -196,10 +195,10 @@ fee is already waived. For a fee that was reversed and issued again, name its la
   the example's terms, an invoice that's 0.01 short draws 10.00 every 30 days.
 - **A redeposit that isn't marked draws a second return fee** if it fails too. Post it with
   `redeposit_of`, since that mark can't be added later.
-- **An invoice that's posted late can cost the customer.** It takes money that had already gone to
-  other invoices, if the clerk's order puts it first. Those invoices can then lose their discounts
-  and draw late fees, though nothing bounced. The reasons only say that the money "now goes
-  elsewhere".
+- **An invoice that's posted late can cost the customer.** It's treated as if it had been there all
+  along, so it may take money that had already gone to other invoices. Those can then lose their
+  discounts and draw late fees, though nothing bounced. The reasons only say that the money "now
+  goes elsewhere".
 
 ### Ids
 - **Separate payments need separate ids,** and so do invoices. A second `CASH` with the same date
@@ -223,7 +222,8 @@ fee is already waived. For a fee that was reversed and issued again, name its la
   1970-01-01. So it can't enter anything from before 1950. The library takes any date, and a saved
   ledger with an earlier one still loads.
 - An amount in an account or advice file is refused if it's written with more than two digits after
-  the point, even zeros, since `1.470` may mean 1,470. A percentage has at most four decimal places.
+  the point, even zeros, since `1.470` may mean 1,470. A percentage has at most four decimal places,
+  not counting zeros at its end.
 - A call is refused if a fee or a total wouldn't fit in 64 bits of cents.
 
 ### Remittances and waivers
@@ -270,7 +270,7 @@ the difference (src/journal.stet).
 **The short answer.** These four rules are proved for every ledger that the library makes or loads:
 - Each good payment's applied and unapplied cents add up to its amount.
 - A discount stands only if the good money applied to its invoice covered the rest by the deadline.
-- An issued entry is never changed, and the entries add up to the balances.
+- No call changes or removes an issued entry, and the entries add up to the balances.
 - A returned payment draws at most one return fee.
 
 It's only tested that money goes to the right debt, that every late fee that's due is charged, and
@@ -289,7 +289,8 @@ The claims are in [src/rules.stet](src/rules.stet), and on `Ledger` and the type
   the nearest cent.
 - **Late fees.** None stands on an invoice that good money settled within its grace period, or for a
   day after it was settled, or for a day when the customer had money unapplied from an earlier one.
-  A fee that stands has a date that the terms allow, and is the agreed amount on what was unpaid.
+  A fee that stands has a date that the terms allow, and is the agreed amount on what was then
+  unpaid.
 - **Return fees.** If the terms set a fee, a returned payment draws it, dated the day of the return,
   unless it's marked as a redeposit. A good payment draws none. No payment can be returned twice.
 - **Waivers.** Nothing is paid or owed on a waived fee, whatever it comes to, and nothing else is
@@ -297,9 +298,9 @@ The claims are in [src/rules.stet](src/rules.stet), and on `Ledger` and the type
   call takes one back.
 - **Entries.** A reversal matches an earlier entry, and the entries that stand match the current
   books. Every entry that charges a fee, or takes a discount back, has a reason.
-- **Calls.** A call that fails changes nothing. One that succeeds adds only the invoices, payments,
-  return or waiver that it was given, or replaces the remittances that it lists. Its report has just
-  the entries that it added, and the balances before and after.
+- **Calls.** A call that fails changes nothing. One that succeeds records just the invoices,
+  payments, return, advice or waiver that it was given. Its report has just the entries that it
+  added, and the balances before and after.
 - **Postings.** One that's accepted lists no invoice id or payment id twice, and each new id in it
   adds an invoice or a payment. None of those has an id that's empty or has white space at either
   end, or is issued or received in a year more than 20 below the posting date's. A ledger that's
