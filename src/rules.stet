@@ -1,5 +1,4 @@
-// Rules 1 to 6 and 10 to 13 of NOTES.md, for any ledger, in terms of the entries and balances a
-// clerk reads.
+// Rules 1 to 8 of NOTES.md, for any ledger, in terms of the entries and balances a clerk reads.
 part of ledger
 
 // What the entries, less their reversals, apply from a payment.
@@ -139,7 +138,7 @@ spec fn was_settled_by(ledger: Ledger, id: InvoiceId, day: Date) -> Bool {
     == paid + net_cents(ledger.journal.entries, :discount(id))
 }
 
-// Rule 10. An invoice that a good payment names with an amount gets that amount from it, or is
+// Rule 7. An invoice that a good payment names with an amount gets that amount from it, or is
 // settled by the end of the day that it arrived.
 pub proof fn named_amount_is_paid(ledger: Ledger, balance: PaymentBalance, line: LineBalance) {
   require ledger.balances.payments.has(balance) and balance.returned is none
@@ -158,7 +157,7 @@ pub proof fn named_amount_is_paid(ledger: Ledger, balance: PaymentBalance, line:
     == dated_amount_in(ledger.books, :application(balance.payment, :invoice(line.invoice)))
 }
 
-// Rule 11. Unless an invoice that a good payment names without an amount is settled by the end of
+// Rule 7. Unless an invoice that a good payment names without an amount is settled by the end of
 // the day that it arrived, none of the payment is unapplied, or goes to a debt that it doesn't
 // name.
 pub proof fn named_invoice_comes_first(
@@ -183,7 +182,7 @@ pub proof fn named_invoice_comes_first(
     == dated_amount_in(ledger.books, :application(balance.payment, debt))
 }
 
-// Rule 12. Whatever a waived fee comes to, a waiver with its date and amount stands beside it, and
+// Rule 8. Whatever a waived fee comes to, a waiver with its date and amount stands beside it, and
 // no money goes to it. If the fee is gone, so is the credit. No call forgets a waiver.
 pub proof fn waived_fee_is_never_owed(ledger: Ledger, fee: DebtId) {
   require ledger.account.waivers.has(fee)
@@ -207,7 +206,7 @@ pub proof fn waived_fee_is_never_owed(ledger: Ledger, fee: DebtId) {
   prove standing(entries, :debt(fee)) == dated_amount_in(ledger.books, :debt(fee))
 }
 
-// Rule 13. Nothing is credited as waived on an invoice, or on a fee that has no waiver. Only
+// Rule 8. Nothing is credited as waived on an invoice, or on a fee that has no waiver. Only
 // `Ledger.waive` adds one, for the fee that the clerk names.
 pub proof fn only_named_fee_is_forgiven(ledger: Ledger, debt: DebtId) {
   require debt is :invoice(_) or not ledger.account.waivers.has(debt)
